@@ -1,6 +1,6 @@
 // Roasting turns beans into ground cocoa, and pressing turns that into butter and powder together.
 // Neither can be reversed.
-import ./amounts { Weight, Yield, input_for, output_of, shortfall, whole }
+import ./amounts { Kg, Weight, Yield, input_for, output_of, shortfall, whole }
 
 // `ground` is a share of the beans that are roasted. The others are shares of what's pressed.
 pub data Yields { ground: Yield, butter: Yield, powder: Yield }
@@ -12,21 +12,37 @@ pub data Cocoa { ground: Weight = 0, butter: Weight = 0, powder: Weight = 0 }
 // How many beans to roast, and how much ground cocoa to press.
 pub data Work { to_roast: Weight, to_press: Weight }
 
+pub fn Cocoa.plus(self, other: Cocoa) -> Cocoa {
+  Cocoa {
+    ground: @ground + other.ground,
+    butter: @butter + other.butter,
+    powder: @powder + other.powder,
+  }
+}
+
+// The same as a Cocoa, for sums in claims, which have no upper limit.
+pub spec data Need { ground: Kg, butter: Kg, powder: Kg }
+
+pub spec fn Cocoa.as_need(self) -> Need {
+  Need { ground: @ground, butter: @butter, powder: @powder }
+}
+
 // Whether this work, with what's in stock, meets the need for each ingredient by itself.
-pub spec fn is_enough(work: Work, need: Cocoa, stock: Cocoa, yields: Yields) -> Bool {
-  ground_short = need.ground.units + work.to_press.units - stock.ground.units
-  ground_short * whole <= work.to_roast.units * yields.ground.units
-    and (need.butter.units - stock.butter.units) * whole
-      <= work.to_press.units * yields.butter.units
-    and (need.powder.units - stock.powder.units) * whole
-      <= work.to_press.units * yields.powder.units
+pub spec fn is_enough(work: Work, need: Need, stock: Cocoa, yields: Yields) -> Bool {
+  gives(work.to_roast, yields.ground, need.ground + work.to_press - stock.ground)
+    and gives(work.to_press, yields.butter, need.butter - stock.butter)
+    and gives(work.to_press, yields.powder, need.powder - stock.powder)
+}
+
+spec fn gives(input: Kg, rate: Yield, output: Kg) -> Bool {
+  output.units * whole <= input.units * rate.units
 }
 
 // The least work that meets a need.
 pub fn work_for(need: Cocoa, stock: Cocoa, yields: Yields) -> Work {
-  claim is_enough(result, need, stock, yields)
+  claim is_enough(result, need.as_need(), stock, yields)
   claim every other: Work {
-    if is_enough(other, need, stock, yields) {
+    if is_enough(other, need.as_need(), stock, yields) {
       result.to_roast <= other.to_roast and result.to_press <= other.to_press
     }
   }

@@ -1,0 +1,121 @@
+// How much of each of a month's planned sales may carry the claim.
+import ./amounts { Kg, Share, Weight, part_of, step, whole }
+import ./processing { Cocoa, Need, Work, Yields, is_enough, work_for }
+
+// Each ingredient's share of a product's weight. The rest is sugar, milk and so on.
+pub data Recipe { ground: Share = 0, butter: Share = 0, powder: Share = 0 }
+  where ground + butter + powder <= 100, "a recipe can't add up to more than 100%"
+
+pub data Order { recipe: Recipe, planned: Weight }
+
+// `claimed` is the part of an order that may carry the claim, and `content` is the cocoa in that.
+pub type Sale {
+  pub readonly order: Order,
+  pub readonly claimed: Weight,
+  pub readonly content: Cocoa,
+}
+  claim @claimed <= @order.planned
+  claim @content.as_need() == in_product(@order.recipe, @claimed)
+
+// The credit that a month's sales can draw on.
+pub data Stock { beans: Weight, cocoa: Cocoa }
+
+pub spec fn in_product(recipe: Recipe, weight: Kg) -> Need {
+  Need {
+    ground: Kg.units((weight.units * recipe.ground.units).ceil_div(whole)),
+    butter: Kg.units((weight.units * recipe.butter.units).ceil_div(whole)),
+    powder: Kg.units((weight.units * recipe.powder.units).ceil_div(whole)),
+  }
+}
+
+pub spec fn in_sales(sales: [Sale]) -> Need {
+  Need {
+    ground: sales.sum(sale => sale.content.ground),
+    butter: sales.sum(sale => sale.content.butter),
+    powder: sales.sum(sale => sale.content.powder),
+  }
+}
+
+spec fn both(a: Need, b: Need) -> Need {
+  Need { ground: a.ground + b.ground, butter: a.butter + b.butter, powder: a.powder + b.powder }
+}
+
+// Whether there's any way at all to roast and press this stock so that it meets the need.
+pub spec fn can_supply(stock: Stock, yields: Yields, need: Need) -> Bool {
+  any work: Work {
+    work.to_roast <= stock.beans and is_enough(work, need, stock.cocoa, yields)
+  }
+}
+
+// Whether a sale has all that it can get, once the sales ahead of it have had theirs.
+pub spec fn is_served(sale: Sale, ahead: [Sale], stock: Stock, yields: Yields) -> Bool {
+  one_more = in_product(sale.order.recipe, sale.claimed + step)
+  sale.claimed == sale.order.planned
+    or not can_supply(stock, yields, both(in_sales(ahead), one_more))
+}
+
+pub fn Recipe.content(self, weight: Weight) -> Cocoa {
+  claim result.as_need() == in_product(self, weight)
+
+  Cocoa {
+    ground: part_of(weight, @ground),
+    butter: part_of(weight, @butter),
+    powder: part_of(weight, @powder),
+  }
+}
+
+// The part of the order that would overdraw the balance.
+pub fn Sale.overdrawn(self) -> Weight { @order.planned - @claimed }
+
+// Serves the orders in turn, and returns their sales and all the cocoa in those.
+pub fn serve(orders: [Order], stock: Stock, yields: Yields) -> (List<Sale>, Cocoa) {
+  claim result.0.size == orders.size
+  claim every i, sale in result.0 { sale.order == orders[i] }
+  claim every i, sale in result.0 { is_served(sale, result.0[..i], stock, yields) }
+  claim result.1.as_need() == in_sales(result.0)
+  claim can_supply(stock, yields, in_sales(result.0))
+
+  var sales = List<Sale>(), taken = Cocoa {}
+  prove is_enough(Work { to_roast: 0, to_press: 0 }, taken.as_need(), stock.cocoa, yields)
+  for order in orders {
+    invariant taken.as_need() == in_sales(sales) and can_supply(stock, yields, taken.as_need())
+
+    claimed = most_claimable(order, taken, stock, yields)
+    content = order.recipe.content(claimed)
+    sales.push(Sale { order, claimed, content })
+    taken = taken.plus(content)
+  }
+
+  (sales, taken)
+}
+
+// A product only carries the claim if all its ingredients do, so this searches for the largest
+// weight whose ingredients can all be had on top of what's `taken`.
+fn most_claimable(order: Order, taken: Cocoa, stock: Stock, yields: Yields) -> Weight {
+  proved require can_supply(stock, yields, taken.as_need())
+  spec ahead = taken.as_need()
+  claim result <= order.planned
+  claim can_supply(stock, yields, both(ahead, in_product(order.recipe, result)))
+  claim result == order.planned
+    or not can_supply(stock, yields, both(ahead, in_product(order.recipe, result + step)))
+
+  if fits(taken.plus(order.recipe.content(order.planned)), stock, yields) { return order.planned }
+
+  var fitting: Weight = 0, too_much = order.planned
+  while too_much - fitting > step {
+    middle = (fitting + too_much).div(2, :down)
+    if fits(taken.plus(order.recipe.content(middle)), stock, yields) {
+      fitting = middle
+    } else {
+      too_much = middle
+    }
+  }
+
+  fitting
+}
+
+fn fits(need: Cocoa, stock: Stock, yields: Yields) -> Bool {
+  claim result == can_supply(stock, yields, need.as_need())
+
+  work_for(need, stock.cocoa, yields).to_roast <= stock.beans
+}
