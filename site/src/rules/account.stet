@@ -28,7 +28,7 @@ pub type Account { pub readonly lots: List<Movement>, pub readonly total: Moveme
 
 // Spends `to_use` from the opening and added lots. The first `ending` lots are past their time at
 // the end of the month, so what's left of those expires.
-pub fn settle(opening: [Weight], added: [Weight], to_use: Weight, ending: Int) -> Account {
+fn settle(opening: [Weight], added: [Weight], to_use: Weight, ending: Int) -> Account {
   proved require opening.size == added.size
   proved require to_use <= opening.sum() + added.sum()
   claim result.lots.size == opening.size
@@ -69,4 +69,57 @@ fn Movement.plus(self, other: Movement) -> Movement {
     expired: @expired + other.expired,
     closing: @closing + other.closing,
   }
+}
+
+// An account from before the plan's first month.
+pub fn Account.empty() -> Account {
+  claim result.lots.is_empty()
+
+  settle([], [], 0, 0)
+}
+
+pub fn Account.used_lots(self) -> List<Weight> {
+  claim result == @lots.map(lot => lot.used) and result.sum() == @total.used
+
+  @lots.map(lot => lot.used)
+}
+
+pub fn Account.closing_lots(self) -> List<Weight> {
+  claim result == @lots.map(lot => lot.closing) and result.sum() == @total.closing
+
+  @lots.map(lot => lot.closing)
+}
+
+// Whether this account is the next month of `previous`. A credit lasts for `life` months, counting
+// the one in which its beans were bought, and expires at the end of the last of them.
+pub spec fn Account.follows(self, previous: Account, life: Int) -> Bool {
+  @lots.size == previous.lots.size + 1
+    and @total.opening == previous.total.closing
+    and (every i, lot in @lots {
+      lot.opening == if i < previous.lots.size { previous.lots[i].closing } else { 0 }
+    })
+    and (every i, lot in @lots {
+      if i + life <= @lots.size { lot.closing == 0 } else { lot.expired == 0 }
+    })
+}
+
+pub fn Account.next(self, added: [Weight], to_use: Weight, life: Size) -> Account {
+  proved require added.size == @lots.size + 1
+  proved require to_use <= @total.closing + added.sum()
+  claim result.follows(self, life)
+  claim every i, lot in result.lots { lot.added == added[i] }
+  claim result.total.added == added.sum() and result.total.used == to_use
+
+  var opening = @closing_lots()
+  opening.push(0)
+  settle(opening, added, to_use, added.size - life + 1)
+}
+
+// What's left of some lots once `amount` has been taken from the oldest.
+pub fn without_oldest(lots: [Weight], amount: Weight) -> List<Weight> {
+  proved require amount <= lots.sum()
+  claim result.size == lots.size and result.sum() == lots.sum() - amount
+  claim every i in 0..lots.size { result[i] <= lots[i] }
+
+  settle(lots, List<Weight>.filled(lots.size, 0), amount, 0).closing_lots()
 }

@@ -1,0 +1,130 @@
+// One month's books: beans are bought, as many are roasted and pressed as the sales need, and
+// whatever has reached the end of its life expires.
+import ./account { Account, without_oldest }
+import ./amounts { Kg, Weight, whole }
+import ./processing { Cocoa, Yields, process, work_for }
+import ./sales { Order, Sale, Stock, in_sales, is_served, serve }
+
+pub table Credit | label: Str {
+  beans          | "Beans"
+  ground         | "Ground cocoa"
+  butter         | "Cocoa butter"
+  powder         | "Cocoa powder"
+}
+
+// How many months a credit lasts, counting the one in which its beans were bought.
+pub type Life = Int where 1 <= it <= 120, "must be from 1 to 120 months"
+
+pub data Terms { yields: Yields, life: Life }
+
+// What the team has planned for one month.
+pub data Period { bought: Weight, orders: List<Order> }
+
+pub type Month {
+  pub readonly beans: Account,
+  pub readonly ground: Account,
+  pub readonly butter: Account,
+  pub readonly powder: Account,
+  pub readonly pressed: Weight,
+  pub readonly sales: List<Sale>,
+}
+  claim every credit: Credit { @account(credit).lots.size == @beans.lots.size }
+  // Each ingredient is paid for from its own account, so powder never covers butter.
+  claim @ground.total.used == in_sales(@sales).ground + @pressed
+  claim @butter.total.used == in_sales(@sales).butter
+  claim @powder.total.used == in_sales(@sales).powder
+  // Processing never makes a credit in a lot that it didn't take one from.
+  claim every i in 0..@beans.lots.size {
+    @ground.lots[i].added <= @beans.lots[i].used
+      and @butter.lots[i].added <= @ground.lots[i].used
+      and @powder.lots[i].added <= @ground.lots[i].used
+  }
+
+// The empty month that comes before a plan's first.
+pub fn Month.before_plan() -> Month {
+  claim result.beans.lots.is_empty()
+
+  empty = Account.empty()
+  Month { beans: empty, ground: empty, butter: empty, powder: empty, pressed: 0, sales: [] }
+}
+
+pub fn Month.account(self, credit: Credit) -> read Account {
+  match credit {
+    :beans => @beans
+    :ground => @ground
+    :butter => @butter
+    :powder => @powder
+  }
+}
+
+// What the month after this one has to draw on, if it buys `bought`.
+pub fn Month.stock_with(self, bought: Weight) -> Stock {
+  claim result.beans == @beans.total.closing + bought
+    and result.cocoa.ground == @ground.total.closing
+  claim result.cocoa.butter == @butter.total.closing
+    and result.cocoa.powder == @powder.total.closing
+
+  cocoa = Cocoa {
+    ground: @ground.total.closing,
+    butter: @butter.total.closing,
+    powder: @powder.total.closing,
+  }
+
+  Stock { beans: @beans.total.closing + bought, cocoa }
+}
+
+// Whether this is the month that comes of `period`, after `previous`.
+pub spec fn Month.follows(self, previous: Month, period: Period, terms: Terms) -> Bool {
+  (every credit: Credit {
+    @account(credit).follows(previous.account(credit), terms.life)
+  })
+    and @earns(period.bought)
+    and @converts_at(terms.yields)
+    and @sells(period.orders, previous.stock_with(period.bought), terms.yields)
+}
+
+// A purchase earns credit in its own month, and bean credit comes from nowhere else.
+spec fn Month.earns(self, bought: Weight) -> Bool {
+  @beans.total.added == bought and every i, lot in @beans.lots {
+    lot.added == if i == @beans.lots.size - 1 { bought } else { 0 }
+  }
+}
+
+// Butter and powder come together, from the same pressing.
+spec fn Month.converts_at(self, yields: Yields) -> Bool {
+  @ground.total.added.units == @beans.total.used.units * yields.ground.units / whole
+    and @butter.total.added.units == @pressed.units * yields.butter.units / whole
+    and @powder.total.added.units == @pressed.units * yields.powder.units / whole
+}
+
+spec fn Month.sells(self, orders: [Order], stock: Stock, yields: Yields) -> Bool {
+  @sales.size == orders.size and every i, sale in @sales {
+    sale.order == orders[i] and is_served(sale, @sales[..i], stock, yields)
+  }
+}
+
+pub fn Month.next(self, period: Period, terms: Terms) -> Month {
+  claim result.follows(self, period, terms)
+
+  (yields, life) = (terms.yields, terms.life)
+  stock = @stock_with(period.bought)
+  (sales, need) = serve(period.orders, stock, yields)
+  work = work_for(need, stock.cocoa, yields)
+
+  var earned = List<Weight>.filled(@beans.lots.size, 0)
+  earned.push(period.bought)
+  beans = @beans.next(earned, work.to_roast, life)
+  roasted = process(beans.used_lots(), yields.ground)
+  ground = @ground.next(roasted, need.ground + work.to_press, life)
+
+  // The products get the oldest ground cocoa, so that what's left of a pressing lasts longest.
+  to_press = without_oldest(ground.used_lots(), need.ground)
+  butter = @butter.next(process(to_press, yields.butter), need.butter, life)
+  powder = @powder.next(process(to_press, yields.powder), need.powder, life)
+  Month { beans, ground, butter, powder, pressed: work.to_press, sales }
+}
+
+pub fn Month.planned(self) -> Kg { @sales.sum(sale => sale.order.planned) }
+pub fn Month.claimed(self) -> Kg { @sales.sum(sale => sale.claimed) }
+
+pub fn Month.is_overdrawn(self) -> Bool { @sales.any(sale => sale.claimed < sale.order.planned) }

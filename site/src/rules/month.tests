@@ -1,0 +1,33 @@
+import ./account { Movement }
+import ./sales { Recipe }
+
+const terms = Terms { yields: Yields { ground: 80, butter: 40, powder: 50 }, life: 2 }
+
+fn dark(planned: Weight) -> Order { Order { recipe: Recipe { ground: 60, butter: 8 }, planned } }
+
+fn figures(moved: Movement) -> List<Kg> {
+  [moved.opening, moved.added, moved.used, moved.expired, moved.closing]
+}
+
+test "a month roasts and presses just what its sales need" {
+  month = Month.before_plan().next(Period { bought: 150, orders: [dark(100)] }, terms)
+  expect figures(month.beans.total) == [0, 150, 100, 0, 50]
+  expect figures(month.ground.total) == [0, 80, 80, 0, 0]
+  expect figures(month.butter.total) == [0, 8, 8, 0, 0]
+  expect figures(month.powder.total) == [0, 10, 0, 0, 10]
+  expect month.pressed == 20 and not month.is_overdrawn()
+}
+
+test "powder expires with the beans that it came from, however late they're pressed" {
+  first = Month.before_plan().next(Period { bought: 150, orders: [] }, terms)
+  second = first.next(Period { bought: 0, orders: [dark(100)] }, terms)
+  expect figures(second.beans.total) == [150, 0, 100, 50, 0]
+  expect figures(second.powder.total) == [0, 10, 0, 10, 0]
+  expect second.next(Period { bought: 0, orders: [dark(1)] }, terms).claimed() == 0
+}
+
+test "the older beans go into the chocolate, and the newer ones to the press" {
+  first = Month.before_plan().next(Period { bought: 75, orders: [] }, terms)
+  second = first.next(Period { bought: 25, orders: [dark(100)] }, terms)
+  expect second.powder.closing_lots() == [0, 10]
+}
