@@ -4,7 +4,7 @@ import ./processing { Cocoa, Need, Work, Yields, is_enough, work_for }
 
 // Each ingredient's share of a product's weight. The rest is sugar, milk and so on.
 pub data Recipe { ground: Share = 0, butter: Share = 0, powder: Share = 0 }
-  where ground + butter + powder <= 100, "a recipe can't add up to more than 100%"
+  where 0 < ground + butter + powder <= 100, "a recipe needs some cocoa, and at most 100% in all"
 
 pub data Order { recipe: Recipe, planned: Weight }
 
@@ -36,6 +36,14 @@ pub spec fn in_sales(sales: [Sale]) -> Need {
   }
 }
 
+pub spec fn in_orders(orders: [Order]) -> Need {
+  Need {
+    ground: orders.sum(order => in_product(order.recipe, order.planned).ground),
+    butter: orders.sum(order => in_product(order.recipe, order.planned).butter),
+    powder: orders.sum(order => in_product(order.recipe, order.planned).powder),
+  }
+}
+
 spec fn both(a: Need, b: Need) -> Need {
   Need { ground: a.ground + b.ground, butter: a.butter + b.butter, powder: a.powder + b.powder }
 }
@@ -64,6 +72,20 @@ pub fn Recipe.content(self, weight: Weight) -> Cocoa {
   }
 }
 
+// The cocoa that it takes to make all these orders in full.
+pub fn content_of(orders: [Order]) -> Cocoa {
+  claim result.as_need() == in_orders(orders)
+
+  var total = Cocoa {}
+  for i, order in orders {
+    invariant total.as_need() == in_orders(orders[..i])
+
+    total = total.plus(order.recipe.content(order.planned))
+  }
+
+  total
+}
+
 // The part of the order that would overdraw the balance.
 pub fn Sale.overdrawn(self) -> Weight { @order.planned - @claimed }
 
@@ -87,6 +109,34 @@ pub fn serve(orders: [Order], stock: Stock, yields: Yields) -> (List<Sale>, Coco
   }
 
   (sales, taken)
+}
+
+// There are no false alarms: if the stock could supply every order, then no sale is cut short.
+pub proof fn cuts_nothing_needlessly(sales: [Sale], orders: [Order], stock: Stock, yields: Yields) {
+  require sales.size == orders.size and can_supply(stock, yields, in_orders(orders))
+  require every i, sale in sales {
+    sale.order == orders[i] and is_served(sale, sales[..i], stock, yields)
+  }
+
+  claim every sale in sales { sale.claimed == sale.order.planned }
+
+  prove every i in 0..sales.size {
+    sales[i].claimed == orders[i].planned and in_sales(sales[..i + 1]) == in_orders(orders[..i + 1])
+  } by {
+    prove orders == orders[..i + 1] + orders[i + 1..]
+    prove is_within(in_orders(orders[..i + 1]), in_orders(orders))
+    prove in_sales(sales[..i]) == in_orders(orders[..i])
+    prove if sales[i].claimed < orders[i].planned {
+      is_within(
+        both(in_sales(sales[..i]), in_product(orders[i].recipe, sales[i].claimed + step)),
+        in_orders(orders),
+      )
+    }
+  }
+}
+
+spec fn is_within(part: Need, all: Need) -> Bool {
+  part.ground <= all.ground and part.butter <= all.butter and part.powder <= all.powder
 }
 
 // A product only carries the claim if all its ingredients do, so this searches for the largest
