@@ -1,0 +1,86 @@
+// All that the team enters. A plan covers whole calendar years, and its months count from 0.
+import json { Json }
+import time { YearMonth }
+import ./amounts { Kg }
+import ./month { Period, Terms }
+import ./processing { Yields }
+import ./sales { Order, Recipe }
+
+// These limits keep every total within an Int, and the page quick.
+pub const max_entry: Kg = 100_000_000
+pub const max_years = 6
+pub const max_products = 40
+
+pub type Entry = Kg where 0 <= it <= max_entry
+pub type Year = Int where 2000 <= it <= 2200
+pub type Name = Text where not it.is_blank() and it.size <= 120, "must be 1 to 120 characters"
+
+pub data Product { name: Name, recipe: Recipe, sales: List<Entry> }
+
+// When credit is short, the products are served in this order.
+pub type Plan {
+  pub readonly first_year: Year,
+  pub readonly purchases: List<Entry>,
+  pub readonly products: List<Product>,
+  pub terms: Terms,
+}
+  claim 12 <= @purchases.size <= 12 * max_years and @purchases.size % 12 == 0
+  claim @products.size <= max_products
+  claim every product in @products { product.sales.size == @purchases.size }
+
+pub Plan is Json
+
+pub fn Plan.blank(year: Year) -> Plan {
+  terms = Terms { yields: Yields { ground: 82, butter: 47, powder: 53 }, life: 12 }
+  Plan { first_year: year, purchases: empty_months(12), products: [], terms }
+}
+
+fn empty_months(count: Size) -> List<Entry> { List<Entry>.filled(count, 0) }
+
+pub fn Plan.years(self) -> List<Int> { List.filled_by(@purchases.size / 12, i => @first_year + i) }
+
+pub fn Plan.date_of(self, month: Size) -> YearMonth {
+  YearMonth { year: @first_year + month / 12, month: month % 12 + 1 }
+}
+
+// The last month in which the credit from a purchase can be spent. It may be after the plan's end.
+pub fn Plan.last_month_of(self, bought_in: Size) -> Size { bought_in + @terms.life - 1 }
+
+pub fn Plan.periods(self) -> List<Period> {
+  claim result.size == @purchases.size
+  claim every m, period in result {
+    period.bought == @purchases[m] and period.orders.size == @products.size
+  }
+
+  claim every m, period in result {
+    every p, order in period.orders {
+      order.recipe == @products[p].recipe and order.planned == @products[p].sales[m]
+    }
+  }
+
+  List.filled_by(@purchases.size, m => {
+    orders = @products.map(product => Order { recipe: product.recipe, planned: product.sales[m] })
+    Period { bought: @purchases[m], orders }
+  })
+}
+
+pub fn Plan.set_purchase(edit self, month: Size, beans: Entry) { @purchases[month] = beans }
+
+pub fn Plan.set_sale(edit self, product: Size, month: Size, planned: Entry) {
+  @products[product].sales[month] = planned
+}
+
+pub fn Plan.add_product(edit self, name: Name, recipe: Recipe) {
+  require @products.size < max_products
+
+  @products.push(Product { name, recipe, sales: empty_months(@purchases.size) })
+}
+
+pub fn Plan.can_add_year(self) -> Bool { @purchases.size < 12 * max_years }
+
+pub fn Plan.add_year_after(edit self) {
+  require @can_add_year()
+
+  @purchases.append(empty_months(12))
+  for edit product in @products { product.sales.append(empty_months(12)) }
+}

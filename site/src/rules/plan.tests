@@ -1,0 +1,20 @@
+test "a plan's periods have each month's purchase, and an order for each product" {
+  var plan = Plan.blank(2027)
+  plan.add_product("Dark", Recipe { ground: 60 })
+  plan.add_year_after()
+  plan.add_product("White", Recipe { butter: 30 })
+  plan.set_purchase(13, 500)
+  plan.set_sale(1, 13, 70)
+  periods = plan.periods()
+  expect periods.size == 24 and periods[13].bought == 500 and periods[12].bought == 0
+  expect periods[13].orders.map(order => order.planned) == [0, 70]
+  expect "{plan.date_of(13)}" == "2028-02" and plan.years() == [2027, 2028]
+}
+
+test "a saved plan reads back, but not if a product lacks a month" {
+  var plan = Plan.blank(2027)
+  plan.add_product("Dark", Recipe { ground: 60 })
+  saved = json.encode(plan)
+  expect json.try_decode<Plan>(saved) == plan
+  expect json.try_decode<Plan>(saved.replace(`"sales":[0.0,`, `"sales":[`)) is none
+}
