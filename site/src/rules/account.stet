@@ -123,3 +123,16 @@ pub fn without_oldest(lots: [Weight], amount: Weight) -> List<Weight> {
 
   settle(lots, List<Weight>.filled(lots.size, 0), amount, 0).closing_lots()
 }
+
+// This movement and the one that follows it, as one.
+pub fn Movement.then(self, later: Movement) -> Movement {
+  require later.opening == @closing
+
+  Movement {
+    opening: @opening,
+    added: @added + later.added,
+    used: @used + later.used,
+    expired: @expired + later.expired,
+    closing: later.closing,
+  }
+}

@@ -1,0 +1,57 @@
+// What a plan comes to, and the figures that the page reports.
+import ./account { Movement }
+import ./amounts { Kg, Weight }
+import ./gap
+import ./ledger
+import ./month { Credit, Month }
+import ./plan { Plan }
+
+pub type Balance { pub readonly months: List<Month>, pub readonly top_ups: List<Weight> }
+  claim @months.size >= 1 and @top_ups.size == @months.size
+
+pub fn Balance.of(plan: Plan) -> Balance {
+  claim ledger.is_ledger(result.months, plan.periods(), plan.terms)
+
+  periods = plan.periods()
+  Balance {
+    months: ledger.keep_books(periods, plan.terms),
+    top_ups: gap.top_ups(periods, plan.terms),
+  }
+}
+
+pub fn Balance.planned(self) -> Kg { @months.sum(month => month.planned()) }
+pub fn Balance.claimed(self) -> Kg { @months.sum(month => month.claimed()) }
+pub fn Balance.pressed(self) -> Kg { @months.sum(month => month.pressed) }
+pub fn Balance.beans_short(self) -> Kg { @top_ups.sum() }
+
+pub fn Balance.first_overdrawn(self) -> Size? {
+  claim if result is some(first) { first < @months.size and @months[first].is_overdrawn() }
+  claim every m in 0..(result else @months.size) {
+    every sale in @months[m].sales { sale.claimed == sale.order.planned }
+  }
+
+  @months.find_where(month => month.is_overdrawn())
+}
+
+// A credit's movement over the whole plan.
+pub fn Balance.total(self, credit: Credit) -> Movement { total_over(@months, credit) }
+
+// The powder that pressing makes and no planned sale uses. It expires, or is left at the end.
+pub fn Balance.stranded_powder(self) -> Kg {
+  powder = @total(:powder)
+  powder.expired + powder.closing
+}
+
+// A credit's movement over some months that follow one another.
+pub fn total_over(months: [Month], credit: Credit) -> Movement {
+  require months.size >= 1
+  claim result.opening == months[0].account(credit).total.opening
+  claim result.added == months.sum(month => month.account(credit).total.added)
+  claim result.used == months.sum(month => month.account(credit).total.used)
+  claim result.expired == months.sum(month => month.account(credit).total.expired)
+  claim result.closing == months[months.size - 1].account(credit).total.closing
+
+  var total = months[0].account(credit).total
+  for m in 1..months.size { total = total.then(months[m].account(credit).total) }
+  total
+}

@@ -1,0 +1,40 @@
+import ../sample { sample_plan }
+import ./plan { max_entry, max_products }
+import ./processing { Yields }
+import ./sales { Recipe }
+
+test "the sample's figures are as they were worked out by hand" {
+  balance = Balance.of(sample_plan())
+  expect balance.planned() == 1520 and balance.claimed() == 1370
+  expect balance.first_overdrawn() == 3
+  expect balance.top_ups[3..5] == [50, 100] and balance.beans_short() == 150
+  expect balance.total(:beans).expired == 650
+  expect balance.stranded_powder() == 215
+}
+
+test "powder that's left at the end is stranded too" {
+  var plan = sample_plan()
+  plan.set_purchase(23, 100)
+  plan.set_sale(1, 23, 100)
+  expect Balance.of(plan).stranded_powder() == 255
+}
+
+test "a blank plan has nothing overdrawn" {
+  balance = Balance.of(Plan.blank(2027))
+  expect balance.first_overdrawn() is none and balance.beans_short() == 0
+}
+
+test "the largest plan at the worst yields doesn't overflow" {
+  var plan = Plan.blank(2027)
+  plan.terms.yields = Yields { ground: 1, butter: 1, powder: 99 }
+  while plan.can_add_year() { plan.add_year_after() }
+  for p in 0..max_products {
+    plan.add_product("Product {p}", Recipe { butter: 100 })
+    for m in 0..plan.purchases.size {
+      plan.set_purchase(m, max_entry)
+      plan.set_sale(p, m, max_entry)
+    }
+  }
+
+  expect Balance.of(plan).beans_short() == max_entry * (10_000 * 40 - 1) * 72
+}
