@@ -1,0 +1,59 @@
+// How numbers and months are written and read. Thousands are marked the Swiss way, as in 12’000.5,
+// which nobody can take for a decimal mark.
+import time { YearMonth }
+import ./rules/amounts { Kg, Percent }
+
+pub const month_names: List<Text> = [
+  "January", "February", "March", "April", "May", "June",
+  "July", "August", "September", "October", "November", "December",
+]
+
+pub fn short_name(month_of_year: Size) -> Text { month_names[month_of_year].first_bytes(3) }
+pub fn long_month(date: YearMonth) -> Text { "{month_names[date.month - 1]} {date.year}" }
+pub fn short_month(date: YearMonth) -> Text { "{short_name(date.month - 1)} {date.year}" }
+
+// Always has its decimal, so that a column of them lines up.
+pub fn figure(weight: Kg) -> Text {
+  "{(weight.units / 10).with_commas().replace(",", "’")}.{weight.units % 10}"
+}
+
+pub fn kg(weight: Kg) -> Text { "{without_zero(figure(weight))} kg" }
+pub fn percent(share: Percent) -> Text { "{without_zero("{share}")}%" }
+pub fn without_zero(number: Str) -> Text { number.strip_suffix(".0") else number }
+
+// Reads a number that has at most one decimal, as it's typed or pasted from a spreadsheet, and
+// returns it in tenths. Anything that would have to be rounded or guessed is refused.
+pub fn read_tenths(typed: Str) -> Int? {
+  var text: Text = typed.trim()
+  for mark in ["’", " ", "\u{a0}", "\u{202f}"] { text = text.replace(mark, "'") }
+  (whole, decimals) = split_decimals(text)
+  tenth = match decimals.bytes {
+    [] => 0
+    [digit] | [digit, '0'] => try digit.to_digit(10)
+    else => return none
+  }
+
+  if whole.is_empty() {
+    return if decimals.is_empty() { none } else { Int(tenth) }
+  }
+
+  try (try read_grouped(whole)).checked_mul(10)?.checked_add(tenth)
+}
+
+// A comma is a decimal mark unless three digits follow it.
+fn split_decimals(text: Str) -> (Str, Str) {
+  if text.cut('.') is (whole, some(decimals)) { return (whole, decimals) }
+  if text.cut(',') is (whole, some(decimals)) and decimals.size < 3 { return (whole, decimals) }
+  (text, "")
+}
+
+fn read_grouped(text: Str) -> Int? {
+  marked = text.replace(",", "'")
+  groups = marked.split('\'').list()
+  if groups.size > 1 {
+    is_grouped = 1 <= groups[0].size <= 3 and groups[1..].all(group => group.size == 3)
+    if not is_grouped or marked.starts_with("0") { return none }
+  }
+
+  marked.replace("'", "").parse_digits(10)
+}
