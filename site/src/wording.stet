@@ -12,10 +12,10 @@ pub fn short_name(month_of_year: Size) -> Text { month_names[month_of_year].firs
 pub fn long_month(date: YearMonth) -> Text { "{month_names[date.month - 1]} {date.year}" }
 pub fn short_month(date: YearMonth) -> Text { "{short_name(date.month - 1)} {date.year}" }
 
+pub fn thousands(number: Int) -> Text { number.with_commas().replace(",", "’") }
+
 // Always has its decimal, so that a column of them lines up.
-pub fn figure(weight: Kg) -> Text {
-  "{(weight.units / 10).with_commas().replace(",", "’")}.{weight.units % 10}"
-}
+pub fn figure(weight: Kg) -> Text { "{thousands(weight.units / 10)}.{weight.units % 10}" }
 
 pub fn kg(weight: Kg) -> Text { "{without_zero(figure(weight))} kg" }
 pub fn percent(share: Percent) -> Text { "{without_zero("{share}")}%" }

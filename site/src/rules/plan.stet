@@ -39,6 +39,17 @@ fn empty_months(count: Size) -> List<Entry> { List<Entry>.filled(count, 0) }
 
 pub fn Plan.years(self) -> List<Int> { List.filled_by(@purchases.size / 12, i => @first_year + i) }
 
+pub fn Plan.last_year(self) -> Int { @first_year + @purchases.size / 12 - 1 }
+
+// The number of a year's first month, if the plan covers that year.
+pub fn Plan.january_of(self, year: Int) -> Size? {
+  if @first_year <= year <= @last_year() { Size((year - @first_year) * 12) } else { none }
+}
+
+pub fn Plan.position_of(self, name: Str) -> Size? {
+  @products.find_where(product => product.name == name)
+}
+
 pub fn Plan.date_of(self, month: Size) -> YearMonth {
   YearMonth { year: @first_year + month / 12, month: month % 12 + 1 }
 }

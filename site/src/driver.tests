@@ -1,0 +1,28 @@
+// Steps that the page tests share.
+import json
+import test_tabs { BrowserTab, css, in_row, open_blank_tab }
+import ./rules/plan { Plan }
+import ./sample { sample_plan }
+
+pub fn open_plan(plan: Plan) -> BrowserTab {
+  tab = open_blank_tab()
+  tab.store(:local, "cocoa-plan", json.encode(plan))
+  tab.visit("/")
+  tab
+}
+
+pub fn open_sample() -> BrowserTab { open_plan(sample_plan()) }
+
+// A cell of a grid. The label is in column 0, so January is column 1.
+pub fn cell(label: Str, column: Int) -> Text { in_row(label, css("td:nth-child({column + 1})")) }
+
+pub fn type_in(tab: BrowserTab, label: Str, column: Int, text: Str) {
+  tab.double_click(cell(label, column))
+  tab.type(css("td input"), text)
+  tab.press("enter")
+}
+
+// All that a row shows after its label, with spaces between the cells.
+pub fn row(tab: BrowserTab, label: Str) -> Text {
+  tab.texts(in_row(label, css("td:not(:first-child)"))).join(" ")
+}

@@ -1,0 +1,53 @@
+// The monthly grid, in which purchases and planned sales are typed.
+import extra/data_table
+import extra/data_table/grid
+import ../store
+import ./plan_rows { PlanRow, enter, plan_rows }
+import ./year { Amount, month_in, year_columns }
+
+live rows = plan_rows(store.plan, store.balance, store.year)
+
+live columns =
+  year_columns(store.year, @rows.map(row => max(row.months.largest(), row.total.kg)).max() else 0)
+
+live table = data_table.table(@rows, row => row.id(), @columns, is_paged: false)
+
+live cursor = grid.cursor(
+  @table,
+  can_edit: (row, field) => row.is_typed() and month_in(field) is not none,
+  on.edit: store.change(
+    (edit plan) => for each in value { enter(edit plan, each.after, each.fields) }
+  ),
+)
+
+pub view PlanGrid() {
+  // An entry that was refused stays open, and mustn't follow into another year's cell.
+  task drop_refused_entry {
+    restart on store.year
+
+    if @cursor.editing is not none { @cursor.cancel() }
+  }
+
+  <grid.Grid table={@table} cursor={@cursor} label="Monthly plan" class="sheet plan pin-first">
+    view cell(row, field) { <PlanCell row={row} field={field}/> }
+  </grid.Grid>
+}
+
+view PlanCell(row: PlanRow, field: Str) {
+  if field == "label" {
+    <span class="line line-{row.line.name}">{row.label}</span>
+  } else if month_in(field) is some(month) {
+    <span class.overdrawn={is_overdrawn(row, month)}>
+      <Amount kg={row.months.weights()[month]}/>
+    </span>
+  } else {
+    <Amount kg={row.total.kg}/>
+  }
+}
+
+fn is_overdrawn(row: PlanRow, month_of_year: Size) -> Bool {
+  january = store.plan.january_of(row.year) else return false
+  product = store.plan.position_of(row.label) else return false
+  row.line is :sales
+    and store.balance.months[january + month_of_year].sales[product].overdrawn() > 0
+}

@@ -1,0 +1,85 @@
+import test_tabs { css, open_tab }
+import ../driver { cell, open_sample, row, type_in }
+
+with test_tabs
+
+test "the grid shows the plan, and what comes of it" {
+  tab = open_sample()
+  expect row(tab, "Beans bought") == "1’000.0 400.0 – – – – – – – – – 500.0 1’900.0"
+  expect row(tab, "White") == "– 100.0 – 200.0 100.0 – – – – – – – 400.0"
+  expect row(tab, "May carry the claim") == "200.0 100.0 420.0 400.0 – – – – – – – 100.0 1’220.0"
+  expect row(tab, "Overdrawn") == "– – – 50.0 100.0 – – – – – – – 150.0"
+  expect row(tab, "Beans to close the gap") == "– – – 50.0 100.0 – – – – – – – 150.0"
+  expect row(tab, "Bean credit left") == "800.0 1’100.0 400.0 – – – – – – – – 400.0 400.0"
+  expect row(tab, "Powder credit left") == "20.0 60.0 – – – – – – – – – 10.0 10.0"
+  expect tab.texts(css("td .overdrawn")) == ["200.0", "100.0"]
+}
+
+test "December's credit is there for the next year" {
+  tab = open_sample()
+  tab.click("2028")
+  expect row(tab, "May carry the claim") == "150.0 – – – – – – – – – – – 150.0"
+  type_in(tab, "Dark", 2, "300")
+  expect row(tab, "Overdrawn") == "– 50.0 – – – – – – – – – – 50.0"
+  tab.click("2027")
+  expect row(tab, "Dark") == "200.0 – 300.0 250.0 – – – – – – – 100.0 850.0"
+}
+
+test "a purchase is typed, cleared, and kept after a reload" {
+  tab = open_sample()
+  type_in(tab, "Beans bought", 4, "1'200,5")
+  tab.click(cell("Beans bought", 12))
+  tab.press("delete")
+  tab.reload()
+  expect row(tab, "Beans bought") == "1’000.0 400.0 – 1’200.5 – – – – – – – – 2’600.5"
+  expect row(tab, "Overdrawn") == "– – – – – – – – – – – 100.0 100.0"
+}
+
+test "a weight that can't be read changes nothing, and says why" {
+  tab = open_sample()
+  type_in(tab, "Dark", 1, each("-5", "1.25", "lots", "100000000.1"))
+  expect tab.has_text(css("main"), "must be kilograms from 0 to 100’000’000")
+  tab.press("escape")
+  expect row(tab, "Dark") == "200.0 – 300.0 250.0 – – – – – – – 100.0 850.0"
+}
+
+test "a result can't be typed over" {
+  tab = open_sample()
+  tab.double_click(each(cell("Overdrawn", 4), cell("Dark", 13), cell("Dark", 0)))
+  expect tab.count(css("td input")) == 0
+}
+
+test "a block is pasted from a spreadsheet" {
+  tab = open_sample()
+  tab.click(cell("Dark", 6))
+  tab.paste(css("[role=grid]"), "1,000\t2\n3\t4.5")
+  expect row(tab, "Dark") == "200.0 – 300.0 250.0 – 1’000.0 2.0 – – – – 100.0 1’852.0"
+  expect row(tab, "White") == "– 100.0 – 200.0 100.0 3.0 4.5 – – – – – 407.5"
+}
+
+test "an entry that's left half done goes to the year in which it was typed" {
+  tab = open_sample()
+  tab.double_click(cell("Drink", 1))
+  tab.type(css("td input"), "7")
+  tab.click("2028")
+  expect row(tab, "Drink") == "– – – – – – – – – – – – –"
+  tab.click("2027")
+  expect row(tab, "Drink") == "7.0 – 120.0 – – – – – – – – – 127.0"
+}
+
+test "a refused entry doesn't follow into another year" {
+  tab = open_sample()
+  type_in(tab, "Drink", 1, "7x")
+  tab.click("2028")
+  expect tab.count(css("td input")) == 0
+}
+
+test "two tabs keep each other's entries, even in one row" {
+  first = open_sample()
+  second = open_tab("/")
+  first.double_click(cell("Drink", 1))
+  first.type(css("td input"), "1")
+  type_in(second, "Drink", 2, "2")
+  first.press("enter")
+  expect row(second, "Drink") == "1.0 2.0 120.0 – – – – – – – – – 123.0"
+}

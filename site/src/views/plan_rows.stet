@@ -1,0 +1,54 @@
+// The rows of the monthly grid: what the team types, and then what comes of it.
+import fields
+import ../rules/amounts { Kg }
+import ../rules/balance { Balance }
+import ../rules/plan { Plan }
+import ./year { Figure, Year, month_in }
+
+pub type Line = bought | sales | claimed | overdrawn | top_up | beans_left | powder_left
+
+// A product's row has its name as the `label`.
+pub data PlanRow { line: Line, year: Int, label: Text, months: Year, total: Figure }
+pub PlanRow is fields.Fields
+
+pub fn PlanRow.id(self) -> Text { "{@line.name} {@label}" }
+pub fn PlanRow.is_typed(self) -> Bool { @line is :bought | :sales }
+
+pub fn plan_rows(plan: Plan, balance: Balance, year: Int) -> List<PlanRow> {
+  january = plan.january_of(year) else return []
+  months = balance.months[january..january + 12]
+
+  var rows: List<PlanRow> = [row(:bought, "Beans bought", year, m => plan.purchases[january + m])]
+  for product in plan.products {
+    rows.push(row(:sales, product.name, year, m => product.sales[january + m]))
+  }
+
+  rows + [
+    row(:claimed, "May carry the claim", year, m => months[m].claimed()),
+    row(:overdrawn, "Overdrawn", year, m => months[m].planned() - months[m].claimed()),
+    row(:top_up, "Beans to close the gap", year, m => balance.top_ups[january + m]),
+    row(:beans_left, "Bean credit left", year, m => months[m].beans.total.closing),
+    row(:powder_left, "Powder credit left", year, m => months[m].powder.total.closing),
+  ]
+}
+
+fn row(line: Line, label: Str, year: Int, weight_in: fn(Size) -> Kg) -> PlanRow {
+  months = Year.of(weight_in)
+
+  // What's left doesn't add up over a year, which ends with December's.
+  total = if line is :beans_left | :powder_left { weight_in(11) } else { months.weights().sum() }
+  PlanRow { line, year, label, months, total: Figure { kg: total } }
+}
+
+// Puts a row's edited cells in the plan, unless another tab has removed its year or its product.
+pub fn enter(edit plan: Plan, edited: PlanRow, changed_fields: [Text]) {
+  january = plan.january_of(edited.year) else return
+  for month in changed_fields.filter_map(field => month_in(field)) {
+    weight = edited.months.weights()[month]
+    if edited.line is :bought {
+      plan.set_purchase(january + month, weight)
+    } else if edited.line is :sales and plan.position_of(edited.label) is some(product) {
+      plan.set_sale(product, january + month, weight)
+    }
+  }
+}

@@ -1,0 +1,96 @@
+// The twelve months of one row of a grid. The grid finds its cells by their fields' names, so these
+// can't be a list.
+import extra/data_table { Column }
+import ../rules/amounts { Kg }
+import ../rules/plan { max_entry }
+import ../wording
+
+// A weight in a cell. It's copied as a plain number, and can be typed with its thousands marked.
+pub data Figure { kg: Kg }
+
+pub Figure is Shown, FromText {
+  misfit = "must be kilograms from 0 to 100’000’000, with one decimal at most"
+
+  fn text(self) -> Text { wording.without_zero("{@kg}") }
+
+  fn read(text: Str) -> Figure? {
+    kg = Kg.units(try wording.read_tenths(text))
+    if kg <= max_entry { Figure { kg } } else { none }
+  }
+}
+
+pub data Year {
+  jan: Figure?,
+  feb: Figure?,
+  mar: Figure?,
+  apr: Figure?,
+  may: Figure?,
+  jun: Figure?,
+  jul: Figure?,
+  aug: Figure?,
+  sep: Figure?,
+  oct: Figure?,
+  nov: Figure?,
+  dec: Figure?,
+}
+
+// A weight of 0 is an empty cell.
+pub fn Year.of(weight_in: fn(Size) -> Kg) -> Year {
+  all = List.filled_by(12, month => cell_for(weight_in(month)))
+  Year {
+    jan: all[0],
+    feb: all[1],
+    mar: all[2],
+    apr: all[3],
+    may: all[4],
+    jun: all[5],
+    jul: all[6],
+    aug: all[7],
+    sep: all[8],
+    oct: all[9],
+    nov: all[10],
+    dec: all[11],
+  }
+}
+
+fn cell_for(kg: Kg) -> Figure? {
+  if kg == 0 { none } else { Figure { kg } }
+}
+
+pub fn Year.weights(self) -> List<Kg> {
+  cells = [@jan, @feb, @mar, @apr, @may, @jun, @jul, @aug, @sep, @oct, @nov, @dec]
+  cells.map(cell => cell?.kg else 0)
+}
+
+pub fn Year.largest(self) -> Kg { @weights().max() else 0 }
+
+fn field_of(month: Size) -> Text { "months.{wording.short_name(month).lower_ascii()}" }
+
+// Which month of the year a column is for, counting from 0.
+pub fn month_in(field: Str) -> Size? {
+  List.filled_by(12, field_of).find_where(each => each == field)
+}
+
+// The columns for rows that have a `label`, a Year called `months`, and a `total`. They're wide
+// enough for the `largest` weight, since a number that's cut off would be misread.
+pub fn year_columns(year: Int, largest: Kg) -> List<Column> {
+  width = max(wording.figure(largest).replace("’", "'").size * 8 + 6, 72)
+  [data_table.column("label", "Kilograms", sortable: false, width: 176)]
+    + List.filled_by(12, month => figures(field_of(month), wording.short_name(month), width))
+    + [figures("total", "{year}", width)]
+}
+
+fn figures(field: Str, label: Str, width: Int) -> Column {
+  data_table.column(field, label, sortable: false, width: width, numeric: true)
+}
+
+// A cell's weight, with a quiet decimal.
+pub view Amount(kg: Kg) {
+  (whole, tenth) = (wording.thousands(kg.units / 10), kg.units % 10)
+
+  if kg == 0 {
+    <span class="faint">"–"</span>
+  } else {
+    <span>{whole}<span class.faint={tenth == 0}>".{tenth}"</span></span>
+  }
+}
