@@ -34,6 +34,15 @@ html, body { background: var(--paper) }
 
   h1 { display: flex; align-items: center; gap: 0.6rem; margin: 0 auto 0 0; font-size: 1.35rem }
   h1 svg { color: #e8b95a }
+  > button { color: inherit }
+  > button:hover:enabled, > button[aria-expanded="true"] { background: #ffffff22 }
+}
+
+.panel {
+  padding: 0.85rem 1.1rem;
+  border: 1px solid var(--border);
+  border-radius: 0.75rem;
+  background: var(--panel);
 }
 
 .faint { color: var(--muted-foreground); opacity: 0.75 }

@@ -1,15 +1,39 @@
-import icons { Icon }
+import widgets/shortcuts { Command }
+import widgets/toasts
+import widgets/tooltips
+import ./store
+import ./views/masthead { Masthead }
 import ./views/plan_grid { PlanGrid }
+import ./views/verdict { Verdict }
 import ./views/year_picker { YearPicker }
 
+type Shortcut = undo | redo
+
+const commands: List<Command<Shortcut>> = [
+  Command { id: :undo, label: "Undo", keys: "mod+z" },
+  Command { id: :redo, label: "Redo", keys: "mod+shift+z" },
+  Command { id: :redo, label: "Redo", keys: "mod+y" },
+]
+
+var listener = shortcuts.Listener()
+
+fn press(key: KeyEvent) {
+  shortcut = @listener.press(key, commands) else return
+  match shortcut {
+    :undo => store.step_back()
+    :redo => store.step_forward()
+  }
+}
+
 view Page() {
-  <div class="page">
-    <header class="masthead">
-      <h1><Icon name={icons.bean}/>"Certified Cocoa Balance"</h1>
-    </header>
+  <div class="page" on.keydown={press(event)}>
+    <Masthead/>
     <main>
+      <Verdict/>
       <YearPicker/>
       <PlanGrid/>
     </main>
+    <toasts.ToastList/>
+    <tooltips.Tooltips/>
   </div>
 }

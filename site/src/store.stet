@@ -1,13 +1,19 @@
 // The plan, which is saved in the browser, and its balance.
 import storage
+import extra/undo
 import ./example { example_plan }
 import ./rules/balance { Balance }
 import ./rules/plan { Plan }
 
-live saved = storage.slot("cocoa-plan", example_plan())
+var history = undo.History<Plan>.new(max_steps: 200)
+
+// Another tab's change ends the history here, or Undo would erase that tab's work.
+live saved = storage.slot("cocoa-plan", example_plan(), on.outside_change: @history.clear())
 
 pub live plan = @saved.value
 pub live balance = Balance.of(@plan)
+pub live can_undo = @history.can_undo()
+pub live can_redo = @history.can_redo()
 
 var chosen_year = 0
 
@@ -20,5 +26,17 @@ pub fn show_year(wanted: Int) { @chosen_year = wanted }
 pub fn change(make_change: fn(edit Plan)) {
   var changed = copy @plan
   make_change(edit changed)
-  if changed != @plan { @saved.set(changed) }
+  if changed == @plan { return }
+  @history.record(copy @plan)
+  @saved.set(changed)
+}
+
+pub fn step_back() {
+  var earlier = copy @plan
+  if @history.undo(edit earlier) { @saved.set(earlier) }
+}
+
+pub fn step_forward() {
+  var later = copy @plan
+  if @history.redo(edit later) { @saved.set(later) }
 }

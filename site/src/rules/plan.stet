@@ -1,7 +1,7 @@
 // All that the team enters. A plan covers whole calendar years, and its months count from 0.
 import json { Json }
 import time { YearMonth }
-import ./amounts { Kg }
+import ./amounts { Kg, Weight }
 import ./month { Period, Terms }
 import ./processing { Yields }
 import ./sales { Order, Recipe }
@@ -76,6 +76,26 @@ pub fn Plan.periods(self) -> List<Period> {
 }
 
 pub fn Plan.set_purchase(edit self, month: Size, beans: Entry) { @purchases[month] = beans }
+
+// Returns false, and changes nothing, if that would take a month's purchase over the limit.
+pub fn Plan.buy_more(edit self, extras: [Weight]) -> Bool {
+  require extras.size == @purchases.size
+  claim result == every m, bought in old @purchases { bought + extras[m] <= max_entry }
+  claim every m, bought in @purchases {
+    bought == (old @purchases)[m] + if result { extras[m] } else { 0 }
+  }
+
+  claim @purchases.size == extras.size
+    and identical(@products, old @products)
+    and @terms == old @terms
+
+  for m, extra in extras {
+    if extra > max_entry - @purchases[m] { return false }
+  }
+
+  for m, extra in extras { @purchases[m] += extra }
+  true
+}
 
 pub fn Plan.set_sale(edit self, product: Size, month: Size, planned: Entry) {
   @products[product].sales[month] = planned
