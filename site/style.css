@@ -14,6 +14,7 @@
   --ground: light-dark(#5e321c, #b07c5a);
   --butter: light-dark(#dcb032, #e8c65a);
   --powder: light-dark(#96647c, #c491a9);
+  --lost: light-dark(#a3968a, #857769);
   --covered: light-dark(#3f7550, #84bd94);
   --overdrawn: light-dark(#b9261c, #ff8d80);
   --overdrawn-tint: light-dark(#fde5df, #48201b);
@@ -43,7 +44,11 @@ html, body { background: var(--paper) }
   border: 1px solid var(--border);
   border-radius: 0.75rem;
   background: var(--panel);
+
+  h2 { margin: 0; font-size: 1.05rem }
 }
+
+.charts { display: grid; grid-template-columns: repeat(auto-fit, minmax(min(30rem, 100%), 1fr)); gap: 1rem }
 
 .faint { color: var(--muted-foreground); opacity: 0.75 }
 
@@ -55,6 +60,9 @@ html, body { background: var(--paper) }
   font-variant-numeric: tabular-nums;
 
   table { font-size: inherit }
+
+  /* The table would give all its spare width to the last column. */
+  :is(col, th):not(:first-child) { width: auto !important }
   td, th { height: 2rem; padding-block: 0; padding-inline: 0.55rem }
   td:last-child { font-weight: 600 }
   td:has(.overdrawn) { background: var(--overdrawn-tint); color: var(--overdrawn); font-weight: 600 }

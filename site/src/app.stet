@@ -4,6 +4,7 @@ import widgets/tooltips
 import ./store
 import ./views/masthead { Masthead }
 import ./views/plan_grid { PlanGrid }
+import ./views/timeline { Timeline }
 import ./views/verdict { Verdict }
 import ./views/year_picker { YearPicker }
 
@@ -30,6 +31,7 @@ view Page() {
     <Masthead/>
     <main>
       <Verdict/>
+      <div class="charts"><Timeline on.pick={plan_grid.go_to(value)}/></div>
       <YearPicker/>
       <PlanGrid/>
     </main>

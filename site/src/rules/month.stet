@@ -126,5 +126,6 @@ pub fn Month.next(self, period: Period, terms: Terms) -> Month {
 
 pub fn Month.planned(self) -> Kg { @sales.sum(sale => sale.order.planned) }
 pub fn Month.claimed(self) -> Kg { @sales.sum(sale => sale.claimed) }
+pub fn Month.overdrawn(self) -> Kg { @planned() - @claimed() }
 
 pub fn Month.is_overdrawn(self) -> Bool { @sales.any(sale => sale.claimed < sale.order.planned) }

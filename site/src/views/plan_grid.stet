@@ -1,5 +1,6 @@
 // The monthly grid, in which purchases and planned sales are typed.
 import extra/data_table
+import extra/data_table/cells { Cell }
 import extra/data_table/grid
 import ../store
 import ./plan_rows { PlanRow, enter, plan_rows }
@@ -19,6 +20,16 @@ live cursor = grid.cursor(
     (edit plan) => for each in value { enter(edit plan, each.after, each.fields) }
   ),
 )
+
+// Puts the cursor on a product's sale in one of the plan's months, or else on that month's purchase.
+pub action go_to(month: Size, product: Size? = none) {
+  restart if running
+
+  store.show_year(store.plan.date_of(month).year)
+  await next_draw()
+  Window.focus(@cursor.id)
+  @cursor.go_to(Cell { line: product.map(position => position + 1) else 0, column: month % 12 + 1 })
+}
 
 pub view PlanGrid() {
   // An entry that was refused stays open, and mustn't follow into another year's cell.

@@ -25,7 +25,7 @@ pub fn plan_rows(plan: Plan, balance: Balance, year: Int) -> List<PlanRow> {
 
   rows + [
     row(:claimed, "May carry the claim", year, m => months[m].claimed()),
-    row(:overdrawn, "Overdrawn", year, m => months[m].planned() - months[m].claimed()),
+    row(:overdrawn, "Overdrawn", year, m => months[m].overdrawn()),
     row(:top_up, "Beans to close the gap", year, m => balance.top_ups[january + m]),
     row(:beans_left, "Bean credit left", year, m => months[m].beans.total.closing),
     row(:powder_left, "Powder credit left", year, m => months[m].powder.total.closing),
