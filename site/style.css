@@ -61,6 +61,9 @@ html, body { background: var(--paper) }
 
   table { font-size: inherit }
 
+  /* A click focuses the table, which would scroll all of it into view from under the pointer. */
+  &, table { scroll-margin-block: -100vh }
+
   /* The table would give all its spare width to the last column. */
   :is(col, th):not(:first-child) { width: auto !important }
   td, th { height: 2rem; padding-block: 0; padding-inline: 0.55rem }

@@ -2,6 +2,7 @@ import widgets/shortcuts { Command }
 import widgets/toasts
 import widgets/tooltips
 import ./store
+import ./views/flow { Flow }
 import ./views/masthead { Masthead }
 import ./views/plan_grid { PlanGrid }
 import ./views/timeline { Timeline }
@@ -31,7 +32,7 @@ view Page() {
     <Masthead/>
     <main>
       <Verdict/>
-      <div class="charts"><Timeline on.pick={plan_grid.go_to(value)}/></div>
+      <div class="charts"><Timeline on.pick={plan_grid.go_to(value)}/><Flow/></div>
       <YearPicker/>
       <PlanGrid/>
     </main>

@@ -31,7 +31,7 @@ pub type Plan {
 pub Plan is Json
 
 pub fn Plan.blank(year: Year) -> Plan {
-  terms = Terms { yields: Yields { ground: 82, butter: 47, powder: 53 }, life: 12 }
+  terms = Terms { yields: Yields { ground: 82, butter: 46, powder: 53 }, life: 12 }
   Plan { first_year: year, purchases: empty_months(12), products: [], terms }
 }
 

@@ -21,7 +21,8 @@ live cursor = grid.cursor(
   ),
 )
 
-// Puts the cursor on a product's sale in one of the plan's months, or else on that month's purchase.
+// Puts the cursor on a product's sale in one of the plan's months, or else on that month's
+// purchase.
 pub action go_to(month: Size, product: Size? = none) {
   restart if running
 

@@ -83,3 +83,11 @@ test "two tabs keep each other's entries, even in one row" {
   first.press("enter")
   expect row(second, "Drink") == "1.0 2.0 120.0 – – – – – – – – – 123.0"
 }
+
+test "a click doesn't move a grid that's partly off the screen" {
+  tab = open_sample()
+  tab.resize(1280, 720)
+  before = tab.bounding_box(cell("Dark", 2))
+  tab.click(cell("Dark", 2))
+  expect tab.bounding_box(cell("Dark", 2)) == before
+}
