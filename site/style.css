@@ -50,6 +50,20 @@ html, body { background: var(--paper) }
 
 .charts { display: grid; grid-template-columns: repeat(auto-fit, minmax(min(30rem, 100%), 1fr)); gap: 1rem }
 
+.workbench {
+  min-height: 30rem;
+  padding-top: 0.4rem;
+
+  > header { display: flex; flex-wrap: wrap; align-items: center; justify-content: space-between; gap: 0.5rem 1rem }
+  [role="tablist"] { flex: 1 1 auto }
+  [role="tabpanel"] { margin: 0; padding: 0.5rem 0 0 }
+}
+
+.sides { display: flex; flex-wrap: wrap; gap: 1.5rem 3rem; padding-top: 0.6rem }
+.sides > * { display: grid; grid-template-columns: minmax(0, 1fr); align-content: start; gap: 0.6rem; flex: 1 1 17rem; min-width: 0 }
+.sides > :first-child { flex: 3 1 40rem }
+
+.hint { margin: 0; color: var(--muted-foreground); font-size: 0.85rem }
 .faint { color: var(--muted-foreground); opacity: 0.75 }
 
 /* The grids. A row's or a cell's look comes from a class on what's inside it. */
@@ -77,3 +91,6 @@ html, body { background: var(--paper) }
   tr:has(.line-claimed) { color: var(--covered) }
   tr:has(.line-overdrawn) { color: var(--overdrawn) }
 }
+
+.recipes td:has(.result) { background: var(--tint); font-weight: normal }
+.remove > span { max-width: 14rem; overflow: hidden; text-overflow: ellipsis }

@@ -1,10 +1,12 @@
 import widgets/shortcuts { Command }
+import widgets/tabs
 import widgets/toasts
 import widgets/tooltips
-import ./store
+import ./store { Section }
 import ./views/flow { Flow }
 import ./views/masthead { Masthead }
 import ./views/plan_grid { PlanGrid }
+import ./views/recipes { Recipes }
 import ./views/timeline { Timeline }
 import ./views/verdict { Verdict }
 import ./views/year_picker { YearPicker }
@@ -33,10 +35,32 @@ view Page() {
     <main>
       <Verdict/>
       <div class="charts"><Timeline on.pick={plan_grid.go_to(value)}/><Flow/></div>
-      <YearPicker/>
-      <PlanGrid/>
+      <Workbench/>
     </main>
     <toasts.ToastList/>
     <tooltips.Tooltips/>
+  </div>
+}
+
+view Workbench() {
+  <div class="panel workbench">
+    <header>
+      <tabs.Tabs
+        id="sections"
+        aria-label="Sections"
+        items={Section.all}
+        selected={store.section}
+        on.select={store.show(value)}
+      >
+        view label(section) { {section.label} }
+      </tabs.Tabs>
+      if store.section is :plan { <YearPicker/> }
+    </header>
+    <tabs.Panel id="sections">
+      match store.section {
+        :plan => <PlanGrid/>
+        :recipes => <div class="sides"><Recipes/></div>
+      }
+    </tabs.Panel>
   </div>
 }

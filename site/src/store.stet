@@ -1,4 +1,4 @@
-// The plan, which is saved in the browser, and its balance.
+// The plan, which is saved in the browser, its balance, and which part of it is on show.
 import storage
 import extra/undo
 import ./example { example_plan }
@@ -15,15 +15,22 @@ pub live balance = Balance.of(@plan)
 pub live can_undo = @history.can_undo()
 pub live can_redo = @history.can_redo()
 
+pub table Section | label: Str {
+  plan            | "Monthly plan"
+  recipes         | "Recipes and yields"
+}
+
+pub var section = Section.plan
 var chosen_year = 0
 
 // The year that the grids show. The one that was chosen may have left the plan since.
 pub live year = @chosen_year.clamp(@plan.first_year, @plan.last_year())
 
+pub fn show(wanted: Section) { @section = wanted }
 pub fn show_year(wanted: Int) { @chosen_year = wanted }
 
-// Every change to the plan goes through here.
-pub fn change(make_change: fn(edit Plan)) {
+// Every change to the plan goes through here. One that fails leaves the plan as it was.
+pub fn change<E>(make_change: fn(edit Plan) fails E) fails E {
   var changed = copy @plan
   make_change(edit changed)
   if changed == @plan { return }

@@ -40,6 +40,11 @@ pub fn read_tenths(typed: Str) -> Int? {
   try (try read_grouped(whole)).checked_mul(10)?.checked_add(tenth)
 }
 
+// The sign after a percentage is optional.
+pub fn read_percent(typed: Str) -> Percent? {
+  Percent.units(try read_tenths(typed.trim().strip_suffix("%") else typed))
+}
+
 // A comma is a decimal mark unless three digits follow it.
 fn split_decimals(text: Str) -> (Str, Str) {
   if text.cut('.') is (whole, some(decimals)) { return (whole, decimals) }

@@ -13,7 +13,7 @@ pub const max_products = 40
 
 pub type Entry = Kg where 0 <= it <= max_entry
 pub type Year = Int where 2000 <= it <= 2200
-pub type Name = Text where not it.is_blank() and it.size <= 120, "must be 1 to 120 characters"
+pub type Name = Text where not it.is_blank() and it.size <= 120, "can't be blank or very long"
 
 pub data Product { name: Name, recipe: Recipe, sales: List<Entry> }
 
@@ -27,6 +27,11 @@ pub type Plan {
   claim 12 <= @purchases.size <= 12 * max_years and @purchases.size % 12 == 0
   claim @products.size <= max_products
   claim every product in @products { product.sales.size == @purchases.size }
+  // A product is known by its name.
+  // allow(slow-guard): the claim above limits the number of products.
+  claim every later in 0..@products.size {
+    every earlier in 0..later { @products[earlier].name != @products[later].name }
+  }
 
 pub Plan is Json
 
@@ -101,10 +106,33 @@ pub fn Plan.set_sale(edit self, product: Size, month: Size, planned: Entry) {
   @products[product].sales[month] = planned
 }
 
+pub fn Plan.can_add_product(self) -> Bool { @products.size < max_products }
+
 pub fn Plan.add_product(edit self, name: Name, recipe: Recipe) {
-  require @products.size < max_products
+  require @can_add_product() and @position_of(name) is none
 
   @products.push(Product { name, recipe, sales: empty_months(@purchases.size) })
+}
+
+// Returns false, and changes nothing, if another product has that name.
+pub fn Plan.rename_product(edit self, product: Size, name: Name) -> Bool {
+  if @position_of(name) is some(holder) { return holder == product }
+  @products[product].name = name
+  true
+}
+
+pub fn Plan.set_recipe(edit self, product: Size, recipe: Recipe) {
+  @products[product].recipe = recipe
+}
+
+pub fn Plan.swap_products(edit self, a: Size, b: Size) { @products.swap(a, b) }
+pub fn Plan.remove_product(edit self, product: Size) { _ = @products.remove(product) }
+
+// A name for a product that's about to be added.
+pub fn Plan.unused_name(self) -> Name {
+  var number = @products.size + 1
+  while @position_of("Product {number}") is not none { number += 1 }
+  "Product {number}"
 }
 
 pub fn Plan.can_add_year(self) -> Bool { @purchases.size < 12 * max_years }

@@ -26,6 +26,7 @@ live cursor = grid.cursor(
 pub action go_to(month: Size, product: Size? = none) {
   restart if running
 
+  store.show(:plan)
   store.show_year(store.plan.date_of(month).year)
   await next_draw()
   Window.focus(@cursor.id)

@@ -1,0 +1,128 @@
+// The products, their recipes, and the order in which they're served.
+import icons { Icon }
+import extra/data_table { Column }
+import extra/data_table/cells { Cell }
+import extra/data_table/grid
+import widgets/toasts
+import ../rules/amounts { Share }
+import ../rules/sales { Recipe }
+import ../store
+import ../wording { percent }
+import ./recipe_rows { RecipeRow, enter }
+import ./year { Amount }
+
+live columns = [
+  data_table.column("name", "Product", sortable: false, width: 176),
+  number_column("ground", "Ground cocoa", 104),
+  number_column("butter", "Cocoa butter", 104),
+  number_column("powder", "Cocoa powder", 104),
+  number_column("beans", "Beans per 100 kg", 128),
+  number_column("spare_powder", "Powder to spare", 128),
+]
+
+fn number_column(field: Str, label: Str, width: Int) -> Column {
+  data_table.column(field, label, sortable: false, width: width, numeric: true)
+}
+
+live rows = store.plan.products.map(product => RecipeRow.of(product, store.plan.terms.yields))
+live table = data_table.table(@rows, row => row.name, @columns, is_paged: false)
+
+live cursor = grid.cursor(
+  @table,
+  can_edit: (_, field) => field is not "beans" | "spare_powder",
+  on.edit: save(value),
+)
+
+fn save(edits: [grid.Edit<RecipeRow>]) {
+  store.change(
+    (edit plan) => for each in edits { enter(edit plan, each.before, each.after) }
+  ) catch taken {
+    toasts.show(
+      "There's already a product called {taken.name}, so nothing was changed.",
+      kind: :error,
+    )
+  }
+}
+
+// Adds a plain dark chocolate, and opens its name to be typed over.
+pub action add_product() {
+  skip if running
+
+  store.change((edit plan) => plan.add_product(plan.unused_name(), Recipe {
+    ground: 60,
+    butter: 10,
+  }))
+
+  store.show(:recipes)
+  await next_draw()
+  @cursor.go_to(Cell { line: @rows.size - 1, column: 0 })
+  _ = @cursor.begin()
+}
+
+fn remove(product: Size) {
+  name = copy store.plan.products[product].name
+  store.change((edit plan) => plan.remove_product(product))
+  toasts.show("Removed {name} and its sales. Undo brings them back.")
+}
+
+pub view Recipes() {
+  <section aria-label="Recipes">
+    <h2>"Recipes"</h2>
+    <p class="hint">
+      "Type each ingredient's share of the product's weight. When credit is short, the products at the top are served first."
+    </p>
+    <Buttons/>
+    <grid.Grid
+      table={@table}
+      cursor={@cursor}
+      label="Recipes by product"
+      empty="There are no products yet."
+      class="sheet recipes pin-first"
+    >
+      view cell(row, field) { <RecipeCell row={row} field={field}/> }
+    </grid.Grid>
+  </section>
+}
+
+view Buttons() {
+  <div class="row">
+    <button class="small" disabled={not store.plan.can_add_product()} on.click={add_product()}>
+      <Icon name={icons.plus}/>"Add a product"
+    </button>
+    if @cursor.cell is some(current) and @rows.get(current.line) is some(row) {
+      at = current.line
+      <button
+        class="small ghost end"
+        disabled={at == 0}
+        on.click={store.change((edit plan) => plan.swap_products(at, at - 1))}
+      >
+        <Icon name={icons.arrow_up}/>"Move up"
+      </button>
+      <button
+        class="small ghost"
+        disabled={at == @rows.size - 1}
+        on.click={store.change((edit plan) => plan.swap_products(at, at + 1))}
+      >
+        <Icon name={icons.arrow_down}/>"Move down"
+      </button>
+      <button class="small ghost remove" on.click={remove(at)}>
+        <Icon name={icons.trash_2}/><span>"Remove {row.name}"</span>
+      </button>
+    }
+  </div>
+}
+
+view RecipeCell(row: RecipeRow, field: Str) {
+  match field {
+    "name" => "{row.name}"
+    "ground" => <Ingredient share={row.recipe().ground}/>
+    "butter" => <Ingredient share={row.recipe().butter}/>
+    "powder" => <Ingredient share={row.recipe().powder}/>
+    "beans" => <span class="result"><Amount kg={row.beans}/></span>
+    else => <span class="result"><Amount kg={row.spare_powder}/></span>
+  }
+}
+
+view Ingredient(share: Share) {
+  if share == 0 { <span class="faint">"–"</span> } else { {percent(share)} }
+}

@@ -1,0 +1,81 @@
+import test_tabs { BrowserTab, css }
+import ../driver { cell, open_plan, open_sample, row, type_in }
+import ../rules/plan { Plan }
+
+with test_tabs
+
+fn open_recipes() -> BrowserTab {
+  tab = open_sample()
+  tab.click("Recipes and yields")
+  tab
+}
+
+fn names(tab: BrowserTab) -> List<Text> { tab.texts(css(".recipes td:first-child")) }
+
+test "each recipe shows the beans that it takes and the powder that it leaves" {
+  tab = open_recipes()
+  expect row(tab, "Dark") == "60% 8% – 100.0 10.0"
+  expect row(tab, "White") == "– 32% – 100.0 40.0"
+  expect row(tab, "Drink") == "– – 25% 62.5 –"
+}
+
+test "a changed recipe changes the balance" {
+  tab = open_recipes()
+
+  // White now takes half the beans, so April has 50 kg to spare and May is 50 kg short.
+  type_in(tab, "White", 2, "16%")
+  expect tab.texts(css("#first-overdrawn .answer, #gap .answer")) == ["May 2027", "50 kg"]
+}
+
+test "a recipe with no cocoa, or more than 100%, is refused" {
+  tab = open_recipes()
+  type_in(tab, "White", 2, "0")
+  expect tab.has_text(css("main"), "A recipe needs some cocoa, and at most 100% in all.")
+  tab.press("escape")
+  type_in(tab, "White", 1, "68.1")
+  expect tab.has_text(css("main"), "A recipe needs some cocoa, and at most 100% in all.")
+  tab.press("escape")
+  expect row(tab, "White") == "– 32% – 100.0 40.0"
+}
+
+test "a renamed product keeps its sales, and can't take another's name" {
+  tab = open_recipes()
+  type_in(tab, "White", 0, " Dark ")
+  expect tab.is_visible("There's already a product called Dark, so nothing was changed.")
+  type_in(tab, "White", 0, "Ivory")
+  tab.click("Monthly plan")
+  expect row(tab, "Ivory") == "– 100.0 – 200.0 100.0 – – – – – – – 400.0"
+}
+
+test "the product that's moved up is served first" {
+  tab = open_recipes()
+  tab.click(cell("Drink", 0))
+  tab.click("Move up")
+  tab.click("Move up")
+  expect names(tab) == ["Drink", "Dark", "White"] and tab.is_disabled("Move up")
+  tab.click(cell("Dark", 0))
+  tab.click("Move down")
+  tab.click("Monthly plan")
+  expect tab.texts(css("td .overdrawn")) == ["100.0", "250.0"]
+}
+
+test "a removed product takes its sales with it, until that's undone" {
+  tab = open_recipes()
+  tab.click(cell("White", 0))
+  tab.click("Remove White")
+  expect names(tab) == ["Dark", "Drink"] and tab.texts(css("#claimed .answer")) == ["970 kg"]
+  tab.click("Undo")
+  expect names(tab) == ["Dark", "White", "Drink"]
+    and tab.texts(css("#claimed .answer")) == ["1’370 kg"]
+}
+
+test "a new product's name is ready to be typed" {
+  tab = open_plan(Plan.blank(2027))
+  tab.click("Recipes and yields")
+  tab.click("Add a product")
+  expect tab.is_focused(css("td input"))
+  tab.type(css("td input"), "Product 2")
+  tab.click("Add a product")
+  tab.press("enter")
+  expect names(tab) == ["Product 2", "Product 3"]
+}
