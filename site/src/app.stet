@@ -7,6 +7,7 @@ import ./views/flow { Flow }
 import ./views/masthead { Masthead }
 import ./views/plan_grid { PlanGrid }
 import ./views/recipes { Recipes }
+import ./views/terms_form { TermsForm }
 import ./views/timeline { Timeline }
 import ./views/verdict { Verdict }
 import ./views/year_picker { YearPicker }
@@ -59,7 +60,7 @@ view Workbench() {
     <tabs.Panel id="sections">
       match store.section {
         :plan => <PlanGrid/>
-        :recipes => <div class="sides"><Recipes/></div>
+        :recipes => <div class="sides"><Recipes/><TermsForm/></div>
       }
     </tabs.Panel>
   </div>

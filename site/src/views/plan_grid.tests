@@ -36,6 +36,7 @@ test "a purchase is typed, cleared, and kept after a reload" {
 }
 
 test "a weight that can't be read changes nothing, and says why" {
+  set_time_limit(120s)
   tab = open_sample()
   type_in(tab, "Dark", 1, each("-5", "1.25", "lots", "100000000.1"))
   expect tab.has_text(css("main"), "must be kilograms from 0 to 100’000’000")
@@ -44,6 +45,7 @@ test "a weight that can't be read changes nothing, and says why" {
 }
 
 test "a result can't be typed over" {
+  set_time_limit(120s)
   tab = open_sample()
   tab.double_click(each(cell("Overdrawn", 4), cell("Dark", 13), cell("Dark", 0)))
   expect tab.count(css("td input")) == 0

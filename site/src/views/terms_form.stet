@@ -1,0 +1,63 @@
+// The processing yields, and how long credits last.
+import ../store
+import ../wording { long_month, percent }
+import ./terms_draft { Draft }
+
+pub view TermsForm() {
+  live terms = store.plan.terms
+  var draft = Draft.of(store.plan.terms)
+  var mistake: Text? = none
+
+  // Undo, an opened file or another tab may change the terms too.
+  task follow_plan {
+    restart on @terms
+
+    @draft = Draft.of(@terms)
+    @mistake = none
+  }
+
+  fn apply() {
+    typed = @draft.read() catch e {
+      @mistake = e.message
+      return
+    }
+
+    @mistake = none
+    store.change((edit plan) => plan.terms = typed)
+  }
+
+  <section class="terms" aria-label="Yields and expiry">
+    <h2>"Yields and expiry"</h2>
+    <Field
+      label="Ground cocoa from roasted beans"
+      unit="%"
+      text={edit @draft.ground}
+      on.change={apply()}
+    />
+    <Field label="Butter from pressing" unit="%" text={edit @draft.butter} on.change={apply()}/>
+    <Field label="Powder from pressing" unit="%" text={edit @draft.powder} on.change={apply()}/>
+    <Field label="Credits last for" unit="months" text={edit @draft.life} on.change={apply()}/>
+    if @mistake is some(message) {
+      <p class="alert danger" role="alert">
+        "{message} Until that's put right, the balance uses {percent(@terms.yields.ground)}, "
+        "{percent(@terms.yields.butter)}, {percent(@terms.yields.powder)} and "
+        "{@terms.life.with_noun("month", "months")}."
+      </p>
+    }
+    <p class="hint">
+      "Beans bought in {long_month(store.plan.date_of(0))} count until the end of "
+      <b>{long_month(store.plan.date_of(store.plan.last_month_of(0)))}</b>
+      ". Roasting and pressing don't restart the clock."
+    </p>
+  </section>
+}
+
+view Field(label: Str, unit: Str, edit text: Text, on.change) {
+  <label>
+    <span>{label}</span>
+    <span class="input">
+      <input inputmode="decimal" aria-label={label} value={edit @text} on.change={on.change()}/>
+      <span>{unit}</span>
+    </span>
+  </label>
+}

@@ -1,0 +1,57 @@
+import test_tabs { BrowserTab, css }
+import ../driver { open_sample, row }
+
+with test_tabs
+
+fn open_terms() -> BrowserTab {
+  tab = open_sample()
+  tab.click("Recipes and yields")
+  tab
+}
+
+fn enter(tab: BrowserTab, field: Str, text: Str) {
+  tab.type(field, text)
+  tab.press("enter")
+}
+
+test "a longer life covers April and May" {
+  tab = open_terms()
+  expect tab.texts(css(".terms b")) == ["March 2027"]
+  enter(tab, "Credits last for", "4")
+  expect tab.texts(css(".terms b")) == ["April 2027"]
+  expect tab.texts(css("#first-overdrawn .answer")) == ["None"]
+  tab.click("Undo")
+  expect tab.value("Credits last for") == "3"
+}
+
+test "a lower roasting yield takes more beans" {
+  tab = open_terms()
+  enter(tab, "Ground cocoa from roasted beans", "62,5 %")
+  expect row(tab, "Dark") == "60% 8% – 128.0 10.0"
+}
+
+test "butter can be raised before powder is lowered" {
+  tab = open_terms()
+  enter(tab, "Butter from pressing", "64")
+  expect tab.texts(css(".terms .alert")) == [
+    "Butter and powder add up to 114% of what's pressed. Until that's put right, the balance uses 80%, 40%, 50% and 3 months.",
+  ]
+  expect row(tab, "White") == "– 32% – 100.0 40.0"
+  enter(tab, "Powder from pressing", "30")
+  expect tab.count(css(".terms .alert")) == 0
+  expect row(tab, "White") == "– 32% – 62.5 15.0"
+}
+
+test "a field that makes no sense changes nothing" {
+  set_time_limit(120s)
+  tab = open_terms()
+  enter(tab, each("Credits last for", "Powder from pressing"), each("", "0", "121"))
+  expect tab.has_text(css(".terms .alert"), "must") and tab.is_disabled("Undo")
+}
+
+test "an entry is kept when its section is left" {
+  tab = open_terms()
+  tab.type("Credits last for", "4")
+  tab.click("Monthly plan")
+  expect row(tab, "Overdrawn") == "– – – – – – – – – – – – –"
+}
