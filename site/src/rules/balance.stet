@@ -36,6 +36,13 @@ pub fn Balance.first_overdrawn(self) -> Size? {
 // A credit's movement over the whole plan.
 pub fn Balance.total(self, credit: Credit) -> Movement { total_over(@months, credit) }
 
+// What becomes of the credit from one month's purchase, over the rest of the plan.
+pub fn Balance.fate_of(self, bought_in: Size, credit: Credit) -> Movement {
+  var fate = @months[bought_in].account(credit).lots[bought_in]
+  for month in @months[bought_in + 1..] { fate = fate.then(month.account(credit).lots[bought_in]) }
+  fate
+}
+
 // The powder that pressing makes and no planned sale uses. It expires, or is left at the end.
 pub fn Balance.stranded_powder(self) -> Kg {
   powder = @total(:powder)

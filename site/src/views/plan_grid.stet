@@ -3,6 +3,7 @@ import extra/data_table
 import extra/data_table/cells { Cell }
 import extra/data_table/grid
 import ../store
+import ./cell_note { CellNote }
 import ./plan_rows { PlanRow, enter, plan_rows }
 import ./year { Amount, month_in, year_columns }
 
@@ -20,6 +21,14 @@ live cursor = grid.cursor(
     (edit plan) => for each in value { enter(edit plan, each.after, each.fields) }
   ),
 )
+
+live current_row = @cursor.cell.map(cell => @rows[cell.line])
+live current_month = month_at(@cursor.cell)
+
+fn month_at(cell: Cell?) -> Size? {
+  column = try @columns.get((try cell).column)
+  (try store.plan.january_of(store.year)) + (try month_in(column.field))
+}
 
 // Puts the cursor on a product's sale in one of the plan's months, or else on that month's
 // purchase.
@@ -41,6 +50,7 @@ pub view PlanGrid() {
     if @cursor.editing is not none { @cursor.cancel() }
   }
 
+  <CellNote row={@current_row} month={@current_month}/>
   <grid.Grid table={@table} cursor={@cursor} label="Monthly plan" class="sheet plan pin-first">
     view cell(row, field) { <PlanCell row={row} field={field}/> }
   </grid.Grid>

@@ -1,0 +1,47 @@
+import test_tabs { BrowserTab, css }
+import ../driver { cell, open_sample, type_in }
+
+with test_tabs
+
+fn note_for(tab: BrowserTab, label: Str, column: Int) -> Text {
+  tab.click(cell(label, column))
+  tab.texts(css(".note span")).join("")
+}
+
+test "a purchase is followed to the end of its life" {
+  tab = open_sample()
+  expect note_for(tab, "Beans bought", 1)
+    == "These beans count until the end of March 2027: 600 kg is roasted, 400 kg expires unused."
+  expect note_for(tab, "Beans bought", 11)
+    == "Beans bought now would count until the end of January 2028."
+  tab.click("2028")
+  type_in(tab, "Beans bought", 12, "5")
+  expect note_for(tab, "Beans bought", 12)
+    == "These beans count until the end of February 2029: 5 kg is left over."
+  expect tab.texts(css(".note b")) == ["Beans bought, December 2028"]
+}
+
+test "a sale says how much of it is covered, and how much more would be" {
+  tab = open_sample()
+  expect note_for(tab, "Dark", 1)
+    == "All 200 kg may carry the claim. There's room for 400 kg more, without cutting any other sale."
+  expect note_for(tab, "Dark", 4)
+    == "All 250 kg may carry the claim. There's no credit to spare for more."
+  expect note_for(tab, "White", 4)
+    == "Only 150 kg may carry the claim, and 50 kg would overdraw the balance."
+  expect note_for(tab, "White", 5)
+    == "None of it may carry the claim, and 100 kg would overdraw the balance."
+}
+
+test "the results are explained" {
+  tab = open_sample()
+  expect note_for(tab, "May carry the claim", 4)
+    == "400 kg of 450 kg may carry the claim. That takes roasting 400 kg of beans, and pressing 170 kg of ground cocoa."
+  expect note_for(tab, "Overdrawn", 4) == "There's no credit for 50 kg of White."
+  expect note_for(tab, "Beans to close the gap", 4) == "Buying 50 kg more covers this month."
+  expect note_for(tab, "Beans to close the gap", 5)
+    == "Buying 100 kg more covers this month, once the earlier gaps are closed."
+  expect note_for(tab, "Bean credit left", 2)
+    == "700 kg lasts through Mar 2027, 400 kg lasts through Apr 2027."
+  expect note_for(tab, "Powder credit left", 2) == "60 kg lasts through Mar 2027."
+}
