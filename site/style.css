@@ -64,6 +64,7 @@ html, body { background: var(--paper) }
 .sides > :first-child { flex: 3 1 40rem }
 
 .hint { margin: 0; color: var(--muted-foreground); font-size: 0.85rem }
+.lead { align-content: center; min-height: 2.5rem }
 .faint { color: var(--muted-foreground); opacity: 0.75 }
 
 /* The grids. A row's or a cell's look comes from a class on what's inside it. */
@@ -94,3 +95,12 @@ html, body { background: var(--paper) }
 
 .recipes td:has(.result) { background: var(--tint); font-weight: normal }
 .remove > span { max-width: 14rem; overflow: hidden; text-overflow: ellipsis }
+
+.ledger {
+  .table-count { display: none }
+  tr:has(.line-closing) { --row-background: var(--tint); font-weight: 600 }
+  td:has(.of-beans) { border-left: 4px solid var(--beans) }
+  td:has(.of-ground) { border-left: 4px solid var(--ground) }
+  td:has(.of-butter) { border-left: 4px solid var(--butter) }
+  td:has(.of-powder) { border-left: 4px solid var(--powder) }
+}

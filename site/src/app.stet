@@ -4,6 +4,7 @@ import widgets/toasts
 import widgets/tooltips
 import ./store { Section }
 import ./views/flow { Flow }
+import ./views/ledger_grid { LedgerGrid }
 import ./views/masthead { Masthead }
 import ./views/plan_grid { PlanGrid }
 import ./views/recipes { Recipes }
@@ -55,12 +56,13 @@ view Workbench() {
       >
         view label(section) { {section.label} }
       </tabs.Tabs>
-      if store.section is :plan { <YearPicker/> }
+      if store.section is :plan | :ledger { <YearPicker/> }
     </header>
     <tabs.Panel id="sections">
       match store.section {
         :plan => <PlanGrid/>
         :recipes => <div class="sides"><Recipes/><TermsForm/></div>
+        :ledger => <LedgerGrid/>
       }
     </tabs.Panel>
   </div>

@@ -18,6 +18,7 @@ pub live can_redo = @history.can_redo()
 pub table Section | label: Str {
   plan            | "Monthly plan"
   recipes         | "Recipes and yields"
+  ledger          | "Ledger"
 }
 
 pub var section = Section.plan

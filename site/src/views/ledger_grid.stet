@@ -1,0 +1,37 @@
+// The ledger, which can be read and copied but not typed in.
+import extra/data_table { FilterOption }
+import extra/data_table/grid
+import ../rules/month { Credit }
+import ../store
+import ./ledger_rows { ledger_rows }
+import ./year { Amount, month_in, year_columns }
+
+pub view LedgerGrid() {
+  live january = store.plan.january_of(store.year) else 0
+  live rows = ledger_rows(store.balance.months[@january..@january + 12])
+  live largest = @rows.map(row => max(row.months.largest(), row.total.kg)).max() else 0
+  live credits = Credit.all.map(credit => FilterOption { value: credit.name, label: credit.label })
+  live columns = year_columns(store.year, @largest)
+    + [data_table.column("credit", "Credit", options: @credits, hidden: true)]
+  live table =
+    data_table.table(@rows, row => "{row.credit.name} {row.line.name}", @columns, is_paged: false)
+  live cursor = grid.cursor(@table, can_edit: (_, _) => false, group_by: "credit")
+
+  <p class="hint lead">
+    "Beans are roasted and pressed in the month that a sale needs them, oldest first. Every column adds up exactly."
+  </p>
+  <grid.Grid
+    table={@table}
+    cursor={@cursor}
+    label="Ledger by credit"
+    class="sheet ledger pin-first"
+  >
+    view cell(row, field) {
+      if field == "label" {
+        <span class="line-{row.line.name} of-{row.credit.name}">{row.label}</span>
+      } else {
+        <Amount kg={month_in(field).map(month => row.months.weights()[month]) else row.total.kg}/>
+      }
+    }
+  </grid.Grid>
+}
