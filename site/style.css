@@ -104,3 +104,11 @@ html, body { background: var(--paper) }
   td:has(.of-butter) { border-left: 4px solid var(--butter) }
   td:has(.of-powder) { border-left: 4px solid var(--powder) }
 }
+
+.report {
+  --row-background: var(--panel);
+  max-height: 80vh;
+  font-variant-numeric: tabular-nums;
+
+  .overdrawn { color: var(--overdrawn); font-weight: 600 }
+}

@@ -6,6 +6,7 @@ import ./store { Section }
 import ./views/flow { Flow }
 import ./views/ledger_grid { LedgerGrid }
 import ./views/masthead { Masthead }
+import ./views/overdrafts { Overdrafts }
 import ./views/plan_grid { PlanGrid }
 import ./views/recipes { Recipes }
 import ./views/terms_form { TermsForm }
@@ -54,7 +55,12 @@ view Workbench() {
         selected={store.section}
         on.select={store.show(value)}
       >
-        view label(section) { {section.label} }
+        view label(section) {
+          {section.label}
+          if section is :overdrafts and overdrafts.count > 0 {
+            " "<span class="badge danger">"{overdrafts.count}"</span>
+          }
+        }
       </tabs.Tabs>
       if store.section is :plan | :ledger { <YearPicker/> }
     </header>
@@ -63,6 +69,7 @@ view Workbench() {
         :plan => <PlanGrid/>
         :recipes => <div class="sides"><Recipes/><TermsForm/></div>
         :ledger => <LedgerGrid/>
+        :overdrafts => <Overdrafts/>
       }
     </tabs.Panel>
   </div>

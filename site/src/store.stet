@@ -19,6 +19,7 @@ pub table Section | label: Str {
   plan            | "Monthly plan"
   recipes         | "Recipes and yields"
   ledger          | "Ledger"
+  overdrafts      | "Overdrawn sales"
 }
 
 pub var section = Section.plan
