@@ -27,7 +27,7 @@ test "a blank plan has nothing overdrawn" {
 test "the largest plan at the worst yields doesn't overflow" {
   var plan = Plan.blank(2027)
   plan.terms.yields = Yields { ground: 1, butter: 1, powder: 99 }
-  while plan.can_add_year() { plan.add_year_after() }
+  while plan.can_add_year_after() { plan.add_year_after() }
   for p in 0..max_products {
     plan.add_product("Product {p}", Recipe { butter: 100 })
     for m in 0..plan.purchases.size {

@@ -10,9 +10,11 @@ import ./sales { Order, Recipe }
 pub const max_entry: Kg = 100_000_000
 pub const max_years = 6
 pub const max_products = 40
+pub const earliest_year = 1900
+pub const latest_year = 2999
 
 pub type Entry = Kg where 0 <= it <= max_entry
-pub type Year = Int where 2000 <= it <= 2200
+pub type Year = Int where earliest_year <= it <= latest_year
 pub type Name = Text where not it.is_blank() and it.size <= 120, "can't be blank or very long"
 
 pub data Product { name: Name, recipe: Recipe, sales: List<Entry> }
@@ -25,6 +27,7 @@ pub type Plan {
   pub terms: Terms,
 }
   claim 12 <= @purchases.size <= 12 * max_years and @purchases.size % 12 == 0
+  claim @first_year + @purchases.size / 12 - 1 <= latest_year
   claim @products.size <= max_products
   claim every product in @products { product.sales.size == @purchases.size }
   // A product is known by its name.
@@ -135,11 +138,42 @@ pub fn Plan.unused_name(self) -> Name {
   "Product {number}"
 }
 
-pub fn Plan.can_add_year(self) -> Bool { @purchases.size < 12 * max_years }
+pub fn Plan.can_add_year_after(self) -> Bool {
+  @purchases.size < 12 * max_years and @last_year() < latest_year
+}
+
+pub fn Plan.can_add_year_before(self) -> Bool {
+  @purchases.size < 12 * max_years and @first_year > earliest_year
+}
 
 pub fn Plan.add_year_after(edit self) {
-  require @can_add_year()
+  require @can_add_year_after()
 
   @purchases.append(empty_months(12))
   for edit product in @products { product.sales.append(empty_months(12)) }
+}
+
+pub fn Plan.add_year_before(edit self) {
+  require @can_add_year_before()
+
+  @first_year -= 1
+  @purchases = empty_months(12) + @purchases
+  for edit product in @products { product.sales = empty_months(12) + product.sales }
+}
+
+pub fn Plan.remove_last_year(edit self) {
+  require @purchases.size > 12
+
+  kept = @purchases.size - 12
+  @purchases.truncate(kept)
+  for edit product in @products { product.sales.truncate(kept) }
+}
+
+// The credit that this year would have carried into the next goes with it.
+pub fn Plan.remove_first_year(edit self) {
+  require @purchases.size > 12
+
+  @first_year += 1
+  @purchases.remove_range(0, 12)
+  for edit product in @products { product.sales.remove_range(0, 12) }
 }

@@ -1,0 +1,44 @@
+import test_tabs { BrowserTab, css }
+import ../driver { open_sample, row, type_in }
+
+with test_tabs
+
+fn choose(tab: BrowserTab, item: Str) {
+  tab.click("Add or remove a year")
+  tab.click(item)
+}
+
+fn years(tab: BrowserTab) -> List<Text> { tab.texts(css(".segmented button")) }
+
+test "an earlier year's purchase opens the plan with credit" {
+  tab = open_sample()
+  choose(tab, "Add 2026")
+  type_in(tab, "Beans bought", 12, "200")
+  tab.click("2027")
+  expect row(tab, "Dark") == "200.0 – 300.0 250.0 – – – – – – – 100.0 850.0"
+  expect row(tab, "Bean credit left") == "1’000.0 1’300.0 400.0 – – – – – – – – 400.0 400.0"
+}
+
+test "removing the first year takes its credit away, and leaves the rest in their months" {
+  tab = open_sample()
+  choose(tab, "Remove 2027")
+  expect years(tab) == ["2028"]
+  expect row(tab, "Overdrawn") == "150.0 – – – – – – – – – – – 150.0"
+  tab.click("Add or remove a year")
+  expect not tab.is_visible("Remove 2028")
+}
+
+test "when the year on show is removed, the one before it shows" {
+  tab = open_sample()
+  tab.click("2028")
+  choose(tab, "Remove 2028")
+  expect row(tab, "White") == "– 100.0 – 200.0 100.0 – – – – – – – 400.0"
+}
+
+test "a plan has six years at most" {
+  tab = open_sample()
+  for year in 2029..=2032 { choose(tab, "Add {year}") }
+  expect years(tab) == ["2027", "2028", "2029", "2030", "2031", "2032"]
+  tab.click("Add or remove a year")
+  expect tab.is_disabled("Add 2033") and tab.is_disabled("Add 2026")
+}
