@@ -1,6 +1,7 @@
 // The bar along the top, with the buttons that act on the whole plan.
 import icons { Icon }
 import ../store
+import ./files { FileButtons }
 
 pub view Masthead() {
   <header class="masthead">
@@ -23,5 +24,6 @@ pub view Masthead() {
     >
       <Icon name={icons.redo_2}/>
     </button>
+    <FileButtons/>
   </header>
 }
