@@ -20,12 +20,17 @@
   --overdrawn-tint: light-dark(#fde5df, #48201b);
 }
 
+html { scroll-padding-top: 4rem }
 html, body { background: var(--paper) }
 
 .masthead, .page > main { padding-inline: max(1rem, 2vw, (100% - 86rem) / 2) }
 .page > main { display: grid; grid-template-columns: minmax(0, 1fr); gap: 1rem; padding-block: 1rem 3rem }
 
+/* The buttons here are on a dark bar, whichever look the page has. */
 .masthead {
+  position: sticky;
+  top: 0;
+  z-index: 10;
   display: flex;
   align-items: center;
   gap: 0.25rem;
@@ -38,6 +43,8 @@ html, body { background: var(--paper) }
   > button { color: inherit }
   > button:hover:enabled, > button[aria-expanded="true"] { background: #ffffff22 }
 }
+
+.intro { margin: -0.25rem 0; color: var(--muted-foreground); font-size: 0.9rem }
 
 .panel {
   padding: 0.85rem 1.1rem;
@@ -111,4 +118,11 @@ html, body { background: var(--paper) }
   font-variant-numeric: tabular-nums;
 
   .overdrawn { color: var(--overdrawn); font-weight: 600 }
+}
+
+@media (max-width: 40rem) {
+  .masthead { position: static; flex-wrap: wrap; justify-content: space-between }
+  .masthead h1 { flex-basis: 100% }
+  .page > main { padding-inline: 0.6rem }
+  .sheet :is(col, th):first-child { width: 8rem !important }
 }

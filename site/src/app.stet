@@ -4,6 +4,7 @@ import widgets/toasts
 import widgets/tooltips
 import ./store { Section }
 import ./views/flow { Flow }
+import ./views/intro { Intro }
 import ./views/ledger_grid { LedgerGrid }
 import ./views/masthead { Masthead }
 import ./views/overdrafts { Overdrafts }
@@ -36,6 +37,7 @@ view Page() {
   <div class="page" on.keydown={press(event)}>
     <Masthead/>
     <main>
+      <Intro/>
       <Verdict/>
       <div class="charts"><Timeline on.pick={plan_grid.go_to(value)}/><Flow/></div>
       <Workbench/>

@@ -6,7 +6,9 @@ import ./rules/plan { Plan }
 
 pub fn ledger_csv(plan: Plan, balance: Balance) -> Text {
   var out = csv.Writer.for_people(',')
-  out.write_row(["Month", "Credit", "Opening kg", "Added kg", "Used kg", "Expired kg", "Closing kg"])
+  out.write_row([
+    "Month", "Credit", "Opening kg", "Added kg", "Used kg", "Expired kg", "Closing kg",
+  ])
   for m, month in balance.months {
     for credit in Credit.all {
       moved = month.account(credit).total
@@ -32,7 +34,10 @@ pub fn sales_csv(plan: Plan, balance: Balance) -> Text {
       if sale.order.planned == 0 { continue }
       out.write_cell("{plan.date_of(m)}")
       out.write_cell(plan.products[p].name)
-      for weight in [sale.order.planned, sale.claimed, sale.overdrawn()] { out.write_cell("{weight}") }
+      for weight in [sale.order.planned, sale.claimed, sale.overdrawn()] {
+        out.write_cell("{weight}")
+      }
+
       out.end_row()
     }
   }

@@ -12,6 +12,8 @@ live saved = storage.slot("cocoa-plan", example_plan(), on.outside_change: @hist
 
 pub live plan = @saved.value
 pub live balance = Balance.of(@plan)
+pub live is_unreadable = @saved.is_unreadable
+pub live has_save_failed = @saved.has_failed
 pub live can_undo = @history.can_undo()
 pub live can_redo = @history.can_redo()
 

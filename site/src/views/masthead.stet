@@ -2,8 +2,11 @@
 import icons { Icon }
 import ../store
 import ./files { FileButtons }
+import ./guide { Guide }
 
 pub view Masthead() {
+  var shows_guide = false
+
   <header class="masthead">
     <h1><Icon name={icons.bean}/>"Certified Cocoa Balance"</h1>
     <button
@@ -25,5 +28,14 @@ pub view Masthead() {
       <Icon name={icons.redo_2}/>
     </button>
     <FileButtons/>
+    <button
+      class="ghost icon"
+      aria-label="How it works"
+      data-tip="How it works"
+      on.click={@shows_guide = true}
+    >
+      <Icon name={icons.circle_help}/>
+    </button>
   </header>
+  if @shows_guide { <Guide on.close={@shows_guide = false}/> }
 }
