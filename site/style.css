@@ -20,7 +20,7 @@
   --overdrawn-tint: light-dark(#fde5df, #48201b);
 }
 
-html { scroll-padding-top: 4rem }
+html { scroll-padding-top: 3.2rem }
 html, body { background: var(--paper) }
 
 .masthead, .page > main { padding-inline: max(1rem, 2vw, (100% - 86rem) / 2) }
@@ -77,6 +77,7 @@ html, body { background: var(--paper) }
 /* The grids. A row's or a cell's look comes from a class on what's inside it. */
 .sheet {
   --row-background: var(--panel);
+  max-height: calc(100dvh - 5rem);
   background: var(--panel);
   font-size: 0.85rem;
   font-variant-numeric: tabular-nums;
@@ -89,11 +90,26 @@ html, body { background: var(--paper) }
   /* The table would give all its spare width to the last column. */
   :is(col, th):not(:first-child) { width: auto !important }
   td, th { height: 2rem; padding-block: 0; padding-inline: 0.55rem }
+  td input { height: 1.8rem; min-height: 0; scroll-margin-bottom: 2.5rem }
   td:last-child { font-weight: 600 }
   td:has(.overdrawn) { background: var(--overdrawn-tint); color: var(--overdrawn); font-weight: 600 }
 }
 
+/* The line under a grid says why an entry was refused, so it stays on the screen. */
+.sheet + * {
+  position: sticky;
+  bottom: 0;
+  z-index: 5;
+  width: fit-content;
+  pointer-events: none;
+
+  &:not(:empty) { padding: 0.2rem 0.7rem; border-radius: 0.4rem; background: var(--foreground); color: var(--panel) }
+}
+
+.sheet:has(input) + :not(:empty) { background: var(--overdrawn) }
+
 .plan {
+  .line-sales::after { content: " sales"; color: var(--muted-foreground) }
   tr:has(.line:not(.line-bought, .line-sales)) { --row-background: var(--tint) }
   tr:has(.line-bought, .line-claimed) { font-weight: 600 }
   tr:has(.line-claimed) { color: var(--covered) }
@@ -124,5 +140,8 @@ html, body { background: var(--paper) }
   .masthead { position: static; flex-wrap: wrap; justify-content: space-between }
   .masthead h1 { flex-basis: 100% }
   .page > main { padding-inline: 0.6rem }
+  .report { max-height: none }
+  .workbench [role="tablist"] { flex-wrap: wrap; row-gap: 0 }
   .sheet :is(col, th):first-child { width: 8rem !important }
+  .sheet td:first-child { line-height: 1.1; white-space: normal }
 }

@@ -4,7 +4,10 @@ small { color: var(--muted-foreground); font-size: 0.75rem }
 
 .diagram { display: grid; grid-template-columns: minmax(0, 1fr) 14.5rem; gap: 0.5rem; font-size: 0.78rem }
 .ribbons, .ends { position: relative }
+.ribbons { container-type: inline-size }
 svg { position: absolute; width: 100%; height: 100% }
+
+.empty { margin: 0; padding-block: 0; align-content: center }
 
 .beans { fill: var(--beans) }
 .ground { fill: var(--ground) }
@@ -16,13 +19,16 @@ svg { position: absolute; width: 100%; height: 100% }
 .ribbon.stranded { opacity: 0.9 }
 
 .stage, .outcome { position: absolute; margin: 0; line-height: 1.2; translate: 0 -50%; font-variant-numeric: tabular-nums }
-.stage { display: grid; margin-left: 0.55rem; padding: 0.15rem 0.35rem; border-radius: 0.3rem; background: color-mix(in srgb, var(--panel) 82%, transparent) }
+.stage { display: grid; margin-left: 0.55rem; padding: 0.15rem 0.35rem; border-radius: 0.3rem; background: color-mix(in srgb, var(--panel) 90%, transparent) }
 .outcome { inset-inline: 0; display: flex; justify-content: space-between; gap: 0.4rem; white-space: nowrap }
 .wasted { color: var(--muted-foreground) }
 .marked { color: var(--powder); font-weight: 600 }
 
-/* A phone has no room for the stages' labels, though a screen reader still gets them. */
+/* Where the stages' labels would overlap, only a screen reader gets them. */
+@container (max-width: 13.5rem) {
+  .stage { clip-path: inset(50%) }
+}
+
 @media (max-width: 34rem) {
   .diagram { grid-template-columns: minmax(0, 1fr) 13rem; font-size: 0.72rem }
-  .stage { clip-path: inset(50%) }
 }

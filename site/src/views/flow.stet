@@ -2,7 +2,7 @@
 // width, so the labels are laid over them and keep their size.
 import ../store
 import ../wording { figure }
-import ./streams { Band, lay_out, streams_of }
+import ./streams { Band, height, lay_out, streams_of }
 
 // The diagram is three of these wide: one for each split.
 const stage_width = 100
@@ -13,17 +13,16 @@ pub view Flow() {
   <section class="panel flow-chart" aria-label="Where the beans go">
     <header><h2>"Where the beans go"</h2><small>"kg over the whole plan"</small></header>
     if @purchase.weight == 0 {
-      <p class="empty">
+      <p class="empty" style.height="{height}px">
         "Type a purchase in the grid, and follow it here through roasting and pressing."
       </p>
     } else {
-      (bands, height) = lay_out(@purchase)
-      <Diagram bands={bands} height={height}/>
+      <Diagram bands={lay_out(@purchase)}/>
     }
   </section>
 }
 
-view Diagram(bands: List<Band>, height: F64) {
+view Diagram(bands: List<Band>) {
   <div class="diagram" style.height="{height}px">
     <div class="ribbons">
       <svg viewBox="0 0 {3 * stage_width} {height}" preserveAspectRatio="none" aria-hidden="true">

@@ -17,8 +17,10 @@ test "the diagram follows the sample's beans to their ends" {
     "Beans expired 650.0",
   ]
 
-  // 215 of 1’900 kg, where the whole purchase is 132 pixels thick.
-  expect tab.attribute(css("rect.stranded"), "height")?.starts_with("14.93") == true
+  // The first bar is the whole purchase.
+  bars = tab.bounding_boxes(css(".ribbons rect"))
+  expect bars.map(bar => (bar.height / bars[0].height * 1900.0).round())
+    == [1900.0, 1250.0, 510.0, 490.0, 196.0, 30.0, 215.0, 49.0, 250.0, 650.0]
 }
 
 test "with no beans, the diagram says how to begin" {

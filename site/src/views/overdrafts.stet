@@ -59,9 +59,9 @@ view OverdrawnSales() {
   live columns = [
     data_table.column("product", "Product"),
     data_table.column("date", "Month"),
-    data_table.column("planned", "Planned"),
+    data_table.column("planned", "Planned kg"),
     data_table.column("claimed", "May carry the claim"),
-    data_table.column("overdrawn", "Overdrawn"),
+    data_table.column("overdrawn", "Overdrawn kg"),
   ]
   live table = data_table.table(
     @overdrafts,
@@ -102,7 +102,7 @@ view TopUps() {
       extra: @extras[month],
     })
     .filter(row => row.extra > 0)
-  live columns = [data_table.column("date", "Month"), data_table.column("extra", "More beans")]
+  live columns = [data_table.column("date", "Month"), data_table.column("extra", "Extra kg")]
   live table =
     data_table.table(@rows, row => "{row.date}", @columns, default_sort: "date", is_paged: false)
 

@@ -38,12 +38,12 @@ fn split(label: Str, matter: Matter, weight: Kg, parts: [Stream]) -> Stream {
   Stream { label, matter, weight, parts: parts.filter(part => part.weight > 0) }
 }
 
-// The whole purchase is this many pixels thick.
-pub const full_thickness = 132.0
+// The diagram is always this many pixels high, so that the grid below it stays still.
+pub const height = 216.0
 
 // An end is given room for its label, however thin it is.
 const label_height = 15.0
-const gap = 6.0
+const gap = 5.0
 
 // A stream as it's drawn. It leaves the stream that it's part of at `from_top`, and reaches its own
 // place at `top`, `depth` splits from the left.
@@ -58,12 +58,15 @@ pub data Band {
   thickness: F64,
 }
 
-// Returns the bands of a stream that weighs something, and the height of them all.
-pub fn lay_out(stream: Stream) -> (List<Band>, F64) {
-  scale = full_thickness / F64(stream.weight)
+// Returns the bands of a stream that weighs something, about as thick as will fit. There are nine
+// ends at most, so their labels always do.
+pub fn lay_out(stream: Stream) -> List<Band> {
+  var scale = height * 0.75 / F64(stream.weight)
+  while room_for(stream, scale) > height { scale *= 0.98 }
+
   var bands = List<Band>()
-  place(edit bands, stream, scale, 0, 0.0, 0.0)
-  (bands, room_for(stream, scale))
+  place(edit bands, stream, scale, 0, 0.0, (height - room_for(stream, scale)) / 2.0)
+  bands
 }
 
 fn room_for(stream: Stream, scale: F64) -> F64 {

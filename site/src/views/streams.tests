@@ -24,13 +24,13 @@ test "every kilogram bought ends up somewhere" (entries: [(u16, u8, u8); 5], rat
     plan.set_sale(2, m, Kg(drink))
   }
 
-  expect adds_up(streams_of(Balance.of(plan)))
+  purchase = streams_of(Balance.of(plan))
+  expect adds_up(purchase)
+  expect lay_out(purchase).all(band => 0.0 <= band.top and band.top + band.thickness <= height)
 }
 
 test "parts leave their stream side by side, and thin ends have room for their labels" {
-  (bands, height) =
-    lay_out(split("All", :beans, 132, [end("Most", :beans, 129), end("Rest", :lost, 3)]))
-  expect height == 156.0
+  bands = lay_out(split("All", :beans, 162, [end("Most", :beans, 159), end("Rest", :lost, 3)]))
   expect bands[1..].map(band => (band.from_top, band.top, band.thickness))
-    == [(12.0, 3.0, 129.0), (141.0, 144.0, 3.0)]
+    == [(27.0, 18.5, 159.0), (186.0, 188.5, 3.0)]
 }
