@@ -1,5 +1,8 @@
 import test_tabs { css, open_tab }
-import ./driver { open_sample, type_in }
+import ./driver { cell, open_plan, open_sample, type_in }
+import ./rules/plan { Plan }
+import ./rules/sales { Recipe }
+import ./sample { sample_plan }
 
 with test_tabs
 
@@ -33,4 +36,34 @@ test "every section fits a phone" {
 test "random use never panics" {
   set_time_limit(120s)
   open_sample().run_random_steps(120)
+}
+
+// Each month needs 4’000 kg of beans. The first buys plenty, and the odd years buy too few.
+fn largest_plan() -> Plan {
+  var plan = sample_plan()
+  while plan.can_add_year_after() { plan.add_year_after() }
+  while not plan.products.is_empty() { plan.remove_product(0) }
+  while plan.can_add_product() {
+    plan.add_product(plan.unused_name(), Recipe { ground: 60, butter: 8 })
+  }
+
+  for m in 0..plan.purchases.size {
+    plan.set_purchase(m, if m == 0 { 900_000 } else if m / 12 % 2 == 1 { 1000 } else { 4000 })
+    for product in 0..plan.products.size { plan.set_sale(product, m, 100) }
+  }
+
+  plan
+}
+
+test "the largest plan can be worked on" {
+  set_time_limit(120s)
+  tab = open_plan(largest_plan())
+  expect tab.texts(css("#gap .answer")) == ["100’000 kg"]
+  tab.click(cell("Product 2", 1))
+  expect tab.has_text(css(".note"), "There's room for 888’000 kg more")
+  tab.press("down")
+  expect tab.has_text(css(".note"), "Product 3")
+  type_in(tab, "Beans bought", 6, "3999")
+  expect tab.texts(css("#gap .answer")) == ["100’001 kg"]
+  tab.click("Ledger")
 }
