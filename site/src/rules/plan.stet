@@ -112,8 +112,9 @@ pub fn Plan.set_sale(edit self, product: Size, month: Size, planned: Entry) {
 pub fn Plan.can_add_product(self) -> Bool { @products.size < max_products }
 
 pub fn Plan.add_product(edit self, name: Name, recipe: Recipe) {
-  require @can_add_product() and @position_of(name) is none
+  require @can_add_product()
 
+  if @position_of(name) is not none { panic("a product already has this name") }
   @products.push(Product { name, recipe, sales: empty_months(@purchases.size) })
 }
 

@@ -3,11 +3,11 @@ import fields
 import ../rules/amounts { Kg }
 import ../rules/balance { total_over }
 import ../rules/month { Credit, Month }
-import ./year { Figure, Year }
+import ./year { Year }
 
 pub type Line = opening | added | used | pressed | expired | closing
 
-pub data LedgerRow { credit: Credit, line: Line, label: Text, months: Year, total: Figure }
+pub data LedgerRow { credit: Credit, line: Line, label: Text, months: Year, total: Kg }
 pub LedgerRow is fields.Fields
 
 table label_of(line: Line, credit: Credit) -> Str {
@@ -33,7 +33,7 @@ pub fn ledger_rows(months: [Month]) -> List<LedgerRow> {
         line,
         label: label_of(line, credit),
         months: Year.of(m => weight_over(months[m..m + 1], credit, line)),
-        total: Figure { kg: weight_over(months, credit, line) },
+        total: weight_over(months, credit, line),
       })
     }
   }

@@ -10,7 +10,7 @@ import ./year { Amount, month_in, year_columns }
 live rows = plan_rows(store.plan, store.balance, store.year)
 
 live columns =
-  year_columns(store.year, @rows.map(row => max(row.months.largest(), row.total.kg)).max() else 0)
+  year_columns(store.year, @rows.map(row => max(row.months.largest(), row.total)).max() else 0)
 
 live table = data_table.table(@rows, row => row.id(), @columns, is_paged: false)
 
@@ -64,7 +64,7 @@ view PlanCell(row: PlanRow, field: Str) {
       <Amount kg={row.months.weights()[month]}/>
     </span>
   } else {
-    <Amount kg={row.total.kg}/>
+    <Amount kg={row.total}/>
   }
 }
 

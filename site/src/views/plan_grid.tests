@@ -1,5 +1,6 @@
 import test_tabs { css, open_tab }
-import ../driver { cell, open_sample, row, type_in }
+import ../driver { cell, open_plan, open_sample, row, type_in }
+import ../sample { sample_plan }
 
 with test_tabs
 
@@ -92,4 +93,26 @@ test "a click doesn't move a grid that's partly off the screen" {
   before = tab.bounding_box(cell("Dark", 2))
   tab.click(cell("Dark", 2))
   expect tab.bounding_box(cell("Dark", 2)) == before
+}
+
+test "a row whose total is over a cell's limit can still be typed in" {
+  tab = open_sample()
+  type_in(tab, "Drink", 1, "100000000")
+  type_in(tab, "Drink", 1, "5")
+  expect row(tab, "Drink") == "5.0 – 120.0 – – – – – – – – – 125.0"
+}
+
+test "a spreadsheet's dash is pasted as nothing" {
+  tab = open_sample()
+  tab.click(cell("Drink", 2))
+  tab.paste(css("[role=grid]"), "7\t - ")
+  expect row(tab, "Drink") == "– 7.0 – – – – – – – – – – 7.0"
+}
+
+test "a product from a file, whose name has spaces round it, takes entries" {
+  var plan = sample_plan()
+  expect plan.rename_product(2, " Drink ")
+  tab = open_plan(plan)
+  type_in(tab, "Drink", 1, "5")
+  expect row(tab, "Drink") == "5.0 – 120.0 – – – – – – – – – 125.0"
 }

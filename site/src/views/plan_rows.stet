@@ -3,12 +3,13 @@ import fields
 import ../rules/amounts { Kg }
 import ../rules/balance { Balance }
 import ../rules/plan { Plan }
-import ./year { Figure, Year, month_in }
+import ./year { Year, month_in }
 
 pub type Line = bought | sales | claimed | overdrawn | top_up | beans_left | powder_left
 
-// A product's row has its name as the `label`.
-pub data PlanRow { line: Line, year: Int, label: Text, months: Year, total: Figure }
+// A product's row has its name as the `label`. The grid reads a whole row back after an edit, so
+// `total` can't be a Figure, which has a cell's limit.
+pub data PlanRow { line: Line, year: Int, label: Text, months: Year, total: Kg }
 pub PlanRow is fields.Fields
 
 pub fn PlanRow.id(self) -> Text { "{@line.name} {@label}" }
@@ -37,7 +38,7 @@ fn row(line: Line, label: Str, year: Int, weight_in: fn(Size) -> Kg) -> PlanRow 
 
   // What's left doesn't add up over a year, which ends with December's.
   total = if line is :beans_left | :powder_left { weight_in(11) } else { months.weights().sum() }
-  PlanRow { line, year, label, months, total: Figure { kg: total } }
+  PlanRow { line, year, label, months, total }
 }
 
 // Puts a row's edited cells in the plan, unless another tab has removed its year or its product.

@@ -56,13 +56,20 @@ pub fn RecipeRow.recipe(self) -> Recipe {
   Recipe { ground: share_in(@ground), butter: share_in(@butter), powder: share_in(@powder) }
 }
 
-pub data NameTaken { name: Text }
+pub data Refusal { reason: Text }
 
 // Puts an edited row in the plan, unless another tab has removed its product.
 pub fn enter(edit plan: Plan, before: RecipeRow, after: RecipeRow) {
   product = plan.position_of(before.name) else return
-  name =
-    Name.of(after.name.trim()) else panic("a name that isn't blank is still one when it's trimmed")
-  if not plan.rename_product(product, name) { fail NameTaken { name } }
-  if after.recipe() != before.recipe() { plan.set_recipe(product, after.recipe()) }
+  name = Name.of(after.name.trim()) else panic("trimming can't make a name blank")
+  if not plan.rename_product(product, name) {
+    fail Refusal { reason: "There's already a product called {name}" }
+  }
+
+  if after.recipe() == before.recipe() { return }
+  if plan.products[product].recipe != before.recipe() {
+    fail Refusal { reason: "Another tab has just changed the recipe for {name}" }
+  }
+
+  plan.set_recipe(product, after.recipe())
 }

@@ -36,11 +36,8 @@ live cursor = grid.cursor(
 fn save(edits: [grid.Edit<RecipeRow>]) {
   store.change(
     (edit plan) => for each in edits { enter(edit plan, each.before, each.after) }
-  ) catch taken {
-    toasts.show(
-      "There's already a product called {taken.name}, so nothing was changed.",
-      kind: :error,
-    )
+  ) catch refusal {
+    toasts.show("{refusal.reason}, so your entry wasn't kept.", kind: :error)
   }
 }
 

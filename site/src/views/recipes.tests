@@ -1,4 +1,4 @@
-import test_tabs { BrowserTab, css }
+import test_tabs { BrowserTab, css, open_tab }
 import ../driver { cell, open_plan, open_sample, row, type_in }
 import ../rules/plan { Plan }
 
@@ -41,7 +41,7 @@ test "a recipe with no cocoa, or more than 100%, is refused" {
 test "a renamed product keeps its sales, and can't take another's name" {
   tab = open_recipes()
   type_in(tab, "White", 0, " Dark ")
-  expect tab.is_visible("There's already a product called Dark, so nothing was changed.")
+  expect tab.is_visible("There's already a product called Dark, so your entry wasn't kept.")
   type_in(tab, "White", 0, "Ivory")
   tab.click("Monthly plan")
   expect row(tab, "Ivory") == "– 100.0 – 200.0 100.0 – – – – – – – 400.0"
@@ -78,4 +78,27 @@ test "a new product's name is ready to be typed" {
   tab.click("Add a product")
   tab.press("enter")
   expect names(tab) == ["Product 2", "Product 3"]
+}
+
+test "an entry doesn't undo what another tab did to the same recipe meanwhile" {
+  first = open_recipes()
+  first.double_click(cell("Dark", 1))
+  first.type(css("td input"), "50")
+  second = open_tab("/")
+  second.click("Recipes and yields")
+  type_in(second, "Dark", 2, "16")
+  first.press("enter")
+  expect row(second, "Dark") == "60% 16% – 125.0 20.0"
+  expect first.is_visible(
+    "Another tab has just changed the recipe for Dark, so your entry wasn't kept."
+  )
+}
+
+test "a product is added while a refused entry is open" {
+  tab = open_recipes()
+  type_in(tab, "Dark", 1, "lots")
+  tab.click("Add a product")
+  tab.type(css("td input"), "Milk")
+  tab.press("enter")
+  expect names(tab) == ["Dark", "White", "Drink", "Milk"]
 }

@@ -14,6 +14,8 @@ pub Figure is Shown, FromText {
   fn text(self) -> Text { wording.without_zero("{@kg}") }
 
   fn read(text: Str) -> Figure? {
+    // A spreadsheet's accounting format shows 0 as a dash.
+    if text.trim() is "-" | "–" { return Figure { kg: 0 } }
     kg = Kg.units(try wording.read_tenths(text))
     if kg <= max_entry { Figure { kg } } else { none }
   }
