@@ -70,6 +70,13 @@ html, body { background: var(--paper) }
 .sides > * { display: grid; grid-template-columns: minmax(0, 1fr); align-content: start; gap: 0.6rem; flex: 1 1 17rem; min-width: 0 }
 .sides > :first-child { flex: 3 1 40rem }
 
+.note-bar { display: grid; grid-template-columns: 1fr auto; align-items: center; gap: 0.5rem }
+
+/* A touch screen has no key that starts an entry, so it gets a button. */
+@media not (any-pointer: coarse) {
+  .touch-only { display: none }
+}
+
 .hint { margin: 0; color: var(--muted-foreground); font-size: 0.85rem }
 .lead { align-content: center; min-height: 2.5rem }
 .faint { color: var(--muted-foreground); opacity: 0.75 }

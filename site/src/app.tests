@@ -1,4 +1,4 @@
-import test_tabs { css, open_tab }
+import test_tabs { css, open_blank_tab, open_tab }
 import ./driver { cell, open_plan, open_sample, type_in }
 import ./rules/plan { Plan }
 import ./rules/sales { Recipe }
@@ -66,4 +66,17 @@ test "the largest plan can be worked on" {
   type_in(tab, "Beans bought", 6, "3999")
   expect tab.texts(css("#gap .answer")) == ["100’001 kg"]
   tab.click("Ledger")
+}
+
+test "on a touch screen, a cell is edited by its button" {
+  tab = open_blank_tab()
+  tab.add_touch_screen()
+  tab.visit("/")
+  tab.resize(390, 800)
+  tab.tap(cell("Beans bought", 2))
+  tab.tap("Edit")
+  expect tab.is_focused(css("td input"))
+  tab.type(css("td input"), "7")
+  tab.press("enter")
+  expect tab.texts(cell("Beans bought", 2)) == ["7.0"]
 }

@@ -50,7 +50,16 @@ pub view PlanGrid() {
     if @cursor.editing is not none { @cursor.cancel() }
   }
 
-  <CellNote row={@current_row} month={@current_month}/>
+  <div class="note-bar">
+    <CellNote row={@current_row} month={@current_month}/>
+    <button
+      class="small touch-only"
+      disabled={@current_month is none or @current_row?.is_typed() != true}
+      on.click={_ = @cursor.begin()}
+    >
+      "Edit"
+    </button>
+  </div>
   <grid.Grid table={@table} cursor={@cursor} label="Monthly plan" class="sheet plan pin-first">
     view cell(row, field) { <PlanCell row={row} field={field}/> }
   </grid.Grid>

@@ -88,6 +88,7 @@ view Buttons() {
     </button>
     if @cursor.cell is some(current) and @rows.get(current.line) is some(row) {
       at = current.line
+      <button class="small touch-only" on.click={_ = @cursor.begin()}>"Edit"</button>
       <button
         class="small ghost end"
         disabled={at == 0}
