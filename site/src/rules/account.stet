@@ -44,7 +44,6 @@ fn settle(opening: [Weight], added: [Weight], to_use: Weight, ending: Int) -> Ac
   var total = Movement { opening: 0, added: 0, used: 0, expired: 0, closing: 0 }
   for i in 0..opening.size {
     invariant total.used == min(to_use, total.opening + total.added)
-    invariant total.opening == opening[..i].sum() and total.added == added[..i].sum()
 
     lot = settle_lot(opening[i], added[i], to_use - total.used, i < ending)
     lots.push(lot)

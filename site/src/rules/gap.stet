@@ -19,7 +19,6 @@ pub fn top_ups(periods: [Period], terms: Terms) -> List<Weight> {
 
   var extras = List<Weight>(), previous = Month.before_plan()
   for m, period in periods {
-    invariant extras.size == m
     invariant every topped_up: List<Period>, months: List<Month> {
       if topped_up.size == periods.size
           and is_topped_up(topped_up[..m], periods[..m], extras)

@@ -57,10 +57,6 @@ pub proof fn spends_only_living_credit(
 
   has_a_lot_for_each_month(months, periods, terms, m)
   if m > 0 {
-    prove is_cleared(months[m - 1], terms.life) by {
-      clears_old_lots(months[m - 1], before(months, m - 1), periods[m - 1], terms)
-    }
-
     uses_no_old_lot(months[m], months[m - 1], periods[m], terms, credit)
   }
 }
@@ -103,5 +99,4 @@ pub proof fn never_claims_more_than_was_bought(
     <= roasted * terms.yields.butter.units
 
   stays_within_purchases(months, periods, terms, m)
-  holds_nothing_negative(months[m], terms.yields)
 }

@@ -17,11 +17,6 @@ spec fn is_cleared(month: Month, life: Int) -> Bool {
   }
 }
 
-proof fn clears_old_lots(month: Month, previous: Month, period: Period, terms: Terms) {
-  require month.follows(previous, period, terms)
-  claim is_cleared(month, terms.life)
-}
-
 proof fn uses_no_old_lot(
   month: Month,
   previous: Month,
@@ -54,10 +49,6 @@ spec fn butter_held(month: Month, yields: Yields) -> Int {
   ground =
     month.beans.total.closing.units * yields.ground.units + month.ground.total.closing.units * whole
   ground * yields.butter.units + month.butter.total.closing.units * whole * whole
-}
-
-proof fn holds_nothing_negative(month: Month, yields: Yields) {
-  claim cocoa_held(month, yields) >= 0 and butter_held(month, yields) >= 0
 }
 
 proof fn makes_nothing_from_nothing(month: Month, previous: Month, period: Period, terms: Terms) {

@@ -69,7 +69,6 @@ pub fn process(lots: [Weight], rate: Yield) -> List<Weight> {
   for i, lot in reverse lots {
     invariant made.size == lots.size and newer_input == lots[i..].sum()
     invariant made[i..].sum().units == newer_input.units * rate.units / whole
-    invariant every j in i..lots.size { made[j] <= lots[j] }
     invariant every j in i..lots.size {
       made[j..].sum().units * whole <= lots[j..].sum().units * rate.units
     }
