@@ -2,7 +2,7 @@
 // whatever has reached the end of its life expires.
 import ./account { Account, without_oldest }
 import ./amounts { Kg, Weight, whole }
-import ./processing { Cocoa, Yields, process, work_for }
+import ./processing { Cocoa, Work, Yields, is_enough, process, work_for }
 import ./sales { Order, Sale, Stock, in_sales, is_served, serve }
 
 pub table Credit | label: Str {
@@ -80,6 +80,7 @@ pub spec fn Month.follows(self, previous: Month, period: Period, terms: Terms) -
   })
     and @earns(period.bought)
     and @converts_at(terms.yields)
+    and @processes_least(previous.stock_with(period.bought), terms.yields)
     and @sells(period.orders, previous.stock_with(period.bought), terms.yields)
 }
 
@@ -95,6 +96,15 @@ spec fn Month.converts_at(self, yields: Yields) -> Bool {
   @ground.total.added.units == @beans.total.used.units * yields.ground.units / whole
     and @butter.total.added.units == @pressed.units * yields.butter.units / whole
     and @powder.total.added.units == @pressed.units * yields.powder.units / whole
+}
+
+// No less roasting or pressing would do for these sales, so no credit is processed needlessly.
+spec fn Month.processes_least(self, stock: Stock, yields: Yields) -> Bool {
+  every other: Work {
+    if is_enough(other, in_sales(@sales), stock.cocoa, yields) {
+      @beans.total.used <= other.to_roast and @pressed <= other.to_press
+    }
+  }
 }
 
 spec fn Month.sells(self, orders: [Order], stock: Stock, yields: Yields) -> Bool {
@@ -128,4 +138,8 @@ pub fn Month.planned(self) -> Kg { @sales.sum(sale => sale.order.planned) }
 pub fn Month.claimed(self) -> Kg { @sales.sum(sale => sale.claimed) }
 pub fn Month.overdrawn(self) -> Kg { @planned() - @claimed() }
 
-pub fn Month.is_overdrawn(self) -> Bool { @sales.any(sale => sale.claimed < sale.order.planned) }
+pub fn Month.is_overdrawn(self) -> Bool {
+  claim result != every sale in @sales { sale.claimed == sale.order.planned }
+
+  @sales.any(sale => sale.claimed < sale.order.planned)
+}
