@@ -28,11 +28,8 @@ pub fn top_ups(periods: [Period], terms: Terms) -> List<Weight> {
     }
 
     extra = beans_short(previous, period, terms)
-    previous = close_in_full(
-      previous,
-      Period { bought: period.bought + extra, orders: copy period.orders },
-      terms,
-    )
+    covered = Period { bought: period.bought + extra, orders: copy period.orders }
+    previous = close_in_full(previous, covered, terms)
     extras.push(extra)
   }
 
@@ -60,6 +57,7 @@ fn beans_short(previous: Month, period: Period, terms: Terms) -> Weight {
   shortfall(work.to_roast, held.beans)
 }
 
+// Closes a month that has the credit for all its orders.
 fn close_in_full(previous: Month, period: Period, terms: Terms) -> Month {
   proved require can_supply(
     previous.stock_with(period.bought),

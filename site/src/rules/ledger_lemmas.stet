@@ -17,6 +17,7 @@ spec fn is_cleared(month: Month, life: Int) -> Bool {
   }
 }
 
+// An old lot has no beans to roast, so it gets no ground cocoa, and so no butter or powder either.
 proof fn uses_no_old_lot(
   month: Month,
   previous: Month,
@@ -51,6 +52,7 @@ spec fn butter_held(month: Month, yields: Yields) -> Int {
   ground * yields.butter.units + month.butter.total.closing.units * whole * whole
 }
 
+// What a month puts in products and still holds is no more than it held before and bought.
 proof fn makes_nothing_from_nothing(month: Month, previous: Month, period: Period, terms: Terms) {
   require month.follows(previous, period, terms)
 
@@ -76,6 +78,7 @@ proof fn makes_nothing_from_nothing(month: Month, previous: Month, period: Perio
       + roasted
 }
 
+// The same for all the months up to `m`, by induction.
 proof fn stays_within_purchases(months: [Month], periods: [Period], terms: Terms, m: Int) {
   require is_ledger(months, periods, terms) and 0 <= m < months.size
 

@@ -47,6 +47,15 @@ fn find_overdrafts() -> List<Overdraft> {
   found
 }
 
+fn find_top_ups() -> List<TopUp> {
+  var found = List<TopUp>()
+  for month, extra in store.balance.top_ups {
+    if extra > 0 { found.push(TopUp { date: store.plan.date_of(month), extra }) }
+  }
+
+  found
+}
+
 pub view Overdrafts() {
   if @overdrafts.is_empty() {
     <p class="empty"><Icon name={icons.badge_check}/>"No sale overdraws the balance."</p>
@@ -95,13 +104,7 @@ view OverdrawnSales() {
 }
 
 view TopUps() {
-  live extras = store.balance.top_ups
-  live rows = List
-    .filled_by(@extras.size, month => TopUp {
-      date: store.plan.date_of(month),
-      extra: @extras[month],
-    })
-    .filter(row => row.extra > 0)
+  live rows = find_top_ups()
   live columns = [data_table.column("date", "Month"), data_table.column("extra", "Extra kg")]
   live table =
     data_table.table(@rows, row => "{row.date}", @columns, default_sort: "date", is_paged: false)

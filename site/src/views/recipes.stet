@@ -41,15 +41,13 @@ fn save(edits: [grid.Edit<RecipeRow>]) {
   }
 }
 
-// Adds a plain dark chocolate, and opens its name to be typed over.
+const plain_dark = Recipe { ground: 60, butter: 10 }
+
+// Adds a product, and opens its name to be typed over.
 pub action add_product() {
   skip if running
 
-  store.change((edit plan) => plan.add_product(plan.unused_name(), Recipe {
-    ground: 60,
-    butter: 10,
-  }))
-
+  store.change((edit plan) => plan.add_product(plan.unused_name(), plain_dark))
   store.show(:recipes)
   await next_draw()
   @cursor.go_to(Cell { line: @rows.size - 1, column: 0 })
@@ -66,7 +64,8 @@ pub view Recipes() {
   <section aria-label="Recipes">
     <h2>"Recipes"</h2>
     <p class="hint">
-      "Type each ingredient's share of the product's weight. When credit is short, the products at the top are served first."
+      "Type each ingredient's share of the product's weight. "
+      "When credit is short, the products at the top are served first."
     </p>
     <Buttons/>
     <grid.Grid
