@@ -22,6 +22,8 @@ test "December's credit is there for the next year" {
   expect row(tab, "May carry the claim") == "150.0 – – – – – – – – – – – 150.0"
   type_in(tab, "Dark", 2, "300")
   expect row(tab, "Overdrawn") == "– 50.0 – – – – – – – – – – 50.0"
+  expect row(tab, "Beans to close the gap") == "– 50.0 – – – – – – – – – – 50.0"
+  expect tab.texts(css("td .overdrawn")) == ["300.0"]
   tab.click("2027")
   expect row(tab, "Dark") == "200.0 – 300.0 250.0 – – – – – – – 100.0 850.0"
 }

@@ -48,3 +48,11 @@ test "a blank plan has answers too" {
   expect answers(tab) == ["0 kg", "None", "0 kg", "0 kg"]
   expect tab.is_visible("No sales are planned yet.")
 }
+
+test "powder that outlasts the plan is stranded too" {
+  tab = open_sample()
+  tab.click("2028")
+  type_in(tab, "Beans bought", 12, "100")
+  type_in(tab, "White", 12, "100")
+  expect tab.texts(css("#stranded dd")) == ["255 kg", "215 kg expires, 40 kg is left over"]
+}
