@@ -11,6 +11,7 @@ pub type Balance { pub readonly months: List<Month>, pub readonly top_ups: List<
 
 pub fn Balance.of(plan: Plan) -> Balance {
   claim ledger.is_ledger(result.months, plan.periods(), plan.terms)
+  claim result.top_ups == gap.top_ups(plan.periods(), plan.terms)
 
   periods = plan.periods()
   Balance {
