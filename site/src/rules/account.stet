@@ -1,6 +1,6 @@
 // One month of one credit's account. The credit is kept in lots, by the month in which its beans
 // were bought, so lot 0 is from the plan's first month and the last lot is from this one.
-import ./amounts { Weight }
+import ./amounts { Kg, Weight }
 
 // What happened to some credit during a month.
 pub type Movement {
@@ -79,6 +79,7 @@ pub fn Account.empty() -> Account {
 
 pub fn Account.used_lots(self) -> List<Weight> {
   claim result == @lots.map(lot => lot.used) and result.sum() == @total.used
+  claim every first in 0..@lots.size { result[first..].sum() == @since(first).used }
 
   @lots.map(lot => lot.used)
 }
@@ -87,6 +88,21 @@ pub fn Account.closing_lots(self) -> List<Weight> {
   claim result == @lots.map(lot => lot.closing) and result.sum() == @total.closing
 
   @lots.map(lot => lot.closing)
+}
+
+// The same as a Movement, for sums in claims, which have no upper limit.
+pub spec data Totals { opening: Kg, added: Kg, used: Kg, closing: Kg }
+
+// What happened to the credit from the beans that were bought in month `first` or later.
+pub spec fn Account.since(self, first: Int) -> Totals {
+  require 0 <= first <= @lots.size
+
+  Totals {
+    opening: @lots[first..].sum(lot => lot.opening),
+    added: @lots[first..].sum(lot => lot.added),
+    used: @lots[first..].sum(lot => lot.used),
+    closing: @lots[first..].sum(lot => lot.closing),
+  }
 }
 
 // Whether this account is the next month of `previous`. A credit lasts for `life` months, counting
@@ -107,6 +123,7 @@ pub fn Account.next(self, added: [Weight], to_use: Weight, life: Size) -> Accoun
   proved require to_use <= @total.closing + added.sum()
   claim result.follows(self, life)
   claim every i, lot in result.lots { lot.added == added[i] }
+  claim every first in 0..added.size { result.since(first).added == added[first..].sum() }
   claim result.total.added == added.sum() and result.total.used == to_use
 
   var opening = @closing_lots()
@@ -119,6 +136,9 @@ pub fn without_oldest(lots: [Weight], amount: Weight) -> List<Weight> {
   proved require amount <= lots.sum()
   claim result.size == lots.size and result.sum() == lots.sum() - amount
   claim every i in 0..lots.size { result[i] <= lots[i] }
+  claim every first in 0..lots.size {
+    result[first..].sum() == min(lots[first..].sum(), lots.sum() - amount)
+  }
 
   settle(lots, List<Weight>.filled(lots.size, 0), amount, 0).closing_lots()
 }

@@ -80,6 +80,7 @@ pub spec fn Month.follows(self, previous: Month, period: Period, terms: Terms) -
   })
     and @earns(period.bought)
     and @converts_at(terms.yields)
+    and (every first in 0..@beans.lots.size { @keeps_ages(first, terms.yields) })
     and @processes_least(previous.stock_with(period.bought), terms.yields)
     and @sells(period.orders, previous.stock_with(period.bought), terms.yields)
 }
@@ -96,6 +97,24 @@ spec fn Month.converts_at(self, yields: Yields) -> Bool {
   @ground.total.added.units == @beans.total.used.units * yields.ground.units / whole
     and @butter.total.added.units == @pressed.units * yields.butter.units / whole
     and @powder.total.added.units == @pressed.units * yields.powder.units / whole
+}
+
+// Processing makes no credit younger or older: what it adds to the lots from `first` on is just the
+// yield of what it took from those lots.
+pub spec fn Month.keeps_ages(self, first: Int, yields: Yields) -> Bool {
+  require 0 <= first <= @beans.lots.size
+
+  (roasted, pressed) = (@beans.since(first).used, @pressed_since(first))
+  @ground.since(first).added.units == roasted.units * yields.ground.units / whole
+    and @butter.since(first).added.units == pressed.units * yields.butter.units / whole
+    and @powder.since(first).added.units == pressed.units * yields.powder.units / whole
+}
+
+// The press gets the newest of the ground cocoa that's used.
+pub spec fn Month.pressed_since(self, first: Int) -> Kg {
+  require 0 <= first <= @beans.lots.size
+
+  min(@ground.since(first).used, @pressed)
 }
 
 // No less roasting or pressing would do for these sales, so no credit is processed needlessly.

@@ -61,7 +61,7 @@ pub fn process(lots: [Weight], rate: Yield) -> List<Weight> {
   claim result.sum().units == lots.sum().units * rate.units / whole
   claim every i in 0..lots.size { result[i] <= lots[i] }
   claim every i in 0..lots.size {
-    result[i..].sum().units * whole <= lots[i..].sum().units * rate.units
+    result[i..].sum().units == lots[i..].sum().units * rate.units / whole
   }
 
   var made = List<Weight>.filled(lots.size, 0)
@@ -70,7 +70,7 @@ pub fn process(lots: [Weight], rate: Yield) -> List<Weight> {
     invariant made.size == lots.size and newer_input == lots[i..].sum()
     invariant made[i..].sum().units == newer_input.units * rate.units / whole
     invariant every j in i..lots.size {
-      made[j..].sum().units * whole <= lots[j..].sum().units * rate.units
+      made[j..].sum().units == lots[j..].sum().units * rate.units / whole
     }
 
     made[i] = output_of(newer_input + lot, rate) - output_of(newer_input, rate)
