@@ -1,4 +1,5 @@
 // The books of a whole plan, and the harm that they must never do.
+import ./account { Account }
 import ./amounts { Kg, whole }
 import ./month { Credit, Month, Period, Terms }
 import ./processing { Yields }
@@ -83,8 +84,18 @@ spec fn cocoa_in(month: Month) -> Kg {
   in_sales(month.sales).ground + in_sales(month.sales).butter + in_sales(month.sales).powder
 }
 
-// By the end of any month, the products that carry the claim hold no more cocoa than roasting all
-// the beans bought so far would give, and no more butter than pressing all of that would.
+// Whether the products that carry the claim in these months hold no more cocoa than roasting all of
+// `beans` would give, and no more butter or powder than pressing all of that would.
+spec fn could_come_from(months: [Month], beans: Kg, yields: Yields) -> Bool {
+  roasted = beans.units * yields.ground.units
+  months.sum(month => cocoa_in(month)).units * whole <= roasted
+    and months.sum(month => in_sales(month.sales).butter).units * whole * whole
+      <= roasted * yields.butter.units
+    and months.sum(month => in_sales(month.sales).powder).units * whole * whole
+      <= roasted * yields.powder.units
+}
+
+// By the end of any month, no more has been claimed than all the beans bought so far could give.
 pub proof fn never_claims_more_than_was_bought(
   months: [Month],
   periods: [Period],
@@ -92,11 +103,33 @@ pub proof fn never_claims_more_than_was_bought(
   m: Int,
 ) {
   require is_ledger(months, periods, terms) and 0 <= m < months.size
+  claim could_come_from(
+    months[..m + 1],
+    periods[..m + 1].sum(period => period.bought),
+    terms.yields,
+  )
 
-  spec roasted = periods[..m + 1].sum(period => period.bought).units * terms.yields.ground.units
-  claim months[..m + 1].sum(month => cocoa_in(month)).units * whole <= roasted
-  claim months[..m + 1].sum(month => in_sales(month.sales).butter).units * whole * whole
-    <= roasted * terms.yields.butter.units
+  never_claims_on_expired_beans(months, periods, terms, 0, m)
+}
 
-  stays_within_purchases(months, periods, terms, m)
+// What's claimed in any run of months could come from just the purchases that count during it. This
+// names no lot, so it doesn't depend on the dates that the books give them.
+pub proof fn never_claims_on_expired_beans(
+  months: [Month],
+  periods: [Period],
+  terms: Terms,
+  first: Int,
+  last: Int,
+) {
+  require is_ledger(months, periods, terms) and 0 <= first <= last < months.size
+
+  spec oldest = max(0, first - terms.life + 1)
+  claim could_come_from(
+    months[first..last + 1],
+    periods[oldest..last + 1].sum(period => period.bought),
+    terms.yields,
+  )
+
+  has_a_lot_for_each_month(months, periods, terms, last)
+  stays_within_purchases(months, periods, terms, oldest, first, last)
 }

@@ -39,57 +39,139 @@ proof fn uses_no_old_lot(
   }
 }
 
-// The cocoa that a month's closing credit could still put in products, in thousandths of a step.
-spec fn cocoa_held(month: Month, yields: Yields) -> Int {
-  processed = month.ground.total.closing + month.butter.total.closing + month.powder.total.closing
-  month.beans.total.closing.units * yields.ground.units + processed.units * whole
+// The lots from `oldest` on open as they closed, and give no more than they had and got.
+proof fn carries_over(account: Account, previous: Account, life: Int, oldest: Int) {
+  require account.follows(previous, life) and 0 <= oldest <= previous.lots.size
+  claim account.since(oldest).used + account.since(oldest).closing
+    <= previous.since(oldest).closing + account.since(oldest).added
+
+  prove every end in oldest..=previous.lots.size {
+    account.lots[oldest..end].sum(lot => lot.opening)
+      == previous.lots[oldest..end].sum(lot => lot.closing)
+  }
+
+  prove account.since(oldest).opening == previous.since(oldest).closing
 }
 
-// The same for butter alone, in millionths of a step.
-spec fn butter_held(month: Month, yields: Yields) -> Int {
-  ground =
-    month.beans.total.closing.units * yields.ground.units + month.ground.total.closing.units * whole
-  ground * yields.butter.units + month.butter.total.closing.units * whole * whole
+// Some credit, as the most that it could put in products: cocoa of any kind in thousandths of a
+// step, and butter or powder alone in millionths.
+spec data Worth { cocoa: Int, butter: Int, powder: Int }
+
+spec fn worth(beans: Kg, ground: Kg, butter: Kg, powder: Kg, yields: Yields) -> Worth {
+  roasted = beans.units * yields.ground.units + ground.units * whole
+  Worth {
+    cocoa: roasted + (butter + powder).units * whole,
+    butter: roasted * yields.butter.units + butter.units * whole * whole,
+    powder: roasted * yields.powder.units + powder.units * whole * whole,
+  }
 }
 
-// What a month puts in products and still holds is no more than it held before and bought.
-proof fn makes_nothing_from_nothing(month: Month, previous: Month, period: Period, terms: Terms) {
-  require month.follows(previous, period, terms)
+// What a month's closing credit is worth, in the lots from `oldest` on.
+spec fn held(month: Month, oldest: Int, yields: Yields) -> Worth {
+  require 0 <= oldest <= month.beans.lots.size
+
+  (beans, ground) = (month.beans.since(oldest), month.ground.since(oldest))
+  (butter, powder) = (month.butter.since(oldest), month.powder.since(oldest))
+  worth(beans.closing, ground.closing, butter.closing, powder.closing, yields)
+}
+
+// What a month's products take from those lots.
+spec fn spent(month: Month, oldest: Int) -> Worth {
+  require 0 <= oldest <= month.beans.lots.size
+
+  ground = month.ground.since(oldest).used - month.pressed_since(oldest)
+  (butter, powder) = (month.butter.since(oldest).used, month.powder.since(oldest).used)
+  Worth {
+    cocoa: (ground + butter + powder).units * whole,
+    butter: butter.units * whole * whole,
+    powder: powder.units * whole * whole,
+  }
+}
+
+// What a month spends and still holds of those lots is no more than it held before and bought.
+proof fn makes_nothing_from_nothing(
+  month: Month,
+  previous: Month,
+  period: Period,
+  terms: Terms,
+  oldest: Int,
+) {
+  require month.follows(previous, period, terms) and 0 <= oldest <= previous.beans.lots.size
+
+  spec had = held(previous, oldest, terms.yields)
+  spec bought = worth(period.bought, 0, 0, 0, terms.yields)
+  spec used = spent(month, oldest)
+  spec left = held(month, oldest, terms.yields)
+  claim used.cocoa + left.cocoa <= had.cocoa + bought.cocoa
+  claim used.butter + left.butter <= had.butter + bought.butter
+  claim used.powder + left.powder <= had.powder + bought.powder
 
   spec yields = terms.yields
-  spec roasted = period.bought.units * yields.ground.units
-  claim cocoa_in(month).units * whole + cocoa_held(month, yields)
-    <= cocoa_held(previous, yields) + roasted
-  claim in_sales(month.sales).butter.units * whole * whole + butter_held(month, yields)
-    <= butter_held(previous, yields) + roasted * yields.butter.units
-
-  prove month.account(:beans).total.opening == previous.beans.total.closing
-  prove month.account(:ground).total.opening == previous.ground.total.closing
-  prove month.account(:butter).total.opening == previous.butter.total.closing
-  prove month.account(:powder).total.opening == previous.powder.total.closing
-  prove month.butter.total.added + month.powder.total.added <= month.pressed
-  prove month.ground.total.added.units * whole
-      + month.beans.total.closing.units * yields.ground.units
-    <= previous.beans.total.closing.units * yields.ground.units + roasted
-  prove (month.pressed + month.ground.total.closing).units * whole
-      + month.beans.total.closing.units * yields.ground.units
-    <= previous.ground.total.closing.units * whole
-      + previous.beans.total.closing.units * yields.ground.units
-      + roasted
+  carries_over(month.account(:beans), previous.account(:beans), terms.life, oldest)
+  carries_over(month.account(:ground), previous.account(:ground), terms.life, oldest)
+  carries_over(month.account(:butter), previous.account(:butter), terms.life, oldest)
+  carries_over(month.account(:powder), previous.account(:powder), terms.life, oldest)
+  prove month.keeps_ages(oldest, yields)
+  prove month.beans.since(oldest).added <= period.bought
+  prove month.butter.since(oldest).added + month.powder.since(oldest).added
+    <= month.pressed_since(oldest)
+  prove (month.ground.since(oldest).used + month.ground.since(oldest).closing).units * whole
+      + month.beans.since(oldest).closing.units * yields.ground.units
+    <= previous.ground.since(oldest).closing.units * whole
+      + (previous.beans.since(oldest).closing + period.bought).units * yields.ground.units
 }
 
-// The same for all the months up to `m`, by induction.
-proof fn stays_within_purchases(months: [Month], periods: [Period], terms: Terms, m: Int) {
-  require is_ledger(months, periods, terms) and 0 <= m < months.size
+// Once the lots before `oldest` have expired, a month's products take all their cocoa from the
+// rest.
+proof fn spends_all_from(months: [Month], periods: [Period], terms: Terms, oldest: Int, m: Int) {
+  require is_ledger(months, periods, terms) and 0 <= oldest <= m < months.size
+  require oldest <= max(0, m - terms.life + 1) and months[m].beans.lots.size == m + 1
+  claim spent(months[m], oldest) == Worth {
+    cocoa: cocoa_in(months[m]).units * whole,
+    butter: in_sales(months[m].sales).butter.units * whole * whole,
+    powder: in_sales(months[m].sales).powder.units * whole * whole,
+  }
 
-  spec yields = terms.yields
-  spec roasted = periods[..m + 1].sum(period => period.bought).units * yields.ground.units
-  claim months[..m + 1].sum(month => cocoa_in(month)).units * whole + cocoa_held(months[m], yields)
-    <= roasted
-  claim months[..m + 1].sum(month => in_sales(month.sales).butter).units * whole * whole
-      + butter_held(months[m], yields)
-    <= roasted * yields.butter.units
+  prove every credit: Credit {
+    months[m].account(credit).since(oldest).used == months[m].account(credit).total.used
+  } by {
+    spends_only_living_credit(months, periods, terms, m, credit)
+    prove months[m].account(credit).lots[..oldest].sum(lot => lot.used) == 0
+  }
 
-  if m > 0 { stays_within_purchases(months, periods, terms, m - 1) }
-  makes_nothing_from_nothing(months[m], before(months, m), periods[m], terms)
+  prove months[m].account(:ground).since(oldest).used == months[m].ground.total.used
+  prove months[m].account(:butter).since(oldest).used == months[m].butter.total.used
+  prove months[m].account(:powder).since(oldest).used == months[m].powder.total.used
+}
+
+// What's been claimed from month `first` to `m`, and is still held, is within the purchases from
+// `oldest` on. That's by induction on `m`, which starts before `first`.
+proof fn stays_within_purchases(
+  months: [Month],
+  periods: [Period],
+  terms: Terms,
+  oldest: Int,
+  first: Int,
+  m: Int,
+) {
+  require is_ledger(months, periods, terms) and 0 <= oldest <= m < months.size
+  require oldest == max(0, first - terms.life + 1) and first >= 0
+  require months[m].beans.lots.size == m + 1
+
+  spec run = months[min(first, m + 1)..m + 1]
+  spec bought = worth(periods[oldest..m + 1].sum(period => period.bought), 0, 0, 0, terms.yields)
+  spec left = held(months[m], oldest, terms.yields)
+  claim run.sum(month => cocoa_in(month)).units * whole + left.cocoa <= bought.cocoa
+  claim run.sum(month => in_sales(month.sales).butter).units * whole * whole + left.butter
+    <= bought.butter
+  claim run.sum(month => in_sales(month.sales).powder).units * whole * whole + left.powder
+    <= bought.powder
+
+  prove before(months, m).beans.lots.size == m
+  if m > oldest {
+    stays_within_purchases(months, periods, terms, oldest, first, m - 1)
+  }
+
+  makes_nothing_from_nothing(months[m], before(months, m), periods[m], terms, oldest)
+  if m >= first { spends_all_from(months, periods, terms, oldest, m) }
 }

@@ -31,3 +31,13 @@ test "the older beans go into the chocolate, and the newer ones to the press" {
   second = first.next(Period { bought: 25, orders: [dark(100)] }, terms)
   expect second.powder.closing_lots() == [0, 10]
 }
+
+test "a pressing of two purchases gives powder with both their dates" {
+  lossless = Terms { yields: Yields { ground: 100, butter: 50, powder: 50 }, life: 2 }
+  white = Order { recipe: Recipe { butter: 100 }, planned: 50 }
+  drink = Order { recipe: Recipe { powder: 100 }, planned: 50 }
+  january = Month.before_plan().next(Period { bought: 50, orders: [] }, lossless)
+  february = january.next(Period { bought: 50, orders: [white] }, lossless)
+  expect february.powder.lots.map(lot => lot.added) == [25, 25]
+  expect february.next(Period { bought: 0, orders: [drink] }, lossless).claimed() == 25
+}
