@@ -45,20 +45,70 @@ pub fn Plan.blank(year: Year) -> Plan {
 
 fn empty_months(count: Size) -> List<Entry> { List<Entry>.filled(count, 0) }
 
-pub fn Plan.years(self) -> List<Int> { List.filled_by(@purchases.size / 12, i => @first_year + i) }
+// The claims on a change find each figure as the team does, by its date and its product's name.
+pub spec fn Plan.covers(self, date: YearMonth) -> Bool { 0 <= @number_of(date) < @purchases.size }
 
-pub fn Plan.last_year(self) -> Int { @first_year + @purchases.size / 12 - 1 }
+pub spec fn Plan.number_of(self, date: YearMonth) -> Int {
+  (date.year - @first_year) * 12 + date.month - 1
+}
+
+// What one of the plan's rows has for a date. A month outside the plan has nothing.
+spec fn Plan.figure(self, row: [Entry], date: YearMonth) -> Kg {
+  if 0 <= @number_of(date) < row.size { row[@number_of(date)] } else { 0 }
+}
+
+// Whether this is `earlier` over other years: each month that it covers has the figures that it
+// had, or none if it's new, and the products and terms are as they were.
+spec fn Plan.keeps_figures_of(self, earlier: Plan) -> Bool {
+  @terms == earlier.terms
+    and @products.size == earlier.products.size
+    and (every p, product in @products {
+      product.name == earlier.products[p].name and product.recipe == earlier.products[p].recipe
+    })
+    and every date: YearMonth {
+      if @covers(date) {
+        @figure(@purchases, date) == earlier.figure(earlier.purchases, date)
+          and every p, product in @products {
+            @figure(product.sales, date) == earlier.figure(earlier.products[p].sales, date)
+          }
+      }
+    }
+}
+
+pub fn Plan.years(self) -> List<Int> {
+  claim result == range_list(@first_year, @last_year() + 1)
+
+  List.filled_by(@purchases.size / 12, i => @first_year + i)
+}
+
+pub fn Plan.last_year(self) -> Int {
+  claim every date: YearMonth { @covers(date) == (@first_year <= date.year <= result) }
+
+  @first_year + @purchases.size / 12 - 1
+}
 
 // The number of a year's first month, if the plan covers that year.
 pub fn Plan.january_of(self, year: Int) -> Size? {
+  claim every date: YearMonth {
+    if date.year == year {
+      (result is not none) == @covers(date)
+        and if result is some(january) { @number_of(date) == january + date.month - 1 }
+    }
+  }
+
   if @first_year <= year <= @last_year() { Size((year - @first_year) * 12) } else { none }
 }
 
 pub fn Plan.position_of(self, name: Str) -> Size? {
+  claim every p, product in @products { (result == p) == (product.name == name) }
+  claim if result is some(p) { p < @products.size }
+
   @products.find_where(product => product.name == name)
 }
 
 pub fn Plan.date_of(self, month: Size) -> YearMonth {
+  claim @number_of(result) == month
+
   YearMonth { year: @first_year + month / 12, month: month % 12 + 1 }
 }
 
@@ -83,7 +133,11 @@ pub fn Plan.periods(self) -> List<Period> {
   })
 }
 
-pub fn Plan.set_purchase(edit self, month: Size, beans: Entry) { @purchases[month] = beans }
+pub fn Plan.set_purchase(edit self, month: Size, beans: Entry) {
+  claim identical(self, Plan { ..old self, purchases: (old @purchases).with_item_at(month, beans) })
+
+  @purchases[month] = beans
+}
 
 // Returns false, and changes nothing, if that would take a month's purchase over the limit.
 pub fn Plan.buy_more(edit self, extras: [Weight]) -> Bool {
@@ -96,6 +150,7 @@ pub fn Plan.buy_more(edit self, extras: [Weight]) -> Bool {
   claim @purchases.size == extras.size
     and identical(@products, old @products)
     and @terms == old @terms
+    and @first_year == old @first_year
 
   for m, extra in extras {
     if extra > max_entry - @purchases[m] { return false }
@@ -106,6 +161,13 @@ pub fn Plan.buy_more(edit self, extras: [Weight]) -> Bool {
 }
 
 pub fn Plan.set_sale(edit self, product: Size, month: Size, planned: Entry) {
+  spec was = old @products[product]
+  claim @changes_only(product, old self)
+  claim identical(@products[product], Product {
+    ..was,
+    sales: was.sales.with_item_at(month, planned),
+  })
+
   @products[product].sales[month] = planned
 }
 
@@ -113,6 +175,12 @@ pub fn Plan.can_add_product(self) -> Bool { @products.size < max_products }
 
 pub fn Plan.add_product(edit self, name: Name, recipe: Recipe) {
   require @can_add_product()
+  claim @keeps_all_but_products_of(old self)
+  claim @products.size == old @products.size + 1
+  spec last = old @products.size
+  claim identical(@products[..last], old @products)
+  claim @products[last].name == name and @products[last].recipe == recipe
+  claim every planned in @products[last].sales { planned == 0 }
 
   if @position_of(name) is not none { panic("a product already has this name") }
   @products.push(Product { name, recipe, sales: empty_months(@purchases.size) })
@@ -120,20 +188,57 @@ pub fn Plan.add_product(edit self, name: Name, recipe: Recipe) {
 
 // Returns false, and changes nothing, if another product has that name.
 pub fn Plan.rename_product(edit self, product: Size, name: Name) -> Bool {
+  require product < @products.size
+  claim result == every p, other in old @products { p == product or other.name != name }
+  claim @changes_only(product, old self)
+  claim if result {
+    identical(@products[product], Product { ..old @products[product], name })
+  } else {
+    identical(self, old self)
+  }
+
   if @position_of(name) is some(holder) { return holder == product }
   @products[product].name = name
   true
 }
 
 pub fn Plan.set_recipe(edit self, product: Size, recipe: Recipe) {
+  claim @changes_only(product, old self)
+  claim identical(@products[product], Product { ..old @products[product], recipe })
+
   @products[product].recipe = recipe
 }
 
-pub fn Plan.swap_products(edit self, a: Size, b: Size) { @products.swap(a, b) }
-pub fn Plan.remove_product(edit self, product: Size) { _ = @products.remove(product) }
+// Each of the two takes its name, recipe and sales with it.
+pub fn Plan.swap_products(edit self, a: Size, b: Size) {
+  spec were = old @products
+  claim @keeps_all_but_products_of(old self)
+  claim identical(@products, were.with_item_at(a, were[b]).with_item_at(b, were[a]))
+
+  @products.swap(a, b)
+}
+
+pub fn Plan.remove_product(edit self, product: Size) {
+  claim @keeps_all_but_products_of(old self)
+  claim identical(@products, (old @products).without(product))
+
+  _ = @products.remove(product)
+}
+
+spec fn Plan.keeps_all_but_products_of(self, earlier: Plan) -> Bool {
+  @first_year == earlier.first_year and @purchases == earlier.purchases and @terms == earlier.terms
+}
+
+spec fn Plan.changes_only(self, product: Size, earlier: Plan) -> Bool {
+  @keeps_all_but_products_of(earlier)
+    and @products.size == earlier.products.size
+    and every p, other in @products { p == product or identical(other, earlier.products[p]) }
+}
 
 // A name for a product that's about to be added.
 pub fn Plan.unused_name(self) -> Name {
+  claim every product in @products { product.name != result }
+
   var number = @products.size + 1
   while @position_of("Product {number}") is not none { number += 1 }
   "Product {number}"
@@ -149,6 +254,8 @@ pub fn Plan.can_add_year_before(self) -> Bool {
 
 pub fn Plan.add_year_after(edit self) {
   require @can_add_year_after()
+  claim @first_year == old @first_year and @last_year() == old @last_year() + 1
+  claim @keeps_figures_of(old self)
 
   @purchases.append(empty_months(12))
   for edit product in @products { product.sales.append(empty_months(12)) }
@@ -156,6 +263,8 @@ pub fn Plan.add_year_after(edit self) {
 
 pub fn Plan.add_year_before(edit self) {
   require @can_add_year_before()
+  claim @first_year == old @first_year - 1 and @last_year() == old @last_year()
+  claim @keeps_figures_of(old self)
 
   @first_year -= 1
   @purchases = empty_months(12) + @purchases
@@ -164,6 +273,8 @@ pub fn Plan.add_year_before(edit self) {
 
 pub fn Plan.remove_last_year(edit self) {
   require @purchases.size > 12
+  claim @first_year == old @first_year and @last_year() == old @last_year() - 1
+  claim @keeps_figures_of(old self)
 
   kept = @purchases.size - 12
   @purchases.truncate(kept)
@@ -173,6 +284,8 @@ pub fn Plan.remove_last_year(edit self) {
 // The credit that this year would have carried into the next goes with it.
 pub fn Plan.remove_first_year(edit self) {
   require @purchases.size > 12
+  claim @first_year == old @first_year + 1 and @last_year() == old @last_year()
+  claim @keeps_figures_of(old self)
 
   @first_year += 1
   @purchases.remove_range(0, 12)
