@@ -4,14 +4,23 @@ import ./amounts { Kg, Weight }
 import ./gap
 import ./ledger
 import ./month { Credit, Month }
-import ./plan { Plan }
+import ./plan { Plan, Product }
+import ./sales { Sale, in_sales }
+
+part balance_lemmas
 
 pub type Balance { pub readonly months: List<Month>, pub readonly top_ups: List<Weight> }
   claim @months.size >= 1 and @top_ups.size == @months.size
+  claim @months[0].powder.total.opening == 0
+
+pub spec fn Balance.is_of(self, plan: Plan) -> Bool {
+  ledger.is_ledger(@months, plan.periods(), plan.terms)
+    and ledger.is_replay(@months, plan.periods(), plan.terms)
+    and @top_ups == gap.top_ups(plan.periods(), plan.terms)
+}
 
 pub fn Balance.of(plan: Plan) -> Balance {
-  claim ledger.is_ledger(result.months, plan.periods(), plan.terms)
-  claim result.top_ups == gap.top_ups(plan.periods(), plan.terms)
+  claim result.is_of(plan)
 
   periods = plan.periods()
   Balance {
@@ -20,8 +29,34 @@ pub fn Balance.of(plan: Plan) -> Balance {
   }
 }
 
-pub fn Balance.planned(self) -> Kg { @months.sum(month => month.planned()) }
-pub fn Balance.claimed(self) -> Kg { @months.sum(month => month.claimed()) }
+// Every sale that the team has entered, once.
+pub fn Balance.planned(self) -> Kg {
+  claim result == planned_in(@months)
+  claim every plan: Plan {
+    if @is_of(plan) { result == plan.products.sum(product => product.sales.sum()) }
+  } by {
+    has_every_sale(@months, plan)
+  }
+
+  @months.sum(month => month.planned())
+}
+
+// The weight that may carry the claim. It's all that's planned only if no sale is cut short.
+pub fn Balance.claimed(self) -> Kg {
+  claim result == @months.sum(month => month.sales.sum(sale => sale.claimed))
+  claim 0 <= result <= planned_in(@months)
+  claim (result == planned_in(@months)) == every month in @months {
+    every sale in month.sales { sale.claimed == sale.order.planned }
+  }
+
+  proof cuts_add_up(@months)
+  @months.sum(month => month.claimed())
+}
+
+spec fn planned_in(months: [Month]) -> Kg {
+  months.sum(month => month.sales.sum(sale => sale.order.planned))
+}
+
 pub fn Balance.pressed(self) -> Kg { @months.sum(month => month.pressed) }
 pub fn Balance.beans_short(self) -> Kg { @top_ups.sum() }
 
@@ -46,6 +81,10 @@ pub fn Balance.fate_of(self, bought_in: Size, credit: Credit) -> Movement {
 
 // The powder that pressing makes and no planned sale uses. It expires, or is left at the end.
 pub fn Balance.stranded_powder(self) -> Kg {
+  spec in_products = @months.sum(month => in_sales(month.sales).powder)
+  claim result >= 0
+  claim result == @months.sum(month => month.powder.total.added) - in_products
+
   powder = @total(:powder)
   powder.expired + powder.closing
 }

@@ -155,7 +155,12 @@ pub fn Month.next(self, period: Period, terms: Terms) -> Month {
 
 pub fn Month.planned(self) -> Kg { @sales.sum(sale => sale.order.planned) }
 pub fn Month.claimed(self) -> Kg { @sales.sum(sale => sale.claimed) }
-pub fn Month.overdrawn(self) -> Kg { @planned() - @claimed() }
+
+pub fn Month.overdrawn(self) -> Kg {
+  claim result == @sales.sum(sale => sale.order.planned - sale.claimed)
+
+  @planned() - @claimed()
+}
 
 pub fn Month.is_overdrawn(self) -> Bool {
   claim result != every sale in @sales { sale.claimed == sale.order.planned }
