@@ -155,3 +155,38 @@ pub fn Movement.then(self, later: Movement) -> Movement {
     closing: later.closing,
   }
 }
+
+// What's added to each lot and how much is used fix all the rest of an account.
+pub proof fn settles_one_way(a: Account, b: Account, previous: Account, life: Int) {
+  require a.follows(previous, life) and b.follows(previous, life) and a.total.used == b.total.used
+  require every first in 0..a.lots.size { a.since(first).added == b.since(first).added }
+  claim identical(a, b)
+
+  prove every i in 0..a.lots.size { a.lots[i].added == b.lots[i].added } by {
+    prove a.since(i).added == a.lots[i].added + a.since(i + 1).added
+    prove b.since(i).added == b.lots[i].added + b.since(i + 1).added
+  }
+
+  prove every i in 0..a.lots.size { a.lots[i].used == b.lots[i].used } by {
+    if a.lots[i].used < b.lots[i].used { uses_less(a, b, i) }
+    if b.lots[i].used < a.lots[i].used { uses_less(b, a, i) }
+  }
+
+  prove identical(a.lots, b.lots)
+}
+
+// Since the oldest goes first, an account that uses less of one lot uses less in all.
+proof fn uses_less(a: Account, b: Account, at: Int) {
+  require 0 <= at < a.lots.size == b.lots.size and a.lots[at].used < b.lots[at].used
+  require every i, lot in a.lots {
+    lot.opening == b.lots[i].opening and lot.added == b.lots[i].added
+  }
+
+  claim a.total.used < b.total.used
+
+  prove every i in 0..a.lots.size { a.lots[i].used <= b.lots[i].used }
+  prove every end in 0..=a.lots.size {
+    a.lots[..end].sum(lot => lot.used).units + (if at < end { 1 } else { 0 })
+      <= b.lots[..end].sum(lot => lot.used).units
+  }
+}

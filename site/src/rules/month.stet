@@ -1,9 +1,11 @@
 // One month's books: beans are bought, as many are roasted and pressed as the sales need, and
 // whatever has reached the end of its life expires.
-import ./account { Account, without_oldest }
+import ./account { Account, settles_one_way, without_oldest }
 import ./amounts { Kg, Weight, whole }
 import ./processing { Cocoa, Work, Yields, is_enough, process, work_for }
-import ./sales { Order, Sale, Stock, in_sales, is_served, serve }
+import ./sales { Order, Sale, Stock, can_supply, in_sales, is_served, serve, serves_one_way }
+
+part month_lemmas
 
 pub table Credit | label: Str {
   beans          | "Beans"
@@ -81,6 +83,7 @@ pub spec fn Month.follows(self, previous: Month, period: Period, terms: Terms) -
     and @earns(period.bought)
     and @converts_at(terms.yields)
     and (every first in 0..@beans.lots.size { @keeps_ages(first, terms.yields) })
+    and previous.stock_with(period.bought) returns _
     and @processes_least(previous.stock_with(period.bought), terms.yields)
     and @sells(period.orders, previous.stock_with(period.bought), terms.yields)
 }
@@ -134,6 +137,13 @@ spec fn Month.sells(self, orders: [Order], stock: Stock, yields: Yields) -> Bool
 
 pub fn Month.next(self, period: Period, terms: Terms) -> Month {
   claim result.follows(self, period, terms)
+
+  // The rules leave no choice, so they fix every figure of every lot and sale.
+  claim every other: Month {
+    if other.follows(self, period, terms) { identical(other, result) }
+  } by {
+    follows_one_way(other, result, self, period, terms)
+  }
 
   (yields, life) = (terms.yields, terms.life)
   stock = @stock_with(period.bought)

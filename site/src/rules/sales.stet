@@ -135,6 +135,33 @@ pub proof fn cuts_nothing_needlessly(sales: [Sale], orders: [Order], stock: Stoc
   }
 }
 
+// There's only one way to serve some orders in turn from a stock.
+pub proof fn serves_one_way(a: [Sale], b: [Sale], stock: Stock, yields: Yields) {
+  require a.size == b.size and every i, sale in a { sale.order == b[i].order }
+  require can_supply(stock, yields, in_sales(a)) and can_supply(stock, yields, in_sales(b))
+  require every i, sale in a { is_served(sale, a[..i], stock, yields) }
+  require every i, sale in b { is_served(sale, b[..i], stock, yields) }
+  claim identical(a, b)
+
+  if a.size > 0 {
+    spec last = a.size - 1
+    prove is_within(in_sales(a[..last]), in_sales(a))
+      and is_within(in_sales(b[..last]), in_sales(b))
+    serves_one_way(a[..last], b[..last], stock, yields)
+    spec ahead = in_sales(a[..last])
+    spec recipe = a[last].order.recipe
+    prove if a[last].claimed < b[last].claimed {
+      is_within(both(ahead, in_product(recipe, a[last].claimed + step)), in_sales(b))
+    }
+
+    prove if b[last].claimed < a[last].claimed {
+      is_within(both(ahead, in_product(recipe, b[last].claimed + step)), in_sales(a))
+    }
+
+    prove a[last].claimed == b[last].claimed
+  }
+}
+
 spec fn is_within(part: Need, all: Need) -> Bool {
   part.ground <= all.ground and part.butter <= all.butter and part.powder <= all.powder
 }
