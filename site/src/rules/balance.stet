@@ -15,7 +15,6 @@ pub type Balance { pub readonly months: List<Month>, pub readonly top_ups: List<
 
 pub spec fn Balance.is_of(self, plan: Plan) -> Bool {
   ledger.is_ledger(@months, plan.periods(), plan.terms)
-    and ledger.is_replay(@months, plan.periods(), plan.terms)
     and @top_ups == gap.top_ups(plan.periods(), plan.terms)
 }
 

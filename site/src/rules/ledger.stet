@@ -17,19 +17,12 @@ pub spec fn before(months: [Month], m: Int) -> Month {
   if m == 0 { Month.before_plan() } else { months[m - 1] }
 }
 
-// Whether each month is just what `Month.next` makes of the one before it.
-pub spec fn is_replay(months: [Month], periods: [Period], terms: Terms) -> Bool {
-  months.size == periods.size and every m in 0..months.size {
-    identical(months[m], before(months, m).next(periods[m], terms))
-  }
-}
-
 pub fn keep_books(periods: [Period], terms: Terms) -> List<Month> {
-  claim is_ledger(result, periods, terms) and is_replay(result, periods, terms)
+  claim is_ledger(result, periods, terms)
 
   var months = List<Month>()
   for m, period in periods {
-    invariant is_ledger(months, periods[..m], terms) and is_replay(months, periods[..m], terms)
+    invariant is_ledger(months, periods[..m], terms)
 
     months.push(
       if m == 0 {

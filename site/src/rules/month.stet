@@ -3,7 +3,10 @@
 import ./account { Account, settles_one_way, without_oldest }
 import ./amounts { Kg, Weight, whole }
 import ./processing { Cocoa, Work, Yields, is_enough, process, work_for }
-import ./sales { Order, Sale, Stock, can_supply, in_sales, is_served, serve, serves_one_way }
+import ./sales {
+  Order, Sale, Stock, can_supply, cuts_nothing_needlessly, in_orders, in_sales, is_served, serve,
+  serves_one_way,
+}
 
 part month_lemmas
 
@@ -176,4 +179,21 @@ pub fn Month.is_overdrawn(self) -> Bool {
   claim result != every sale in @sales { sale.claimed == sale.order.planned }
 
   @sales.any(sale => sale.claimed < sale.order.planned)
+}
+
+// A month is overdrawn just if there's no way to roast and press its stock for all its orders.
+pub proof fn overdraws_only_if_short(month: Month, previous: Month, period: Period, terms: Terms) {
+  require month.follows(previous, period, terms)
+
+  spec stock = previous.stock_with(period.bought)
+  claim month.is_overdrawn() != can_supply(stock, terms.yields, in_orders(period.orders))
+
+  if can_supply(stock, terms.yields, in_orders(period.orders)) {
+    cuts_nothing_needlessly(month.sales, period.orders, stock, terms.yields)
+  } else if not month.is_overdrawn() {
+    does_enough_work(month, previous, period, terms)
+    prove every count in 0..=month.sales.size {
+      in_sales(month.sales[..count]) == in_orders(period.orders[..count])
+    }
+  }
 }

@@ -139,6 +139,15 @@ pub fn Plan.set_purchase(edit self, month: Size, beans: Entry) {
   @purchases[month] = beans
 }
 
+// Whether this is `earlier` with the same or more beans in each month, and no other change.
+pub spec fn Plan.only_adds_beans_to(self, earlier: Plan) -> Bool {
+  @first_year == earlier.first_year
+    and identical(@products, earlier.products)
+    and @terms == earlier.terms
+    and @purchases.size == earlier.purchases.size
+    and every m, bought in @purchases { bought >= earlier.purchases[m] }
+}
+
 // Returns false, and changes nothing, if that would take a month's purchase over the limit.
 pub fn Plan.buy_more(edit self, extras: [Weight]) -> Bool {
   require extras.size == @purchases.size

@@ -1,6 +1,7 @@
 // The four answers at the top of the page.
 import icons { Icon }
 import widgets/toasts
+import ../rules/closing { with_gap_closed }
 import ../store
 import ../wording { kg, long_month }
 
@@ -69,9 +70,8 @@ view Gap() {
 
 fn close_gap() {
   extras = copy store.balance.top_ups
-  var topped_up = copy store.plan
-  if topped_up.buy_more(extras) {
-    store.change((edit plan) => plan = copy topped_up)
+  if with_gap_closed(store.plan) is some(closed) {
+    store.change((edit plan) => plan = copy closed)
     months = extras.count(extra => extra > 0).with_noun("month", "months")
     toasts.show("Added {kg(extras.sum())} of beans, in {months}.", kind: :success)
   } else {
