@@ -1,7 +1,7 @@
 // The books of a whole plan, and the harm that they must never do.
 import ./account { Account }
 import ./amounts { Kg, whole }
-import ./month { Credit, Month, Period, Terms }
+import ./month { Credit, Month, Period, Terms, follows_one_way }
 import ./processing { Yields }
 import ./sales { in_sales }
 
@@ -34,6 +34,32 @@ pub fn keep_books(periods: [Period], terms: Terms) -> List<Month> {
   }
 
   months
+}
+
+// A month's books depend on nothing that comes after it.
+pub proof fn keeps_the_past(
+  months: [Month],
+  periods: [Period],
+  other_months: [Month],
+  other_periods: [Period],
+  terms: Terms,
+  end: Int,
+) {
+  require is_ledger(months, periods, terms) and is_ledger(other_months, other_periods, terms)
+  require 0 <= end <= periods.size and end <= other_periods.size
+  require every m in 0..end { identical(periods[m], other_periods[m]) }
+  claim every m in 0..end { identical(months[m], other_months[m]) }
+
+  if end > 0 {
+    keeps_the_past(months, periods, other_months, other_periods, terms, end - 1)
+    follows_one_way(
+      months[end - 1],
+      other_months[end - 1],
+      before(months, end - 1),
+      periods[end - 1],
+      terms,
+    )
+  }
 }
 
 // Whatever month `m` spends is from beans that were bought by then, and less than a life ago.

@@ -18,7 +18,7 @@ proof fn does_enough_work(month: Month, previous: Month, period: Period, terms: 
 }
 
 // The sales fix the work, that fixes the beans' account, and each account fixes the next.
-proof fn follows_one_way(a: Month, b: Month, previous: Month, period: Period, terms: Terms) {
+pub proof fn follows_one_way(a: Month, b: Month, previous: Month, period: Period, terms: Terms) {
   require a.follows(previous, period, terms) and b.follows(previous, period, terms)
   claim identical(a, b)
 

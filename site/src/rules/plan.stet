@@ -170,14 +170,26 @@ pub fn Plan.buy_more(edit self, extras: [Weight]) -> Bool {
 }
 
 pub fn Plan.set_sale(edit self, product: Size, month: Size, planned: Entry) {
-  spec was = old @products[product]
-  claim @changes_only(product, old self)
-  claim identical(@products[product], Product {
-    ..was,
-    sales: was.sales.with_item_at(month, planned),
-  })
+  claim @only_sets_sale(product, month, planned, old self)
 
   @products[product].sales[month] = planned
+}
+
+// Whether this is `earlier` with one sale set to `planned`, and no other change.
+pub spec fn Plan.only_sets_sale(
+  self,
+  product: Size,
+  month: Size,
+  planned: Kg,
+  earlier: Plan,
+) -> Bool {
+  product < earlier.products.size
+    and @changes_only(product, earlier)
+    and @products[product].name == earlier.products[product].name
+    and @products[product].recipe == earlier.products[product].recipe
+    and every m, weight in @products[product].sales {
+      weight == if m == month { planned } else { earlier.products[product].sales[m] }
+    }
 }
 
 pub fn Plan.can_add_product(self) -> Bool { @products.size < max_products }

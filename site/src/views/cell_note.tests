@@ -1,5 +1,5 @@
 import test_tabs { BrowserTab, css }
-import ../driver { cell, open_sample, type_in }
+import ../driver { cell, open_sample, row, type_in }
 
 with test_tabs
 
@@ -26,11 +26,24 @@ test "a sale says how much of it is covered, and how much more would be" {
   expect note_for(tab, "Dark", 1)
     == "All 200 kg may carry the claim. There's room for 400 kg more, without cutting any other sale."
   expect note_for(tab, "Dark", 4)
-    == "All 250 kg may carry the claim. There's no credit to spare for more."
+    == "All 250 kg may carry the claim. There's no room for another 100 g."
   expect note_for(tab, "White", 4)
     == "Only 150 kg may carry the claim, and 50 kg would overdraw the balance."
   expect note_for(tab, "White", 5)
     == "None of it may carry the claim, and 100 kg would overdraw the balance."
+}
+
+test "the room is that of the cell's own year and product, and can be typed in" {
+  tab = open_sample()
+  tab.click("2028")
+
+  // December's purchase has 250 kg left, which give 100 kg of powder to add to the 70 kg in stock.
+  expect note_for(tab, "Drink", 2)
+    == "Nothing is planned. There's room for 680 kg more, without cutting any other sale."
+  type_in(tab, "Drink", 2, "680")
+  expect row(tab, "Overdrawn") == "– – – – – – – – – – – – –"
+  expect note_for(tab, "Drink", 2)
+    == "All 680 kg may carry the claim. There's no room for another 100 g."
 }
 
 test "the results are explained" {

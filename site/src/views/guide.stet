@@ -27,6 +27,10 @@ pub view Guide(on.close) {
       <Rule title="Rounding">
         "Weights are kept to 100 g. Yields round down and recipes round up, so rounding never adds to the claim."
       </Rule>
+      <Rule title="Room for more">
+        "The room that's shown for a sale is tried at just that weight. Where no beans are spare, "
+        "rounding can make a smaller sale cut another one a little, or let a larger one through."
+      </Rule>
       <Rule title="Typing">
         "Move with the arrow keys, and type over a cell. Shift selects a block to copy, paste or "
         "delete. Your plan is saved in this browser, and is never sent anywhere."

@@ -36,7 +36,7 @@ pub fn sale_note(plan: Plan, balance: Balance, month: Size, product: Size) -> Te
     "All {kg(sale.claimed)} may carry the claim."
   }
 
-  if room == 0 { return "{covered} There's no credit to spare for more." }
+  if room == 0 { return "{covered} There's no room for another 100 g." }
   "{covered} There's room for {kg(room)} more, without cutting any other sale."
 }
 
