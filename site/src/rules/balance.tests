@@ -24,6 +24,37 @@ test "a blank plan has nothing overdrawn" {
   expect balance.first_overdrawn() is none and balance.beans_short() == 0
 }
 
+// Each month's date, claims by product, top-up and closing credit.
+fn results(plan: Plan) -> List<Text> {
+  balance = Balance.of(plan)
+  List.filled_by(balance.months.size, m => {
+    month = balance.months[m]
+    figures = month.sales.map(sale => sale.claimed)
+      + [balance.top_ups[m]]
+      + Credit.all.map(credit => month.account(credit).total.closing)
+    "{plan.date_of(m)} {figures.map(figure => "{figure}").join(" ")}"
+  })
+}
+
+test "an empty year at either end changes no month's results" (entries: [(u8, u8, u8, u8); 8]) {
+  // The drawn months lie on both sides of the plan's New Year, and of its end and start.
+  var plan = sample_plan()
+  for i, m in [0, 1, 10, 11, 12, 13, 22, 23] {
+    (bought, dark, white, drink) = entries[i]
+    plan.set_purchase(m, Kg(bought) * 3)
+    for p, planned in [dark, white, drink] { plan.set_sale(p, m, Kg(planned)) }
+  }
+
+  var longer = copy plan
+  longer.add_year_before()
+  longer.add_year_after()
+  expect results(longer)[12..36] == results(plan)
+
+  longer.remove_first_year()
+  longer.remove_last_year()
+  expect longer == plan
+}
+
 test "the largest plan at the worst yields doesn't overflow" {
   var plan = Plan.blank(2027)
   plan.terms.yields = Yields { ground: 1, butter: 1, powder: 99 }

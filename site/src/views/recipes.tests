@@ -69,6 +69,33 @@ test "a removed product takes its sales with it, until that's undone" {
     and tab.texts(css("#claimed .answer")) == ["1’370 kg"]
 }
 
+test "after a move, a removal and a new name, each product has its own recipe and sales" {
+  tab = open_recipes()
+  tab.click(cell("Dark", 0))
+  tab.click("Move down")
+  tab.click("Move down")
+  tab.click(cell("White", 0))
+  tab.click("Remove White")
+  type_in(tab, "Dark", 0, "White")
+  expect names(tab) == ["Drink", "White"] and row(tab, "White") == "60% 8% – 100.0 10.0"
+  tab.click("Monthly plan")
+  expect row(tab, "Drink") == "– – 120.0 – – – – – – – – – 120.0"
+  expect row(tab, "White") == "200.0 – 300.0 250.0 – – – – – – – 100.0 850.0"
+}
+
+test "an open entry follows its product when another tab moves it" {
+  first = open_sample()
+  first.double_click(cell("Drink", 1))
+  first.type(css("td input"), "7")
+  second = open_tab("/")
+  second.click("Recipes and yields")
+  second.click(cell("Drink", 0))
+  second.click("Move up")
+  first.press("enter")
+  expect row(first, "Drink") == "7.0 – 120.0 – – – – – – – – – 127.0"
+  expect row(first, "White") == "– 100.0 – 200.0 100.0 – – – – – – – 400.0"
+}
+
 test "a new product's name is ready to be typed" {
   tab = open_plan(Plan.blank(2027))
   tab.click("Recipes and yields")

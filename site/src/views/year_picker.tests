@@ -1,5 +1,5 @@
-import test_tabs { BrowserTab, css }
-import ../driver { open_sample, row, type_in }
+import test_tabs { BrowserTab, css, open_tab }
+import ../driver { cell, open_sample, row, type_in }
 
 with test_tabs
 
@@ -33,6 +33,25 @@ test "when the year on show is removed, the one before it shows" {
   tab.click("2028")
   choose(tab, "Remove 2028")
   expect row(tab, "White") == "– 100.0 – 200.0 100.0 – – – – – – – 400.0"
+}
+
+test "an open entry keeps its month when another tab adds the year before" {
+  first = open_sample()
+  first.click("2027")
+  first.double_click(cell("Drink", 1))
+  first.type(css("td input"), "7")
+  choose(open_tab("/"), "Add 2026")
+  first.press("enter")
+  expect row(first, "Drink") == "7.0 – 120.0 – – – – – – – – – 127.0"
+}
+
+test "an open entry doesn't land in another year when another tab removes its own" {
+  first = open_sample()
+  first.double_click(cell("Drink", 1))
+  first.type(css("td input"), "7")
+  choose(open_tab("/"), "Remove 2027")
+  expect first.count(css("td input")) == 0
+  expect years(first) == ["2028"] and row(first, "Drink") == "– – – – – – – – – – – – –"
 }
 
 test "a plan has six years at most" {
