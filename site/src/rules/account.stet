@@ -183,10 +183,4 @@ proof fn uses_less(a: Account, b: Account, at: Int) {
   }
 
   claim a.total.used < b.total.used
-
-  prove every i in 0..a.lots.size { a.lots[i].used <= b.lots[i].used }
-  prove every end in 0..=a.lots.size {
-    a.lots[..end].sum(lot => lot.used).units + (if at < end { 1 } else { 0 })
-      <= b.lots[..end].sum(lot => lot.used).units
-  }
 }

@@ -6,11 +6,6 @@ proof fn has_every_sale(months: [Month], plan: Plan) {
   require ledger.is_ledger(months, plan.periods(), plan.terms)
   claim planned_in(months) == plan.products.sum(product => product.sales.sum())
 
-  prove every m, month in months {
-    month.sales.size == plan.products.size
-      and every p, sale in month.sales { sale.order.planned == plan.products[p].sales[m] }
-  }
-
   adds_up_to(months, plan.products, months.size)
 }
 
@@ -24,14 +19,7 @@ proof fn adds_up_to(months: [Month], products: [Product], end: Int) {
 
   claim planned_in(months[..end]) == products.sum(product => product.sales[..end].sum())
 
-  if end > 0 {
-    adds_up_to(months, products, end - 1)
-    prove every count in 0..=products.size {
-      products[..count].sum(product => product.sales[..end].sum())
-        == products[..count].sum(product => product.sales[..end - 1].sum())
-          + months[end - 1].sales[..count].sum(sale => sale.order.planned)
-    }
-  }
+  if end > 0 { adds_up_to(months, products, end - 1) }
 }
 
 // No sale claims more than is planned, so one that's cut short shows in the total.

@@ -1,6 +1,6 @@
 // The books of a whole plan, and the harm that they must never do.
 import ./account { Account }
-import ./amounts { Kg, whole }
+import ./amounts { Kg, Yield, whole }
 import ./month { Credit, Month, Period, Terms, follows_one_way }
 import ./processing { Yields }
 import ./sales { in_sales }
@@ -22,6 +22,7 @@ pub fn keep_books(periods: [Period], terms: Terms) -> List<Month> {
 
   var months = List<Month>()
   for m, period in periods {
+    // The months so far are the books of the periods so far.
     invariant is_ledger(months, periods[..m], terms)
 
     months.push(

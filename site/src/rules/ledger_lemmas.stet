@@ -49,8 +49,6 @@ proof fn carries_over(account: Account, previous: Account, life: Int, oldest: In
     account.lots[oldest..end].sum(lot => lot.opening)
       == previous.lots[oldest..end].sum(lot => lot.closing)
   }
-
-  prove account.since(oldest).opening == previous.since(oldest).closing
 }
 
 // Some credit, as the most that it could put in products: cocoa of any kind in thousandths of a
@@ -115,10 +113,23 @@ proof fn makes_nothing_from_nothing(
   prove month.beans.since(oldest).added <= period.bought
   prove month.butter.since(oldest).added + month.powder.since(oldest).added
     <= month.pressed_since(oldest)
-  prove (month.ground.since(oldest).used + month.ground.since(oldest).closing).units * whole
-      + month.beans.since(oldest).closing.units * yields.ground.units
-    <= previous.ground.since(oldest).closing.units * whole
-      + (previous.beans.since(oldest).closing + period.bought).units * yields.ground.units
+
+  // The ground cocoa that there was or could be, less what there still is, covers what was used.
+  spec could_use = previous.ground.since(oldest).closing.units * whole
+    + (previous.beans.since(oldest).closing + period.bought).units * yields.ground.units
+  spec unused = month.ground.since(oldest).closing.units * whole
+    + month.beans.since(oldest).closing.units * yields.ground.units
+  prove month.ground.since(oldest).used.units * whole + unused <= could_use
+
+  spec pressed = month.pressed_since(oldest)
+  presses_within(month.butter.since(oldest).added, pressed, unused, could_use, yields.butter)
+  presses_within(month.powder.since(oldest).added, pressed, unused, could_use, yields.powder)
+}
+
+proof fn presses_within(made: Kg, pressed: Kg, unused: Int, could_use: Int, rate: Yield) {
+  require made.units == pressed.units * rate.units / whole and pressed >= 0
+  require pressed.units * whole + unused <= could_use
+  claim made.units * whole * whole + unused * rate.units <= could_use * rate.units
 }
 
 // Once the lots before `oldest` have expired, a month's products take all their cocoa from the
@@ -138,10 +149,6 @@ proof fn spends_all_from(months: [Month], periods: [Period], terms: Terms, oldes
     spends_only_living_credit(months, periods, terms, m, credit)
     prove months[m].account(credit).lots[..oldest].sum(lot => lot.used) == 0
   }
-
-  prove months[m].account(:ground).since(oldest).used == months[m].ground.total.used
-  prove months[m].account(:butter).since(oldest).used == months[m].butter.total.used
-  prove months[m].account(:powder).since(oldest).used == months[m].powder.total.used
 }
 
 // What's been claimed from month `first` to `m`, and is still held, is within the purchases from

@@ -45,7 +45,7 @@ pub fn Plan.blank(year: Year) -> Plan {
 
 fn empty_months(count: Size) -> List<Entry> { List<Entry>.filled(count, 0) }
 
-// The claims on a change find each figure as the team does, by its date and its product's name.
+// The claims on years find each figure by its date, as the team does, and not by its position.
 pub spec fn Plan.covers(self, date: YearMonth) -> Bool { 0 <= @number_of(date) < @purchases.size }
 
 pub spec fn Plan.number_of(self, date: YearMonth) -> Int {

@@ -24,7 +24,8 @@ pub fn room_for(plan: Plan, balance: Balance, month: Size, product: Size) -> Wei
   var fitting: Kg = planned, too_much: Kg = max_entry + step
   while too_much - fitting > step {
     invariant planned <= fitting < too_much <= max_entry + step
-    invariant differs_in_one_sale(periods, plan, month, product)
+
+    // Each end has been tried, unless it's where it started.
     invariant fitting == planned or can_sell(plan, balance, month, product, fitting)
     invariant too_much > max_entry or cannot_sell(plan, balance, month, product, too_much)
 
@@ -103,7 +104,6 @@ fn harms_nothing(
     }
   } by {
     starts_the_same(months, periods, plan, balance, month, product)
-    prove identical(previous, before(months, month))
   }
 
   if trial.sales[product].overdrawn() > 0 { return false }

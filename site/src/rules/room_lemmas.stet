@@ -26,10 +26,6 @@ proof fn starts_the_same(
   require balance.is_of(plan) and is_ledger(months, periods, plan.terms)
   claim every m in 0..month { identical(months[m], balance.months[m]) }
 
-  prove every m in 0..month { identical(periods[m], plan.periods()[m]) } by {
-    prove identical(periods[m].orders, plan.periods()[m].orders)
-  }
-
   keeps_the_past(months, periods, balance.months, plan.periods(), plan.terms, month)
 }
 
@@ -62,8 +58,6 @@ proof fn judges_the_plan(
       is_ledger(after.months, periods, plan.terms)
     }
   } by {
-    prove every m in 0..periods.size { identical(periods[m], changed.periods()[m]) } by {
-      prove identical(periods[m].orders, changed.periods()[m].orders)
-    }
+    prove every m in 0..periods.size { identical(periods[m], changed.periods()[m]) }
   }
 }
