@@ -38,6 +38,8 @@ pub type Month {
   claim @ground.total.used == in_sales(@sales).ground + @pressed
   claim @butter.total.used == in_sales(@sales).butter
   claim @powder.total.used == in_sales(@sales).powder
+  // Ground cocoa is used in the month that it's made, so none is left or expires.
+  claim @ground.total.closing == 0 and @ground.total.expired == 0
   // Processing never makes a credit in a lot that it didn't take one from.
   claim every i in 0..@beans.lots.size {
     @ground.lots[i].added <= @beans.lots[i].used
@@ -159,10 +161,22 @@ pub fn Month.next(self, period: Period, terms: Terms) -> Month {
   roasted = process(beans.used_lots(), yields.ground)
   ground = @ground.next(roasted, need.ground + work.to_press, life)
 
+  // All that's roasted is used.
+  prove ground.total.opening == 0 and ground.total.added == ground.total.used
+  prove ground.total.closing == 0 and ground.total.expired == 0
+
   // The products get the oldest ground cocoa, so that what's left of a pressing lasts longest.
   to_press = without_oldest(ground.used_lots(), need.ground)
   butter = @butter.next(process(to_press, yields.butter), need.butter, life)
   powder = @powder.next(process(to_press, yields.powder), need.powder, life)
+
+  // What's processed stays in its lots.
+  prove every i in 0..beans.lots.size {
+    ground.lots[i].added <= beans.lots[i].used
+      and butter.lots[i].added <= ground.lots[i].used
+      and powder.lots[i].added <= ground.lots[i].used
+  }
+
   Month { beans, ground, butter, powder, pressed: work.to_press, sales }
 }
 

@@ -47,6 +47,10 @@ pub fn work_for(need: Cocoa, stock: Cocoa, yields: Yields) -> Work {
     }
   }
 
+  // Roasting gives just the ground cocoa that's lacking, with none to spare.
+  claim result.to_roast.units * yields.ground.units / whole
+    == max(0, (need.ground + result.to_press - stock.ground).units)
+
   for_butter = input_for(shortfall(need.butter, stock.butter), yields.butter)
   for_powder = input_for(shortfall(need.powder, stock.powder), yields.powder)
   to_press = max(for_butter, for_powder)
