@@ -25,6 +25,8 @@ A certifier may answer these differently.
 - **What's a "product" in the balance equation?** Each thing that has credit: beans, ground cocoa, butter and powder. Finished chocolate isn't kept in stock.
 - **What's stranded?** Powder that no planned sale uses, whether it expires or is left when the plan ends.
 - **What about credit from before the plan?** A plan opens with none. Add the year before, with its purchases and sales.
+- **Does a loss to rounding count as cutting a sale?** Yes, however small. So where no beans are spare, the room for more is right for the weight that's shown, but isn't a threshold. A smaller sale can cut another one, and a much larger one may not. In the example with its gap closed, a smaller sale of Chocolat chaud can cut another by 6 kg. site/src/rules/room.tests has a plan whose room is 0, though 100 kg would fit.
+- **Which beans close the gap?** Each month gets the fewest that cover it, once the earlier months have theirs. Buying sooner can round better, so the total isn't always the least possible. A search of random five-month plans saved at most 700 g.
 
 Weights are kept to 100 g, with yields rounded down and recipes rounded up. One set of yields applies to the whole plan. A plan has up to 6 calendar years and 40 products, and a cell up to 100’000’000 kg.
 
@@ -38,25 +40,43 @@ These are proved for every plan, by the claims in site/src/rules.
 | A credit is spent only once. | ledger |
 | It's spent no earlier than the month of its purchase, and no later than the last month of its life. It expires then, and not before. | ledger, account |
 | In each account, the oldest credit goes first. | account |
-| Each ingredient is paid for from its own account, so powder never covers butter. Butter and powder come from the same pressing, at their yields, and no more is processed than the sales need. | month |
-| By the end of any month, the products that carry the claim hold no more cocoa, and no more butter, than all the beans bought by then could give. | ledger |
+| Processing makes no credit younger or older. What comes from each purchase keeps its date, and a crumb that rounding saves goes to an older one. The press gets the newest of the ground cocoa. | month |
+| Each ingredient is paid for from its own account, so powder never covers butter. Butter and powder come from the same pressing, at their yields, and no more is processed than the sales need, so no ground cocoa is left over. | month |
+| In any run of months, the products that carry the claim hold no more cocoa, butter or powder than the purchases that count during it could give. This doesn't rely on the dates in the books. | ledger |
 | A sale is cut short only if no roasting or pressing could cover 100 g more of it, after the sales ahead of it. | sales |
-| The first overdrawn month has a sale that's cut short, and no earlier month has. | balance |
-| With the beans that close the gap, no month is overdrawn. | gap |
+| These rules allow only one set of books, and a month's books depend on no later month. | month, ledger |
+| The planned total is that of every sale in the plan. The total that may carry the claim is that of their covered parts, and equals the planned total just if no sale is cut short. | balance |
+| Stranded powder is all the powder that pressing made, less what's in products that carry the claim. | balance |
+| The first overdrawn month has a sale that's cut short, and no earlier month has. It's the first to ask for beans, and none are asked for if no month is overdrawn. | balance, closing |
+| "Add them to the purchases" adds just the beans that were asked for, and the balance of that plan has no overdrawn month. It's refused just if a cell would go over its limit. | closing |
+| A plan that leaves out any part of those beans, and buys none in their place, is overdrawn. | closing |
+| If there's room for more, that weight can be added to the sale and be covered in full, and no sale in any month claims less. With 100 g more that isn't so, or the cell is over its limit. | room |
+| Adding or removing a year leaves every other purchase and sale with its date and its product, and a new year is empty. | plan |
+| Adding, moving, renaming or removing a product, or setting a recipe, a purchase or a sale, changes no other entry. A product moves with its name, recipe and sales. | plan |
 
-The proofs are about calculations that finish. That nothing overflows is only tested, on the largest plan at the worst yields.
+The proofs stop here:
+
+- They're about calculations that finish. That nothing overflows is only tested, on the largest plan at the worst yields.
+- They say nothing of closing the gap with beans in other months, or of selling any other weight than the room or 100 g more. The last two questions above say why.
+- They end at site/src/rules. That the page calls those functions with the right plan, balance, month and product, and shows their answers, is only tested.
+
+These are checked as the page runs:
+
+- A plan that's opened or read from storage keeps to the limits, has a figure for every month, and names no two products alike. Otherwise it's refused.
+- A year or a product is added only if there's room, a new product's name is unused, and a plan's only year isn't removed. The page never offers such a change.
 
 These are only tested:
 
-- That processing takes from the right purchases, where several are in stock. The ledger is compared with a slow model that keeps a token for each 100 g.
-- That no month's extra beans could be 100 g less.
-- The room for more sales. A search finds it, and tries its answer on the rest of the plan.
-- The totals at the top, stranded powder included, and all that's drawn, typed, saved, undone or exported. Page tests compare these with a plan that was worked out by hand, in site/src/sample.tests.
+- That an empty year at either end changes no month's results.
+- What becomes of one purchase, the total that's pressed, the expiry dates that are shown, and the beans and spare powder beside each recipe.
+- All that's drawn, typed, saved, undone or exported, and entries made in two tabs at once. Page tests compare these with a plan that was worked out by hand, in site/src/sample.tests.
+
+The ledger is also compared with a slow model that keeps a token for each 100 g, in case a claim shares a mistake with the code.
 
 Run `stet prove --thorough` and `stet test --thorough --scripts` to check it all. The page tests need Chromium.
 
 ## The code
 
-site/src/rules has the rules, with no state or views. site/src/store.stet holds the plan and its history, and site/src/views draws it.
+site/src/rules has the rules, with no state or views. Its files that end in _lemmas hold only steps of proofs. site/src/store.stet holds the plan and its history, and site/src/views draws it.
 
 The tables and grids are extra/data_table's, and the tabs, menus, dialog, toasts, tooltips, shortcuts, file button, icons and undo are Stet's too. extra/sortable is left out, since its rows can't be a table's, so two buttons put the products in order. Stet has no part for charts, so those are drawn here.
