@@ -118,3 +118,12 @@ test "a product from a file, whose name has spaces round it, takes entries" {
   type_in(tab, "Drink", 1, "5")
   expect row(tab, "Drink") == "5.0 – 120.0 – – – – – – – – – 125.0"
 }
+
+test "a pasted weight with three decimals isn't taken for a thousand times as much" {
+  set_time_limit(120s)
+  tab = open_sample()
+  tab.click(cell("Beans bought", 4))
+  tab.paste(css("[role=grid]"), each("1 200,000", "1'000,500"))
+  expect row(tab, "Beans bought") == "1’000.0 400.0 – – – – – – – – – 500.0 1’900.0"
+  expect tab.has_text(css("main"), "with one decimal at most")
+}
