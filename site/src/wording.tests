@@ -18,4 +18,33 @@ test "what's written reads back" (tenths: u32) {
   expect read_tenths(figure(Kg.units(tenths))) == Int(tenths)
 }
 
+// A spreadsheet shows some grams as kilograms, with its own marks and up to three decimals.
+test "a number from any spreadsheet is read at its true size, or refused" (kilos: u32, grams: u16) {
+  (group_mark, decimal_mark) = each(
+    ("'", "."),
+    ("’", "."),
+    (",", "."),
+    (" ", "."),
+    ("'", ","),
+    ("’", ","),
+    (".", ","),
+    (" ", ","),
+    ("\u{a0}", ","),
+    ("\u{202f}", ","),
+  )
+  decimals = Int(grams % 1000).zero_pad(3).first_bytes(each(0..4))
+
+  // Without its thousands, 250,000 could be either, and README.md says how it's read.
+  whole = Int(kilos) + 1000
+  grouped = whole.with_commas().replace(",", group_mark)
+  written = if decimals.is_empty() { grouped } else { "{grouped}{decimal_mark}{decimals}" }
+  true_grams = whole * 1000 + (decimals.pad_end(3, fill: '0').to_int() else panic("not digits"))
+
+  if read_tenths(written) is some(tenths) {
+    expect tenths * 100 == true_grams
+  } else {
+    expect decimals.size == 3 or true_grams % 100 != 0 or group_mark == "."
+  }
+}
+
 test "no text makes the reader panic" (text: Text) { expect (read_tenths(text) else 0) >= 0 }
