@@ -53,6 +53,9 @@ fn split_decimals(text: Str) -> (Str, Str) {
 }
 
 fn read_grouped(text: Str) -> Int? {
+  // A number has one kind of thousands mark, so the comma in 1’200,000 starts three decimals.
+  if text.has(',') and text.has('\'') { return none }
+
   marked = text.replace(",", "'")
   groups = marked.split('\'').list()
   if groups.size > 1 {
