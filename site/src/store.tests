@@ -1,5 +1,7 @@
-import test_tabs { open_tab }
+import json
+import test_tabs { BrowserTab, open_tab }
 import ./driver { open_sample, row, type_in }
+import ./sample { sample_plan }
 
 with test_tabs
 
@@ -27,4 +29,20 @@ test "Undo can't erase another tab's work" {
   type_in(first, "Drink", 1, "1")
   type_in(open_tab("/"), "Drink", 2, "2")
   expect first.is_disabled("Undo")
+}
+
+// A tab that the browser has frozen, or kept for its Back button, doesn't hear of others' saves.
+fn save_unheard(tab: BrowserTab, newer: Plan) {
+  tab.store(:local, "cocoa-plan", json.encode(newer), is_heard: false)
+}
+
+test "an entry doesn't erase a save that this tab slept through" {
+  tab = open_sample()
+  var newer = sample_plan()
+  newer.set_sale(2, 5, 55)
+  save_unheard(tab, newer)
+  type_in(tab, "Drink", 1, "1")
+  expect row(tab, "Drink") == "– – 120.0 – – 55.0 – – – – – – 175.0"
+  type_in(tab, "Drink", 1, "1")
+  expect row(tab, "Drink") == "1.0 – 120.0 – – 55.0 – – – – – – 176.0"
 }
