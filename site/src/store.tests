@@ -1,6 +1,6 @@
 import json
-import test_tabs { BrowserTab, open_tab }
-import ./driver { open_sample, row, type_in }
+import test_tabs { BrowserTab, css, open_tab }
+import ./driver { cell, open_sample, row, type_in }
 import ./sample { sample_plan }
 
 with test_tabs
@@ -45,4 +45,42 @@ test "an entry doesn't erase a save that this tab slept through" {
   expect row(tab, "Drink") == "– – 120.0 – – 55.0 – – – – – – 175.0"
   type_in(tab, "Drink", 1, "1")
   expect row(tab, "Drink") == "1.0 – 120.0 – – 55.0 – – – – – – 176.0"
+}
+
+// Each section, with the buttons there that change the plan.
+const changes: List<(Text, List<Text>)> = [
+  ("Monthly plan", ["Undo"]),
+  ("Monthly plan", ["Redo"]),
+  ("Monthly plan", ["Add them to the purchases"]),
+  ("Monthly plan", ["New", "A blank plan"]),
+  ("Monthly plan", ["Add or remove a year", "Add 2026"]),
+  ("Monthly plan", ["Add or remove a year", "Add 2029"]),
+  ("Monthly plan", ["Add or remove a year", "Remove 2027"]),
+  ("Monthly plan", ["Add or remove a year", "Remove 2028"]),
+  ("Recipes and yields", ["Add a product"]),
+  ("Recipes and yields", ["Move down"]),
+  ("Recipes and yields", ["Remove Dark"]),
+]
+
+test "no change to an outdated plan is saved, or reported as made" {
+  set_time_limit(5m)
+  tab = open_sample()
+  type_in(tab, "Drink", 1, "1")
+  type_in(tab, "Drink", 1, "2")
+  tab.click("Undo")
+  (heading, buttons) = changes[each(0..changes.size)]
+  tab.click(heading)
+  tab.click(cell("Dark", 0))
+
+  var newer = sample_plan()
+  newer.swap_products(0, 1)
+  save_unheard(tab, newer)
+  for button in buttons { tab.click(button) }
+
+  expect tab.stored(:local, "cocoa-plan") == json.encode(newer)
+  expect tab.texts(css(".toast"))
+    == ["Another tab had changed the plan, so your change wasn't made. This is the newest plan. ×"]
+  expect tab.is_disabled("Undo") and tab.is_disabled("Redo") and tab.count(css("td input")) == 0
+  expect tab.texts(css(".sheet td:first-child")).first_where(name => name is "Dark" | "White")
+    == "White"
 }
