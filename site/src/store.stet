@@ -1,6 +1,7 @@
 // The plan, which is saved in the browser, its balance, and which part of it is on show.
 import storage
 import extra/undo
+import widgets/toasts
 import ./example { example_plan }
 import ./rules/balance { Balance }
 import ./rules/plan { Plan }
@@ -33,21 +34,43 @@ pub live year = @chosen_year.clamp(@plan.first_year, @plan.last_year())
 pub fn show(wanted: Section) { @section = wanted }
 pub fn show_year(wanted: Int) { @chosen_year = wanted }
 
-// Every change to the plan goes through here. One that fails leaves the plan as it was.
-pub fn change<E>(make_change: fn(edit Plan) fails E) fails E {
-  var changed = copy @plan
+// Every change to the plan goes through here. One that fails leaves the plan as it was. Returns
+// false if the plan on show was outdated, which the person has been told.
+pub fn change<E>(make_change: fn(edit Plan) fails E) -> ignorable Bool fails E {
+  earlier = copy @plan
+  var changed = copy earlier
   make_change(edit changed)
-  if changed == @plan { return }
-  @history.record(copy @plan)
-  @saved.set(changed)
+  if changed == earlier { return true }
+  @history.record(earlier)
+  save(changed)
 }
 
 pub fn step_back() {
   var earlier = copy @plan
-  if @history.undo(edit earlier) { @saved.set(earlier) }
+  if @history.undo(edit earlier) { save(earlier) }
 }
 
 pub fn step_forward() {
   var later = copy @plan
-  if @history.redo(edit later) { @saved.set(later) }
+  if @history.redo(edit later) { save(later) }
+}
+
+// A tab that was frozen may have missed another's save. What's done in it then is meant for a plan
+// that has gone, so it gets the newest plan instead.
+fn save(changed: Plan) -> ignorable Bool {
+  shown = copy @plan
+  was_current = @saved.change(newest => {
+    if newest != shown { return false }
+    newest = copy changed
+    true
+  })
+
+  if not was_current {
+    toasts.show(
+      "Another tab had changed the plan, so your change wasn't made. This is the newest plan.",
+      kind: :error,
+    )
+  }
+
+  was_current
 }

@@ -70,7 +70,7 @@ pub fn start_blank() {
 }
 
 fn start_with(fresh: Plan, news: Str) {
-  store.change((edit plan) => plan = copy fresh)
+  if not store.change((edit plan) => plan = copy fresh) { return }
   store.show_year(fresh.first_year)
   toasts.show("{news} Undo brings back the one before.")
 }

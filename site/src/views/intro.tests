@@ -1,5 +1,5 @@
 import test_tabs { css, open_blank_tab, open_tab }
-import ../driver { open_sample, row, type_in }
+import ../driver { cell, open_sample, row, type_in }
 
 with test_tabs
 
@@ -24,6 +24,9 @@ test "a saved plan that can't be read is owned up to" {
   tab.store(:local, "cocoa-plan", "\{\"first_year\":")
   tab.visit("/")
   expect tab.has_text(css(".alert"), "couldn't be read") and tab.is_visible("Noir 72%")
+  type_in(tab, "Beans bought", 2, "5")
+  expect tab.texts(cell("Beans bought", 2)) == ["5.0"]
+  expect tab.stored(:local, "cocoa-plan.unread") == "\{\"first_year\":"
 }
 
 test "when storage is full, the page says so and keeps working" {
@@ -32,6 +35,11 @@ test "when storage is full, the page says so and keeps working" {
   type_in(tab, "Drink", 1, "1")
   expect tab.is_visible("This browser isn't saving your plan, so download it.")
   expect row(tab, "Drink") == "1.0 – 120.0 – – – – – – – – – 121.0"
+  type_in(tab, "Drink", 2, "2")
+  tab.set_storage_full(false)
+  type_in(tab, "Drink", 4, "4")
+  tab.reload()
+  expect row(tab, "Drink") == "1.0 2.0 120.0 4.0 – – – – – – – – 127.0"
 }
 
 test "the guide opens and closes" {

@@ -47,7 +47,7 @@ const plain_dark = Recipe { ground: 60, butter: 10 }
 pub action add_product() {
   skip if running
 
-  store.change((edit plan) => plan.add_product(plan.unused_name(), plain_dark))
+  if not store.change((edit plan) => plan.add_product(plan.unused_name(), plain_dark)) { return }
   store.show(:recipes)
   await next_draw()
   @cursor.go_to(Cell { line: @rows.size - 1, column: 0 })
@@ -56,7 +56,7 @@ pub action add_product() {
 
 fn remove(product: Size) {
   name = copy store.plan.products[product].name
-  store.change((edit plan) => plan.remove_product(product))
+  if not store.change((edit plan) => plan.remove_product(product)) { return }
   toasts.show("Removed {name} and its sales. Undo brings them back.")
 }
 

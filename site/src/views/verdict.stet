@@ -71,7 +71,7 @@ view Gap() {
 fn close_gap() {
   extras = copy store.balance.top_ups
   if with_gap_closed(store.plan) is some(closed) {
-    store.change((edit plan) => plan = copy closed)
+    if not store.change((edit plan) => plan = copy closed) { return }
     months = extras.count(extra => extra > 0).with_noun("month", "months")
     toasts.show("Added {kg(extras.sum())} of beans, in {months}.", kind: :success)
   } else {

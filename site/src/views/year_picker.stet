@@ -32,23 +32,23 @@ pub view YearPicker() {
 }
 
 fn add_before() {
-  store.change((edit plan) => plan.add_year_before())
+  if not store.change((edit plan) => plan.add_year_before()) { return }
   store.show_year(store.plan.first_year)
 }
 
 fn add_after() {
-  store.change((edit plan) => plan.add_year_after())
+  if not store.change((edit plan) => plan.add_year_after()) { return }
   store.show_year(store.plan.last_year())
 }
 
 fn remove_first() {
   year = store.plan.first_year
-  store.change((edit plan) => plan.remove_first_year())
+  if not store.change((edit plan) => plan.remove_first_year()) { return }
   toasts.show("Removed {year}, and any credit that it carried forward. Undo brings it back.")
 }
 
 fn remove_last() {
   year = store.plan.last_year()
-  store.change((edit plan) => plan.remove_last_year())
+  if not store.change((edit plan) => plan.remove_last_year()) { return }
   toasts.show("Removed {year}. Undo brings it back.")
 }
