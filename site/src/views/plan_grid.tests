@@ -127,3 +127,11 @@ test "a pasted weight with three decimals isn't taken for a thousand times as mu
   expect row(tab, "Beans bought") == "1’000.0 400.0 – – – – – – – – – 500.0 1’900.0"
   expect tab.has_text(css("main"), "with one decimal at most")
 }
+
+test "a refused entry doesn't vanish unnoticed when the year changes" {
+  tab = open_sample()
+  tab.double_click(cell("Drink", 1))
+  tab.type(css("td input"), "12.25")
+  tab.click("2028")
+  expect tab.has_text(css("body"), "“12.25” wasn't kept.")
+}

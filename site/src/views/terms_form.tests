@@ -55,3 +55,16 @@ test "an entry is kept when its section is left" {
   tab.click("Monthly plan")
   expect row(tab, "Overdrawn") == "– – – – – – – – – – – – –"
 }
+
+test "entries that don't apply yet are owned up to when their section is left, and kept" {
+  tab = open_terms()
+  enter(tab, "Credits last for", "2")
+  tab.type("Butter from pressing", "52")
+  tab.click("Monthly plan")
+  expect tab.texts(css(".toast")) == [
+    "Butter and powder add up to 102% of what's pressed. Until that's put right, the balance uses 80%, 40%, 50% and 2 months. ×",
+  ]
+  tab.click("Recipes and yields")
+  enter(tab, "Powder from pressing", "48")
+  expect row(tab, "White") == "– 32% – 77.0 29.5"
+}
