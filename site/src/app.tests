@@ -24,6 +24,39 @@ test "the reason for a refusal is on the screen, though the grid's end isn't" {
   expect reason.y + reason.height <= 720.5
 }
 
+type Place = plan_cell | recipe_cell | terms_field
+
+// Each place to type in, with the buttons that take it off the screen.
+const exits: List<(Place, List<Text>)> = [
+  (:plan_cell, ["Ledger"]),
+  (:plan_cell, ["2028"]),
+  (:plan_cell, ["March 2028"]),
+  (:plan_cell, ["Add or remove a year", "Remove 2027"]),
+  (:plan_cell, ["New", "The example"]),
+  (:recipe_cell, ["Ledger"]),
+  (:recipe_cell, ["March 2028"]),
+  (:recipe_cell, ["Remove Dark"]),
+  (:terms_field, ["Ledger"]),
+  (:terms_field, ["March 2028"]),
+]
+
+test "however a refused entry is left, the page says that it doesn't count" {
+  set_time_limit(5m)
+  (place, buttons) = exits[each(0..exits.size)]
+  tab = open_sample()
+  if place is not :plan_cell { tab.click("Recipes and yields") }
+  if place is :terms_field {
+    tab.type("Butter from pressing", "12.25")
+  } else {
+    tab.double_click(cell("Dark", 1))
+    tab.type(css("td input"), "12.25")
+  }
+
+  for button in buttons { tab.click(button) }
+  news = if place is :terms_field { "the balance uses 80%, 40%" } else { "“12.25” wasn't kept." }
+  expect tab.has_text(css("body"), news)
+}
+
 test "every section fits a phone" {
   tab = open_tab("/")
   tab.resize(360, 740)
