@@ -84,3 +84,14 @@ test "no change to an outdated plan is saved, or reported as made" {
   expect tab.texts(css(".sheet td:first-child")).first_where(name => name is "Dark" | "White")
     == "White"
 }
+
+test "a term that wasn't saved doesn't stay in its field" {
+  tab = open_sample()
+  tab.click("Recipes and yields")
+  var newer = sample_plan()
+  newer.set_sale(2, 5, 55)
+  save_unheard(tab, newer)
+  tab.type("Credits last for", "4")
+  tab.press("enter")
+  expect tab.value("Credits last for") == "3"
+}

@@ -4,6 +4,7 @@ import extra/data_table/cells { Cell }
 import extra/data_table/grid
 import ../store
 import ./cell_note { CellNote }
+import ./entries
 import ./plan_rows { PlanRow, enter, plan_rows }
 import ./year { Amount, month_in, year_columns }
 
@@ -22,6 +23,7 @@ live cursor = grid.cursor(
   ),
 )
 
+live refused_entry = entries.drop_when_left(@cursor)
 live current_row = @cursor.cell.map(cell => @rows[cell.line])
 live current_month = month_at(@cursor.cell)
 
@@ -43,13 +45,6 @@ pub action go_to(month: Size, product: Size? = none) {
 }
 
 pub view PlanGrid() {
-  // An entry that was refused stays open, and mustn't follow into another year's cell.
-  task drop_refused_entry {
-    restart on store.year
-
-    if @cursor.editing is not none { @cursor.cancel() }
-  }
-
   <div class="note-bar">
     <CellNote row={@current_row} month={@current_month}/>
     <button

@@ -8,6 +8,7 @@ import ../rules/amounts { Share }
 import ../rules/sales { Recipe }
 import ../store
 import ../wording { percent }
+import ./entries
 import ./recipe_rows { RecipeRow, enter }
 import ./year { Amount }
 
@@ -32,6 +33,8 @@ live cursor = grid.cursor(
   can_edit: (_, field) => field is not "beans" | "spare_powder",
   on.edit: save(value),
 )
+
+live refused_entry = entries.drop_when_left(@cursor)
 
 fn save(edits: [grid.Edit<RecipeRow>]) {
   store.change(

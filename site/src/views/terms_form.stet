@@ -1,31 +1,50 @@
 // The processing yields, and how long credits last.
+import widgets/toasts
 import ../store
 import ../wording { long_month, percent }
 import ./terms_draft { Draft }
 
+live terms = store.plan.terms
+
+// These outlast the form, so that entries which don't apply yet are still there on coming back.
+var draft = Draft.of(store.plan.terms)
+var mistake: Text? = none
+
+live warning = @mistake.map(message => {
+  yields = @terms.yields
+  "{message} Until that's put right, the balance uses {percent(yields.ground)}, "
+    + "{percent(yields.butter)}, {percent(yields.powder)} and "
+    + "{@terms.life.with_noun("month", "months")}."
+})
+
+// Undo, an opened file or another tab may change the terms too.
+task follow_plan {
+  restart on @terms
+
+  @draft = Draft.of(@terms)
+  @mistake = none
+}
+
+// The click that leaves a field can take the form and its warning off the screen. If the field
+// still has the focus then, it gets no on.change.
+task apply_on_leaving {
+  run while store.section is not :recipes
+
+  apply()
+  if @warning is some(text) { toasts.show(text, kind: :error) }
+}
+
+fn apply() {
+  typed = @draft.read() catch e {
+    @mistake = e.message
+    return
+  }
+
+  @mistake = none
+  if not store.change((edit plan) => plan.terms = typed) { @draft = Draft.of(@terms) }
+}
+
 pub view TermsForm() {
-  live terms = store.plan.terms
-  var draft = Draft.of(store.plan.terms)
-  var mistake: Text? = none
-
-  // Undo, an opened file or another tab may change the terms too.
-  task follow_plan {
-    restart on @terms
-
-    @draft = Draft.of(@terms)
-    @mistake = none
-  }
-
-  fn apply() {
-    typed = @draft.read() catch e {
-      @mistake = e.message
-      return
-    }
-
-    @mistake = none
-    store.change((edit plan) => plan.terms = typed)
-  }
-
   <section class="terms" aria-label="Yields and expiry">
     <h2>"Yields and expiry"</h2>
     <Field
@@ -37,13 +56,7 @@ pub view TermsForm() {
     <Field label="Butter from pressing" unit="%" text={edit @draft.butter} on.change={apply()}/>
     <Field label="Powder from pressing" unit="%" text={edit @draft.powder} on.change={apply()}/>
     <Field label="Credits last for" unit="months" text={edit @draft.life} on.change={apply()}/>
-    if @mistake is some(message) {
-      <p class="alert danger" role="alert">
-        "{message} Until that's put right, the balance uses {percent(@terms.yields.ground)}, "
-        "{percent(@terms.yields.butter)}, {percent(@terms.yields.powder)} and "
-        "{@terms.life.with_noun("month", "months")}."
-      </p>
-    }
+    if @warning is some(text) { <p class="alert danger" role="alert">{text}</p> }
     <p class="hint">
       "Beans bought in {long_month(store.plan.date_of(0))} count until the end of "
       <b>{long_month(store.plan.date_of(store.plan.last_month_of(0)))}</b>

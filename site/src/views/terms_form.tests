@@ -68,3 +68,10 @@ test "entries that don't apply yet are owned up to when their section is left, a
   enter(tab, "Powder from pressing", "48")
   expect row(tab, "White") == "– 32% – 77.0 29.5"
 }
+
+test "an entry is kept when its section is left by a click that doesn't take the focus" {
+  tab = open_terms()
+  tab.type("Credits last for", "4")
+  tab.fire_event("Monthly plan", "click")
+  expect row(tab, "Overdrawn") == "– – – – – – – – – – – – –"
+}
