@@ -129,3 +129,10 @@ test "a product is added while a refused entry is open" {
   tab.press("enter")
   expect names(tab) == ["Dark", "White", "Drink", "Milk"]
 }
+
+test "a double click on Remove removes one product" {
+  tab = open_recipes()
+  tab.click(cell("Dark", 0))
+  tab.double_click("Remove Dark")
+  expect names(tab) == ["White", "Drink"]
+}
