@@ -1,6 +1,7 @@
-import test_tabs { BrowserTab, css, open_tab }
+import test_tabs { BrowserTab, css, open_tab, wait }
 import ../driver { cell, open_plan, open_sample, row, type_in }
 import ../rules/plan { Plan }
+import ../sample { sample_plan }
 
 with test_tabs
 
@@ -135,4 +136,27 @@ test "a double click on Remove removes one product" {
   tab.click(cell("Dark", 0))
   tab.double_click("Remove Dark")
   expect names(tab) == ["White", "Drink"]
+}
+
+// The buttons shift with the length of the next product's name, so the second click may hit
+// another.
+test "wherever a double click on Remove lands, the other products stay, in their order" {
+  set_time_limit(5m)
+  var plan = sample_plan()
+  expect plan.rename_product(0, "Grand cru, single estate")
+  tab = open_plan(plan)
+  tab.resize(1280, 1200)
+  tab.click("Recipes and yields")
+  (were, product) = (names(tab), each(0..3))
+  tab.click(cell(were[product], 0))
+
+  button = tab.bounding_box(css(".remove"))
+  tab.point_at(css(".remove"), button.width * each(0.2, 0.9), button.height / 2.0)
+  tab.double_click(css(".remove"))
+  expect names(tab) == were.filter(name => name != were[product])
+
+  // The next one can be removed on purpose.
+  wait(1s)
+  tab.click(css(".remove"))
+  expect names(tab).size == 1
 }
