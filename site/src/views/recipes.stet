@@ -105,7 +105,8 @@ view Buttons() {
       >
         <Icon name={icons.arrow_down}/>"Move down"
       </button>
-      <button class="small ghost remove" on.click={remove(at)}>
+      // After a removal this is a new button, which the rest of a double click can't press.
+      <button key={@rows.size} class="small ghost remove" on.click={remove(at)}>
         <Icon name={icons.trash_2}/><span>"Remove {row.name}"</span>
       </button>
     }

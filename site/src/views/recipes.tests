@@ -160,3 +160,11 @@ test "wherever a double click on Remove lands, the other products stay, in their
   tab.click(css(".remove"))
   expect names(tab).size == 1
 }
+
+test "Remove takes the product whose new name is still being typed" {
+  tab = open_recipes()
+  tab.double_click(cell("White", 0))
+  tab.type(css("td input"), "Ivory")
+  tab.click(css(".remove"))
+  expect names(tab) == ["Dark", "Drink"]
+}
