@@ -61,3 +61,11 @@ test "a plan has six years at most" {
   tab.click("Add or remove a year")
   expect tab.is_disabled("Add 2033") and tab.is_disabled("Add 2026")
 }
+
+test "the grid stays on its first year when another tab adds the one before" {
+  first = open_sample()
+  choose(open_tab("/"), "Add 2026")
+  type_in(first, "Drink", 1, "7")
+  first.click("2027")
+  expect row(first, "Drink") == "7.0 – 120.0 – – – – – – – – – 127.0"
+}
