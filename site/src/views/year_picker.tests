@@ -1,5 +1,7 @@
+import json
 import test_tabs { BrowserTab, css, open_tab }
 import ../driver { cell, open_sample, row, type_in }
+import ../sample { sample_plan }
 
 with test_tabs
 
@@ -68,4 +70,35 @@ test "the grid stays on its first year when another tab adds the one before" {
   type_in(first, "Drink", 1, "7")
   first.click("2027")
   expect row(first, "Drink") == "7.0 – 120.0 – – – – – – – – – 127.0"
+}
+
+fn year_on_show(tab: BrowserTab) -> Text {
+  tab.texts(css(".segmented [aria-pressed=true]")).join("")
+}
+
+type YearChange = add_before | add_after | remove_first | remove_last
+
+test "whatever another tab does, the year on show changes only if it's removed" {
+  set_time_limit(5m)
+  tab = open_sample()
+  var plan = sample_plan()
+  if each(false, true) { tab.click("2028") }
+
+  // Each end is taken away and put back, and the plan grows both ways.
+  changes: List<YearChange> = [
+    :add_before, :remove_first, :remove_last, :add_after, :add_after, :remove_first, :add_before,
+  ]
+  for change in changes {
+    before = year_on_show(tab)
+    match change {
+      :add_before => plan.add_year_before()
+      :add_after => plan.add_year_after()
+      :remove_first => plan.remove_first_year()
+      :remove_last => plan.remove_last_year()
+    }
+
+    tab.store(:local, "cocoa-plan", json.encode(plan))
+    expect years(tab) == plan.years().map(year => "{year}")
+    expect year_on_show(tab) == before or not years(tab).has(before)
+  }
 }
