@@ -31,6 +31,13 @@ var chosen_year = 0
 // The year that the grids show. The one that was chosen may have left the plan since.
 pub live year = @chosen_year.clamp(@plan.first_year, @plan.last_year())
 
+// The year that stands in for it counts as chosen, so that adding a year can't move the grids.
+task keep_year {
+  restart on @year
+
+  @chosen_year = @year
+}
+
 pub fn show(wanted: Section) { @section = wanted }
 pub fn show_year(wanted: Int) { @chosen_year = wanted }
 
