@@ -168,3 +168,20 @@ test "Remove takes the product whose new name is still being typed" {
   tab.click(css(".remove"))
   expect names(tab) == ["Dark", "Drink"]
 }
+
+test "a spreadsheet's no-break space doesn't make a name new, or a blank one allowed" {
+  tab = open_recipes()
+  type_in(tab, "White", 0, "Dark\u{a0}")
+  expect tab.is_visible("There's already a product called Dark, so your entry wasn't kept.")
+  type_in(tab, "White", 0, "\u{feff}\u{a0}")
+  expect tab.is_visible("Product: This can't be blank.")
+  tab.press("escape")
+  expect names(tab) == ["Dark", "White", "Drink"]
+}
+
+test "percentages are pasted as a French spreadsheet writes them" {
+  tab = open_recipes()
+  tab.click(cell("Dark", 1))
+  tab.paste(css("[role=grid]"), "50,0\u{a0}%\t16\u{202f}%")
+  expect row(tab, "Dark") == "50% 16% – 112.5 20.0"
+}
