@@ -1,6 +1,7 @@
 // How numbers and months are written and read. Thousands are marked the Swiss way, as in 12’000.5,
 // which nobody can take for a decimal mark.
 import time { YearMonth }
+import unicode
 import ./rules/amounts { Kg, Percent }
 
 pub const month_names: List<Text> = [
@@ -24,7 +25,7 @@ pub fn without_zero(number: Str) -> Text { number.strip_suffix(".0") else number
 // Reads a number that has at most one decimal, as it's typed or pasted from a spreadsheet, and
 // returns it in tenths. Anything that would have to be rounded or guessed is refused.
 pub fn read_tenths(typed: Str) -> Int? {
-  var text: Text = typed.trim()
+  var text: Text = unicode.trim(typed)
   for mark in ["’", " ", "\u{a0}", "\u{202f}"] { text = text.replace(mark, "'") }
   (whole, decimals) = split_decimals(text)
   tenth = match decimals.bytes {
@@ -42,7 +43,7 @@ pub fn read_tenths(typed: Str) -> Int? {
 
 // The sign after a percentage is optional.
 pub fn read_percent(typed: Str) -> Percent? {
-  Percent.units(try read_tenths(typed.trim().strip_suffix("%") else typed))
+  Percent.units(try read_tenths(unicode.trim(typed).strip_suffix("%") else typed))
 }
 
 // A comma is a decimal mark unless three digits follow it.

@@ -1,5 +1,6 @@
 // The rows of the grid of recipes.
 import fields
+import unicode
 import ../rules/amounts { Kg, Share, output_of }
 import ../rules/plan { Name, Plan, Product }
 import ../rules/processing { Cocoa, Yields, work_for }
@@ -61,14 +62,16 @@ pub data Refusal { reason: Text }
 // Puts an edited row in the plan, unless another tab has removed its product.
 pub fn enter(edit plan: Plan, before: RecipeRow, after: RecipeRow) {
   product = plan.position_of(before.name) else return
-  name = Name.of(after.name.trim()) else panic("trimming can't make a name blank")
-  if not plan.rename_product(product, name) {
-    fail Refusal { reason: "There's already a product called {name}" }
+  if after.name != before.name {
+    name = Name.of(unicode.trim(after.name)) else panic("the grid refuses a blank name")
+    if not plan.rename_product(product, name) {
+      fail Refusal { reason: "There's already a product called {name}" }
+    }
   }
 
   if after.recipe() == before.recipe() { return }
   if plan.products[product].recipe != before.recipe() {
-    fail Refusal { reason: "Another tab has just changed the recipe for {name}" }
+    fail Refusal { reason: "Another tab has just changed the recipe for {before.name}" }
   }
 
   plan.set_recipe(product, after.recipe())

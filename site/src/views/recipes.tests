@@ -185,3 +185,13 @@ test "percentages are pasted as a French spreadsheet writes them" {
   tab.paste(css("[role=grid]"), "50,0\u{a0}%\t16\u{202f}%")
   expect row(tab, "Dark") == "50% 16% – 112.5 20.0"
 }
+
+test "a saved product whose name differs from another's only by a space takes a new recipe" {
+  var plan = sample_plan()
+  expect plan.rename_product(1, "Dark\u{a0}")
+  tab = open_plan(plan)
+  tab.click("Recipes and yields")
+  tab.click(css(".recipes td", text: "32%"))
+  tab.paste(css("[role=grid]"), "16")
+  expect tab.texts(css(".recipes td:nth-child(3)")) == ["8%", "16%", "–"]
+}

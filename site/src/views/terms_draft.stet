@@ -1,5 +1,6 @@
 // The yields and the credits' life as they're typed. They only apply once they make sense together,
 // so butter can be raised before powder is lowered.
+import unicode
 import ../rules/amounts { Yield }
 import ../rules/month { Life, Terms }
 import ../rules/processing { Yields }
@@ -27,7 +28,7 @@ pub fn Draft.read(self) -> Terms {
     }
   }
 
-  life = Life.of(@life.trim().to_int() else 0)
+  life = Life.of(unicode.trim(@life).to_int() else 0)
     else fail Mistake { message: "Credits must last from 1 to 120 whole months." }
   Terms { yields: Yields { ground, butter, powder }, life }
 }

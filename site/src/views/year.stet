@@ -1,5 +1,6 @@
 // The twelve months of one row of a grid. The grid finds its cells by their fields' names, so these
 // can't be a list.
+import unicode
 import extra/data_table { Column }
 import ../rules/amounts { Kg }
 import ../rules/plan { max_entry }
@@ -15,7 +16,7 @@ pub Figure is Shown, FromText {
 
   fn read(text: Str) -> Figure? {
     // A spreadsheet's accounting format shows 0 as a dash.
-    if text.trim() is "-" | "–" { return Figure { kg: 0 } }
+    if unicode.trim(text) is "-" | "–" { return Figure { kg: 0 } }
     kg = Kg.units(try wording.read_tenths(text))
     if kg <= max_entry { Figure { kg } } else { none }
   }
