@@ -66,3 +66,11 @@ test "the sales' CSV has each planned sale, and no name runs as a formula" {
   expect rows.size == 1 + 9
   expect rows[6] == ["2027-04", "'=White", "200.0", "150.0", "50.0"]
 }
+
+test "opening the plan that's already on show promises no Undo" {
+  tab = open_sample()
+  type_in(tab, "Drink", 1, "1")
+  open_file(tab, downloaded(tab, "The plan, to open again"))
+  expect becomes_true(2s, () => tab.count(css(".toast")) == 1)
+  expect tab.texts(css(".toast")) == ["Opened plan.json. ×"]
+}
