@@ -1,5 +1,5 @@
 import csv
-import test_tabs { BrowserTab, becomes_true, css }
+import test_tabs { BrowserTab, becomes_true, css, wait }
 import ../driver { open_sample, row, type_in }
 import ../sample { sample_plan }
 
@@ -73,4 +73,22 @@ test "opening the plan that's already on show promises no Undo" {
   open_file(tab, downloaded(tab, "The plan, to open again"))
   expect becomes_true(2s, () => tab.count(css(".toast")) == 1)
   expect tab.texts(css(".toast")) == ["Opened plan.json. ×"]
+}
+
+test "whenever a new plan's toast promises an Undo, that brings back the plan it replaced" {
+  set_time_limit(120s)
+  tab = open_sample()
+  for item in [each("A blank plan", "The example"), each("A blank plan", "The example")] {
+    wait(1m)
+    replaced = tab.stored(:local, "cocoa-plan")
+    tab.click("New")
+    tab.click(item)
+    if tab.has_text(css(".toast"), "Undo brings back") {
+      tab.click("Undo")
+      expect tab.stored(:local, "cocoa-plan") == replaced
+      tab.click("Redo")
+    } else {
+      expect tab.stored(:local, "cocoa-plan") == replaced
+    }
+  }
 }
