@@ -70,7 +70,8 @@ pub fn start_blank() {
 }
 
 fn start_with(fresh: Plan, news: Str) {
+  is_different = fresh != store.plan
   if not store.change((edit plan) => plan = copy fresh) { return }
   store.show_year(fresh.first_year)
-  toasts.show("{news} Undo brings back the one before.")
+  toasts.show(if is_different { "{news} Undo brings back the one before." } else { news })
 }
