@@ -195,3 +195,14 @@ test "a saved product whose name differs from another's only by a space takes a 
   tab.paste(css("[role=grid]"), "16")
   expect tab.texts(css(".recipes td:nth-child(3)")) == ["8%", "16%", "–"]
 }
+
+test "an entry that Undo has overtaken is refused, and no other tab is blamed" {
+  tab = open_recipes()
+  type_in(tab, "Dark", 2, "9")
+  type_in(tab, "Dark", 1, "99")
+  tab.click("Undo")
+  tab.type(css("td input"), "50")
+  tab.press("enter")
+  expect row(tab, "Dark") == "60% 8% – 100.0 10.0"
+  expect tab.is_visible("The recipe for Dark changed while you typed, so your entry wasn't kept.")
+}
