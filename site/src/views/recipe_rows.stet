@@ -71,7 +71,7 @@ pub fn enter(edit plan: Plan, before: RecipeRow, after: RecipeRow) {
 
   if after.recipe() == before.recipe() { return }
   if plan.products[product].recipe != before.recipe() {
-    fail Refusal { reason: "Another tab has just changed the recipe for {before.name}" }
+    fail Refusal { reason: "The recipe for {before.name} changed while you typed" }
   }
 
   plan.set_recipe(product, after.recipe())

@@ -117,9 +117,7 @@ test "an entry doesn't undo what another tab did to the same recipe meanwhile" {
   type_in(second, "Dark", 2, "16")
   first.press("enter")
   expect row(second, "Dark") == "60% 16% – 125.0 20.0"
-  expect first.is_visible(
-    "Another tab has just changed the recipe for Dark, so your entry wasn't kept."
-  )
+  expect first.is_visible("The recipe for Dark changed while you typed, so your entry wasn't kept.")
 }
 
 test "a product is added while a refused entry is open" {
