@@ -37,3 +37,17 @@ test "buying sooner than is suggested can save a few hundred grams" {
   plan.set_purchase(0, 0.7)
   expect 0.1 + Balance.of(plan).beans_short() == 0.8
 }
+
+// The claims stop here too. February presses January's beans first, so some of its powder expires
+// before March, which has to press again and round again.
+test "buying more than is suggested can open a gap of 100 g" {
+  var plan = Plan.blank(2027)
+  plan.terms.life = 2
+  plan.add_product("White", Recipe { butter: 32 })
+  plan.add_product("Drink", Recipe { powder: 40 })
+  plan.set_sale(0, 1, 100)
+  plan.set_sale(1, 2, 600)
+  var closed = with_gap_closed(plan) else panic("the gap is small")
+  closed.set_purchase(0, 20)
+  expect Balance.of(closed).beans_short() == 0.1
+}
