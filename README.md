@@ -13,7 +13,9 @@ Run `stet run --watch` and open the address that it prints, or `stet release` to
 - **Ledger.** Follow each of the four credits from opening to closing.
 - **Overdrawn sales.** See every sale that's cut short, and the purchases that would cover them.
 
-Each change is saved in the browser, and can be undone until the page is reloaded or another tab changes the plan. The plan can be downloaded and opened again, and the ledger and the sales exported as CSV.
+Each change is saved in the browser. The last 200 can be undone, until the page is reloaded or another tab changes the plan. The plan can be downloaded and opened again, and the ledger and the sales exported as CSV.
+
+If you leave an entry that was refused, the page says that it doesn't count. A tab that has slept through another's changes turns down your first change, says so, and shows the newest plan.
 
 ## Questions that the brief leaves open
 
@@ -21,12 +23,18 @@ A certifier may answer these differently.
 
 - **When does a credit expire?** Its life counts the month of its purchase, so six months from January end with June. Processing doesn't restart the clock. Both are the stricter reading.
 - **When are beans processed?** In the month that a sale needs them, and no more than it needs. So ground cocoa's account closes at zero. The products get the oldest ground cocoa, and the press gets the rest.
-- **Who goes short?** Earlier months are served first, and then the products in the order of the recipes. A product carries the claim only as far as all its ingredients are covered. The rest of the sale uses no credit, and leaves no debt.
+- **Who goes short?** Earlier months are served first, and then the products in the order of the recipes. A product carries the claim only as far as all its ingredients are covered. The rest of the sale uses no credit, and leaves no debt. Another order might let more carry the claim, and in a plan that stays overdrawn, buying more can even lower the total.
 - **What's a "product" in the balance equation?** Each thing that has credit: beans, ground cocoa, butter and powder. Finished chocolate isn't kept in stock.
 - **What's stranded?** Powder that no planned sale uses, whether it expires or is left when the plan ends.
 - **What about credit from before the plan?** A plan opens with none. Add the year before, with its purchases and sales.
-- **Does a loss to rounding count as cutting a sale?** Yes, however small. So where no beans are spare, the room for more is right for the weight that's shown, but isn't a threshold. A smaller sale can cut another one, and a much larger one may not. In the example with its gap closed, a smaller sale of Chocolat chaud can cut another by 6 kg. site/src/rules/room.tests has a plan whose room is 0, though 100 kg would fit.
-- **Which beans close the gap?** Each month gets the fewest that cover it, once the earlier months have theirs. Buying sooner can round better, so the total isn't always the least possible. A search of random five-month plans saved at most 700 g.
+- **Does a loss to rounding count as cutting a sale?** Yes, however small. So where no beans are spare, the room for more is right for the weight that's shown, but isn't a threshold. A smaller sale can cut another one, and a much larger one may not. In the example with its gap closed, a smaller sale of Chocolat chaud can cut another by 6 kg, and its room in August 2027 is shown as 37’219.5 kg, though 43’880.5 kg would fit. site/src/rules/room.tests has a plan whose room is 0, though 100 kg would fit.
+- **Which beans close the gap?** Each month gets the fewest that cover it, once the earlier months have theirs. Buying sooner can round better, so the total isn't always the least possible. A search of random five-month plans saved at most 700 g. No margin is added, so buying more or selling less afterwards can round worse and overdraw a month again. In random plans that took up to 400 g of beans to mend.
+
+These are about the page itself.
+
+- **Is 250,000 a quarter of a million?** Yes, though a French spreadsheet may mean 250 kg by it. A comma with one or two digits after it is a decimal mark. 250.000 and 1’250,000 are refused.
+- **Does a pasted row find its product?** No. Figures land by position, as in a spreadsheet. Product names that are pasted into the monthly plan are skipped, even if they're in another order. Those pasted into the recipes rename the products, whose sales stay in their rows.
+- **Is a replaced plan kept?** Only by Undo. New and Open don't ask first, so after a reload the old plan is gone unless it was downloaded. A saved plan that can't be read is set aside in the browser's storage as "cocoa-plan.unread", which the page can't open.
 
 Weights are kept to 100 g, with yields rounded down and recipes rounded up. One set of yields applies to the whole plan. A plan has up to 6 calendar years and 40 products, and a cell up to 100’000’000 kg.
 
@@ -57,18 +65,19 @@ These are proved for every plan, by the claims in site/src/rules.
 The proofs stop here:
 
 - They're about calculations that finish. That nothing overflows is only tested, on the largest plan at the worst yields.
-- They say nothing of closing the gap with beans in other months, or of selling any other weight than the room or 100 g more. The last two questions above say why.
+- They say nothing of closing the gap with more beans or in other months, or of selling any other weight than the room or 100 g more. The questions on rounding and on closing the gap say why.
 - They end at site/src/rules. That the page calls those functions with the right plan, balance, month and product, and shows their answers, is only tested.
 
 These are checked as the page runs:
 
-- A plan that's opened or read from storage keeps to the limits, has a figure for every month, and names no two products alike. Otherwise it's refused.
+- A plan that's opened or read from storage keeps to the limits, has a figure for every month, and has no two products with exactly the same name. Otherwise it's refused.
 - A year or a product is added only if there's room, a new product's name is unused, and a plan's only year isn't removed. The page never offers such a change.
 
 These are only tested:
 
 - That an empty year at either end changes no month's results.
-- What becomes of one purchase, the total that's pressed, the expiry dates that are shown, and the beans and spare powder beside each recipe.
+- That a percentage is read as hundredths, since the claims share that constant with the code.
+- The overdrawn weight that's shown for a sale, what becomes of one purchase, the total that's pressed, the expiry dates that are shown, and the beans and spare powder beside each recipe.
 - All that's drawn, typed, saved, undone or exported, and entries made in two tabs at once. Page tests compare these with a plan that was worked out by hand, in site/src/sample.tests.
 
 The ledger is also compared with a slow model that keeps a token for each 100 g, in case a claim shares a mistake with the code.
