@@ -22,6 +22,16 @@ pub fn type_in(tab: BrowserTab, label: Str, column: Int, text: Str) {
   tab.press("enter")
 }
 
+// Pastes lines whose cells are separated by " | ", as a spreadsheet would send them.
+pub fn paste_on(tab: BrowserTab, label: Str, column: Int, lines: [Str]) {
+  tab.click(cell(label, column))
+  tab.paste(css("[role=grid]"), lines.map(line => "{line.replace(" | ", "\t")}\r\n").join(""))
+}
+
+pub fn saved_plan(tab: BrowserTab) -> Plan {
+  json.try_decode<Plan>(tab.stored(:local, "cocoa-plan") else "") else panic("no plan is saved")
+}
+
 // All that a row shows after its label, with spaces between the cells.
 pub fn row(tab: BrowserTab, label: Str) -> Text {
   tab.texts(in_row(label, css("td:not(:first-child)"))).join(" ")
