@@ -17,6 +17,15 @@ Each change is saved in the browser. The last 200 can be undone, until the page 
 
 If you leave an entry that was refused, the page says that it doesn't count. A tab that has slept through another's changes turns down your first change, says so, and shows the newest plan.
 
+### Pasting
+
+A paste into the monthly plan that begins in a month lands by position. One that begins in the column of names goes by name, wherever the cursor is. Either is one step of Undo.
+
+- Each line goes to the row of its name, which may be "Beans bought", from January of the year on show. An empty cell clears its month, and a short line leaves the later months alone.
+- Spaces round a name don't count, but capitals do.
+- Blank lines, lines that are named for a result row, and the year's total are skipped.
+- The whole paste is refused if a name fits no row, fits two or comes twice, and the message gives that name. A product that's called "Overdrawn" fits two. It's also refused if a line has no name, runs past the year's total, or has a weight that can't be read.
+
 ## Questions that the brief leaves open
 
 A certifier may answer these differently.
@@ -33,7 +42,6 @@ A certifier may answer these differently.
 These are about the page itself.
 
 - **Is 250,000 a quarter of a million?** Yes, though a French spreadsheet may mean 250 kg by it. A comma with one or two digits after it is a decimal mark. 250.000 and 1’250,000 are refused.
-- **Does a pasted row find its product?** No. Figures land by position, as in a spreadsheet. Product names that are pasted into the monthly plan are skipped, even if they're in another order. Those pasted into the recipes rename the products, whose sales stay in their rows.
 - **Is a replaced plan kept?** Only by Undo. New and Open don't ask first, so after a reload the old plan is gone unless it was downloaded. A saved plan that can't be read is set aside in the browser's storage as "cocoa-plan.unread", which the page can't open.
 
 Weights are kept to 100 g, with yields rounded down and recipes rounded up. One set of yields applies to the whole plan. A plan has up to 6 calendar years and 40 products, and a cell up to 100’000’000 kg.

@@ -1,8 +1,9 @@
 import random
 import test_tabs { css }
-import ../driver { open_sample, paste_on, row, saved_plan }
-import ../rules/amounts { Kg }
+import ../driver { cell, open_plan, open_sample, paste_on, row, saved_plan }
+import ../rules/balance { Balance }
 import ../sample { sample_plan }
+import ./plan_rows { plan_rows }
 
 test "pasted rows go to the products that they name, in one step" with test_tabs {
   tab = open_sample()
@@ -85,4 +86,66 @@ test "a figure that's pasted with a name lands in that row, or nothing changes" 
     if expected != sample_plan() { tab.click("Undo") }
     expect saved_plan(tab) == sample_plan() and tab.is_disabled("Undo")
   }
+}
+
+fn pasted_in(take plan: Plan, line: List<Text>) -> Plan {
+  _ = paste_by_name(edit plan, plan_rows(plan, Balance.of(plan), 2027), [line])
+  plan
+}
+
+test "a name that fits two rows is refused" {
+  (twin, name) =
+    each(("Dark\u{a0}", "Dark"), ("Beans bought", "Beans bought"), ("Overdrawn", "Overdrawn"))
+  var plan = sample_plan()
+  expect plan.rename_product(1, twin)
+  expect pasted_in(plan, [name, "1"]) fails Refusal {
+    reason: "More than one row is called “{name}”",
+  }
+}
+
+test "a line that's longer than a year and its total is refused" {
+  expect pasted_in(sample_plan(), ["Dark"] + List<Text>.filled(14, "1")) fails Refusal {
+    reason: "“Dark” runs past the year's total",
+  }
+}
+
+test "a weight that can't be read is given with its row and month" {
+  expect pasted_in(sample_plan(), ["Dark", "-", each("1.25", "100000000.1")]) fails Refusal {
+    reason: "“Dark” in February {Figure.misfit}",
+  }
+}
+
+test "the whole grid is copied, and pasted into another year" with test_tabs {
+  var plan = sample_plan()
+  expect plan.rename_product(2, "=Drink \"hot\"")
+  tab = open_plan(plan)
+  tab.click(cell("White", 3))
+  tab.press("ctrl+a")
+  tab.press("ctrl+c")
+  tab.click("2028")
+  tab.paste(css("[role=grid]"), tab.copied() else panic("nothing was copied"))
+  expect tab.texts(css(".toast")) == ["Pasted 4 rows by name. ×"]
+  expect saved_plan(tab).purchases[12..] == plan.purchases[..12]
+  for p, product in saved_plan(tab).products {
+    expect product.sales[12..] == plan.products[p].sales[..12]
+  }
+}
+
+test "a refused paste isn't shown beside the news of an earlier one" with test_tabs {
+  tab = open_sample()
+  paste_on(tab, "Dark", 1, ["1 | 2"])
+  expect tab.texts(css(".sheet + *")) == ["Changed 2 cells"]
+  paste_on(tab, "Dark", 0, ["Milk | 2"])
+  expect tab.texts(css(".sheet + *, .toast"))
+    == ["", "Nothing was pasted. No row is called “Milk”. ×"]
+}
+
+test "a paste goes to an open entry, even if the block began on a name" with test_tabs {
+  tab = open_sample()
+  tab.click(cell("Dark", 0))
+  tab.press("shift+right")
+  tab.press("f2")
+  expect tab.count(css("td input")) == 1
+  tab.paste(css("td input"), "White\t10")
+  expect saved_plan(tab) == sample_plan() and tab.count(css("td input")) == 1
 }

@@ -1,10 +1,14 @@
 // The monthly grid, in which purchases and planned sales are typed.
+import browser
 import extra/data_table
 import extra/data_table/cells { Cell }
+import extra/data_table/clipboard_text
 import extra/data_table/grid
+import widgets/toasts
 import ../store
 import ./cell_note { CellNote }
 import ./entries
+import ./named_paste { paste_by_name }
 import ./plan_rows { PlanRow, enter, plan_rows }
 import ./year { Amount, month_in, year_columns }
 
@@ -44,6 +48,28 @@ pub action go_to(month: Size, product: Size? = none) {
   @cursor.go_to(Cell { line: product.map(position => position + 1) else 0, column: month % 12 + 1 })
 }
 
+// The grid would lay any paste down by position, so one that begins in the names never reaches it.
+fn take_named_paste(event: ClipboardEvent) {
+  if @cursor.editing is not none or @cursor.block?.left != 0 { return }
+  event.stop_propagation()
+  event.prevent_default()
+
+  // This clears the grid's line, which is about an earlier change.
+  @cursor.cancel()
+  lines = clipboard_text.read(event.clipboard_data?.get_data("text/plain") else "")
+  var count = 0
+  was_saved = store.change(
+    (edit plan) => count = paste_by_name(edit plan, @rows, lines)
+  ) catch refusal {
+    toasts.show("Nothing was pasted. {refusal.reason}.", kind: :error)
+    return
+  }
+
+  if was_saved {
+    toasts.show("Pasted {count.with_noun("row", "rows")} by name.")
+  }
+}
+
 pub view PlanGrid() {
   <div class="note-bar">
     <CellNote row={@current_row} month={@current_month}/>
@@ -55,7 +81,13 @@ pub view PlanGrid() {
       "Edit"
     </button>
   </div>
-  <grid.Grid table={@table} cursor={@cursor} label="Monthly plan" class="sheet plan pin-first">
+  <grid.Grid
+    table={@table}
+    cursor={@cursor}
+    label="Monthly plan"
+    class="sheet plan pin-first"
+    on.mount={element.on_paste(event => take_named_paste(event), capture: true)}
+  >
     view cell(row, field) { <PlanCell row={row} field={field}/> }
   </grid.Grid>
 }

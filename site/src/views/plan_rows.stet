@@ -41,15 +41,19 @@ fn row(line: Line, label: Str, year: Int, weight_in: fn(Size) -> Kg) -> PlanRow 
   PlanRow { line, year, label, months, total }
 }
 
-// Puts a row's edited cells in the plan, unless another tab has removed its year or its product.
+// Puts a row's edited cells in the plan.
 pub fn enter(edit plan: Plan, edited: PlanRow, changed_fields: [Text]) {
-  january = plan.january_of(edited.year) else return
   for month in changed_fields.filter_map(field => month_in(field)) {
-    weight = edited.months.weights()[month]
-    if edited.line is :bought {
-      plan.set_purchase(january + month, weight)
-    } else if edited.line is :sales and plan.position_of(edited.label) is some(product) {
-      plan.set_sale(product, january + month, weight)
-    }
+    set_weight(edit plan, edited, month, edited.months.weights()[month])
+  }
+}
+
+// Puts one of a row's months in the plan, unless another tab has removed its year or its product.
+pub fn set_weight(edit plan: Plan, row: PlanRow, month_of_year: Size, weight: Kg) {
+  month = (plan.january_of(row.year) else return) + month_of_year
+  if row.line is :bought {
+    plan.set_purchase(month, weight)
+  } else if row.line is :sales and plan.position_of(row.label) is some(product) {
+    plan.set_sale(product, month, weight)
   }
 }
