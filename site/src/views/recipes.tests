@@ -1,5 +1,5 @@
 import test_tabs { BrowserTab, css, open_tab, wait }
-import ../driver { cell, open_plan, open_sample, row, type_in }
+import ../driver { cell, open_plan, open_sample, paste_on, row, saved_plan, type_in }
 import ../rules/plan { Plan }
 import ../sample { sample_plan }
 
@@ -203,4 +203,12 @@ test "an entry that Undo has overtaken is refused, and no other tab is blamed" {
   tab.press("enter")
   expect row(tab, "Dark") == "60% 8% – 100.0 10.0"
   expect tab.is_visible("The recipe for Dark changed while you typed, so your entry wasn't kept.")
+}
+
+test "pasting Milk and Dark over Dark and White doesn't hand White's sales to Dark" {
+  tab = open_recipes()
+  paste_on(tab, "Dark", 0, ["Milk | 14 | 24 | 0", "Dark | 60 | 8 | 0"])
+  expect saved_plan(tab) == sample_plan() and tab.is_disabled("Undo")
+  expect tab.has_text(css(".toast"), "There's already a product called Dark")
+  expect tab.texts(css(".sheet + *")) == [""]
 }
