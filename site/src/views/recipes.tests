@@ -212,3 +212,38 @@ test "pasting Milk and Dark over Dark and White doesn't hand White's sales to Da
   expect tab.has_text(css(".toast"), "There's already a product called Dark")
   expect tab.texts(css(".sheet + *")) == [""]
 }
+
+test "whatever names are pasted, none moves to another's sales, and only new ones rename" {
+  set_time_limit(5m)
+  var plan = sample_plan()
+  expect plan.rename_product(2, " Drink ")
+  tab = open_plan(plan)
+  tab.click("Recipes and yields")
+  (were, choices) = (["Dark", "White", "Drink"], ["Dark", "White\u{a0}", "Drink", "Milk", "Ivory"])
+  top = each(0..2)
+  for first in choices {
+    for second in choices {
+      wait(1m)
+      paste_on(tab, were[top], 0, ["{first} | 14 | 24", "{second} | 15 | 25"])
+      wanted = [first, second].map(name => name.replace("\u{a0}", ""))
+      var refused = List<Text>()
+      for line, name in wanted {
+        if (were.has(name) and name != were[top + line]) or wanted[..line].has(name) {
+          refused.push(name)
+        }
+      }
+
+      if refused.is_empty() {
+        expect names(tab)[top..top + 2] == wanted
+        expect saved_plan(tab).products.map(it => it.sales) == plan.products.map(it => it.sales)
+        expect tab.has_text(css(".sheet + *"), "Changed")
+        tab.click("Undo")
+      } else {
+        expect refused.any(name => tab.has_text(css(".toast"), "called {name},"))
+        expect tab.texts(css(".sheet + *")) == [""]
+      }
+
+      expect saved_plan(tab) == plan and tab.is_disabled("Undo")
+    }
+  }
+}
