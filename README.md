@@ -26,6 +26,8 @@ A paste into the monthly plan that begins in a month lands by position. One that
 - Blank lines, lines that are named for a result row, and the year's total are skipped.
 - The whole paste is refused if a name fits no row, fits two or comes twice, and the message gives that name. A product that's called "Overdrawn" fits two. It's also refused if a line has no name, runs past the year's total, or has a weight that can't be read.
 
+In the recipes a paste lands by position, and a new name renames its row's product, which keeps its sales. The whole paste is refused if it would put an existing product's name on another row, even a name that the same paste replaces. Spaces round a name don't count there either.
+
 ## Questions that the brief leaves open
 
 A certifier may answer these differently.

@@ -1,6 +1,6 @@
 import json
 import test_tabs { BrowserTab, css, open_tab }
-import ./driver { cell, open_sample, row, type_in }
+import ./driver { cell, open_sample, paste_on, row, saved_plan, type_in }
 import ./sample { sample_plan }
 
 with test_tabs
@@ -94,4 +94,21 @@ test "a term that wasn't saved doesn't stay in its field" {
   tab.type("Credits last for", "4")
   tab.press("enter")
   expect tab.value("Credits last for") == "3"
+}
+
+test "no paste into an outdated plan is saved, or reported as made" {
+  set_time_limit(120s)
+  (heading, column, line) = each(
+    ("Monthly plan", 0, "White | 1"),
+    ("Monthly plan", 1, "1 | 2"),
+    ("Recipes and yields", 1, "1 | 2"),
+  )
+  tab = open_sample()
+  tab.click(heading)
+  var newer = sample_plan()
+  newer.swap_products(0, 1)
+  save_unheard(tab, newer)
+  paste_on(tab, "Dark", column, [line])
+  expect saved_plan(tab) == newer and tab.texts(css(".sheet + *")) == [""]
+  expect tab.count(css(".toast")) == 1 and tab.has_text(css(".toast"), "your change wasn't made")
 }

@@ -22,14 +22,20 @@ live table = data_table.table(@rows, row => row.id(), @columns, is_paged: false)
 live cursor = grid.cursor(
   @table,
   can_edit: (row, field) => row.is_typed() and month_in(field) is not none,
-  on.edit: store.change(
-    (edit plan) => for each in value { enter(edit plan, each.after, each.fields) }
-  ),
+  on.edit: save(value),
 )
 
 live refused_entry = entries.drop_when_left(@cursor)
 live current_row = @cursor.cell.map(cell => @rows[cell.line])
 live current_month = month_at(@cursor.cell)
+
+fn save(edits: [grid.Edit<PlanRow>]) {
+  was_saved =
+    store.change((edit plan) => for each in edits { enter(edit plan, each.after, each.fields) })
+
+  // The grid has already said that the cells were changed, and this takes that back.
+  if not was_saved { @cursor.cancel() }
+}
 
 fn month_at(cell: Cell?) -> Size? {
   column = try @columns.get((try cell).column)

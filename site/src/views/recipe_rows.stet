@@ -59,12 +59,14 @@ pub fn RecipeRow.recipe(self) -> Recipe {
 
 pub data Refusal { reason: Text }
 
-// Puts an edited row in the plan, unless another tab has removed its product.
-pub fn enter(edit plan: Plan, before: RecipeRow, after: RecipeRow) {
+// Puts an edited row in the plan, unless another tab has removed its product. `earlier` is the plan
+// before any row of the same paste, so a name that one of them gives up can't go to other sales.
+pub fn enter(edit plan: Plan, earlier: Plan, before: RecipeRow, after: RecipeRow) {
   product = plan.position_of(before.name) else return
   if after.name != before.name {
     name = Name.of(unicode.trim(after.name)) else panic("the grid refuses a blank name")
-    if not plan.rename_product(product, name) {
+    was_taken = earlier.products.any(other => other.name != before.name and unicode.trim(other.name) == name)
+    if was_taken or not plan.rename_product(product, name) {
       fail Refusal { reason: "There's already a product called {name}" }
     }
   }

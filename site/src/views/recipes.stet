@@ -37,11 +37,15 @@ live cursor = grid.cursor(
 live refused_entry = entries.drop_when_left(@cursor)
 
 fn save(edits: [grid.Edit<RecipeRow>]) {
-  store.change(
-    (edit plan) => for each in edits { enter(edit plan, each.before, each.after) }
+  was_saved = store.change(
+    (edit plan) => for each in edits { enter(edit plan, store.plan, each.before, each.after) }
   ) catch refusal {
     toasts.show("{refusal.reason}, so your entry wasn't kept.", kind: :error)
+    false
   }
+
+  // The grid has already said that the cells were changed, and this takes that back.
+  if not was_saved { @cursor.cancel() }
 }
 
 const plain_dark = Recipe { ground: 60, butter: 10 }
