@@ -1,5 +1,5 @@
 import test_tabs { css, open_tab }
-import ../driver { cell, open_plan, open_sample, row, type_in }
+import ../driver { cell, open_plan, open_sample, paste_on, row, saved_plan, type_in }
 import ../sample { sample_plan }
 
 with test_tabs
@@ -134,4 +134,26 @@ test "a refused entry doesn't vanish unnoticed when the year changes" {
   tab.type(css("td input"), "12.25")
   tab.click("2028")
   expect tab.has_text(css("body"), "“12.25” wasn't kept.")
+}
+
+test "250,000 is refused, however it's entered, and the page says how to write it" {
+  set_time_limit(120s)
+  tab = open_sample()
+  match each("typed", "pasted", "named") {
+    "typed" => type_in(tab, "Beans bought", 4, "250,000")
+    "pasted" => paste_on(tab, "Beans bought", 4, ["250,000"])
+    else => paste_on(tab, "Dark", 0, ["Beans bought | 1000 | 400 | 0 | 250,000"])
+  }
+
+  expect tab.texts(css("#first-overdrawn .answer")) == ["April 2027"]
+  expect saved_plan(tab) == sample_plan() and tab.is_disabled("Undo")
+  expect tab.has_text(css("body"), "Write 250,000 as 250 or as 250000.")
+}
+
+test "a comma that can mean only one thing is read" {
+  tab = open_sample()
+  type_in(tab, "Beans bought", 4, "250,5")
+  type_in(tab, "Beans bought", 5, "12,000.5")
+  type_in(tab, "Beans bought", 6, "1,250,000")
+  expect saved_plan(tab).purchases[3..6] == [250.5, 12_000.5, 1_250_000]
 }
