@@ -33,9 +33,7 @@ test "a number from any spreadsheet is read at its true size, or refused" (kilos
     ("\u{202f}", ","),
   )
   decimals = Int(grams % 1000).zero_pad(3).first_bytes(each(0..4))
-
-  // Without its thousands, 250,000 could be either, and README.md says how it's read.
-  whole = Int(kilos) + 1000
+  whole = Int(kilos) % each(1000, 1_000_000, 10_000_000_000)
   grouped = whole.with_commas().replace(",", group_mark)
   written = if decimals.is_empty() { grouped } else { "{grouped}{decimal_mark}{decimals}" }
   true_grams = whole * 1000 + (decimals.pad_end(3, fill: '0').to_int() else panic("not digits"))
