@@ -17,6 +17,12 @@ Each change is saved in the browser. The last 200 can be undone, until the page 
 
 If you leave an entry that was refused, the page says that it doesn't count. A tab that has slept through another's changes turns down your first change, says so, and shows the newest plan.
 
+### Numbers
+
+A weight is from 0 to 100’000’000 kg, with one decimal at most, after a point or a comma. Thousands may be marked with apostrophes, spaces or commas.
+
+A number whose only mark is one comma with exactly three digits after it is refused, as 250.000 is, since 250,000 could mean 250 kg or 250’000 kg. So a sheet that marks thousands with commas can't give a whole weight from 1,000 to 999,999 that way. Write 250, or else 250000, 250’000 or 250,000.0. The page reads 1,250,000 and 12,000.5 and 250,5, and refuses 1’250,000.
+
 ### Pasting
 
 A paste into the monthly plan that begins in a month lands by position. One that begins in the column of names goes by name, wherever the cursor is. Either is one step of Undo.
@@ -43,7 +49,6 @@ A certifier may answer these differently.
 
 These are about the page itself.
 
-- **Is 250,000 a quarter of a million?** Yes, though a French spreadsheet may mean 250 kg by it. A comma with one or two digits after it is a decimal mark. 250.000 and 1’250,000 are refused.
 - **Is a replaced plan kept?** Only by Undo. New and Open don't ask first, so after a reload the old plan is gone unless it was downloaded. A saved plan that can't be read is set aside in the browser's storage as "cocoa-plan.unread", which the page can't open.
 
 Weights are kept to 100 g, with yields rounded down and recipes rounded up. One set of yields applies to the whole plan. A plan has up to 6 calendar years and 40 products, and a cell up to 100’000’000 kg.

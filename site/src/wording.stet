@@ -46,15 +46,16 @@ pub fn read_percent(typed: Str) -> Percent? {
   Percent.units(try read_tenths(unicode.trim(typed).strip_suffix("%") else typed))
 }
 
-// A comma is a decimal mark unless three digits follow it.
+// With no point, a lone comma is a decimal mark. So 250,000 has three decimals, and is refused as
+// 250.000 is, since either could mean 250 or a thousand times that.
 fn split_decimals(text: Str) -> (Str, Str) {
   if text.cut('.') is (whole, some(decimals)) { return (whole, decimals) }
-  if text.cut(',') is (whole, some(decimals)) and decimals.size < 3 { return (whole, decimals) }
+  if text.cut(',') is (whole, some(decimals)) and not decimals.has(',') { return (whole, decimals) }
   (text, "")
 }
 
 fn read_grouped(text: Str) -> Int? {
-  // A number has one kind of thousands mark, so the comma in 1’200,000 starts three decimals.
+  // A number has one kind of thousands mark, so 1’200,000.5 is a mistake.
   if text.has(',') and text.has('\'') { return none }
 
   marked = text.replace(",", "'")

@@ -6,11 +6,15 @@ test "weights are written with Swiss thousands" {
 
 test "a number is read however its thousands are marked" {
   expect read_tenths(each("12000.5", " 12'000.5", "12’000.50", "12,000.5", "12 000,5")) == 120_005
-  expect read_tenths("1,200") == 12_000 and read_tenths("1,2") == 12 and read_tenths(".5") == 5
+  expect read_tenths("1,200,000") == 12_000_000
+    and read_tenths("1,2") == 12
+    and read_tenths(".5") == 5
 }
 
 test "what would have to be rounded or guessed is refused" {
-  expect read_tenths(each("1.25", "1.200", "0,500", "1'2", "1.2.3", "12.000,5")) is none
+  expect read_tenths(
+    each("1.25", "1.200", "1,200", " 250,000 ", "0,500", "1'2", "1.2.3", "12.000,5")
+  ) is none
   expect read_tenths(each("", ".", "-3", "1e3", "ten", "9999999999999999999")) is none
 }
 
@@ -41,7 +45,9 @@ test "a number from any spreadsheet is read at its true size, or refused" (kilos
   if read_tenths(written) is some(tenths) {
     expect tenths * 100 == true_grams
   } else {
-    expect decimals.size == 3 or true_grams % 100 != 0 or group_mark == "."
+    has_lone_comma =
+      written.bytes.filter(byte => not byte.is_digit()) == "," and decimals.is_empty()
+    expect has_lone_comma or decimals.size == 3 or true_grams % 100 != 0 or group_mark == "."
   }
 }
 

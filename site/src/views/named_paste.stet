@@ -18,13 +18,13 @@ pub fn paste_by_name(edit plan: Plan, rows: [PlanRow], lines: [List<Text>]) -> S
   for cells in lines {
     if cells.all(cell => unicode.trim(cell).is_empty()) { continue }
     name = unicode.trim(cells[0])
-    if name.is_empty() { fail Refusal { reason: "A line has no name" } }
+    if name.is_empty() { fail Refusal { reason: "A line has no name." } }
 
     row = rows[row_named(rows, name)]
     if not row.is_typed() { continue }
-    if not named.add(name) { fail Refusal { reason: "“{name}” comes twice" } }
+    if not named.add(name) { fail Refusal { reason: "“{name}” comes twice." } }
     if cells.size > max_cells {
-      fail Refusal { reason: "“{name}” runs past the year's total" }
+      fail Refusal { reason: "“{name}” runs past the year's total." }
     }
 
     for month, text in cells[1..min(cells.size, max_cells - 1)] {
@@ -53,9 +53,9 @@ fn row_named(rows: [PlanRow], name: Str) -> Size {
   }
 
   first = rows.find_where(row => unicode.trim(row.label) == name)
-    else fail Refusal { reason: "No row is called “{name}”" }
+    else fail Refusal { reason: "No row is called “{name}”." }
   if rows.find_last_where(row => unicode.trim(row.label) == name) != first {
-    fail Refusal { reason: "More than one row is called “{name}”" }
+    fail Refusal { reason: "More than one row is called “{name}”." }
   }
 
   first

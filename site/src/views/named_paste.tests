@@ -99,13 +99,13 @@ test "a name that fits two rows is refused" {
   var plan = sample_plan()
   expect plan.rename_product(1, twin)
   expect pasted_in(plan, [name, "1"]) fails Refusal {
-    reason: "More than one row is called “{name}”",
+    reason: "More than one row is called “{name}”.",
   }
 }
 
 test "a line that's longer than a year and its total is refused" {
   expect pasted_in(sample_plan(), ["Dark"] + List<Text>.filled(14, "1")) fails Refusal {
-    reason: "“Dark” runs past the year's total",
+    reason: "“Dark” runs past the year's total.",
   }
 }
 

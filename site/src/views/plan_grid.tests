@@ -57,7 +57,7 @@ test "a result can't be typed over" {
 test "a block is pasted from a spreadsheet" {
   tab = open_sample()
   tab.click(cell("Dark", 6))
-  tab.paste(css("[role=grid]"), "1,000\t2\n3\t4.5")
+  tab.paste(css("[role=grid]"), "1,000.0\t2\n3\t4.5")
   expect row(tab, "Dark") == "200.0 – 300.0 250.0 – 1’000.0 2.0 – – – – 100.0 1’852.0"
   expect row(tab, "White") == "– 100.0 – 200.0 100.0 3.0 4.5 – – – – – 407.5"
 }

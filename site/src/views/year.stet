@@ -10,7 +10,7 @@ import ../wording
 pub data Figure { kg: Kg }
 
 pub Figure is Shown, FromText {
-  misfit = "must be kilograms from 0 to 100’000’000, with one decimal at most"
+  misfit = "must be kilograms from 0 to 100’000’000, with one decimal at most. Write 250,000 as 250 or as 250000."
 
   fn text(self) -> Text { wording.without_zero("{@kg}") }
 
