@@ -1,5 +1,5 @@
 import csv
-import test_tabs { BrowserTab, becomes_true, css, wait }
+import test_tabs { BrowserTab, becomes_true, css, open_tab, wait }
 import ../driver { open_sample, row, type_in }
 import ../sample { sample_plan }
 
@@ -91,4 +91,38 @@ test "whenever a new plan's toast promises an Undo, that brings back the plan it
       expect tab.stored(:local, "cocoa-plan") == replaced
     }
   }
+}
+
+fn is_asking(tab: BrowserTab) -> Bool {
+  tab.is_visible(css("dialog h2", text: "Replace this plan?"))
+}
+
+fn choose_new(tab: BrowserTab, item: Str) {
+  tab.click("New")
+  tab.click(item)
+}
+
+test "New asks first, and the plan can be kept, or downloaded before it goes" {
+  tab = open_sample()
+  choose_new(tab, "A blank plan")
+  expect is_asking(tab)
+  tab.click("Cancel")
+  tab.reload()
+  expect claimed(tab) == ["1’370 kg"]
+
+  choose_new(tab, "A blank plan")
+  tab.click("Download, then replace")
+  expect claimed(tab) == ["0 kg"] and row(tab, "Beans bought") == "– – – – – – – – – – – – –"
+  open_file(tab, tab.downloads()[0].text())
+  expect becomes_true(5s, () => claimed(tab) == ["1’370 kg"])
+  expect not is_asking(tab)
+}
+
+test "a first visit's plans are replaced unasked, until something is typed in one" {
+  tab = open_tab("/")
+  tab.click("start a blank plan")
+  expect not is_asking(tab) and claimed(tab) == ["0 kg"]
+  type_in(tab, "Beans bought", 1, "5")
+  choose_new(tab, "The example")
+  expect is_asking(tab)
 }
