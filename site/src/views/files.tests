@@ -1,6 +1,7 @@
 import csv
 import test_tabs { BrowserTab, becomes_true, css, open_tab, wait }
-import ../driver { open_sample, row, type_in }
+import ../driver { open_plan, open_sample, row, saved_plan, type_in }
+import ../rules/sales { Recipe }
 import ../sample { sample_plan }
 
 with test_tabs
@@ -125,4 +126,96 @@ test "a first visit's plans are replaced unasked, until something is typed in on
   type_in(tab, "Beans bought", 1, "5")
   choose_new(tab, "The example")
   expect is_asking(tab)
+}
+
+type Way = blank | example | file
+
+// The file holds the sample.
+fn replace_by(tab: BrowserTab, way: Way) {
+  match way {
+    :blank => choose_new(tab, "A blank plan")
+    :example => choose_new(tab, "The example")
+    :file => open_file(tab, json.encode(sample_plan()))
+  }
+
+  wait(1s)
+}
+
+fn is_result_of(plan: Plan, way: Way) -> Bool {
+  match way {
+    :blank => plan == Plan.blank(plan.first_year)
+    :example => plan == example_plan()
+    :file => plan == sample_plan()
+  }
+}
+
+// The least work of each kind that the team can put in a plan.
+type Work = purchase | sale | product | term | year
+
+fn plan_with(work: Work) -> Plan {
+  var plan = if work is :sale { example_plan() } else { Plan.blank(2031) }
+  match work {
+    :purchase => plan.set_purchase(11, 0.1)
+    :sale => plan.set_sale(4, 23, 0.1)
+    :product => plan.add_product("Dark", Recipe { ground: 60 })
+    :term => plan.terms.life = 11
+    :year => plan.add_year_after()
+  }
+
+  plan
+}
+
+test "whatever would replace the team's work waits for their say, and does just what they say" {
+  set_time_limit(5m)
+  plan = plan_with(Work.all[each(0..Work.all.size)])
+  tab = open_plan(plan)
+  for way in Way.all {
+    for answer in ["escape", "Cancel", "Replace", "Download, then replace"] {
+      wait(1m)
+      downloads = tab.downloads().size
+      replace_by(tab, way)
+      expect saved_plan(tab) == plan and is_asking(tab)
+      if answer == "escape" { tab.press("escape") } else { tab.click(answer) }
+
+      expect not is_asking(tab)
+      expect tab.downloads()[downloads..].map(file => file.text())
+        == if answer == "Download, then replace" { [json.encode(plan)] } else { [] }
+      if answer is not "escape" | "Cancel" {
+        expect is_result_of(saved_plan(tab), way)
+        tab.click("Undo")
+      }
+
+      expect saved_plan(tab) == plan and tab.is_disabled("Undo")
+    }
+  }
+}
+
+test "nothing is asked if no work would be lost" {
+  set_time_limit(5m)
+  tab = open_sample()
+  replace_by(tab, :file)
+  expect not is_asking(tab)
+  for untouched in [example_plan(), Plan.blank(2031)] {
+    for way in Way.all {
+      wait(1m)
+      tab.store(:local, "cocoa-plan", json.encode(untouched))
+      replace_by(tab, way)
+      expect not is_asking(tab) and is_result_of(saved_plan(tab), way)
+    }
+  }
+}
+
+test "what another tab saves while the question is open isn't replaced unseen" {
+  set_time_limit(5m)
+  tab = open_sample()
+  choose_new(tab, "A blank plan")
+  var newer = sample_plan()
+  newer.set_sale(2, 5, 55)
+  (is_heard, answer) = each((true, ""), (false, "Replace"), (false, "Download, then replace"))
+  tab.store(:local, "cocoa-plan", json.encode(newer), is_heard: is_heard)
+  if not is_heard { tab.click(answer) }
+
+  expect saved_plan(tab) == newer and not is_asking(tab)
+  expect row(tab, "Drink") == "– – 120.0 – – 55.0 – – – – – – 175.0"
+  expect tab.count(css(".toast")) == 1 and tab.has_text(css(".toast"), "This is the newest plan.")
 }
