@@ -34,6 +34,13 @@ A paste into the monthly plan that begins in a month lands by position. One that
 
 In the recipes a paste lands by position, and a new name renames its row's product, which keeps its sales. The whole paste is refused if it would put an existing product's name on another row, even a name that the same paste replaces. Spaces round a name don't count there either.
 
+### Replacing the plan
+
+The browser keeps one plan. New and Open ask before they replace it: download it and then replace it, replace it, or cancel. Escape cancels.
+
+- Nothing is asked if the plan on show is the untouched example, an untouched blank plan of any year, or the same as the new one. A file that isn't a plan is just refused.
+- If another tab changes the plan while the question is open, nothing is replaced. The question closes, and the page says why and shows the newest plan.
+
 ## Questions that the brief leaves open
 
 A certifier may answer these differently.
@@ -46,10 +53,6 @@ A certifier may answer these differently.
 - **What about credit from before the plan?** A plan opens with none. Add the year before, with its purchases and sales.
 - **Does a loss to rounding count as cutting a sale?** Yes, however small. So where no beans are spare, the room for more is right for the weight that's shown, but isn't a threshold. A smaller sale can cut another one, and a much larger one may not. In the example with its gap closed, a smaller sale of Chocolat chaud can cut another by 6 kg, and its room in August 2027 is shown as 37’219.5 kg, though 43’880.5 kg would fit. site/src/rules/room.tests has a plan whose room is 0, though 100 kg would fit.
 - **Which beans close the gap?** Each month gets the fewest that cover it, once the earlier months have theirs. Buying sooner can round better, so the total isn't always the least possible. A search of random five-month plans saved at most 700 g. No margin is added, so buying more or selling less afterwards can round worse and overdraw a month again. In random plans that took up to 400 g of beans to mend.
-
-These are about the page itself.
-
-- **Is a replaced plan kept?** Only by Undo. New and Open don't ask first, so after a reload the old plan is gone unless it was downloaded. A saved plan that can't be read is set aside in the browser's storage as "cocoa-plan.unread", which the page can't open.
 
 Weights are kept to 100 g, with yields rounded down and recipes rounded up. One set of yields applies to the whole plan. A plan has up to 6 calendar years and 40 products, and a cell up to 100’000’000 kg.
 

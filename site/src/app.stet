@@ -3,6 +3,7 @@ import widgets/tabs
 import widgets/toasts
 import widgets/tooltips
 import ./store { Section }
+import ./views/files { ReplaceQuestion }
 import ./views/flow { Flow }
 import ./views/intro { Intro }
 import ./views/ledger_grid { LedgerGrid }
@@ -42,6 +43,7 @@ view Page() {
       <div class="charts"><Timeline on.pick={plan_grid.go_to(value)}/><Flow/></div>
       <Workbench/>
     </main>
+    <ReplaceQuestion/>
     <toasts.ToastList/>
     <tooltips.Tooltips/>
   </div>

@@ -32,7 +32,7 @@ const exits: List<(Place, List<Text>)> = [
   (:plan_cell, ["2028"]),
   (:plan_cell, ["March 2028"]),
   (:plan_cell, ["Add or remove a year", "Remove 2027"]),
-  (:plan_cell, ["New", "The example"]),
+  (:plan_cell, ["New", "The example", "Replace"]),
   (:recipe_cell, ["Ledger"]),
   (:recipe_cell, ["March 2028"]),
   (:recipe_cell, ["Remove Dark"]),

@@ -52,7 +52,7 @@ const changes: List<(Text, List<Text>)> = [
   ("Monthly plan", ["Undo"]),
   ("Monthly plan", ["Redo"]),
   ("Monthly plan", ["Add them to the purchases"]),
-  ("Monthly plan", ["New", "A blank plan"]),
+  ("Monthly plan", ["New", "A blank plan", "Replace"]),
   ("Monthly plan", ["Add or remove a year", "Add 2026"]),
   ("Monthly plan", ["Add or remove a year", "Add 2029"]),
   ("Monthly plan", ["Add or remove a year", "Remove 2027"]),

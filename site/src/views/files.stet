@@ -4,6 +4,7 @@ import icons { Icon }
 import json
 import locale
 import uploads
+import widgets/dialog { AlertDialog }
 import widgets/menus { Menu, MenuItem }
 import widgets/toasts
 import ../example { example_plan }
@@ -13,6 +14,12 @@ import ../store
 
 // The largest plan takes about 40 kB, so a file that's over this is something else.
 const max_file_bytes = 1_000_000
+
+// `news` is what the person is told once `fresh` is on show.
+data Replacement { fresh: Plan, news: Text }
+
+// The replacement that the page is asking about.
+var proposed: Replacement? = none
 
 pub view FileButtons() {
   <uploads.FileButton
@@ -28,9 +35,7 @@ pub view FileButtons() {
     view label() {
       <Icon name={icons.download}/><span class="wide-only">"Download"</span>
     }
-    <MenuItem on.click={download("cocoa-plan.json", json.encode(store.plan))}>
-      "The plan, to open again"
-    </MenuItem>
+    <MenuItem on.click={download_plan()}>"The plan, to open again"</MenuItem>
     <MenuItem
       on.click={download("cocoa-ledger.csv", reports.ledger_csv(store.plan, store.balance))}
     >
@@ -50,6 +55,7 @@ pub view FileButtons() {
 }
 
 fn download(name: Str, contents: Str) { Files.download(File([contents], name)) }
+fn download_plan() { download("cocoa-plan.json", json.encode(store.plan)) }
 
 action open(file: File) {
   queue if running
@@ -69,7 +75,54 @@ pub fn start_blank() {
   start_with(Plan.blank(year), "Started a blank plan.")
 }
 
+// Every way of replacing the plan goes through here.
 fn start_with(fresh: Plan, news: Str) {
+  shown = store.plan
+  if shown == fresh or shown == example_plan() or shown == Plan.blank(shown.first_year) {
+    carry_out(Replacement { fresh, news })
+  } else {
+    @proposed = Replacement { fresh, news }
+  }
+}
+
+// The question was about the plan that was on show then. If this tab hasn't heard of another's
+// change, the store turns the replacement down.
+task withdraw_question {
+  restart on store.plan
+
+  if @proposed.take() is none { return }
+  toasts.show(
+    "The plan changed before you answered, so it wasn't replaced. This is the newest plan.",
+    kind: :error,
+  )
+}
+
+pub view ReplaceQuestion() {
+  if @proposed is not none {
+    <AlertDialog aria-label="Replace this plan?" on.close={@proposed = none}>
+      <h2>"Replace this plan?"</h2>
+      <p>
+        "This browser keeps only one plan. Once the page is reloaded, Undo can't bring this one back."
+      </p>
+      <footer>
+        <button autofocus on.click={@proposed = none}>"Cancel"</button>
+        <button class="danger" on.click={accept(downloads_first: false)}>"Replace"</button>
+        <button class="primary" on.click={accept(downloads_first: true)}>
+          "Download, then replace"
+        </button>
+      </footer>
+    </AlertDialog>
+  }
+}
+
+fn accept(downloads_first: Bool) {
+  replacement = @proposed.take() else return
+  if downloads_first { download_plan() }
+  carry_out(replacement)
+}
+
+fn carry_out(replacement: Replacement) {
+  Replacement { fresh, news } = replacement
   is_different = fresh != store.plan
   if not store.change((edit plan) => plan = copy fresh) { return }
   store.show_year(fresh.first_year)

@@ -24,6 +24,7 @@ test "a plan is downloaded, replaced and opened again" {
   saved = downloaded(tab, "The plan, to open again")
   tab.click("New")
   tab.click("A blank plan")
+  tab.click("Replace")
   expect claimed(tab) == ["0 kg"]
   open_file(tab, saved)
   expect becomes_true(5s, () => claimed(tab) == ["1’370 kg"])
@@ -34,6 +35,7 @@ test "starting over can be undone" {
   tab = open_sample()
   tab.click("New")
   tab.click("The example")
+  tab.click("Replace")
   expect tab.is_visible("Noir 72%")
   tab.click("Undo")
   expect claimed(tab) == ["1’370 kg"]
@@ -48,7 +50,7 @@ test "a file that breaks a plan's rules is refused" {
     5s,
     () => tab.is_visible("plan.json isn't a plan from this page, so nothing was changed."),
   )
-  expect tab.is_disabled("Undo")
+  expect tab.is_disabled("Undo") and not is_asking(tab)
 }
 
 test "the ledger's CSV has a line for each month and credit" {
@@ -84,6 +86,7 @@ test "whenever a new plan's toast promises an Undo, that brings back the plan it
     replaced = tab.stored(:local, "cocoa-plan")
     tab.click("New")
     tab.click(item)
+    if is_asking(tab) { tab.click("Replace") }
     if tab.has_text(css(".toast"), "Undo brings back") {
       tab.click("Undo")
       expect tab.stored(:local, "cocoa-plan") == replaced
