@@ -1,5 +1,8 @@
-import test_tabs { BrowserTab, css, open_blank_tab }
-import ../driver { cell, type_in }
+import json
+import random
+import test_tabs { BrowserTab, css, open_blank_tab, wait }
+import ../driver { cell, saved_plan, type_in }
+import ../sample { sample_plan }
 
 with test_tabs
 
@@ -23,4 +26,83 @@ test "a plan that's set aside outlasts an entry and a reload, until it's discard
   expect tab.count(css(".alert")) == 0
   tab.reload()
   expect tab.count(css(".alert")) == 0 and tab.texts(cell("Noir 72%", 1)) == ["5.0"]
+}
+
+fn notice_button(notice: Int, position: Int) -> Text {
+  css(".set-aside:nth-of-type({notice + 1}) button:nth-of-type({position})")
+}
+
+// Presses each notice's Download, and returns what that gave.
+fn offered(tab: BrowserTab) -> List<Text> {
+  earlier = tab.downloads().size
+  for notice in 0..tab.count(css(".set-aside")) {
+    wait(1s)
+    tab.click(notice_button(notice, 1))
+  }
+
+  tab.downloads()[earlier..].map(file => file.text())
+}
+
+type Step = spoil | enter | reload | discard
+
+// Other tabs or versions of the page leave texts that can't be read, among the team's own steps.
+test "every text that couldn't be read is offered, exactly, until it's discarded" {
+  set_time_limit(5m)
+  var rng = random.new(each(1, 2, 3)), kept: List<Text> = [broken], typed: Text? = none
+  tab = open_broken()
+  for turn in 1..=14 {
+    texts = offered(tab)
+    expect texts.sorted() == kept.sorted()
+    wait(1s)
+    match Step.all[rng.below(Step.all.size)] {
+      :spoil => {
+        kept.push(
+          ["\u{feff} é\r\n{turn}\n", json.encode(sample_plan()).first_bytes(turn)][turn % 2]
+        )
+        tab.store(:local, "cocoa-plan", kept[kept.size - 1])
+        typed = none
+      }
+      :enter => {
+        type_in(tab, "Beans bought", 2, "{turn}")
+        typed = "{turn}.0"
+      }
+      :reload => tab.reload()
+      :discard => if not texts.is_empty() {
+        notice = rng.below(texts.size)
+        tab.click(notice_button(notice, 2))
+        kept.retain(text => text != texts[notice])
+      }
+    }
+
+    expect tab.texts(cell("Beans bought", 2)) == [typed else "–"]
+  }
+
+  tab.reload()
+  expect offered(tab).sorted() == kept.sorted()
+}
+
+test "Discard doesn't take a plan that another tab has saved since" {
+  tab = open_broken()
+  tab.store(:local, "cocoa-plan.unread", broken, is_heard: false)
+  tab.store(:local, "cocoa-plan", json.encode(sample_plan()), is_heard: false)
+  tab.click("Discard it")
+  expect saved_plan(tab) == sample_plan() and tab.stored_keys(:local) == ["cocoa-plan"]
+  expect tab.count(css(".alert")) == 0
+}
+
+test "Discard doesn't take entries that full storage had no room for" {
+  tab = open_broken()
+  tab.set_storage_full(true)
+  type_in(tab, "Noir 72%", 1, "5")
+  if each(true, false) { tab.set_storage_full(false) }
+  tab.click("Discard it")
+  wait(1s)
+  expect tab.count(css(".set-aside")) == 0 and tab.texts(cell("Noir 72%", 1)) == ["5.0"]
+}
+
+test "a double click on Discard discards one plan" {
+  tab = open_broken()
+  tab.store(:local, "cocoa-plan.unread", "older")
+  tab.double_click(notice_button(0, 2))
+  expect offered(tab).size == 1
 }
