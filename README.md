@@ -41,6 +41,8 @@ The browser keeps one plan. New and Open ask before they replace it: download it
 - Nothing is asked if the plan on show is the untouched example, an untouched blank plan of any year, or the same as the new one. A file that isn't a plan is just refused.
 - If another tab changes the plan while the question is open, nothing is replaced. The question closes, and the page says why and shows the newest plan.
 
+A saved plan that can't be read is set aside, and the page opens with the example. For as long as any is set aside, the page says so, and offers to download its exact text or to discard it. Discarding can't be undone.
+
 ## Questions that the brief leaves open
 
 A certifier may answer these differently.

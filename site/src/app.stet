@@ -11,6 +11,7 @@ import ./views/masthead { Masthead }
 import ./views/overdrafts { Overdrafts }
 import ./views/plan_grid { PlanGrid }
 import ./views/recipes { Recipes }
+import ./views/set_aside { SetAside }
 import ./views/terms_form { TermsForm }
 import ./views/timeline { Timeline }
 import ./views/verdict { Verdict }
@@ -38,6 +39,7 @@ view Page() {
   <div class="page" on.keydown={press(event)}>
     <Masthead/>
     <main>
+      <SetAside/>
       <Intro/>
       <Verdict/>
       <div class="charts"><Timeline on.pick={plan_grid.go_to(value)}/><Flow/></div>

@@ -1,4 +1,5 @@
 // The plan, which is saved in the browser, its balance, and which part of it is on show.
+import json
 import storage
 import extra/undo
 import widgets/toasts
@@ -6,17 +7,22 @@ import ./example { example_plan }
 import ./rules/balance { Balance }
 import ./rules/plan { Plan }
 
+const plan_key = "cocoa-plan"
+
 var history = undo.History<Plan>.new(max_steps: 200)
 
 // Another tab's change ends the history here, or Undo would erase that tab's work.
-live saved = storage.slot("cocoa-plan", example_plan(), on.outside_change: @history.clear())
+live saved = storage.slot(plan_key, example_plan(), on.outside_change: @history.clear())
 
 pub live plan = @saved.value
 pub live balance = Balance.of(@plan)
-pub live is_unreadable = @saved.is_unreadable
 pub live has_save_failed = @saved.has_failed
 pub live can_undo = @history.can_undo()
 pub live can_redo = @history.can_redo()
+
+// The exact text of each saved plan that couldn't be read.
+pub var set_aside = read_set_aside()
+live other_tabs = storage.watch(plan_key, on.outside_change: @set_aside = read_set_aside())
 
 pub table Section | label: Str {
   plan            | "Monthly plan"
@@ -72,6 +78,7 @@ fn save(changed: Plan) -> ignorable Bool {
     true
   })
 
+  @set_aside = read_set_aside()
   if not was_current {
     toasts.show(
       "Another tab had changed the plan, so your change wasn't made. This is the newest plan.",
@@ -80,4 +87,37 @@ fn save(changed: Plan) -> ignorable Bool {
   }
 
   was_current
+}
+
+// Such a text stays under the plan's own key until the next save. The slot then copies it to
+// "cocoa-plan.unread", with a number after that if it's taken.
+fn set_aside_by_key() -> List<(Text, Text)> {
+  var found = List<(Text, Text)>()
+  for key in Storage.keys(:local) {
+    text = Storage.get(:local, key) else continue
+    if key.starts_with("{plan_key}.unread") or (key == plan_key and json.try_decode<Plan>(text) is none) {
+      found.push((key, text))
+    }
+  }
+
+  found
+}
+
+fn read_set_aside() -> Set<Text> { Set.of(set_aside_by_key().map(found => found.1)) }
+
+// This goes by the text and not its key, under which another tab may have saved a good plan since.
+pub fn discard(unwanted: Str) {
+  shown = copy @plan
+  for (key, text) in set_aside_by_key() {
+    if text != unwanted { continue }
+    _ = Storage.set(:local, key, none)
+
+    // An empty slot would go back to the example, so the plan on show takes the text's place.
+    if key == plan_key {
+      @saved.read_again()
+      @saved.set(shown)
+    }
+  }
+
+  @set_aside = read_set_aside()
 }

@@ -7,12 +7,6 @@ import ./recipes
 const untouched = example_plan()
 
 pub view Intro() {
-  if store.is_unreadable {
-    <p class="alert warning" role="alert">
-      "The plan that was saved in this browser couldn't be read, so this is the example. "
-      "If you downloaded yours, open it again."
-    </p>
-  }
   <p class="intro">
     "How much chocolate may carry the certified claim, month by month? "
     if store.has_save_failed {

@@ -1,7 +1,7 @@
 import json
 import random
 import test_tabs { BrowserTab, css, open_blank_tab, wait }
-import ../driver { cell, saved_plan, type_in }
+import ../driver { cell, open_sample, saved_plan, type_in }
 import ../sample { sample_plan }
 
 with test_tabs
@@ -49,6 +49,10 @@ type Step = spoil | enter | reload | discard
 test "every text that couldn't be read is offered, exactly, until it's discarded" {
   set_time_limit(5m)
   var rng = random.new(each(1, 2, 3)), kept: List<Text> = [broken], typed: Text? = none
+
+  // A page keeps the plan on show when the saved one is spoiled, and has the example after a
+  // reload.
+  var spoiled: Text? = broken
   tab = open_broken()
   for turn in 1..=14 {
     texts = offered(tab)
@@ -56,21 +60,28 @@ test "every text that couldn't be read is offered, exactly, until it's discarded
     wait(1s)
     match Step.all[rng.below(Step.all.size)] {
       :spoil => {
+        // This writes over the last one, unless the page has saved since.
+        kept.retain(text => text != spoiled)
         kept.push(
           ["\u{feff} é\r\n{turn}\n", json.encode(sample_plan()).first_bytes(turn)][turn % 2]
         )
         tab.store(:local, "cocoa-plan", kept[kept.size - 1])
-        typed = none
+        spoiled = kept[kept.size - 1]
       }
       :enter => {
         type_in(tab, "Beans bought", 2, "{turn}")
         typed = "{turn}.0"
+        spoiled = none
       }
-      :reload => tab.reload()
+      :reload => {
+        tab.reload()
+        if spoiled is not none { typed = none }
+      }
       :discard => if not texts.is_empty() {
         notice = rng.below(texts.size)
         tab.click(notice_button(notice, 2))
         kept.retain(text => text != texts[notice])
+        if spoiled == texts[notice] { spoiled = none }
       }
     }
 
@@ -98,6 +109,16 @@ test "Discard doesn't take entries that full storage had no room for" {
   tab.click("Discard it")
   wait(1s)
   expect tab.count(css(".set-aside")) == 0 and tab.texts(cell("Noir 72%", 1)) == ["5.0"]
+}
+
+test "Discard doesn't take the plan on show, when what was saved over it can't be read" {
+  tab = open_sample()
+  tab.store(:local, "cocoa-plan", broken)
+  is_full = each(false, true)
+  tab.set_storage_full(is_full)
+  tab.click("Discard it")
+  if not is_full { tab.reload() }
+  expect tab.count(css(".set-aside")) == 0 and tab.texts(css("#claimed .answer")) == ["1’370 kg"]
 }
 
 test "a double click on Discard discards one plan" {
