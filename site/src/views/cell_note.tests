@@ -1,4 +1,4 @@
-import test_tabs { BrowserTab, css }
+import test_tabs { BrowserTab, css, open_tab }
 import ../driver { cell, open_sample, row, type_in }
 
 with test_tabs
@@ -57,4 +57,22 @@ test "the results are explained" {
   expect note_for(tab, "Bean credit left", 2)
     == "700 kg lasts through Mar 2027, 400 kg lasts through Apr 2027."
   expect note_for(tab, "Powder credit left", 2) == "60 kg lasts through Mar 2027."
+}
+
+fn open_closed_example() -> BrowserTab {
+  tab = open_tab("/")
+  tab.click("Add them to the purchases")
+  tab
+}
+
+test "the room is said to hold for exactly its weight, and does" {
+  tab = open_closed_example()
+  note = note_for(tab, "Chocolat chaud", 8)
+  expect note.contains("37’219.5 kg") and note.contains("holds for exactly that weight")
+  type_in(tab, "Chocolat chaud", 8, "38419.5")
+  expect tab.texts(css("#first-overdrawn .answer")) == ["None"]
+
+  // 37’000 kg more is less than the room, and yet cuts a sale.
+  type_in(tab, "Chocolat chaud", 8, "38200")
+  expect tab.texts(css("#first-overdrawn .answer")) == ["October 2027"]
 }
