@@ -1,7 +1,10 @@
-import test_tabs { BrowserTab, css, open_tab }
+import test_tabs { BrowserTab, css, open_blank_tab, open_tab }
 import ../driver { cell, open_sample, row, type_in }
 
 with test_tabs
+
+const exact_room = "This holds for exactly that weight: rounding can make other weights differ."
+const no_room = "Another 100 g wouldn't fit. This holds for exactly that weight: rounding can let a larger one through."
 
 fn note_for(tab: BrowserTab, label: Str, column: Int) -> Text {
   tab.click(cell(label, column))
@@ -24,9 +27,8 @@ test "a purchase is followed to the end of its life" {
 test "a sale says how much of it is covered, and how much more would be" {
   tab = open_sample()
   expect note_for(tab, "Dark", 1)
-    == "All 200 kg may carry the claim. There's room for 400 kg more, without cutting any other sale."
-  expect note_for(tab, "Dark", 4)
-    == "All 250 kg may carry the claim. There's no room for another 100 g."
+    == "All 200 kg may carry the claim. There's room for 400 kg more, without cutting any other sale. {exact_room}"
+  expect note_for(tab, "Dark", 4) == "All 250 kg may carry the claim. {no_room}"
   expect note_for(tab, "White", 4)
     == "Only 150 kg may carry the claim, and 50 kg would overdraw the balance."
   expect note_for(tab, "White", 5)
@@ -39,11 +41,10 @@ test "the room is that of the cell's own year and product, and can be typed in" 
 
   // December's purchase has 250 kg left, which give 100 kg of powder to add to the 70 kg in stock.
   expect note_for(tab, "Drink", 2)
-    == "Nothing is planned. There's room for 680 kg more, without cutting any other sale."
+    == "Nothing is planned. There's room for 680 kg more, without cutting any other sale. {exact_room}"
   type_in(tab, "Drink", 2, "680")
   expect row(tab, "Overdrawn") == "– – – – – – – – – – – – –"
-  expect note_for(tab, "Drink", 2)
-    == "All 680 kg may carry the claim. There's no room for another 100 g."
+  expect note_for(tab, "Drink", 2) == "All 680 kg may carry the claim. {no_room}"
 }
 
 test "the results are explained" {
@@ -59,14 +60,9 @@ test "the results are explained" {
   expect note_for(tab, "Powder credit left", 2) == "60 kg lasts through Mar 2027."
 }
 
-fn open_closed_example() -> BrowserTab {
+test "the room is said to hold for exactly its weight, and does" {
   tab = open_tab("/")
   tab.click("Add them to the purchases")
-  tab
-}
-
-test "the room is said to hold for exactly its weight, and does" {
-  tab = open_closed_example()
   note = note_for(tab, "Chocolat chaud", 8)
   expect note.contains("37’219.5 kg") and note.contains("holds for exactly that weight")
   type_in(tab, "Chocolat chaud", 8, "38419.5")
@@ -75,4 +71,20 @@ test "the room is said to hold for exactly its weight, and does" {
   // 37’000 kg more is less than the room, and yet cuts a sale.
   type_in(tab, "Chocolat chaud", 8, "38200")
   expect tab.texts(css("#first-overdrawn .answer")) == ["October 2027"]
+}
+
+test "all of the line about the room shows, on any screen" {
+  set_time_limit(120s)
+
+  // A touch screen's Edit button leaves the line less width.
+  tab = open_blank_tab()
+  tab.add_touch_screen()
+  tab.visit("/")
+  tab.click("Add them to the purchases")
+  for width in [360, 513, 801, 1025] {
+    tab.resize(width, 900)
+    tab.click(cell("Chocolat chaud", 8))
+    (words, line) = (tab.bounding_box(css(".note span")), tab.bounding_box(css(".note")))
+    expect (width, words.y + words.height <= line.y + line.height) == (width, true)
+  }
 }

@@ -36,8 +36,12 @@ pub fn sale_note(plan: Plan, balance: Balance, month: Size, product: Size) -> Te
     "All {kg(sale.claimed)} may carry the claim."
   }
 
-  if room == 0 { return "{covered} There's no room for another 100 g." }
-  "{covered} There's room for {kg(room)} more, without cutting any other sale."
+  limit = "This holds for exactly that weight: rounding can"
+  if room == 0 {
+    return "{covered} Another 100 g wouldn't fit. {limit} let a larger one through."
+  }
+
+  "{covered} There's room for {kg(room)} more, without cutting any other sale. {limit} make other weights differ."
 }
 
 pub fn claimed_note(balance: Balance, month: Size) -> Text {
