@@ -1,5 +1,7 @@
+import json
 import test_tabs { css, open_blank_tab, open_tab }
-import ./driver { cell, open_plan, open_sample, type_in }
+import ./driver { cell, open_plan, open_sample, paste_on, saved_plan, type_in }
+import ./rules/amounts { Kg }
 import ./rules/plan { Plan }
 import ./rules/sales { Recipe }
 import ./sample { sample_plan }
@@ -99,6 +101,21 @@ test "the largest plan can be worked on" {
   type_in(tab, "Beans bought", 6, "3999")
   expect tab.texts(css("#gap .answer")) == ["100’001 kg"]
   tab.click("Ledger")
+}
+
+test "the largest plan takes a whole year by name, and is downloaded before it's replaced" {
+  set_time_limit(120s)
+  var plan = largest_plan(), lines = List<Text>()
+  tab = open_plan(plan)
+  for p in reverse 0..plan.products.size {
+    lines.push(plan.products[p].name + " | {100_000_000 - p}".repeat(13))
+    for m in 0..12 { plan.set_sale(p, m, Kg(100_000_000 - p)) }
+  }
+
+  paste_on(tab, "Beans bought", 0, lines.map(line => line[..]))
+  expect saved_plan(tab) == plan
+  for button in ["New", "The example", "Download, then replace"] { tab.click(button) }
+  expect json.try_decode<Plan>(tab.downloads()[0].text()) == plan and tab.is_visible("Noir 72%")
 }
 
 test "on a touch screen, a cell is edited by its button" {

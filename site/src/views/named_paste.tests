@@ -149,3 +149,11 @@ test "a paste goes to an open entry, even if the block began on a name" with tes
   tab.paste(css("td input"), "White\t10")
   expect saved_plan(tab) == sample_plan() and tab.count(css("td input")) == 1
 }
+
+test "a paste goes by name before any cell has been picked" with test_tabs {
+  tab = open_sample()
+  tab.paste(css("[role=grid]"), "White\t10")
+  var expected = sample_plan()
+  expected.set_sale(1, 0, 10)
+  expect saved_plan(tab) == expected
+}
