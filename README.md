@@ -43,20 +43,23 @@ The browser keeps one plan. New and Open ask before they replace it: download it
 
 A saved plan that can't be read is set aside, and the page opens with the example. For as long as any is set aside, the page says so, and offers to download its exact text or to discard it. Discarding can't be undone.
 
+## How the balance works
+
+- **A credit's life counts the month of its purchase,** so six months from January end with June. Processing doesn't restart it.
+- **Beans are processed on need:** in the month that a sale needs them, and no more than it needs. So ground cocoa's account closes at zero. The products get the oldest ground cocoa, and the press gets the rest.
+- **Products are served in the order of the recipes,** and earlier months first. A product carries the claim only as far as all its ingredients are covered. The rest of the sale uses no credit, and leaves no debt. Another order might let more carry the claim, and in a plan that stays overdrawn, buying more can even lower the total.
+- **A loss to rounding counts as cutting a sale,** however small. So where no beans are spare, the room for more holds for exactly the weight that's shown, as its line says, and isn't a ceiling. A smaller sale can cut another one, and a much larger one may not. In the example with its gap closed, a smaller sale of Chocolat chaud can cut another by 6 kg, and its room in August 2027 is shown as 37’219.5 kg, though 43’880.5 kg would fit. site/src/rules/room.tests has a plan whose room is 0, though 100 kg would fit.
+- **The gap is closed month by month, with no margin.** Each month gets the fewest beans that cover it, once the earlier months have theirs. Buying sooner can round better, so the total isn't always the least possible. A search of random five-month plans saved at most 700 g. Buying more or selling less afterwards can round worse and overdraw a month again. In random plans that took up to 400 g of beans to mend.
+
+Weights are kept to 100 g, with yields rounded down and recipes rounded up. One set of yields applies to the whole plan. A plan has up to 6 calendar years and 40 products, and a cell up to 100’000’000 kg.
+
 ## Questions that the brief leaves open
 
 A certifier may answer these differently.
 
-- **When does a credit expire?** Its life counts the month of its purchase, so six months from January end with June. Processing doesn't restart the clock. Both are the stricter reading.
-- **When are beans processed?** In the month that a sale needs them, and no more than it needs. So ground cocoa's account closes at zero. The products get the oldest ground cocoa, and the press gets the rest.
-- **Who goes short?** Earlier months are served first, and then the products in the order of the recipes. A product carries the claim only as far as all its ingredients are covered. The rest of the sale uses no credit, and leaves no debt. Another order might let more carry the claim, and in a plan that stays overdrawn, buying more can even lower the total.
 - **What's a "product" in the balance equation?** Each thing that has credit: beans, ground cocoa, butter and powder. Finished chocolate isn't kept in stock.
 - **What's stranded?** Powder that no planned sale uses, whether it expires or is left when the plan ends.
 - **What about credit from before the plan?** A plan opens with none. Add the year before, with its purchases and sales.
-- **Does a loss to rounding count as cutting a sale?** Yes, however small. So where no beans are spare, the room for more is right for the weight that's shown, but isn't a threshold. A smaller sale can cut another one, and a much larger one may not. In the example with its gap closed, a smaller sale of Chocolat chaud can cut another by 6 kg, and its room in August 2027 is shown as 37’219.5 kg, though 43’880.5 kg would fit. site/src/rules/room.tests has a plan whose room is 0, though 100 kg would fit.
-- **Which beans close the gap?** Each month gets the fewest that cover it, once the earlier months have theirs. Buying sooner can round better, so the total isn't always the least possible. A search of random five-month plans saved at most 700 g. No margin is added, so buying more or selling less afterwards can round worse and overdraw a month again. In random plans that took up to 400 g of beans to mend.
-
-Weights are kept to 100 g, with yields rounded down and recipes rounded up. One set of yields applies to the whole plan. A plan has up to 6 calendar years and 40 products, and a cell up to 100’000’000 kg.
 
 ## The rules
 
@@ -82,11 +85,13 @@ These are proved for every plan, by the claims in site/src/rules.
 | Adding or removing a year leaves every other purchase and sale with its date and its product, and a new year is empty. | plan |
 | Adding, moving, renaming or removing a product, or setting a recipe, a purchase or a sale, changes no other entry. A product moves with its name, recipe and sales. | plan |
 
+One more is proved, in site/src/views/named_paste.stet: a pasted name finds the only row of that name, and finds none only if there's no such row or more than one. Putting the line's figures there is only tested.
+
 The proofs stop here:
 
 - They're about calculations that finish. That nothing overflows is only tested, on the largest plan at the worst yields.
-- They say nothing of closing the gap with more beans or in other months, or of selling any other weight than the room or 100 g more. The questions on rounding and on closing the gap say why.
-- They end at site/src/rules. That the page calls those functions with the right plan, balance, month and product, and shows their answers, is only tested.
+- They say nothing of closing the gap with more beans or in other months, or of selling any other weight than the room or 100 g more. The rules on rounding and on closing the gap, above, say why.
+- Apart from that one, they end at site/src/rules. That the page calls those functions with the right plan, balance, month and product, and shows their answers, is only tested.
 
 These are checked as the page runs:
 
@@ -98,6 +103,9 @@ These are only tested:
 - That an empty year at either end changes no month's results.
 - That a percentage is read as hundredths, since the claims share that constant with the code.
 - The overdrawn weight that's shown for a sale, what becomes of one purchase, the total that's pressed, the expiry dates that are shown, and the beans and spare powder beside each recipe.
+- That a figure that's pasted with a name lands in the row of that name or nowhere, and that no pasted name moves to another product's sales.
+- That a refused paste or a cancelled replacement changes nothing, that the team's work isn't replaced without their say, and that a plan that's set aside is offered until it's discarded.
+- That a spreadsheet's number is read at its true size, or refused.
 - All that's drawn, typed, saved, undone or exported, and entries made in two tabs at once. Page tests compare these with a plan that was worked out by hand, in site/src/sample.tests.
 
 The ledger is also compared with a slow model that keeps a token for each 100 g, in case a claim shares a mistake with the code.

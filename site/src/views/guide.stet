@@ -33,7 +33,8 @@ pub view Guide(on.close) {
       </Rule>
       <Rule title="Typing">
         "Move with the arrow keys, and type over a cell. Shift selects a block to copy, paste or "
-        "delete. Your plan is saved in this browser, and is never sent anywhere."
+        "delete. Rows that you paste onto a name go to the rows that they name, from January. "
+        "Your plan is saved in this browser, and is never sent anywhere."
       </Rule>
     </dl>
     <p class="hint">
