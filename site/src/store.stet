@@ -89,15 +89,14 @@ fn save(changed: Plan) -> ignorable Bool {
   was_current
 }
 
-// Such a text stays under the plan's own key until the next save. The slot then copies it to
-// "cocoa-plan.unread", with a number after that if it's taken.
+// A text that can't be read stays under the plan's own key until the next save. The slot then
+// copies it to "cocoa-plan.unread", with a number after that if it's taken.
 fn set_aside_by_key() -> List<(Text, Text)> {
   var found = List<(Text, Text)>()
   for key in Storage.keys(:local) {
     text = Storage.get(:local, key) else continue
-    if key.starts_with("{plan_key}.unread") or (key == plan_key and json.try_decode<Plan>(text) is none) {
-      found.push((key, text))
-    }
+    is_in_slot = key == plan_key and json.try_decode<Plan>(text) is none
+    if is_in_slot or key.starts_with("{plan_key}.unread") { found.push((key, text)) }
   }
 
   found

@@ -67,7 +67,7 @@ fn take_named_paste(event: ClipboardEvent) {
   was_saved = store.change(
     (edit plan) => count = paste_by_name(edit plan, @rows, lines)
   ) catch refusal {
-    toasts.show("Nothing was pasted. {refusal.reason}", kind: :error)
+    toasts.show("Nothing was pasted. {refusal.reason}", kind: :error, duration: 10s)
     return
   }
 

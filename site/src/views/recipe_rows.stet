@@ -65,7 +65,8 @@ pub fn enter(edit plan: Plan, earlier: Plan, before: RecipeRow, after: RecipeRow
   product = plan.position_of(before.name) else return
   if after.name != before.name {
     name = Name.of(unicode.trim(after.name)) else panic("the grid refuses a blank name")
-    was_taken = earlier.products.any(other => other.name != before.name and unicode.trim(other.name) == name)
+    others = earlier.products.filter(other => other.name != before.name)
+    was_taken = others.any(other => unicode.trim(other.name) == name)
     if was_taken or not plan.rename_product(product, name) {
       fail Refusal { reason: "There's already a product called {name}" }
     }
