@@ -8,9 +8,10 @@ It runs in the browser, with no server. It's written in Stet, whose pages are ex
 
 Run `stet run --watch` and open the address that it prints, or `stet release` to write the site to site/dist. The first visit shows a made-up chocolatier.
 
-- **Monthly plan.** Type purchases and planned sales, or paste them from a spreadsheet. A sale that would overdraw the balance turns red. The line above the grid explains the current cell, and says how much more of a product could be sold.
+- **Monthly plan.** Type the beans, ground cocoa, butter and powder that are bought, and the planned sales, or paste them from a spreadsheet. A sale that would overdraw the balance turns red. The line above the grid explains the current cell, and says how much more of a product could be sold.
+- **Opening balance.** Enter the credit that the plan starts with, by its month of purchase.
 - **Recipes and yields.** Enter the products, the yields, and how long credits last.
-- **Ledger.** Follow each of the four credits from opening to closing.
+- **Ledger.** Follow each of the four credits from opening to closing, with what's bought apart from what's processed. Its CSV has both under Added.
 - **Overdrawn sales.** See every sale that's cut short, and the purchases that would cover them.
 
 Each change is saved in the browser. The last 200 can be undone, until the page is reloaded or another tab changes the plan. The plan can be downloaded and opened again, and the ledger and the sales exported as CSV.
@@ -27,12 +28,25 @@ A number whose only mark is one comma with exactly three digits after it is refu
 
 A paste into the monthly plan that begins in a month lands by position. One that begins in the column of names goes by name, wherever the cursor is. Either is one step of Undo.
 
-- Each line goes to the row of its name, which may be "Beans bought", from January of the year on show. An empty cell clears its month, and a short line leaves the later months alone.
+- Each line goes to the row of its name, which may be "Beans bought" or one of the three rows under it, from January of the year on show. An empty cell clears its month, and a short line leaves the later months alone.
 - Spaces round a name don't count, but capitals do.
 - Blank lines, lines that are named for a result row, and the year's total are skipped.
-- The whole paste is refused if a name fits no row, fits two or comes twice, and the message gives that name. A product that's called "Overdrawn" fits two. It's also refused if a line has no name, runs past the year's total, or has a weight that can't be read.
+- The whole paste is refused if a name fits no row, fits two or comes twice, and the message gives that name. A product that's called "Overdrawn" or "Butter bought" fits two. It's also refused if a line has no name, runs past the year's total, or has a weight that can't be read.
 
 In the recipes a paste lands by position, and a new name renames its row's product, which keeps its sales. The whole paste is refused if it would put an existing product's name on another row, even a name that the same paste replaces. Spaces round a name don't count there either.
+
+### The opening balance
+
+Each of the four credits takes one weight for each of the 120 months before the plan, and no other month has a row. An entry's life counts from its purchase, and its row shows the last month. One that ended before the plan is kept and marked as expired, and counts nowhere unless the life is lengthened. The rest are January's opening in the ledger.
+
+Weights can be pasted there by position. A paste that begins in the column of months is refused, since its weights could land beside other months than their own.
+
+### Changing years
+
+- **Removing the first year** makes its closing credit the opening balance, each part with its month of purchase. That replaces the old opening balance, expired entries included. It's refused if a weight would be over a cell's limit.
+- **Adding a year before** turns the opening entries of that year into its purchases, and older ones stay.
+
+Either says what it did, and is one step of Undo. Neither changes a ledger figure or a covered sale in the other months. The beans to close the gap may differ there, but only if the removed year was overdrawn.
 
 ### Replacing the plan
 
@@ -45,11 +59,13 @@ A saved plan that can't be read is set aside, and the page opens with the exampl
 
 ## How the balance works
 
+- **Each purchase earns its own credit,** kilogram for kilogram. Ground cocoa, butter and powder last as long as beans that are bought in the same month.
 - **A credit's life counts the month of its purchase,** so six months from January end with June. Processing doesn't restart it.
-- **Beans are processed on need:** in the month that a sale needs them, and no more than it needs. So ground cocoa's account closes at zero. The products get the oldest ground cocoa, and the press gets the rest.
+- **Processing is on need:** in the month of a sale, and only for what an ingredient's own account lacks, even if older beans then expire. Ground cocoa in stock can be pressed, and keeps its date. Of the ground cocoa that's used, the products get the oldest, and the press gets the rest.
+- **In each account the oldest purchase goes first,** whether it's opening, bought or processed. So butter that's pressed from January's beans goes before butter that's bought in March.
 - **Products are served in the order of the recipes,** and earlier months first. A product carries the claim only as far as all its ingredients are covered. The rest of the sale uses no credit, and leaves no debt. Another order might let more carry the claim, and in a plan that stays overdrawn, buying more can even lower the total.
 - **A loss to rounding counts as cutting a sale,** however small. So where no beans are spare, the room for more holds for exactly the weight that's shown, as its line says, and isn't a ceiling. A smaller sale can cut another one, and a much larger one may not. In the example with its gap closed, a smaller sale of Chocolat chaud can cut another by 6 kg, and its room in August 2027 is shown as 37’219.5 kg, though 43’880.5 kg would fit. site/src/rules/room.tests has a plan whose room is 0, though 100 kg would fit.
-- **The gap is closed month by month, with no margin.** Each month gets the fewest beans that cover it, once the earlier months have theirs. Buying sooner can round better, so the total isn't always the least possible. A search of random five-month plans saved at most 700 g. Buying more or selling less afterwards can round worse and overdraw a month again. In random plans that took up to 400 g of beans to mend.
+- **The gap is closed with beans, month by month, with no margin.** Each month gets the fewest beans that cover it, once the earlier months have theirs. Buying sooner can round better, so the total isn't always the least possible. A search of random five-month plans saved at most 700 g. Buying more or selling less afterwards can round worse and overdraw a month again. In random plans that took up to 400 g of beans to mend.
 
 Weights are kept to 100 g, with yields rounded down and recipes rounded up. One set of yields applies to the whole plan. A plan has up to 6 calendar years and 40 products, and a cell up to 100’000’000 kg.
 
@@ -58,8 +74,7 @@ Weights are kept to 100 g, with yields rounded down and recipes rounded up. One 
 A certifier may answer these differently.
 
 - **What's a "product" in the balance equation?** Each thing that has credit: beans, ground cocoa, butter and powder. Finished chocolate isn't kept in stock.
-- **What's stranded?** Powder that no planned sale uses, whether it expires or is left when the plan ends.
-- **What about credit from before the plan?** A plan opens with none. Add the year before, with its purchases and sales.
+- **What's stranded?** Opening, bought or pressed powder that no planned sale uses, whether it expires during the plan or is left when that ends.
 
 ## The rules
 
