@@ -1,5 +1,5 @@
-// One month of one credit's account. The credit is kept in lots, by the month in which its beans
-// were bought, so lot 0 is from the plan's first month and the last lot is from this one.
+// One month of one credit's account. The credit is kept in lots, by the month of its purchase,
+// so lot 0 is from the plan's first month and the last lot is from this one.
 import ./amounts { Kg, Weight }
 
 // What happened to some credit during a month.
@@ -93,7 +93,7 @@ pub fn Account.closing_lots(self) -> List<Weight> {
 // The same as a Movement, for sums in claims, which have no upper limit.
 pub spec data Totals { opening: Kg, added: Kg, used: Kg, closing: Kg }
 
-// What happened to the credit from the beans that were bought in month `first` or later.
+// What happened to the credit in the lots from `first` on.
 pub spec fn Account.since(self, first: Int) -> Totals {
   require 0 <= first <= @lots.size
 
@@ -106,7 +106,7 @@ pub spec fn Account.since(self, first: Int) -> Totals {
 }
 
 // Whether this account is the next month of `previous`. A credit lasts for `life` months, counting
-// the one in which its beans were bought, and expires at the end of the last of them.
+// the one of its purchase, and expires at the end of the last of them.
 pub spec fn Account.follows(self, previous: Account, life: Int) -> Bool {
   @lots.size == previous.lots.size + 1
     and @total.opening == previous.total.closing

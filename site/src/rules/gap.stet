@@ -15,7 +15,7 @@ pub fn top_ups(periods: [Period], terms: Terms) -> List<Weight> {
     if adds_only_beans(other, periods) and is_ledger(months, other, terms) {
       every m in 0..periods.size {
         if is_topped_up(other, periods, result, m) {
-          months[m].is_overdrawn() == (other[m].bought < periods[m].bought + result[m])
+          months[m].is_overdrawn() == (other[m].bought.beans < periods[m].bought.beans + result[m])
         }
       }
     }
@@ -36,7 +36,8 @@ pub fn top_ups(periods: [Period], terms: Terms) -> List<Weight> {
       if adds_only_beans(other, periods) and is_ledger(months, other, terms) {
         every i in 0..m {
           if is_topped_up(other, periods, extras, i) {
-            months[i].is_overdrawn() == (other[i].bought < periods[i].bought + extras[i])
+            months[i].is_overdrawn()
+              == (other[i].bought.beans < periods[i].bought.beans + extras[i])
           }
         }
       }
@@ -47,24 +48,26 @@ pub fn top_ups(periods: [Period], terms: Terms) -> List<Weight> {
       if adds_only_beans(other, periods)
           and is_ledger(months, other, terms)
           and is_topped_up(other, periods, extras, m) {
-        months[m].is_overdrawn() == (other[m].bought < period.bought + extra)
+        months[m].is_overdrawn() == (other[m].bought.beans < period.bought.beans + extra)
       }
     } by {
       overdraws_only_if_short(months[m], previous, other[m], terms)
     }
 
-    covered = Period { bought: period.bought + extra, orders: copy period.orders }
-    previous = previous.next(covered, terms)
+    bought = Stock { ..period.bought, beans: period.bought.beans + extra }
+    previous = previous.next(Period { bought, orders: copy period.orders }, terms)
     extras.push(extra)
   }
 
   extras
 }
 
-// Whether `other` has the same orders as `periods`, and at least their purchases.
+// Whether `other` has the same orders and cocoa as `periods`, and at least their beans.
 pub spec fn adds_only_beans(other: [Period], periods: [Period]) -> Bool {
   other.size == periods.size and every m, period in other {
-    period.bought >= periods[m].bought and identical(period.orders, periods[m].orders)
+    period.bought.beans >= periods[m].bought.beans
+      and period.bought.cocoa == periods[m].bought.cocoa
+      and identical(period.orders, periods[m].orders)
   }
 }
 
@@ -72,7 +75,7 @@ pub spec fn adds_only_beans(other: [Period], periods: [Period]) -> Bool {
 pub spec fn is_topped_up(other: [Period], periods: [Period], extras: [Weight], end: Int) -> Bool {
   require end <= other.size and end <= periods.size and end <= extras.size
 
-  every m in 0..end { other[m].bought == periods[m].bought + extras[m] }
+  every m in 0..end { other[m].bought.beans == periods[m].bought.beans + extras[m] }
 }
 
 // The fewest extra beans with which a month could make all its orders.

@@ -10,7 +10,7 @@ fn period(bought: Weight, white: Weight, drink: Weight) -> Period {
     Order { recipe: Recipe { butter: 32 }, planned: white },
     Order { recipe: Recipe { powder: 40 }, planned: drink },
   ]
-  Period { bought, orders }
+  Period { bought: Stock { beans: bought }, orders }
 }
 
 test "the beans bought for one month's butter also cover the next month's powder" {
@@ -29,12 +29,12 @@ test "the top-ups close the gap, and none could be 100 g less" (
   expect extras.find_where(extra => extra > 0)
     == keep_books(periods, terms).find_where(month => month.is_overdrawn())
 
-  for m, extra in extras { periods[m].bought += extra }
+  for m, extra in extras { periods[m].bought.beans += extra }
   expect keep_books(periods, terms).all(month => not month.is_overdrawn())
   for m, extra in extras {
     if extra == 0 { continue }
-    periods[m].bought -= 0.1
+    periods[m].bought.beans -= 0.1
     expect keep_books(periods, terms)[m].is_overdrawn()
-    periods[m].bought += 0.1
+    periods[m].bought.beans += 0.1
   }
 }

@@ -3,7 +3,7 @@ import ./account { Account }
 import ./amounts { Kg, Yield, whole }
 import ./month { Credit, Month, Period, Terms, follows_one_way }
 import ./processing { Yields }
-import ./sales { in_sales }
+import ./sales { Stock, in_sales }
 
 part ledger_lemmas
 
@@ -63,7 +63,7 @@ pub proof fn keeps_the_past(
   }
 }
 
-// Whatever month `m` spends is from beans that were bought by then, and less than a life ago.
+// Whatever month `m` spends is from a purchase that was made by then, and less than a life ago.
 pub proof fn spends_only_living_credit(
   months: [Month],
   periods: [Period],
@@ -104,18 +104,33 @@ spec fn cocoa_in(month: Month) -> Kg {
   in_sales(month.sales).ground + in_sales(month.sales).butter + in_sales(month.sales).powder
 }
 
-// Whether the products that carry the claim in these months hold no more cocoa than roasting all of
-// `beans` would give, and no more butter or powder than pressing all of that would.
-spec fn could_come_from(months: [Month], beans: Kg, yields: Yields) -> Bool {
-  roasted = beans.units * yields.ground.units
-  months.sum(month => cocoa_in(month)).units * whole <= roasted
-    and months.sum(month => in_sales(month.sales).butter).units * whole * whole
-      <= roasted * yields.butter.units
-    and months.sum(month => in_sales(month.sales).powder).units * whole * whole
-      <= roasted * yields.powder.units
+// The same as a Stock, for sums in claims, which have no upper limit.
+spec data Supply { beans: Kg, ground: Kg, butter: Kg, powder: Kg }
+
+spec fn bought_in(periods: [Period]) -> Supply {
+  Supply {
+    beans: periods.sum(period => period.bought.beans),
+    ground: periods.sum(period => period.bought.cocoa.ground),
+    butter: periods.sum(period => period.bought.cocoa.butter),
+    powder: periods.sum(period => period.bought.cocoa.powder),
+  }
 }
 
-// By the end of any month, no more has been claimed than all the beans bought so far could give.
+// Whether the products that carry the claim in these months hold no more ground cocoa than the
+// supply would have if all its beans were roasted, no more butter or powder than it would have if
+// all that were pressed, and no more of the three together than it has to give.
+spec fn could_come_from(months: [Month], supply: Supply, yields: Yields) -> Bool {
+  ground = supply.beans.units * yields.ground.units + supply.ground.units * whole
+  months.sum(month => in_sales(month.sales).ground).units * whole <= ground
+    and months.sum(month => in_sales(month.sales).butter).units * whole * whole
+      <= ground * yields.butter.units + supply.butter.units * whole * whole
+    and months.sum(month => in_sales(month.sales).powder).units * whole * whole
+      <= ground * yields.powder.units + supply.powder.units * whole * whole
+    and months.sum(month => cocoa_in(month)).units * whole
+      <= ground + (supply.butter + supply.powder).units * whole
+}
+
+// By the end of any month, no more has been claimed than all the purchases so far could give.
 pub proof fn never_claims_more_than_was_bought(
   months: [Month],
   periods: [Period],
@@ -123,18 +138,14 @@ pub proof fn never_claims_more_than_was_bought(
   m: Int,
 ) {
   require is_ledger(months, periods, terms) and 0 <= m < months.size
-  claim could_come_from(
-    months[..m + 1],
-    periods[..m + 1].sum(period => period.bought),
-    terms.yields,
-  )
+  claim could_come_from(months[..m + 1], bought_in(periods[..m + 1]), terms.yields)
 
-  never_claims_on_expired_beans(months, periods, terms, 0, m)
+  never_claims_on_expired_credit(months, periods, terms, 0, m)
 }
 
 // What's claimed in any run of months could come from just the purchases that count during it. This
 // names no lot, so it doesn't depend on the dates that the books give them.
-pub proof fn never_claims_on_expired_beans(
+pub proof fn never_claims_on_expired_credit(
   months: [Month],
   periods: [Period],
   terms: Terms,
@@ -144,11 +155,7 @@ pub proof fn never_claims_on_expired_beans(
   require is_ledger(months, periods, terms) and 0 <= first <= last < months.size
 
   spec oldest = max(0, first - terms.life + 1)
-  claim could_come_from(
-    months[first..last + 1],
-    periods[oldest..last + 1].sum(period => period.bought),
-    terms.yields,
-  )
+  claim could_come_from(months[first..last + 1], bought_in(periods[oldest..last + 1]), terms.yields)
 
   has_a_lot_for_each_month(months, periods, terms, last)
   stays_within_purchases(months, periods, terms, oldest, first, last)

@@ -1,6 +1,7 @@
 // Compares the ledger with a slow model that has no lots and no formulas. It keeps a token for each
 // 100 g of credit, which holds the month of its purchase, and finds every amount by counting up.
 import ./amounts { Percent }
+import ./processing { Cocoa }
 import ./sales { Order, Recipe }
 
 type Tokens = List<Int>
@@ -73,7 +74,23 @@ fn lots_of(tokens: Tokens, months: Int) -> List<Kg> {
 }
 
 type Few = Int where 0 <= it <= 7
-data Draw { bought: Few, dark: Few, white: Few, drink: Few }
+data Draw { bought: Few, cocoa: [Few; 3], dark: Few, white: Few, drink: Few }
+
+// Half the draws buy none of a kind of cocoa, so that there's still processing to do.
+fn stock_of(beans: Few, cocoa: [Few; 3]) -> Stock {
+  weights = cocoa.map(few => Kg.units(max(few - 3, 0) * few))
+  Stock {
+    beans: Kg.units(beans * beans * 5),
+    cocoa: Cocoa { ground: weights[0], butter: weights[1], powder: weights[2] },
+  }
+}
+
+fn Shelves.buy(edit self, bought: Stock, month: Int) {
+  @beans.grow_by(bought.beans.units, month)
+  @ground.grow_by(bought.cocoa.ground.units, month)
+  @butter.grow_by(bought.cocoa.butter.units, month)
+  @powder.grow_by(bought.cocoa.powder.units, month)
+}
 
 fn period_of(draw: Draw) -> Period {
   orders: List<Order> = [
@@ -81,7 +98,7 @@ fn period_of(draw: Draw) -> Period {
     Order { recipe: Recipe { butter: 33 }, planned: Kg.units(draw.white * 3) },
     Order { recipe: Recipe { ground: 5, powder: 47 }, planned: Kg.units(draw.drink * 9) },
   ]
-  Period { bought: Kg.units(draw.bought * draw.bought * 5), orders }
+  Period { bought: stock_of(draw.bought, draw.cocoa), orders }
 }
 
 test "the ledger agrees with the model" (draws: [Draw; 8], extra_life: Few, kind: Few) {
@@ -90,7 +107,7 @@ test "the ledger agrees with the model" (draws: [Draw; 8], extra_life: Few, kind
   periods = draws.map(period_of)
   var shelves = Shelves {}
   for m, month in keep_books(periods, terms) {
-    shelves.beans.grow_by(periods[m].bought.units, m)
+    shelves.buy(periods[m].bought, m)
     served = claimable(periods[m].orders, shelves, yields)
     left = after_making(served, shelves, yields) else panic("what's served can be made")
     shelves = Shelves {
@@ -111,6 +128,12 @@ test "the ledger agrees with the model" (draws: [Draw; 8], extra_life: Few, kind
 test "a later purchase doesn't cover an earlier sale" {
   terms = Terms { yields: Yields { ground: 80, butter: 40, powder: 50 }, life: 12 }
   orders: List<Order> = [Order { recipe: Recipe { ground: 80 }, planned: 10 }]
-  months = keep_books([Period { bought: 0, orders }, Period { bought: 1000, orders }], terms)
+  months = keep_books(
+    [
+      Period { bought: Stock { beans: 0 }, orders },
+      Period { bought: Stock { beans: 1000 }, orders },
+    ],
+    terms,
+  )
   expect months.map(month => month.claimed()) == [0, 10]
 }

@@ -51,14 +51,16 @@ proof fn carries_over(account: Account, previous: Account, life: Int, oldest: In
   }
 }
 
-// Some credit, as the most that it could put in products: cocoa of any kind in thousandths of a
-// step, and butter or powder alone in millionths.
-spec data Worth { cocoa: Int, butter: Int, powder: Int }
+// Some credit, as the most that it could put in products: cocoa of any kind or ground cocoa alone
+// in thousandths of a step, and butter or powder alone in millionths.
+spec data Worth { cocoa: Int, ground: Int, butter: Int, powder: Int }
 
-spec fn worth(beans: Kg, ground: Kg, butter: Kg, powder: Kg, yields: Yields) -> Worth {
+spec fn worth(supply: Supply, yields: Yields) -> Worth {
+  Supply { beans, ground, butter, powder } = supply
   roasted = beans.units * yields.ground.units + ground.units * whole
   Worth {
     cocoa: roasted + (butter + powder).units * whole,
+    ground: roasted,
     butter: roasted * yields.butter.units + butter.units * whole * whole,
     powder: roasted * yields.powder.units + powder.units * whole * whole,
   }
@@ -68,9 +70,9 @@ spec fn worth(beans: Kg, ground: Kg, butter: Kg, powder: Kg, yields: Yields) -> 
 spec fn held(month: Month, oldest: Int, yields: Yields) -> Worth {
   require 0 <= oldest <= month.beans.lots.size
 
-  (beans, ground) = (month.beans.since(oldest), month.ground.since(oldest))
-  (butter, powder) = (month.butter.since(oldest), month.powder.since(oldest))
-  worth(beans.closing, ground.closing, butter.closing, powder.closing, yields)
+  (beans, ground) = (month.beans.since(oldest).closing, month.ground.since(oldest).closing)
+  (butter, powder) = (month.butter.since(oldest).closing, month.powder.since(oldest).closing)
+  worth(Supply { beans, ground, butter, powder }, yields)
 }
 
 // What a month's products take from those lots.
@@ -81,6 +83,7 @@ spec fn spent(month: Month, oldest: Int) -> Worth {
   (butter, powder) = (month.butter.since(oldest).used, month.powder.since(oldest).used)
   Worth {
     cocoa: (ground + butter + powder).units * whole,
+    ground: ground.units * whole,
     butter: butter.units * whole * whole,
     powder: powder.units * whole * whole,
   }
@@ -97,10 +100,11 @@ proof fn makes_nothing_from_nothing(
   require month.follows(previous, period, terms) and 0 <= oldest <= previous.beans.lots.size
 
   spec had = held(previous, oldest, terms.yields)
-  spec bought = worth(period.bought, 0, 0, 0, terms.yields)
+  spec bought = worth(bought_in([period]), terms.yields)
   spec used = spent(month, oldest)
   spec left = held(month, oldest, terms.yields)
   claim used.cocoa + left.cocoa <= had.cocoa + bought.cocoa
+  claim used.ground + left.ground <= had.ground + bought.ground
   claim used.butter + left.butter <= had.butter + bought.butter
   claim used.powder + left.powder <= had.powder + bought.powder
 
@@ -110,20 +114,22 @@ proof fn makes_nothing_from_nothing(
   carries_over(month.account(:butter), previous.account(:butter), terms.life, oldest)
   carries_over(month.account(:powder), previous.account(:powder), terms.life, oldest)
   prove month.keeps_ages(oldest, yields)
-  prove month.beans.since(oldest).added <= period.bought
-  prove month.butter.since(oldest).added + month.powder.since(oldest).added
-    <= month.pressed_since(oldest)
+  prove month.beans.since(oldest).added <= period.bought.beans
+  spec made_butter = month.butter.since(oldest).added - period.bought.cocoa.butter
+  spec made_powder = month.powder.since(oldest).added - period.bought.cocoa.powder
+  prove made_butter + made_powder <= month.pressed_since(oldest)
 
   // The ground cocoa that there was or could be, less what there still is, covers what was used.
-  spec could_use = previous.ground.since(oldest).closing.units * whole
-    + (previous.beans.since(oldest).closing + period.bought).units * yields.ground.units
+  spec could_use = (previous.ground.since(oldest).closing + period.bought.cocoa.ground).units
+      * whole
+    + (previous.beans.since(oldest).closing + period.bought.beans).units * yields.ground.units
   spec unused = month.ground.since(oldest).closing.units * whole
     + month.beans.since(oldest).closing.units * yields.ground.units
   prove month.ground.since(oldest).used.units * whole + unused <= could_use
 
   spec pressed = month.pressed_since(oldest)
-  presses_within(month.butter.since(oldest).added, pressed, unused, could_use, yields.butter)
-  presses_within(month.powder.since(oldest).added, pressed, unused, could_use, yields.powder)
+  presses_within(made_butter, pressed, unused, could_use, yields.butter)
+  presses_within(made_powder, pressed, unused, could_use, yields.powder)
 }
 
 proof fn presses_within(made: Kg, pressed: Kg, unused: Int, could_use: Int, rate: Yield) {
@@ -139,6 +145,7 @@ proof fn spends_all_from(months: [Month], periods: [Period], terms: Terms, oldes
   require oldest <= max(0, m - terms.life + 1) and months[m].beans.lots.size == m + 1
   claim spent(months[m], oldest) == Worth {
     cocoa: cocoa_in(months[m]).units * whole,
+    ground: in_sales(months[m].sales).ground.units * whole,
     butter: in_sales(months[m].sales).butter.units * whole * whole,
     powder: in_sales(months[m].sales).powder.units * whole * whole,
   }
@@ -166,9 +173,10 @@ proof fn stays_within_purchases(
   require months[m].beans.lots.size == m + 1
 
   spec run = months[min(first, m + 1)..m + 1]
-  spec bought = worth(periods[oldest..m + 1].sum(period => period.bought), 0, 0, 0, terms.yields)
+  spec bought = worth(bought_in(periods[oldest..m + 1]), terms.yields)
   spec left = held(months[m], oldest, terms.yields)
   claim run.sum(month => cocoa_in(month)).units * whole + left.cocoa <= bought.cocoa
+  claim run.sum(month => in_sales(month.sales).ground).units * whole + left.ground <= bought.ground
   claim run.sum(month => in_sales(month.sales).butter).units * whole * whole + left.butter
     <= bought.butter
   claim run.sum(month => in_sales(month.sales).powder).units * whole * whole + left.powder

@@ -1,4 +1,4 @@
-// One month's books: beans are bought, as many are roasted and pressed as the sales need, and
+// One month's books: credit is bought, as much is roasted and pressed as the sales lack, and
 // whatever has reached the end of its life expires.
 import ./account { Account, settles_one_way, without_oldest }
 import ./amounts { Kg, Weight, whole }
@@ -17,19 +17,30 @@ pub table Credit | label: Str {
   powder         | "Cocoa powder"
 }
 
-// How many months a credit lasts, counting the one in which its beans were bought.
+pub fn Credit.weight_in(self, stock: Stock) -> Weight {
+  match self {
+    :beans => stock.beans
+    :ground => stock.cocoa.ground
+    :butter => stock.cocoa.butter
+    :powder => stock.cocoa.powder
+  }
+}
+
+// How many months a credit lasts, counting the one of its purchase.
 pub type Life = Int where 1 <= it <= 120, "must be from 1 to 120 months"
 
 pub data Terms { yields: Yields, life: Life }
 
 // What the team has planned for one month.
-pub data Period { bought: Weight, orders: List<Order> }
+pub data Period { bought: Stock, orders: List<Order> }
 
+// What's added to an account is what was `bought`, and what came of processing.
 pub type Month {
   pub readonly beans: Account,
   pub readonly ground: Account,
   pub readonly butter: Account,
   pub readonly powder: Account,
+  pub readonly bought: Stock,
   pub readonly pressed: Weight,
   pub readonly sales: List<Sale>,
 }
@@ -38,13 +49,13 @@ pub type Month {
   claim @ground.total.used == in_sales(@sales).ground + @pressed
   claim @butter.total.used == in_sales(@sales).butter
   claim @powder.total.used == in_sales(@sales).powder
-  // Ground cocoa is used in the month that it's made, so none is left or expires.
-  claim @ground.total.closing == 0 and @ground.total.expired == 0
+  // Beans are roasted only for the ground cocoa that's lacking, so none is then left or expires.
+  claim @beans.total.used == 0 or (@ground.total.closing == 0 and @ground.total.expired == 0)
   // Processing never makes a credit in a lot that it didn't take one from.
   claim every i in 0..@beans.lots.size {
-    @ground.lots[i].added <= @beans.lots[i].used
-      and @butter.lots[i].added <= @ground.lots[i].used
-      and @powder.lots[i].added <= @ground.lots[i].used
+    @ground.lots[i].added <= @beans.lots[i].used + @bought_for(i).cocoa.ground
+      and @butter.lots[i].added <= @ground.lots[i].used + @bought_for(i).cocoa.butter
+      and @powder.lots[i].added <= @ground.lots[i].used + @bought_for(i).cocoa.powder
   }
 
 // The empty month that comes before a plan's first.
@@ -52,7 +63,15 @@ pub fn Month.before_plan() -> Month {
   claim result.beans.lots.is_empty()
 
   empty = Account.empty()
-  Month { beans: empty, ground: empty, butter: empty, powder: empty, pressed: 0, sales: [] }
+  Month {
+    beans: empty,
+    ground: empty,
+    butter: empty,
+    powder: empty,
+    bought: Stock {},
+    pressed: 0,
+    sales: [],
+  }
 }
 
 pub fn Month.account(self, credit: Credit) -> read Account {
@@ -65,11 +84,11 @@ pub fn Month.account(self, credit: Credit) -> read Account {
 }
 
 // What the month after this one has to draw on, if it buys `bought`.
-pub fn Month.stock_with(self, bought: Weight) -> Stock {
-  claim result.beans == @beans.total.closing + bought
-    and result.cocoa.ground == @ground.total.closing
-  claim result.cocoa.butter == @butter.total.closing
-    and result.cocoa.powder == @powder.total.closing
+pub fn Month.stock_with(self, bought: Stock) -> Stock {
+  claim result.beans == @beans.total.closing + bought.beans
+    and result.cocoa.ground == @ground.total.closing + bought.cocoa.ground
+  claim result.cocoa.butter == @butter.total.closing + bought.cocoa.butter
+    and result.cocoa.powder == @powder.total.closing + bought.cocoa.powder
 
   cocoa = Cocoa {
     ground: @ground.total.closing,
@@ -77,7 +96,7 @@ pub fn Month.stock_with(self, bought: Weight) -> Stock {
     powder: @powder.total.closing,
   }
 
-  Stock { beans: @beans.total.closing + bought, cocoa }
+  Stock { beans: @beans.total.closing + bought.beans, cocoa: cocoa.plus(bought.cocoa) }
 }
 
 // Whether this is the month that comes of `period`, after `previous`.
@@ -85,7 +104,8 @@ pub spec fn Month.follows(self, previous: Month, period: Period, terms: Terms) -
   (every credit: Credit {
     @account(credit).follows(previous.account(credit), terms.life)
   })
-    and @earns(period.bought)
+    and @bought == period.bought
+    and @earns_beans()
     and @converts_at(terms.yields)
     and (every first in 0..@beans.lots.size { @keeps_ages(first, terms.yields) })
     and previous.stock_with(period.bought) returns _
@@ -93,29 +113,39 @@ pub spec fn Month.follows(self, previous: Month, period: Period, terms: Terms) -
     and @sells(period.orders, previous.stock_with(period.bought), terms.yields)
 }
 
-// A purchase earns credit in its own month, and bean credit comes from nowhere else.
-spec fn Month.earns(self, bought: Weight) -> Bool {
-  @beans.total.added == bought and every i, lot in @beans.lots {
-    lot.added == if i == @beans.lots.size - 1 { bought } else { 0 }
-  }
+// Bean credit comes from the month's purchase, and from nowhere else.
+spec fn Month.earns_beans(self) -> Bool {
+  @beans.total.added == @bought.beans
+    and every i, lot in @beans.lots { lot.added == @bought_for(i).beans }
+}
+
+// A purchase earns credit in its own month's lot, which is the last.
+spec fn Month.bought_for(self, lot: Int) -> Stock {
+  if lot == @beans.lots.size - 1 { @bought } else { Stock {} }
 }
 
 // Butter and powder come together, from the same pressing.
 spec fn Month.converts_at(self, yields: Yields) -> Bool {
-  @ground.total.added.units == @beans.total.used.units * yields.ground.units / whole
-    and @butter.total.added.units == @pressed.units * yields.butter.units / whole
-    and @powder.total.added.units == @pressed.units * yields.powder.units / whole
+  (@ground.total.added - @bought.cocoa.ground).units
+      == @beans.total.used.units * yields.ground.units / whole
+    and (@butter.total.added - @bought.cocoa.butter).units
+      == @pressed.units * yields.butter.units / whole
+    and (@powder.total.added - @bought.cocoa.powder).units
+      == @pressed.units * yields.powder.units / whole
 }
 
 // Processing makes no credit younger or older: what it adds to the lots from `first` on is just the
-// yield of what it took from those lots.
+// yield of what it took from those lots. The rest that's added there is the month's purchase.
 pub spec fn Month.keeps_ages(self, first: Int, yields: Yields) -> Bool {
   require 0 <= first <= @beans.lots.size
 
   (roasted, pressed) = (@beans.since(first).used, @pressed_since(first))
-  @ground.since(first).added.units == roasted.units * yields.ground.units / whole
-    and @butter.since(first).added.units == pressed.units * yields.butter.units / whole
-    and @powder.since(first).added.units == pressed.units * yields.powder.units / whole
+  (@ground.since(first).added - @bought.cocoa.ground).units
+      == roasted.units * yields.ground.units / whole
+    and (@butter.since(first).added - @bought.cocoa.butter).units
+      == pressed.units * yields.butter.units / whole
+    and (@powder.since(first).added - @bought.cocoa.powder).units
+      == pressed.units * yields.powder.units / whole
 }
 
 // The press gets the newest of the ground cocoa that's used.
@@ -150,34 +180,39 @@ pub fn Month.next(self, period: Period, terms: Terms) -> Month {
     follows_one_way(other, result, self, period, terms)
   }
 
-  (yields, life) = (terms.yields, terms.life)
-  stock = @stock_with(period.bought)
+  (yields, life, bought) = (terms.yields, terms.life, period.bought)
+  stock = @stock_with(bought)
   (sales, need) = serve(period.orders, stock, yields)
   work = work_for(need, stock.cocoa, yields)
 
-  var earned = List<Weight>.filled(@beans.lots.size, 0)
-  earned.push(period.bought)
+  earned = with_purchase(List<Weight>.filled(@beans.lots.size + 1, 0), bought.beans)
   beans = @beans.next(earned, work.to_roast, life)
-  roasted = process(beans.used_lots(), yields.ground)
-  ground = @ground.next(roasted, need.ground + work.to_press, life)
-
-  // All that's roasted is used.
-  prove ground.total.opening == 0 and ground.total.added == ground.total.used
-  prove ground.total.closing == 0 and ground.total.expired == 0
+  new_ground = with_purchase(process(beans.used_lots(), yields.ground), bought.cocoa.ground)
+  ground = @ground.next(new_ground, need.ground + work.to_press, life)
 
   // The products get the oldest ground cocoa, so that what's left of a pressing lasts longest.
   to_press = without_oldest(ground.used_lots(), need.ground)
-  butter = @butter.next(process(to_press, yields.butter), need.butter, life)
-  powder = @powder.next(process(to_press, yields.powder), need.powder, life)
+  new_butter = with_purchase(process(to_press, yields.butter), bought.cocoa.butter)
+  new_powder = with_purchase(process(to_press, yields.powder), bought.cocoa.powder)
+  butter = @butter.next(new_butter, need.butter, life)
+  powder = @powder.next(new_powder, need.powder, life)
 
-  // What's processed stays in its lots.
-  prove every i in 0..beans.lots.size {
-    ground.lots[i].added <= beans.lots[i].used
-      and butter.lots[i].added <= ground.lots[i].used
-      and powder.lots[i].added <= ground.lots[i].used
+  Month { beans, ground, butter, powder, bought, pressed: work.to_press, sales }
+}
+
+// Adds a month's purchase to its own lot, which is the last.
+fn with_purchase(take lots: List<Weight>, bought: Weight) -> List<Weight> {
+  proved require lots.size >= 1
+  spec were = old lots
+  claim result.size == were.size and result.sum() == were.sum() + bought
+  claim every i, lot in result {
+    lot == were[i] + if i == were.size - 1 { bought } else { 0 }
   }
 
-  Month { beans, ground, butter, powder, pressed: work.to_press, sales }
+  claim every first in 0..were.size { result[first..].sum() == were[first..].sum() + bought }
+
+  lots[lots.size - 1] += bought
+  lots
 }
 
 pub fn Month.planned(self) -> Kg { @sales.sum(sale => sale.order.planned) }

@@ -4,7 +4,7 @@ import time { YearMonth }
 import ./amounts { Kg, Weight }
 import ./month { Period, Terms }
 import ./processing { Yields }
-import ./sales { Order, Recipe }
+import ./sales { Order, Recipe, Stock }
 
 // These limits keep every total within an Int, and the page quick.
 pub const max_entry: Kg = 100_000_000
@@ -118,7 +118,7 @@ pub fn Plan.last_month_of(self, bought_in: Size) -> Size { bought_in + @terms.li
 pub fn Plan.periods(self) -> List<Period> {
   claim result.size == @purchases.size
   claim every m, period in result {
-    period.bought == @purchases[m] and period.orders.size == @products.size
+    period.bought == Stock { beans: @purchases[m] } and period.orders.size == @products.size
   }
 
   claim every m, period in result {
@@ -129,7 +129,7 @@ pub fn Plan.periods(self) -> List<Period> {
 
   List.filled_by(@purchases.size, m => {
     orders = @products.map(product => Order { recipe: product.recipe, planned: product.sales[m] })
-    Period { bought: @purchases[m], orders }
+    Period { bought: Stock { beans: @purchases[m] }, orders }
   })
 }
 

@@ -6,7 +6,7 @@ test "a plan's periods have each month's purchase, and an order for each product
   plan.set_purchase(13, 500)
   plan.set_sale(1, 13, 70)
   periods = plan.periods()
-  expect periods.size == 24 and periods[13].bought == 500 and periods[12].bought == 0
+  expect periods.size == 24 and periods[13].bought.beans == 500 and periods[12].bought.beans == 0
   expect periods[13].orders.map(order => order.planned) == [0, 70]
   expect "{plan.date_of(13)}" == "2028-02" and plan.years() == [2027, 2028]
 }

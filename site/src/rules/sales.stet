@@ -17,8 +17,8 @@ pub type Sale {
   claim @claimed <= @order.planned
   claim @content.as_need() == in_product(@order.recipe, @claimed)
 
-// The credit that a month's sales can draw on.
-pub data Stock { beans: Weight, cocoa: Cocoa }
+// An amount of each credit, such as a month buys, or its sales can draw on.
+pub data Stock { beans: Weight = 0, cocoa: Cocoa = Cocoa {} }
 
 pub spec fn in_product(recipe: Recipe, weight: Kg) -> Need {
   Need {
