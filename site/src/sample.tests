@@ -41,3 +41,15 @@ pub fn sample_plan() -> Plan {
   plan.set_sale(2, 2, 120)
   plan
 }
+
+// The sample, as the page saved it when only beans could be bought.
+pub const sample_saved_first =
+  `{"first_year":2027,"purchases":[1000.0,400.0,0.0,0.0,0.0,0.0,0.0,0.0,0.0,0.0,0.0,500.0,0.0`
+    + `,0.0,0.0,0.0,0.0,0.0,0.0,0.0,0.0,0.0,0.0,0.0],"products":[{"name":"Dark","recipe":{"ground`
+    + `":60.0,"butter":8.0,"powder":0.0},"sales":[200.0,0.0,300.0,250.0,0.0,0.0,0.0,0.0,0.0,0.0,0`
+    + `.0,100.0,0.0,0.0,0.0,0.0,0.0,0.0,0.0,0.0,0.0,0.0,0.0,0.0]},{"name":"White","recipe":{"grou`
+    + `nd":0.0,"butter":32.0,"powder":0.0},"sales":[0.0,100.0,0.0,200.0,100.0,0.0,0.0,0.0,0.0,0.0`
+    + `,0.0,0.0,150.0,0.0,0.0,0.0,0.0,0.0,0.0,0.0,0.0,0.0,0.0,0.0]},{"name":"Drink","recipe":{"gr`
+    + `ound":0.0,"butter":0.0,"powder":25.0},"sales":[0.0,0.0,120.0,0.0,0.0,0.0,0.0,0.0,0.0,0.0,0`
+    + `.0,0.0,0.0,0.0,0.0,0.0,0.0,0.0,0.0,0.0,0.0,0.0,0.0,0.0]}],"terms":{"yields":{"ground":80.0`
+    + `,"butter":40.0,"powder":50.0},"life":3}}`

@@ -6,17 +6,19 @@ import ./plan { Plan, max_entry }
 // The plan that "Add them to the purchases" makes. It's none if a cell couldn't hold its purchase.
 pub fn with_gap_closed(plan: Plan) -> Plan? {
   spec extras = top_ups(plan.periods(), plan.terms)
-  claim (result is none) == any m, bought in plan.purchases { bought + extras[m] > max_entry }
+  claim (result is none) == any m, bought in plan.purchases { bought.beans + extras[m] > max_entry }
   claim if result is some(closed) {
-    closed.only_adds_beans_to(plan)
-      and every m, bought in closed.purchases { bought == plan.purchases[m] + extras[m] }
+    closed.only_adds_beans_to(plan) and every m, bought in closed.purchases {
+      bought.beans == plan.purchases[m].beans + extras[m]
+    }
   }
 
   // It buys just as many more beans as the page asked for.
   claim if result is some(closed) {
     every before: Balance {
       if before.is_of(plan) {
-        closed.purchases.sum() == plan.purchases.sum() + before.beans_short()
+        closed.purchases.sum(bought => bought.beans)
+          == plan.purchases.sum(bought => bought.beans) + before.beans_short()
       }
     }
   }
@@ -40,13 +42,19 @@ pub fn with_gap_closed(plan: Plan) -> Plan? {
 // - One that moves beans to another month isn't covered. closing.tests has one that saves 200 g.
 pub proof fn fewer_beans_wont_do(plan: Plan, balance: Balance, other: Plan, after: Balance) {
   require balance.is_of(plan) and other.only_adds_beans_to(plan) and after.is_of(other)
-  require every m, bought in other.purchases { bought <= plan.purchases[m] + balance.top_ups[m] }
-  require any m, bought in other.purchases { bought < plan.purchases[m] + balance.top_ups[m] }
+  require every m, bought in other.purchases {
+    bought.beans <= plan.purchases[m].beans + balance.top_ups[m]
+  }
+
+  require any m, bought in other.purchases {
+    bought.beans < plan.purchases[m].beans + balance.top_ups[m]
+  }
+
   claim after.first_overdrawn() is not none
 
   if after.first_overdrawn() is none {
     prove every m in 0..plan.purchases.size {
-      other.purchases[m] == plan.purchases[m] + balance.top_ups[m]
+      other.purchases[m].beans == plan.purchases[m].beans + balance.top_ups[m]
     } by {
       needs_every_top_up(plan, balance, other, after, m)
     }
@@ -58,9 +66,12 @@ pub proof fn fewer_beans_wont_do(plan: Plan, balance: Balance, other: Plan, afte
 pub proof fn needs_every_top_up(plan: Plan, balance: Balance, other: Plan, after: Balance, m: Int) {
   require balance.is_of(plan) and other.only_adds_beans_to(plan) and after.is_of(other)
   require 0 <= m < plan.purchases.size
-  require every i in 0..m { other.purchases[i] == plan.purchases[i] + balance.top_ups[i] }
+  require every i in 0..m {
+    other.purchases[i].beans == plan.purchases[i].beans + balance.top_ups[i]
+  }
+
   claim after.months[m].is_overdrawn()
-    == (other.purchases[m] < plan.purchases[m] + balance.top_ups[m])
+    == (other.purchases[m].beans < plan.purchases[m].beans + balance.top_ups[m])
 
   has_the_same_orders(other, plan)
   prove is_topped_up(other.periods(), plan.periods(), balance.top_ups, m)

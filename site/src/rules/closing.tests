@@ -5,7 +5,7 @@ import ./sales { Recipe }
 
 test "closing the sample's gap buys for April and May, and leaves no gap" {
   closed = with_gap_closed(sample_plan()) else panic("the sample's gap is small")
-  expect closed.purchases[..6] == [1000, 400, 0, 50, 100, 0]
+  expect closed.purchases[..6].map(bought => bought.beans) == [1000, 400, 0, 50, 100, 0]
   after = Balance.of(closed)
   expect after.first_overdrawn() is none and after.claimed() == 1520 and after.beans_short() == 0
   expect with_gap_closed(closed) == closed
@@ -14,7 +14,7 @@ test "closing the sample's gap buys for April and May, and leaves no gap" {
 test "the gap can be closed up to a cell's limit, and not past it" {
   var plan = sample_plan()
   plan.set_sale(0, 6, max_entry)
-  expect with_gap_closed(plan)?.purchases[6] == max_entry
+  expect with_gap_closed(plan)?.purchases[6].beans == max_entry
   plan.set_sale(1, 6, 0.1)
   expect with_gap_closed(plan) is none
 }

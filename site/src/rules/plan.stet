@@ -2,8 +2,8 @@
 import json { Json }
 import time { YearMonth }
 import ./amounts { Kg, Weight }
-import ./month { Period, Terms }
-import ./processing { Yields }
+import ./month { Credit, Period, Terms }
+import ./processing { Cocoa, Yields }
 import ./sales { Order, Recipe, Stock }
 
 // These limits keep every total within an Int, and the page quick.
@@ -19,10 +19,32 @@ pub type Name = Text where not it.is_blank() and it.size <= 120, "can't be blank
 
 pub data Product { name: Name, recipe: Recipe, sales: List<Entry> }
 
+// How much of each credit dates from one month.
+pub data Purchase { beans: Entry = 0, ground: Entry = 0, butter: Entry = 0, powder: Entry = 0 }
+
+pub fn Purchase.as_stock(self) -> Stock {
+  Stock { beans: @beans, cocoa: Cocoa { ground: @ground, butter: @butter, powder: @powder } }
+}
+
+pub fn Purchase.weight_of(self, credit: Credit) -> Weight { credit.weight_in(@as_stock()) }
+
+pub fn Purchase.with_weight(self, credit: Credit, weight: Entry) -> Purchase {
+  claim every other: Credit {
+    result.weight_of(other) == if other == credit { weight } else { @weight_of(other) }
+  }
+
+  match credit {
+    :beans => Purchase { ..self, beans: weight }
+    :ground => Purchase { ..self, ground: weight }
+    :butter => Purchase { ..self, butter: weight }
+    :powder => Purchase { ..self, powder: weight }
+  }
+}
+
 // When credit is short, the products are served in this order.
 pub type Plan {
   pub readonly first_year: Year,
-  pub readonly purchases: List<Entry>,
+  pub readonly purchases: List<Purchase>,
   pub readonly products: List<Product>,
   pub terms: Terms,
 }
@@ -36,14 +58,36 @@ pub type Plan {
     every earlier in 0..later { @products[earlier].name != @products[later].name }
   }
 
-pub Plan is Json
+pub Plan is Json {
+  is_saved = true
+  version = 2
+
+  fn upgrade(take old: PlanV1) -> Plan {
+    purchases = old.purchases.map(beans => Purchase { beans })
+    Plan { first_year: old.first_year, purchases, products: old.products, terms: old.terms }
+  }
+}
+
+// A plan as it was saved when only beans could be bought.
+type PlanV1 { first_year: Year, purchases: List<Entry>, products: List<Product>, terms: Terms }
+  claim 12 <= @purchases.size <= 12 * max_years and @purchases.size % 12 == 0
+  claim @first_year + @purchases.size / 12 - 1 <= latest_year
+  claim @products.size <= max_products
+  claim every product in @products { product.sales.size == @purchases.size }
+  // allow(slow-guard): the claim above limits the number of products.
+  claim every later in 0..@products.size {
+    every earlier in 0..later { @products[earlier].name != @products[later].name }
+  }
+
+pub PlanV1 is Json
 
 pub fn Plan.blank(year: Year) -> Plan {
   terms = Terms { yields: Yields { ground: 82, butter: 46, powder: 53 }, life: 12 }
-  Plan { first_year: year, purchases: empty_months(12), products: [], terms }
+  Plan { first_year: year, purchases: no_purchases(12), products: [], terms }
 }
 
 fn empty_months(count: Size) -> List<Entry> { List<Entry>.filled(count, 0) }
+fn no_purchases(count: Size) -> List<Purchase> { List.filled(count, Purchase {}) }
 
 // The claims on years find each figure by its date, as the team does, and not by its position.
 pub spec fn Plan.covers(self, date: YearMonth) -> Bool { 0 <= @number_of(date) < @purchases.size }
@@ -57,6 +101,10 @@ spec fn Plan.figure(self, row: [Entry], date: YearMonth) -> Kg {
   if 0 <= @number_of(date) < row.size { row[@number_of(date)] } else { 0 }
 }
 
+spec fn Plan.bought_in(self, date: YearMonth) -> Purchase {
+  if @covers(date) { @purchases[@number_of(date)] } else { Purchase {} }
+}
+
 // Whether this is `earlier` over other years: each month that it covers has the figures that it
 // had, or none if it's new, and the products and terms are as they were.
 spec fn Plan.keeps_figures_of(self, earlier: Plan) -> Bool {
@@ -67,10 +115,9 @@ spec fn Plan.keeps_figures_of(self, earlier: Plan) -> Bool {
     })
     and every date: YearMonth {
       if @covers(date) {
-        @figure(@purchases, date) == earlier.figure(earlier.purchases, date)
-          and every p, product in @products {
-            @figure(product.sales, date) == earlier.figure(earlier.products[p].sales, date)
-          }
+        @bought_in(date) == earlier.bought_in(date) and every p, product in @products {
+          @figure(product.sales, date) == earlier.figure(earlier.products[p].sales, date)
+        }
       }
     }
 }
@@ -118,7 +165,7 @@ pub fn Plan.last_month_of(self, bought_in: Size) -> Size { bought_in + @terms.li
 pub fn Plan.periods(self) -> List<Period> {
   claim result.size == @purchases.size
   claim every m, period in result {
-    period.bought == Stock { beans: @purchases[m] } and period.orders.size == @products.size
+    period.bought == @purchases[m].as_stock() and period.orders.size == @products.size
   }
 
   claim every m, period in result {
@@ -129,14 +176,18 @@ pub fn Plan.periods(self) -> List<Period> {
 
   List.filled_by(@purchases.size, m => {
     orders = @products.map(product => Order { recipe: product.recipe, planned: product.sales[m] })
-    Period { bought: Stock { beans: @purchases[m] }, orders }
+    Period { bought: @purchases[m].as_stock(), orders }
   })
 }
 
-pub fn Plan.set_purchase(edit self, month: Size, beans: Entry) {
-  claim identical(self, Plan { ..old self, purchases: (old @purchases).with_item_at(month, beans) })
+pub fn Plan.set_purchase(edit self, month: Size, weight: Entry, credit: Credit = :beans) {
+  spec were = old @purchases
+  claim identical(self, Plan {
+    ..old self,
+    purchases: were.with_item_at(month, were[month].with_weight(credit, weight)),
+  })
 
-  @purchases[month] = beans
+  @purchases[month] = @purchases[month].with_weight(credit, weight)
 }
 
 // Whether this is `earlier` with the same or more beans in each month, and no other change.
@@ -145,27 +196,27 @@ pub spec fn Plan.only_adds_beans_to(self, earlier: Plan) -> Bool {
     and identical(@products, earlier.products)
     and @terms == earlier.terms
     and @purchases.size == earlier.purchases.size
-    and every m, bought in @purchases { bought >= earlier.purchases[m] }
+    and every m, bought in @purchases {
+      bought.beans >= earlier.purchases[m].beans
+        and bought == Purchase { ..earlier.purchases[m], beans: bought.beans }
+    }
 }
 
 // Returns false, and changes nothing, if that would take a month's purchase over the limit.
 pub fn Plan.buy_more(edit self, extras: [Weight]) -> Bool {
   require extras.size == @purchases.size
-  claim result == every m, bought in old @purchases { bought + extras[m] <= max_entry }
+  claim result == every m, bought in old @purchases { bought.beans + extras[m] <= max_entry }
   claim every m, bought in @purchases {
-    bought == (old @purchases)[m] + if result { extras[m] } else { 0 }
+    bought.beans == (old @purchases)[m].beans + if result { extras[m] } else { 0 }
   }
 
-  claim @purchases.size == extras.size
-    and identical(@products, old @products)
-    and @terms == old @terms
-    and @first_year == old @first_year
+  claim @only_adds_beans_to(old self)
 
   for m, extra in extras {
-    if extra > max_entry - @purchases[m] { return false }
+    if extra > max_entry - @purchases[m].beans { return false }
   }
 
-  for m, extra in extras { @purchases[m] += extra }
+  for m, extra in extras { @purchases[m].beans += extra }
   true
 }
 
@@ -278,7 +329,7 @@ pub fn Plan.add_year_after(edit self) {
   claim @first_year == old @first_year and @last_year() == old @last_year() + 1
   claim @keeps_figures_of(old self)
 
-  @purchases.append(empty_months(12))
+  @purchases.append(no_purchases(12))
   for edit product in @products { product.sales.append(empty_months(12)) }
 }
 
@@ -288,7 +339,7 @@ pub fn Plan.add_year_before(edit self) {
   claim @keeps_figures_of(old self)
 
   @first_year -= 1
-  @purchases = empty_months(12) + @purchases
+  @purchases = no_purchases(12) + @purchases
   for edit product in @products { product.sales = empty_months(12) + product.sales }
 }
 

@@ -1,3 +1,5 @@
+import ../sample { sample_plan, sample_saved_first }
+
 test "a plan's periods have each month's purchase, and an order for each product" {
   var plan = Plan.blank(2027)
   plan.add_product("Dark", Recipe { ground: 60 })
@@ -17,4 +19,18 @@ test "a saved plan reads back, but not if a product lacks a month" {
   saved = json.encode(plan)
   expect json.try_decode<Plan>(saved) == plan
   expect json.try_decode<Plan>(saved.replace(`"sales":[0.0,`, `"sales":[`)) is none
+}
+
+test "each credit is bought by itself, and is saved" {
+  var plan = Plan.blank(2027)
+  for i, credit in Credit.all { plan.set_purchase(3, Kg(i + 1), credit: credit) }
+  expect plan.periods()[3].bought
+    == Stock { beans: 1, cocoa: Cocoa { ground: 2, butter: 3, powder: 4 } }
+  expect json.try_decode<Plan>(json.encode(plan)) == plan
+}
+
+test "a plan from when only beans could be bought reads as it was, or not at all" {
+  expect json.try_decode<Plan>(sample_saved_first) == sample_plan()
+  (good, bad) = each((`"purchases":[1000.0,`, `"purchases":[`), ("White", "Dark"))
+  expect json.try_decode<Plan>(sample_saved_first.replace(good, bad)) is none
 }

@@ -4,7 +4,7 @@ part of room
 // Whether these are the plan's periods, apart from the weight of the sale that's being tried.
 spec fn differs_in_one_sale(periods: [Period], plan: Plan, month: Size, product: Size) -> Bool {
   periods.size == plan.purchases.size and every m, period in periods {
-    period.bought.beans == plan.purchases[m]
+    period.bought == plan.purchases[m].as_stock()
       and period.orders.size == plan.products.size
       and every p, order in period.orders {
         order.recipe == plan.products[p].recipe

@@ -1,8 +1,8 @@
 import csv
-import test_tabs { BrowserTab, becomes_true, css, open_tab, wait }
+import test_tabs { BrowserTab, becomes_true, css, open_blank_tab, open_tab, wait }
 import ../driver { open_plan, open_sample, row, saved_plan, type_in }
 import ../rules/sales { Recipe }
-import ../sample { sample_plan }
+import ../sample { sample_plan, sample_saved_first }
 
 with test_tabs
 
@@ -221,4 +221,19 @@ test "what another tab saves while the question is open isn't replaced unseen" {
   expect saved_plan(tab) == newer and not is_asking(tab)
   expect row(tab, "Drink") == "– – 120.0 – – 55.0 – – – – – – 175.0"
   expect tab.count(css(".toast")) == 1 and tab.has_text(css(".toast"), "This is the newest plan.")
+}
+
+test "a plan from when only beans could be bought opens with the same figures" {
+  is_in_file = each(false, true)
+  tab = open_blank_tab()
+  if not is_in_file { tab.store(:local, "cocoa-plan", sample_saved_first) }
+  tab.visit("/")
+  if is_in_file { open_file(tab, sample_saved_first) }
+  wait(1s)
+  expect tab.texts(css(".answer")) == ["1’370 kg", "April 2027", "215 kg", "150 kg"]
+  type_in(tab, "Drink", 1, "1")
+  tab.reload()
+  expect row(tab, "Beans bought") == "1’000.0 400.0 – – – – – – – – – 500.0 1’900.0"
+  expect row(tab, "Drink") == "1.0 – 120.0 – – – – – – – – – 121.0"
+    and tab.count(css(".alert")) == 0
 }

@@ -9,7 +9,7 @@ import ../wording { kg, long_month, short_month }
 // Follows a purchase to the end of its life.
 pub fn purchase_note(plan: Plan, balance: Balance, month: Size) -> Text {
   last = long_month(plan.date_of(plan.last_month_of(month)))
-  if plan.purchases[month] == 0 {
+  if plan.purchases[month].beans == 0 {
     return "Beans bought now would count until the end of {last}."
   }
 

@@ -155,5 +155,5 @@ test "a comma that can mean only one thing is read" {
   type_in(tab, "Beans bought", 4, "250,5")
   type_in(tab, "Beans bought", 5, "12,000.5")
   type_in(tab, "Beans bought", 6, "1,250,000")
-  expect saved_plan(tab).purchases[3..6] == [250.5, 12_000.5, 1_250_000]
+  expect saved_plan(tab).purchases[3..6].map(bought => bought.beans) == [250.5, 12_000.5, 1_250_000]
 }

@@ -19,7 +19,7 @@ pub fn plan_rows(plan: Plan, balance: Balance, year: Int) -> List<PlanRow> {
   january = plan.january_of(year) else return []
   months = balance.months[january..january + 12]
 
-  var rows: List<PlanRow> = [row(:bought, "Beans bought", year, m => plan.purchases[january + m])]
+  var rows: List<PlanRow> = [row(:bought, "Beans bought", year, m => plan.purchases[january + m].beans)]
   for product in plan.products {
     rows.push(row(:sales, product.name, year, m => product.sales[january + m]))
   }
