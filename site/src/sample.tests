@@ -42,6 +42,16 @@ pub fn sample_plan() -> Plan {
   plan
 }
 
+// The sample, with 100 kg of beans from December 2026, 30 kg of butter from November, and 20 kg of
+// powder from October, which has expired.
+pub fn sample_with_opening() -> Plan {
+  var plan = sample_plan()
+  expect plan.set_opening(plan.date_of(-1), 100, :beans)
+  expect plan.set_opening(plan.date_of(-2), 30, :butter)
+  expect plan.set_opening(plan.date_of(-3), 20, :powder)
+  plan
+}
+
 // The sample, as the page saved it when only beans could be bought.
 pub const sample_saved_first =
   `{"first_year":2027,"purchases":[1000.0,400.0,0.0,0.0,0.0,0.0,0.0,0.0,0.0,0.0,0.0,500.0,0.0`

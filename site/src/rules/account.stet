@@ -1,5 +1,5 @@
 // One month of one credit's account. The credit is kept in lots, by the month of its purchase,
-// so lot 0 is from the plan's first month and the last lot is from this one.
+// so the last lot is from this month. The opening balance's months come before the plan's own.
 import ./amounts { Kg, Weight }
 
 // What happened to some credit during a month.
@@ -70,11 +70,21 @@ fn Movement.plus(self, other: Movement) -> Movement {
   }
 }
 
-// An account from before the plan's first month.
-pub fn Account.empty() -> Account {
-  claim result.lots.is_empty()
+// The account of the month before the plan, which closes with what's still alive of these lots.
+pub fn Account.before_plan(opening: [Weight], life: Size) -> Account {
+  claim result.lots.size == opening.size
+  claim every i, lot in result.lots {
+    lot.added == 0
+      and lot.used == 0
+      and lot.closing == if i + life <= opening.size { 0 } else { opening[i] }
+  }
 
-  settle([], [], 0, 0)
+  settle(opening, List<Weight>.filled(opening.size, 0), 0, opening.size - life + 1)
+}
+
+// What's left of the purchase from `age` months before this account's own month.
+pub fn Account.left_of(self, age: Size) -> Weight {
+  if age < @lots.size { @lots[@lots.size - 1 - age].closing } else { 0 }
 }
 
 pub fn Account.used_lots(self) -> List<Weight> {

@@ -11,20 +11,19 @@ part balance_lemmas
 
 pub type Balance { pub readonly months: List<Month>, pub readonly top_ups: List<Weight> }
   claim @months.size >= 1 and @top_ups.size == @months.size
-  claim @months[0].powder.total.opening == 0
 
 pub spec fn Balance.is_of(self, plan: Plan) -> Bool {
-  ledger.is_ledger(@months, plan.periods(), plan.terms)
-    and @top_ups == gap.top_ups(plan.periods(), plan.terms)
+  ledger.is_ledger(@months, plan.start(), plan.periods(), plan.terms)
+    and @top_ups == gap.top_ups(plan.start(), plan.periods(), plan.terms)
 }
 
 pub fn Balance.of(plan: Plan) -> Balance {
   claim result.is_of(plan)
 
-  periods = plan.periods()
+  (start, periods) = (plan.start(), plan.periods())
   Balance {
-    months: ledger.keep_books(periods, plan.terms),
-    top_ups: gap.top_ups(periods, plan.terms),
+    months: ledger.keep_books(start, periods, plan.terms),
+    top_ups: gap.top_ups(start, periods, plan.terms),
   }
 }
 
@@ -73,16 +72,21 @@ pub fn Balance.total(self, credit: Credit) -> Movement { total_over(@months, cre
 
 // What becomes of the credit from one month's purchase, over the rest of the plan.
 pub fn Balance.fate_of(self, bought_in: Size, credit: Credit) -> Movement {
-  var fate = @months[bought_in].account(credit).lots[bought_in]
-  for month in @months[bought_in + 1..] { fate = fate.then(month.account(credit).lots[bought_in]) }
+  lot = @months[bought_in].beans.lots.size - 1
+  var fate = @months[bought_in].account(credit).lots[lot]
+  for month in @months[bought_in + 1..] { fate = fate.then(month.account(credit).lots[lot]) }
   fate
 }
 
-// The powder that pressing makes and no planned sale uses. It expires, or is left at the end.
+// The opening, bought or pressed powder that no planned sale uses. It expires, or is left at the
+// end.
 pub fn Balance.stranded_powder(self) -> Kg {
   spec in_products = @months.sum(month => in_sales(month.sales).powder)
   claim result >= 0
-  claim result == @months.sum(month => month.powder.total.added) - in_products
+  claim result
+    == @months[0].powder.total.opening
+      + @months.sum(month => month.powder.total.added)
+      - in_products
 
   powder = @total(:powder)
   powder.expired + powder.closing

@@ -1,4 +1,4 @@
-import ../sample { sample_plan }
+import ../sample { sample_plan, sample_with_opening }
 import ./plan { max_entry, max_products }
 import ./processing { Yields }
 import ./sales { Recipe }
@@ -17,6 +17,20 @@ test "powder that's left at the end is stranded too" {
   plan.set_purchase(23, 100)
   plan.set_sale(1, 23, 100)
   expect Balance.of(plan).stranded_powder() == 255
+}
+
+test "opening credit is spent first, and counts only within its life" {
+  var plan = sample_with_opening()
+  january = Balance.of(plan).months[0]
+  expect Credit.all.map(credit => january.account(credit).total.opening) == [100, 0, 30, 0]
+  expect january.pressed == 0 and january.beans.total.closing == 950
+  expect january.butter.total.used == 16 and january.butter.total.expired == 14
+  expect Balance.of(plan).stranded_powder() == 195
+  expect Balance.of(plan).fate_of(0, :beans).added == 1000
+
+  plan.terms.life = 4
+  expect Balance.of(plan).months[0].powder.total.opening == 20
+  expect Balance.of(plan).stranded_powder() == 257.5
 }
 
 test "a blank plan has nothing overdrawn" {
@@ -68,4 +82,18 @@ test "the largest plan at the worst yields doesn't overflow" {
   }
 
   expect Balance.of(plan).beans_short() == max_entry * (10_000 * 40 - 1) * 72
+}
+
+test "the most of every credit, for the longest life, doesn't overflow" {
+  var plan = Plan.blank(2027)
+  plan.terms.life = 120
+  while plan.can_add_year_after() { plan.add_year_after() }
+  plan.add_product("Drink", Recipe { powder: 100 })
+  for credit in Credit.all {
+    for m in -120..0 { expect plan.set_opening(plan.date_of(m), max_entry, credit) }
+    for m in 0..72 { plan.set_purchase(m, max_entry, credit: credit) }
+  }
+
+  plan.set_sale(0, 0, max_entry)
+  expect Balance.of(plan).stranded_powder() == max_entry * (119 + 72 - 1)
 }

@@ -3,7 +3,7 @@ part of balance
 
 // The sales add up to the same, month by month or product by product.
 proof fn has_every_sale(months: [Month], plan: Plan) {
-  require ledger.is_ledger(months, plan.periods(), plan.terms)
+  require ledger.is_ledger(months, plan.start(), plan.periods(), plan.terms)
   claim planned_in(months) == plan.products.sum(product => product.sales.sum())
 
   adds_up_to(months, plan.products, months.size)

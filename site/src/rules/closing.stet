@@ -5,7 +5,7 @@ import ./plan { Plan, max_entry }
 
 // The plan that "Add them to the purchases" makes. It's none if a cell couldn't hold its purchase.
 pub fn with_gap_closed(plan: Plan) -> Plan? {
-  spec extras = top_ups(plan.periods(), plan.terms)
+  spec extras = top_ups(plan.start(), plan.periods(), plan.terms)
   claim (result is none) == any m, bought in plan.purchases { bought.beans + extras[m] > max_entry }
   claim if result is some(closed) {
     closed.only_adds_beans_to(plan) and every m, bought in closed.purchases {
@@ -33,7 +33,7 @@ pub fn with_gap_closed(plan: Plan) -> Plan? {
   }
 
   var topped_up = copy plan
-  if not topped_up.buy_more(top_ups(plan.periods(), plan.terms)) { return none }
+  if not topped_up.buy_more(top_ups(plan.start(), plan.periods(), plan.terms)) { return none }
   proof has_the_same_orders(topped_up, plan)
   topped_up
 }
@@ -96,4 +96,5 @@ pub proof fn asks_for_beans_only_if_overdrawn(plan: Plan, balance: Balance) {
 proof fn has_the_same_orders(other: Plan, plan: Plan) {
   require other.only_adds_beans_to(plan)
   claim adds_only_beans(other.periods(), plan.periods())
+  claim identical(other.start(), plan.start())
 }

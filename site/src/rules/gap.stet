@@ -7,12 +7,12 @@ import ./sales { Stock, can_supply, content_of, in_orders }
 
 // Returns the beans to add to each month's purchase. They're bought as late as they can be, so that
 // none expires, and each month counts on the powder and butter that earlier ones will leave.
-pub fn top_ups(periods: [Period], terms: Terms) -> List<Weight> {
+pub fn top_ups(start: Month, periods: [Period], terms: Terms) -> List<Weight> {
   claim result.size == periods.size
 
   // Once the earlier months have theirs, a month is overdrawn just if it gets less than this.
   claim every other: List<Period>, months: List<Month> {
-    if adds_only_beans(other, periods) and is_ledger(months, other, terms) {
+    if adds_only_beans(other, periods) and is_ledger(months, start, other, terms) {
       every m in 0..periods.size {
         if is_topped_up(other, periods, result, m) {
           months[m].is_overdrawn() == (other[m].bought.beans < periods[m].bought.beans + result[m])
@@ -21,19 +21,19 @@ pub fn top_ups(periods: [Period], terms: Terms) -> List<Weight> {
     }
   }
 
-  var extras = List<Weight>(), previous = Month.before_plan()
+  var extras = List<Weight>(), previous = copy start
   for m, period in periods {
     invariant extras.size == m
     invariant every other: List<Period>, months: List<Month> {
       if adds_only_beans(other, periods)
-          and is_ledger(months, other, terms)
+          and is_ledger(months, start, other, terms)
           and is_topped_up(other, periods, extras, m) {
-        identical(previous, before(months, m))
+        identical(previous, before(months, start, m))
       }
     }
 
     invariant every other: List<Period>, months: List<Month> {
-      if adds_only_beans(other, periods) and is_ledger(months, other, terms) {
+      if adds_only_beans(other, periods) and is_ledger(months, start, other, terms) {
         every i in 0..m {
           if is_topped_up(other, periods, extras, i) {
             months[i].is_overdrawn()
@@ -46,7 +46,7 @@ pub fn top_ups(periods: [Period], terms: Terms) -> List<Weight> {
     extra = beans_short(previous, period, terms)
     prove every other: List<Period>, months: List<Month> {
       if adds_only_beans(other, periods)
-          and is_ledger(months, other, terms)
+          and is_ledger(months, start, other, terms)
           and is_topped_up(other, periods, extras, m) {
         months[m].is_overdrawn() == (other[m].bought.beans < period.bought.beans + extra)
       }

@@ -101,14 +101,28 @@ fn period_of(draw: Draw) -> Period {
   Period { bought: stock_of(draw.bought, draw.cocoa), orders }
 }
 
-test "the ledger agrees with the model" (draws: [Draw; 8], extra_life: Few, kind: Few) {
+test "the ledger agrees with the model" (
+  draws: [Draw; 8],
+  earlier: [(Few, [Few; 3]); 7],
+  opened: Few,
+  extra_life: Few,
+  kind: Few,
+) {
   yields = Yields { ground: Percent(100 - kind * 7), butter: Percent(40 + kind), powder: 53 }
   terms = Terms { yields, life: extra_life + 1 }
   periods = draws.map(period_of)
+  opening = earlier[..opened].map(((beans, cocoa)) => stock_of(beans, cocoa))
+
+  // The model counts its months from the opening balance's first.
   var shelves = Shelves {}
-  for m, month in keep_books(periods, terms) {
-    shelves.buy(periods[m].bought, m)
-    served = claimable(periods[m].orders, shelves, yields)
+  for bought_in, bought in opening {
+    if bought_in + extra_life >= opened { shelves.buy(bought, bought_in) }
+  }
+
+  for i, month in keep_books(Month.before_plan(opening, terms.life), periods, terms) {
+    m = opened + i
+    shelves.buy(periods[i].bought, m)
+    served = claimable(periods[i].orders, shelves, yields)
     left = after_making(served, shelves, yields) else panic("what's served can be made")
     shelves = Shelves {
       beans: left.beans.filter(bought_in => m - bought_in < extra_life),
@@ -129,6 +143,7 @@ test "a later purchase doesn't cover an earlier sale" {
   terms = Terms { yields: Yields { ground: 80, butter: 40, powder: 50 }, life: 12 }
   orders: List<Order> = [Order { recipe: Recipe { ground: 80 }, planned: 10 }]
   months = keep_books(
+    Month.before_plan([], terms.life),
     [
       Period { bought: Stock { beans: 0 }, orders },
       Period { bought: Stock { beans: 1000 }, orders },

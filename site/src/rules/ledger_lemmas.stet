@@ -1,11 +1,19 @@
 // The steps of the proofs in ledger.stet.
 part of ledger
 
-proof fn has_a_lot_for_each_month(months: [Month], periods: [Period], terms: Terms, m: Int) {
-  require is_ledger(months, periods, terms) and 0 <= m < months.size
-  claim months[m].beans.lots.size == m + 1
+proof fn has_a_lot_for_each_month(
+  months: [Month],
+  start: Month,
+  periods: [Period],
+  terms: Terms,
+  m: Int,
+) {
+  require is_ledger(months, start, periods, terms) and 0 <= m < months.size
+  claim months[m].beans.lots.size == start.beans.lots.size + m + 1
 
-  if m > 0 { has_a_lot_for_each_month(months, periods, terms, m - 1) }
+  if m > 0 {
+    has_a_lot_for_each_month(months, start, periods, terms, m - 1)
+  }
 }
 
 // No lot that has reached the end of its life has anything left.
@@ -100,7 +108,7 @@ proof fn makes_nothing_from_nothing(
   require month.follows(previous, period, terms) and 0 <= oldest <= previous.beans.lots.size
 
   spec had = held(previous, oldest, terms.yields)
-  spec bought = worth(bought_in([period]), terms.yields)
+  spec bought = worth(supply_of([period.bought]), terms.yields)
   spec used = spent(month, oldest)
   spec left = held(month, oldest, terms.yields)
   claim used.cocoa + left.cocoa <= had.cocoa + bought.cocoa
@@ -140,9 +148,18 @@ proof fn presses_within(made: Kg, pressed: Kg, unused: Int, could_use: Int, rate
 
 // Once the lots before `oldest` have expired, a month's products take all their cocoa from the
 // rest.
-proof fn spends_all_from(months: [Month], periods: [Period], terms: Terms, oldest: Int, m: Int) {
-  require is_ledger(months, periods, terms) and 0 <= oldest <= m < months.size
-  require oldest <= max(0, m - terms.life + 1) and months[m].beans.lots.size == m + 1
+proof fn spends_all_from(
+  months: [Month],
+  start: Month,
+  opening: [Stock],
+  periods: [Period],
+  terms: Terms,
+  oldest: Int,
+  m: Int,
+) {
+  require is_ledger(months, start, periods, terms) and start.opens_with(opening, terms.life)
+  require 0 <= m < months.size and 0 <= oldest <= max(0, opening.size + m - terms.life + 1)
+  require months[m].beans.lots.size == opening.size + m + 1
   claim spent(months[m], oldest) == Worth {
     cocoa: cocoa_in(months[m]).units * whole,
     ground: in_sales(months[m].sales).ground.units * whole,
@@ -153,28 +170,32 @@ proof fn spends_all_from(months: [Month], periods: [Period], terms: Terms, oldes
   prove every credit: Credit {
     months[m].account(credit).since(oldest).used == months[m].account(credit).total.used
   } by {
-    spends_only_living_credit(months, periods, terms, m, credit)
+    spends_only_living_credit(months, start, opening, periods, terms, m, credit)
     prove months[m].account(credit).lots[..oldest].sum(lot => lot.used) == 0
   }
 }
 
-// What's been claimed from month `first` to `m`, and is still held, is within the purchases from
-// `oldest` on. That's by induction on `m`, which starts before `first`.
+// What's been claimed from month `first` up to `end`, and is still held, is within the credit that
+// dates from lot `oldest` on. That's by induction on `end`, which starts before `first`.
 proof fn stays_within_purchases(
   months: [Month],
+  start: Month,
+  opening: [Stock],
   periods: [Period],
   terms: Terms,
   oldest: Int,
   first: Int,
-  m: Int,
+  end: Int,
 ) {
-  require is_ledger(months, periods, terms) and 0 <= oldest <= m < months.size
-  require oldest == max(0, first - terms.life + 1) and first >= 0
-  require months[m].beans.lots.size == m + 1
+  require is_ledger(months, start, periods, terms) and start.opens_with(opening, terms.life)
+  require 0 <= end <= months.size and first >= 0
+  require oldest == max(0, opening.size + first - terms.life + 1) and oldest <= opening.size + end
+  require before(months, start, end).beans.lots.size == opening.size + end
 
-  spec run = months[min(first, m + 1)..m + 1]
-  spec bought = worth(bought_in(periods[oldest..m + 1]), terms.yields)
-  spec left = held(months[m], oldest, terms.yields)
+  spec run = months[min(first, end)..end]
+  spec bought =
+    worth(supply_of(by_month(opening, periods)[oldest..opening.size + end]), terms.yields)
+  spec left = held(before(months, start, end), oldest, terms.yields)
   claim run.sum(month => cocoa_in(month)).units * whole + left.cocoa <= bought.cocoa
   claim run.sum(month => in_sales(month.sales).ground).units * whole + left.ground <= bought.ground
   claim run.sum(month => in_sales(month.sales).butter).units * whole * whole + left.butter
@@ -182,11 +203,13 @@ proof fn stays_within_purchases(
   claim run.sum(month => in_sales(month.sales).powder).units * whole * whole + left.powder
     <= bought.powder
 
-  prove before(months, m).beans.lots.size == m
-  if m > oldest {
-    stays_within_purchases(months, periods, terms, oldest, first, m - 1)
+  if end > 0 and oldest < opening.size + end {
+    spec m = end - 1
+    prove before(months, start, m).beans.lots.size == opening.size + m
+    stays_within_purchases(months, start, opening, periods, terms, oldest, first, m)
+    makes_nothing_from_nothing(months[m], before(months, start, m), periods[m], terms, oldest)
+    if m >= first {
+      spends_all_from(months, start, opening, periods, terms, oldest, m)
+    }
   }
-
-  makes_nothing_from_nothing(months[m], before(months, m), periods[m], terms, oldest)
-  if m >= first { spends_all_from(months, periods, terms, oldest, m) }
 }

@@ -58,19 +58,27 @@ pub type Month {
       and @powder.lots[i].added <= @ground.lots[i].used + @bought_for(i).cocoa.powder
   }
 
-// The empty month that comes before a plan's first.
-pub fn Month.before_plan() -> Month {
-  claim result.beans.lots.is_empty()
+// The month before a plan's first. `opening` has the credit that dates from each month up to it.
+pub fn Month.before_plan(opening: [Stock], life: Life) -> Month {
+  claim result.opens_with(opening, life)
 
-  empty = Account.empty()
   Month {
-    beans: empty,
-    ground: empty,
-    butter: empty,
-    powder: empty,
+    beans: Account.before_plan(opening.map(lot => lot.beans), life),
+    ground: Account.before_plan(opening.map(lot => lot.cocoa.ground), life),
+    butter: Account.before_plan(opening.map(lot => lot.cocoa.butter), life),
+    powder: Account.before_plan(opening.map(lot => lot.cocoa.powder), life),
     bought: Stock {},
     pressed: 0,
     sales: [],
+  }
+}
+
+// Whether this month hands on just the opening credit whose life goes on after it.
+pub spec fn Month.opens_with(self, opening: [Stock], life: Int) -> Bool {
+  @beans.lots.size == opening.size and every credit: Credit {
+    every i, lot in @account(credit).lots {
+      lot.closing == if i + life <= opening.size { 0 } else { credit.weight_in(opening[i]) }
+    }
   }
 }
 

@@ -1,8 +1,9 @@
-// All that the team enters. A plan covers whole calendar years, and its months count from 0.
+// All that the team enters. A plan covers whole calendar years, and its months count from 0,
+// so those of its opening balance are negative.
 import json { Json }
 import time { YearMonth }
 import ./amounts { Kg, Weight }
-import ./month { Credit, Period, Terms }
+import ./month { Credit, Month, Period, Terms }
 import ./processing { Cocoa, Yields }
 import ./sales { Order, Recipe, Stock }
 
@@ -12,6 +13,9 @@ pub const max_years = 6
 pub const max_products = 40
 pub const earliest_year = 1900
 pub const latest_year = 2999
+
+// No credit lasts longer than this, so an older purchase could never count.
+pub const opening_months = 120
 
 pub type Entry = Kg where 0 <= it <= max_entry
 pub type Year = Int where earliest_year <= it <= latest_year
@@ -41,13 +45,16 @@ pub fn Purchase.with_weight(self, credit: Credit, weight: Entry) -> Purchase {
   }
 }
 
-// When credit is short, the products are served in this order.
+// The opening balance has a purchase for each month before the plan, with the oldest first. When
+// credit is short, the products are served in their order.
 pub type Plan {
   pub readonly first_year: Year,
+  pub readonly opening: List<Purchase> = no_purchases(opening_months),
   pub readonly purchases: List<Purchase>,
   pub readonly products: List<Product>,
   pub terms: Terms,
 }
+  claim @opening.size == opening_months
   claim 12 <= @purchases.size <= 12 * max_years and @purchases.size % 12 == 0
   claim @first_year + @purchases.size / 12 - 1 <= latest_year
   claim @products.size <= max_products
@@ -101,12 +108,15 @@ spec fn Plan.figure(self, row: [Entry], date: YearMonth) -> Kg {
   if 0 <= @number_of(date) < row.size { row[@number_of(date)] } else { 0 }
 }
 
-spec fn Plan.bought_in(self, date: YearMonth) -> Purchase {
-  if @covers(date) { @purchases[@number_of(date)] } else { Purchase {} }
+// What the plan has from a date, as a purchase or in its opening balance.
+pub spec fn Plan.bought_in(self, date: YearMonth) -> Purchase {
+  month = @number_of(date)
+  if @covers(date) { return @purchases[month] }
+  if -opening_months <= month < 0 { @opening[month + opening_months] } else { Purchase {} }
 }
 
-// Whether this is `earlier` over other years: each month that it covers has the figures that it
-// had, or none if it's new, and the products and terms are as they were.
+// Whether this is `earlier` over other years: each month that it covers has the purchases and
+// sales that were dated in it, and the products and terms are as they were.
 spec fn Plan.keeps_figures_of(self, earlier: Plan) -> Bool {
   @terms == earlier.terms
     and @products.size == earlier.products.size
@@ -153,14 +163,43 @@ pub fn Plan.position_of(self, name: Str) -> Size? {
   @products.find_where(product => product.name == name)
 }
 
-pub fn Plan.date_of(self, month: Size) -> YearMonth {
+pub fn Plan.date_of(self, month: Int) -> YearMonth {
   claim @number_of(result) == month
 
-  YearMonth { year: @first_year + month / 12, month: month % 12 + 1 }
+  YearMonth { year: @first_year + month.floor_div(12), month: month.floor_mod(12) + 1 }
 }
 
 // The last month in which the credit from a purchase can be spent. It may be after the plan's end.
-pub fn Plan.last_month_of(self, bought_in: Size) -> Size { bought_in + @terms.life - 1 }
+pub fn Plan.last_month_of(self, bought_in: Int) -> Int { bought_in + @terms.life - 1 }
+
+// The opening balance from its oldest entry on. Empty months before that would only slow the books.
+pub fn Plan.opening_lots(self) -> List<Stock> {
+  spec skipped = opening_months - result.size
+  claim skipped >= 0 and every i in 0..skipped { @opening[i] == Purchase {} }
+  claim every i, lot in result { lot == @opening[skipped + i].as_stock() }
+
+  oldest = @opening.find_where(bought => bought != Purchase {}) else opening_months
+  @opening[oldest..].map(bought => bought.as_stock())
+}
+
+// The books that the plan's first month goes on from.
+pub fn Plan.start(self) -> Month {
+  claim result.opens_with(@opening_lots(), @terms.life)
+
+  // An entry is handed on whole if its life reaches into the plan, and otherwise not at all.
+  claim every credit: Credit {
+    every age in 0..opening_months {
+      result.account(credit).left_of(age)
+        == if age + 1 < @terms.life {
+          @opening[opening_months - 1 - age].weight_of(credit)
+        } else {
+          0
+        }
+    }
+  }
+
+  Month.before_plan(@opening_lots(), @terms.life)
+}
 
 pub fn Plan.periods(self) -> List<Period> {
   claim result.size == @purchases.size
@@ -190,9 +229,30 @@ pub fn Plan.set_purchase(edit self, month: Size, weight: Entry, credit: Credit =
   @purchases[month] = @purchases[month].with_weight(credit, weight)
 }
 
+// Returns false, and changes nothing, unless the date is in the 120 months before the plan.
+pub fn Plan.set_opening(edit self, date: YearMonth, weight: Entry, credit: Credit) -> Bool {
+  spec were = old @opening
+  spec at = (old @number_of(date)) + opening_months
+  claim result == (@first_year - 10 <= date.year < @first_year)
+  claim if result {
+    identical(self, Plan {
+      ..old self,
+      opening: were.with_item_at(at, were[at].with_weight(credit, weight)),
+    })
+  } else {
+    identical(self, old self)
+  }
+
+  position = @date_of(-opening_months).months_until(date)
+  if not (0 <= position < opening_months) { return false }
+  @opening[position] = @opening[position].with_weight(credit, weight)
+  true
+}
+
 // Whether this is `earlier` with the same or more beans in each month, and no other change.
 pub spec fn Plan.only_adds_beans_to(self, earlier: Plan) -> Bool {
   @first_year == earlier.first_year
+    and @opening == earlier.opening
     and identical(@products, earlier.products)
     and @terms == earlier.terms
     and @purchases.size == earlier.purchases.size
@@ -298,7 +358,10 @@ pub fn Plan.remove_product(edit self, product: Size) {
 }
 
 spec fn Plan.keeps_all_but_products_of(self, earlier: Plan) -> Bool {
-  @first_year == earlier.first_year and @purchases == earlier.purchases and @terms == earlier.terms
+  @first_year == earlier.first_year
+    and @opening == earlier.opening
+    and @purchases == earlier.purchases
+    and @terms == earlier.terms
 }
 
 spec fn Plan.changes_only(self, product: Size, earlier: Plan) -> Bool {
@@ -327,25 +390,30 @@ pub fn Plan.can_add_year_before(self) -> Bool {
 pub fn Plan.add_year_after(edit self) {
   require @can_add_year_after()
   claim @first_year == old @first_year and @last_year() == old @last_year() + 1
+  claim @opening == old @opening
   claim @keeps_figures_of(old self)
 
   @purchases.append(no_purchases(12))
   for edit product in @products { product.sales.append(empty_months(12)) }
 }
 
+// The opening entries of that year become its purchases, and the older ones stay.
 pub fn Plan.add_year_before(edit self) {
   require @can_add_year_before()
   claim @first_year == old @first_year - 1 and @last_year() == old @last_year()
   claim @keeps_figures_of(old self)
+  claim every date: YearMonth { @bought_in(date) == (old self).bought_in(date) }
 
   @first_year -= 1
-  @purchases = no_purchases(12) + @purchases
+  @purchases = @opening[opening_months - 12..] + @purchases
+  @opening = no_purchases(12) + @opening[..opening_months - 12]
   for edit product in @products { product.sales = empty_months(12) + product.sales }
 }
 
 pub fn Plan.remove_last_year(edit self) {
   require @purchases.size > 12
   claim @first_year == old @first_year and @last_year() == old @last_year() - 1
+  claim @opening == old @opening
   claim @keeps_figures_of(old self)
 
   kept = @purchases.size - 12
@@ -360,6 +428,7 @@ pub fn Plan.remove_first_year(edit self) {
   claim @keeps_figures_of(old self)
 
   @first_year += 1
+  @opening = no_purchases(opening_months)
   @purchases.remove_range(0, 12)
   for edit product in @products { product.sales.remove_range(0, 12) }
 }

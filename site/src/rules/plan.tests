@@ -34,3 +34,24 @@ test "a plan from when only beans could be bought reads as it was, or not at all
   (good, bad) = each((`"purchases":[1000.0,`, `"purchases":[`), ("White", "Dark"))
   expect json.try_decode<Plan>(sample_saved_first.replace(good, bad)) is none
 }
+
+test "an opening entry is for one of the 120 months before the plan" {
+  var plan = Plan.blank(2027)
+  expect not plan.set_opening(YearMonth { year: 2027, month: 1 }, 5, :beans)
+  expect not plan.set_opening(YearMonth { year: 2016, month: 12 }, 5, :beans)
+  expect plan == Plan.blank(2027) and plan.opening_lots().is_empty()
+
+  expect plan.set_opening(YearMonth { year: 2026, month: 11 }, 5, :butter)
+  expect plan.opening_lots() == [Stock { cocoa: Cocoa { butter: 5 } }, Stock {}]
+  expect plan.set_opening(YearMonth { year: 2017, month: 1 }, 7, :beans)
+  expect plan.opening_lots().size == 120 and "{plan.date_of(-120)}" == "2017-01"
+  expect json.try_decode<Plan>(json.encode(plan)) == plan
+}
+
+test "the longest life reaches the plan from 119 months before it, and not from 120" {
+  var plan = Plan.blank(1900)
+  plan.terms.life = 120
+  expect plan.set_opening(plan.date_of(-120), 1, :powder)
+    and plan.set_opening(plan.date_of(-119), 2, :powder)
+  expect plan.start().powder.total.closing == 2
+}

@@ -95,10 +95,10 @@ fn harms_nothing(
     judges_the_plan(result, periods, plan, balance, month, product)
   }
 
-  previous = if month == 0 { Month.before_plan() } else { copy balance.months[month - 1] }
+  previous = if month == 0 { plan.start() } else { copy balance.months[month - 1] }
   var trial = previous.next(periods[month], plan.terms)
   prove every months: List<Month> {
-    if balance.is_of(plan) and is_ledger(months, periods, plan.terms) {
+    if balance.is_of(plan) and is_ledger(months, plan.start(), periods, plan.terms) {
       identical(trial, months[month])
         and every m in 0..month { cuts_nothing(months[m], balance.months[m]) }
     }
@@ -110,7 +110,7 @@ fn harms_nothing(
 
   for m in month..periods.size {
     invariant every months: List<Month> {
-      if balance.is_of(plan) and is_ledger(months, periods, plan.terms) {
+      if balance.is_of(plan) and is_ledger(months, plan.start(), periods, plan.terms) {
         identical(trial, months[max(month, m - 1)])
           and every i in 0..m { cuts_nothing(months[i], balance.months[i]) }
       }

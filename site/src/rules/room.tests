@@ -90,3 +90,15 @@ test "a smaller sale than the room can cut another, if it rounds badly" {
   expect room_for(plan, Balance.of(plan), 0, 0) == 15
   expect would_cut(plan, 0, 0, 10.1) and not would_cut(plan, 0, 0, 15)
 }
+
+test "the room counts opening and bought credit" {
+  var plan = sample_plan()
+  plan.set_purchase(7, 32, credit: :butter)
+  expect room_for(plan, Balance.of(plan), 8, 1) == 100
+
+  // The powder expires after January, and would make 80 kg of Drink.
+  var drinks = Plan.blank(2027)
+  drinks.add_product("Drink", Recipe { powder: 25 })
+  expect drinks.set_opening(drinks.date_of(-11), 20, :powder)
+  expect [0, 1].map(month => room_for(drinks, Balance.of(drinks), month, 0)) == [80, 0]
+}

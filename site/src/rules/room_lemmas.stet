@@ -23,10 +23,10 @@ proof fn starts_the_same(
   product: Size,
 ) {
   require differs_in_one_sale(periods, plan, month, product) and month < periods.size
-  require balance.is_of(plan) and is_ledger(months, periods, plan.terms)
+  require balance.is_of(plan) and is_ledger(months, plan.start(), periods, plan.terms)
   claim every m in 0..month { identical(months[m], balance.months[m]) }
 
-  keeps_the_past(months, periods, balance.months, plan.periods(), plan.terms, month)
+  keeps_the_past(months, plan.start(), periods, balance.months, plan.periods(), plan.terms, month)
 }
 
 // What holds for the books of these periods holds for the balance of a plan that has that sale.
@@ -41,7 +41,7 @@ proof fn judges_the_plan(
   require product < plan.products.size and month < periods.size
   require differs_in_one_sale(periods, plan, month, product)
   require every months: List<Month> {
-    if balance.is_of(plan) and is_ledger(months, periods, plan.terms) {
+    if balance.is_of(plan) and is_ledger(months, plan.start(), periods, plan.terms) {
       is_harmless(months, balance.months, month, product) == verdict
     }
   }
@@ -55,7 +55,7 @@ proof fn judges_the_plan(
 
   prove every changed: Plan, after: Balance {
     if changed.only_sets_sale(product, month, planned, plan) and after.is_of(changed) {
-      is_ledger(after.months, periods, plan.terms)
+      is_ledger(after.months, plan.start(), periods, plan.terms)
     }
   } by {
     prove every m in 0..periods.size { identical(periods[m], changed.periods()[m]) }

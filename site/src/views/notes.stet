@@ -83,7 +83,9 @@ pub fn top_up_note(balance: Balance, month: Size) -> Text {
 // Lists what's left of a credit by the month in which it will expire.
 pub fn credit_note(plan: Plan, balance: Balance, month: Size, credit: Credit) -> Text {
   var lots = List<(Kg, Text)>()
-  for bought_in, lot in balance.months[month].account(credit).lots {
+  account = balance.months[month].account(credit)
+  for i, lot in account.lots {
+    bought_in = month - (account.lots.size - 1 - i)
     lots.push(
       (lot.closing, "lasts through {short_month(plan.date_of(plan.last_month_of(bought_in)))}")
     )
