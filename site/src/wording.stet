@@ -3,6 +3,7 @@
 import time { YearMonth }
 import unicode
 import ./rules/amounts { Kg, Percent }
+import ./rules/month { Credit }
 
 pub const month_names: List<Text> = [
   "January", "February", "March", "April", "May", "June",
@@ -21,6 +22,14 @@ pub fn figure(weight: Kg) -> Text { "{thousands(weight.units / 10)}.{weight.unit
 pub fn kg(weight: Kg) -> Text { "{without_zero(figure(weight))} kg" }
 pub fn percent(share: Percent) -> Text { "{without_zero("{share}")}%" }
 pub fn without_zero(number: Str) -> Text { number.strip_suffix(".0") else number }
+
+// As in "5 kg of beans and 2 kg of powder", which leaves out each credit that weighs nothing.
+pub fn credits(weight_of: fn(Credit) -> Kg) -> Text? {
+  var parts = Credit.all.filter(credit => weight_of(credit) > 0)
+    .map(credit => "{kg(weight_of(credit))} of {credit.noun}")
+  last = try parts.pop()
+  if parts.is_empty() { last } else { "{parts.join(", ")} and {last}" }
+}
 
 // Reads a number that has at most one decimal, as it's typed or pasted from a spreadsheet, and
 // returns it in tenths. Anything that would have to be rounded or guessed is refused.

@@ -2,6 +2,7 @@ import ../sample { sample_plan, sample_with_opening }
 import ./plan { max_entry, max_products }
 import ./processing { Yields }
 import ./sales { Recipe }
+import ./years { without_first_year }
 
 test "the sample's figures are as they were worked out by hand" {
   balance = Balance.of(sample_plan())
@@ -64,7 +65,7 @@ test "an empty year at either end changes no month's results" (entries: [(u8, u8
   longer.add_year_after()
   expect results(longer)[12..36] == results(plan)
 
-  longer.remove_first_year()
+  longer = without_first_year(longer)
   longer.remove_last_year()
   expect longer == plan
 }

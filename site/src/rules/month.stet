@@ -10,11 +10,11 @@ import ./sales {
 
 part month_lemmas
 
-pub table Credit | label: Str {
-  beans          | "Beans"
-  ground         | "Ground cocoa"
-  butter         | "Cocoa butter"
-  powder         | "Cocoa powder"
+pub table Credit | label: Str     | noun: Str {
+  beans          | "Beans"        | "beans"
+  ground         | "Ground cocoa" | "ground cocoa"
+  butter         | "Cocoa butter" | "butter"
+  powder         | "Cocoa powder" | "powder"
 }
 
 pub fn Credit.weight_in(self, stock: Stock) -> Weight {

@@ -421,14 +421,15 @@ pub fn Plan.remove_last_year(edit self) {
   for edit product in @products { product.sales.truncate(kept) }
 }
 
-// The credit that this year would have carried into the next goes with it.
-pub fn Plan.remove_first_year(edit self) {
-  require @purchases.size > 12
+// `carried` takes the place of the opening balance. years.stet works out what that has to be.
+pub fn Plan.remove_first_year(edit self, carried: [Purchase]) {
+  require @purchases.size > 12 and carried.size == opening_months
+  claim @opening == carried
   claim @first_year == old @first_year + 1 and @last_year() == old @last_year()
   claim @keeps_figures_of(old self)
 
   @first_year += 1
-  @opening = no_purchases(opening_months)
+  @opening = carried
   @purchases.remove_range(0, 12)
   for edit product in @products { product.sales.remove_range(0, 12) }
 }

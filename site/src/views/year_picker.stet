@@ -2,7 +2,10 @@
 import icons { Icon }
 import widgets/menus { Menu, MenuItem }
 import widgets/toasts
+import ../rules/plan { Purchase, max_entry }
+import ../rules/years { without_first_year }
 import ../store
+import ../wording { credits, kg, long_month }
 
 pub view YearPicker() {
   live first = store.plan.first_year
@@ -33,7 +36,14 @@ pub view YearPicker() {
 
 fn add_before() {
   if not store.change((edit plan) => plan.add_year_before()) { return }
-  store.show_year(store.plan.first_year)
+  year = store.plan.first_year
+  store.show_year(year)
+  moved = match in_words(store.plan.purchases[..12]) {
+    some(weights) => "Its opening entries are now its purchases: {weights}."
+    none => "No opening entry was dated in it."
+  }
+
+  toasts.show("Added {year}. {moved} Undo takes it away.", duration: 10s)
 }
 
 fn add_after() {
@@ -43,8 +53,27 @@ fn add_after() {
 
 fn remove_first() {
   year = store.plan.first_year
-  if not store.change((edit plan) => plan.remove_first_year()) { return }
-  toasts.show("Removed {year}, and any credit that it carried forward. Undo brings it back.")
+  was_saved = store.change((edit plan) => plan = without_first_year(plan)) catch excess {
+    toasts.show(
+      "{year} wasn't removed. It would carry {kg(excess.weight)} of {excess.credit.noun} from "
+        + "{long_month(excess.date)}, and an opening entry can't be over {kg(max_entry)}.",
+      kind: :error,
+      duration: 10s,
+    )
+    return
+  }
+
+  if not was_saved { return }
+  carried = match in_words(store.plan.opening) {
+    some(weights) => "Its closing credit is now the opening balance: {weights}."
+    none => "It closed with no credit, so the opening balance is empty."
+  }
+
+  toasts.show("Removed {year}. {carried} Undo brings it back.", duration: 10s)
+}
+
+fn in_words(purchases: [Purchase]) -> Text? {
+  credits(credit => purchases.sum(bought => bought.weight_of(credit)))
 }
 
 fn remove_last() {

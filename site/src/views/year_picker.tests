@@ -1,7 +1,8 @@
 import json
 import test_tabs { BrowserTab, css, open_tab }
-import ../driver { cell, open_sample, row, type_in }
-import ../sample { sample_plan }
+import ../driver { cell, open_plan, open_sample, row, saved_plan, type_in }
+import ../example { example_plan }
+import ../sample { sample_plan, sample_with_opening }
 
 with test_tabs
 
@@ -21,11 +22,14 @@ test "an earlier year's purchase opens the plan with credit" {
   expect row(tab, "Bean credit left") == "1’000.0 1’300.0 400.0 – – – – – – – – 400.0 400.0"
 }
 
-test "removing the first year takes its credit away, and leaves the rest in their months" {
+test "removing the first year carries its credit on, and leaves the rest in their months" {
   tab = open_sample()
   choose(tab, "Remove 2027")
   expect years(tab) == ["2028"]
-  expect row(tab, "Overdrawn") == "150.0 – – – – – – – – – – – 150.0"
+  expect row(tab, "May carry the claim") == "150.0 – – – – – – – – – – – 150.0"
+  expect row(tab, "Overdrawn") == "– – – – – – – – – – – – –"
+  tab.click(cell("Bean credit left", 1))
+  expect tab.texts(css(".note span")) == ["250 kg lasts through Feb 2028."]
   tab.click("Add or remove a year")
   expect not tab.is_visible("Remove 2028")
 }
@@ -93,7 +97,7 @@ test "whatever another tab does, the year on show changes only if it's removed" 
     match change {
       :add_before => plan.add_year_before()
       :add_after => plan.add_year_after()
-      :remove_first => plan.remove_first_year()
+      :remove_first => plan = without_first_year(plan)
       :remove_last => plan.remove_last_year()
     }
 
@@ -101,4 +105,59 @@ test "whatever another tab does, the year on show changes only if it's removed" 
     expect years(tab) == plan.years().map(year => "{year}")
     expect year_on_show(tab) == before or not years(tab).has(before)
   }
+}
+
+fn ledger_of(tab: BrowserTab, year: Str) -> List<Text> {
+  tab.click("Ledger")
+  tab.click(year)
+  tab.texts(css(".ledger td"))
+}
+
+test "adding the year before makes purchases of its opening entries, in one step" {
+  tab = open_plan(sample_with_opening())
+  ledgers = ledger_of(tab, "2027") + ledger_of(tab, "2028")
+  choose(tab, "Add 2026")
+  expect tab.texts(css(".toast")) == [
+    "Added 2026. Its opening entries are now its purchases: 100 kg of beans, 30 kg of butter and 20 kg of powder. Undo takes it away. ×",
+  ]
+  expect saved_plan(tab).opening_lots().is_empty()
+  expect ledger_of(tab, "2027") + ledger_of(tab, "2028") == ledgers
+  expect tab.texts(css("#stranded .answer")) == ["215 kg"]
+  tab.click("Undo")
+  expect saved_plan(tab) == sample_with_opening() and tab.is_disabled("Undo")
+}
+
+test "the example's second year stays covered without its first, which one Undo brings back" {
+  tab = open_tab("/")
+  ledger = ledger_of(tab, "2028")
+  choose(tab, "Remove 2027")
+  expect tab.texts(css(".toast")) == [
+    "Removed 2027. Its closing credit is now the opening balance: 13’064.1 kg of beans and 3’506.9 kg of powder. Undo brings it back. ×",
+  ]
+  expect ledger_of(tab, "2028") == ledger
+  expect tab.texts(css(".answer")) == ["193’150 kg", "None", "25’180.6 kg", "0 kg"]
+  tab.click("Undo")
+  expect saved_plan(tab) == example_plan() and tab.is_disabled("Undo")
+}
+
+test "a year that would carry more than a cell holds isn't removed, and the page says why" {
+  var plan = sample_plan()
+  plan.set_purchase(11, max_entry, credit: :butter)
+  plan.set_sale(2, 11, 100)
+  tab = open_plan(plan)
+  choose(tab, "Remove 2027")
+  expect tab.texts(css(".toast")) == [
+    "2027 wasn't removed. It would carry 100’000’012 kg of butter from December 2027, and an opening entry can't be over 100’000’000 kg. ×",
+  ]
+  expect saved_plan(tab) == plan and tab.is_disabled("Undo")
+}
+
+test "a year that has no credit to move says so" {
+  tab = open_sample()
+  choose(tab, "Add 2026")
+  choose(tab, "Remove 2026")
+  expect tab.texts(css(".toast")) == [
+    "Removed 2026. It closed with no credit, so the opening balance is empty. Undo brings it back. ×",
+    "Added 2026. No opening entry was dated in it. Undo takes it away. ×",
+  ]
 }
