@@ -52,6 +52,18 @@ pub fn sample_with_opening() -> Plan {
   plan
 }
 
+// A plan in which every credit is opened with, bought, used and left unused.
+pub fn sample_with_everything() -> Plan {
+  var plan = sample_with_opening()
+  expect plan.set_opening(plan.date_of(-1), 10, :ground)
+  expect plan.set_opening(plan.date_of(-1), 5, :powder)
+  plan.set_purchase(4, 200, credit: :ground)
+  plan.set_purchase(7, 40, credit: :butter)
+  plan.set_purchase(7, 7, credit: :powder)
+  plan.set_purchase(23, 70)
+  plan
+}
+
 // The sample, as the page saved it when only beans could be bought.
 pub const sample_saved_first =
   `{"first_year":2027,"purchases":[1000.0,400.0,0.0,0.0,0.0,0.0,0.0,0.0,0.0,0.0,0.0,500.0,0.0`

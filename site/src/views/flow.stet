@@ -1,83 +1,119 @@
-// The diagram that follows a plan's beans through roasting and pressing. Its ribbons stretch to any
-// width, so the labels are laid over them and keep their size.
+// The diagram that follows a plan's credit through roasting and pressing. Its ribbons stretch to
+// any width, and its labels stand round them, so that they cover none.
+import ../rules/month { Credit }
 import ../store
 import ../wording { figure }
-import ./streams { Band, height, lay_out, streams_of }
+import ./streams {
+  Band, Layout, Ribbon, height, last_column, lay_out, least_thickness, source_of, streams_of,
+}
 
-// The diagram is three of these wide: one for each split.
-const stage_width = 100
+const column_width = 100
+const bar_width = 6
 
 pub view Flow() {
-  live purchase = streams_of(store.balance)
+  live streams = streams_of(store.balance)
 
-  <section class="panel flow-chart" aria-label="Where the beans go">
-    <header><h2>"Where the beans go"</h2><small>"kg over the whole plan"</small></header>
-    if @purchase.weight == 0 {
-      <p class="empty" style.height="{height}px">
-        "Type a purchase in the grid, and follow it here through roasting and pressing."
-      </p>
-    } else {
-      <Diagram bands={lay_out(@purchase)}/>
-    }
+  <section class="panel flow-chart" aria-label="Where the cocoa goes">
+    <header><h2>"Where the cocoa goes"</h2><small>"kg over the whole plan"</small></header>
+    <div class="diagram" style.--height="{height}px">
+      if @streams.is_empty() {
+        <p class="empty">
+          "Type a purchase in the grid, and follow it here through roasting and pressing."
+        </p>
+      } else {
+        <Diagram layout={lay_out(@streams)}/>
+      }
+    </div>
   </section>
 }
 
-view Diagram(bands: List<Band>) {
-  <div class="diagram" style.height="{height}px">
-    <div class="ribbons">
-      <svg viewBox="0 0 {3 * stage_width} {height}" preserveAspectRatio="none" aria-hidden="true">
-        for band in bands {
-          if band.depth > 0 {
-            <path class="ribbon {band.matter.name}" d={outline(band)}/>
-          }
-        }
-        for band in bands {
-          x = if band.is_end { 3 * stage_width - 4 } else { band.depth * stage_width }
-          <rect
-            class={band.matter.name}
-            x={x}
-            y={band.top}
-            width="4"
-            height={max(band.thickness, 1.0)}
-          />
-        }
-      </svg>
-      for band in bands {
-        if not band.is_end {
-          <p
-            class="stage"
-            style.top="{middle(band)}px"
-            style.left="{F64(band.depth) * 100.0 / 3.0}%"
-          >
-            <b>{band.label}</b>" "<span>{figure(band.weight)}</span>
-          </p>
-        }
-      }
-    </div>
-    <div class="ends">
-      for band in bands {
-        if band.is_end {
-          <p
-            class="outcome"
-            class.wasted={band.matter is :lost}
-            class.marked={band.matter is :stranded}
-            style.top="{middle(band)}px"
-          >
-            <span>{band.label}</span>" "<b>{figure(band.weight)}</b>
-          </p>
-        }
-      }
-    </div>
+view Diagram(layout: Layout) {
+  labeled = layout.bands.filter(band => not band.place.label.is_empty())
+  stages = labeled.filter(band => band.place is :roasted | :pressed)
+
+  <div class="sources">
+    for credit in Credit.all {
+      band = labeled.first_where(each => each.place == source_of(credit)) else continue
+      <Source credit={credit} band={band}/>
+    }
+  </div>
+  <div class="stages">
+    for band in stages {
+      <p class="stage {band.place.name}">
+        <b>{band.place.label}</b>" "<span>{figure(band.weight)}</span>
+      </p>
+    }
+  </div>
+  <svg
+    class="ribbons"
+    viewBox="0 0 {last_column * column_width} {height}"
+    preserveAspectRatio="none"
+    aria-hidden="true"
+  >
+    for band in stages {
+      x = band.place.first * column_width
+      <line x1={x} y1="0" x2={x} y2={bar_top(band)}/>
+    }
+    for i, ribbon in layout.ribbons key i {
+      <path class="ribbon {ribbon.matter.name}" d={outline(ribbon)}/>
+    }
+    for band in labeled {
+      <rect
+        class={band.place.matter.name}
+        x={bar_left(band)}
+        y={bar_top(band)}
+        width={bar_width}
+        height={max(band.thickness, least_thickness)}
+      />
+    }
+  </svg>
+  <div class="ends">
+    for band in labeled.filter(each => each.place.last == last_column) {
+      <p
+        class="outcome"
+        class.wasted={band.place.matter is :lost}
+        class.marked={band.place.matter is :stranded}
+        style.top="{middle(band)}px"
+      >
+        <span>{band.place.label}</span>" "<b>{figure(band.weight)}</b>
+      </p>
+    }
   </div>
 }
 
-fn middle(band: Band) -> F64 { band.top + band.thickness / 2.0 }
+view Source(credit: Credit, band: Band) {
+  (opening, bought) = (store.balance.total(credit).opening, store.balance.bought(credit))
 
-// A ribbon curves to its place within one stage. An end then runs straight on to the right edge.
-fn outline(band: Band) -> Text {
-  (left, right) = ((band.depth - 1) * stage_width, band.depth * stage_width)
-  (bend, far) = (left + stage_width / 2, if band.is_end { 3 * stage_width } else { right })
-  (from_bottom, bottom) = (band.from_top + band.thickness, band.top + band.thickness)
-  "M{left} {band.from_top} C{bend} {band.from_top} {bend} {band.top} {right} {band.top} H{far} "
-    + "V{bottom} H{right} C{bend} {bottom} {bend} {from_bottom} {left} {from_bottom} Z"
+  <p class="source {band.place.matter.name}" style.top="{middle(band)}px">
+    <b>{band.place.label}</b>
+    if opening > 0 { " "<span>"{figure(opening)} opening"</span> }
+    if bought > 0 { " "<span>"{figure(bought)} bought"</span> }
+  </p>
+}
+
+// An end's bar is at the right edge, and any other is in its place's first column.
+fn bar_left(band: Band) -> Int {
+  if band.place.last == last_column { return last_column * column_width - bar_width }
+  max(band.place.first * column_width - bar_width / 2, 0)
+}
+
+fn bar_top(band: Band) -> F64 {
+  band.tops[if band.place.last == last_column { band.tops.size - 1 } else { 0 }]
+}
+
+fn middle(band: Band) -> F64 { bar_top(band) + band.thickness / 2.0 }
+
+// A ribbon curves from each column to the next along its top, and comes back along its bottom.
+fn outline(ribbon: Ribbon) -> Text {
+  var there = "M{ribbon.first * column_width} {ribbon.tops[0]} ", back = "Z"
+  for i in 1..ribbon.tops.size {
+    right = (ribbon.first + i) * column_width
+    (left, bend) = (right - column_width, right - column_width / 2)
+    (from, to) = (ribbon.tops[i - 1], ribbon.tops[i])
+    (from_bottom, bottom) = (from + ribbon.thickness, to + ribbon.thickness)
+    there += "C{bend} {from} {bend} {to} {right} {to} "
+    back = "C{bend} {bottom} {bend} {from_bottom} {left} {from_bottom} {back}"
+  }
+
+  "{there}v{ribbon.thickness} {back}"
 }
