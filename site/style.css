@@ -91,8 +91,9 @@ html, body { background: var(--paper) }
 
   table { font-size: inherit }
 
-  /* A click focuses the table, which would scroll all of it into view from under the pointer. */
-  &, table { scroll-margin-block: -100vh }
+  /* A click focuses the table, which would scroll all of it into view from under the pointer.
+     The two margins together have to be more than the tallest table. */
+  &, table { scroll-margin-block: -10000px }
 
   /* The table would give all its spare width to the last column. */
   :is(col, th):not(:first-child) { width: auto !important }

@@ -25,7 +25,8 @@ pub fn without_zero(number: Str) -> Text { number.strip_suffix(".0") else number
 
 // As in "5 kg of beans and 2 kg of powder", which leaves out each credit that weighs nothing.
 pub fn credits(weight_of: fn(Credit) -> Kg) -> Text? {
-  var parts = Credit.all.filter(credit => weight_of(credit) > 0)
+  var parts = Credit.all
+    .filter(credit => weight_of(credit) > 0)
     .map(credit => "{kg(weight_of(credit))} of {credit.noun}")
   last = try parts.pop()
   if parts.is_empty() { last } else { "{parts.join(", ")} and {last}" }

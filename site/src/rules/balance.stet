@@ -56,7 +56,11 @@ spec fn planned_in(months: [Month]) -> Kg {
 }
 
 pub fn Balance.pressed(self) -> Kg { @months.sum(month => month.pressed) }
-pub fn Balance.bought(self, credit: Credit) -> Kg { @months.sum(month => credit.weight_in(month.bought)) }
+
+pub fn Balance.bought(self, credit: Credit) -> Kg {
+  @months.sum(month => credit.weight_in(month.bought))
+}
+
 pub fn Balance.beans_short(self) -> Kg { @top_ups.sum() }
 
 pub fn Balance.first_overdrawn(self) -> Size? {

@@ -13,7 +13,7 @@ pub view CellNote(row: PlanRow?, month: Size?) {
     } else {
       <b>"Pick a cell and type"</b>" "
       <span>
-        "the certified beans that you buy, or the sales that you plan. You can paste from a spreadsheet too."
+        "the certified cocoa that you buy, or the sales that you plan. You can paste from a spreadsheet too."
       </span>
     }
   </p>
@@ -22,12 +22,11 @@ pub view CellNote(row: PlanRow?, month: Size?) {
 fn explain(row: PlanRow, month: Size) -> Text {
   (plan, balance) = (store.plan, store.balance)
   match row.line {
-    :bought => notes.purchase_note(plan, balance, month)
+    :bought => notes.purchase_note(plan, balance, month, row.credit else return "")
     :sales => notes.sale_note(plan, balance, month, plan.position_of(row.label) else return "")
     :claimed => notes.claimed_note(balance, month)
     :overdrawn => notes.overdrawn_note(plan, balance, month)
     :top_up => notes.top_up_note(balance, month)
-    :beans_left => notes.credit_note(plan, balance, month, :beans)
-    :powder_left => notes.credit_note(plan, balance, month, :powder)
+    :left => notes.credit_note(plan, balance, month, row.credit else return "")
   }
 }

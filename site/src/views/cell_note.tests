@@ -88,3 +88,13 @@ test "all of the line about the room shows, on any screen" {
     expect (width, words.y + words.height <= line.y + line.height) == (width, true)
   }
 }
+
+test "bought cocoa says until when it counts, and so does what's left of it" {
+  tab = open_sample()
+  expect note_for(tab, "Powder bought", 12)
+    == "Cocoa powder bought now would count until the end of February 2028."
+  type_in(tab, "Butter bought", 7, "5")
+  expect note_for(tab, "Butter bought", 7) == "This butter counts until the end of September 2027."
+  expect note_for(tab, "Butter credit left", 8) == "5 kg lasts through Sep 2027."
+  expect note_for(tab, "Ground cocoa credit left", 8) == "None is left at the month's end."
+}

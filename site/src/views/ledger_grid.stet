@@ -18,7 +18,7 @@ pub view LedgerGrid() {
   live cursor = grid.cursor(@table, can_edit: (_, _) => false, group_by: "credit")
 
   <p class="hint lead">
-    "Beans are roasted and pressed in the month that a sale needs them, oldest first. Every column adds up exactly."
+    "Only what a month's sales lack is roasted or pressed, and the oldest credit goes first. Every column adds up exactly."
   </p>
   <grid.Grid
     table={@table}

@@ -5,16 +5,16 @@ import ../rules/balance { total_over }
 import ../rules/month { Credit, Month }
 import ./year { Year }
 
-pub type Line = opening | added | used | pressed | expired | closing
+pub type Line = opening | bought | made | used | pressed | expired | closing
 
 pub data LedgerRow { credit: Credit, line: Line, label: Text, months: Year, total: Kg }
 pub LedgerRow is fields.Fields
 
 table label_of(line: Line, credit: Credit) -> Str {
   :opening | _       => "Opening"
-  :added   | :beans  => "+ Bought"
-  :added   | :ground => "+ From roasting"
-  :added   | _       => "+ From pressing"
+  :bought  | _       => "+ Bought"
+  :made    | :ground => "+ From roasting"
+  :made    | _       => "+ From pressing"
   :used    | :beans  => "− Roasted"
   :used    | _       => "− In products"
   :pressed | _       => "− Pressed"
@@ -27,6 +27,7 @@ pub fn ledger_rows(months: [Month]) -> List<LedgerRow> {
   var rows = List<LedgerRow>()
   for credit in Credit.all {
     for line in Line.all {
+      if line is :made and credit is :beans { continue }
       if line is :pressed and credit is not :ground { continue }
       rows.push(LedgerRow {
         credit,
@@ -41,13 +42,15 @@ pub fn ledger_rows(months: [Month]) -> List<LedgerRow> {
   rows
 }
 
-// Ground cocoa is used in two ways, which get a line each.
+// Credit is added in two ways, and ground cocoa is used in two, which get a line each.
 fn weight_over(months: [Month], credit: Credit, line: Line) -> Kg {
   moved = total_over(months, credit)
   pressed: Kg = if credit is :ground { months.sum(month => month.pressed) } else { 0 }
+  bought = months.sum(month => credit.weight_in(month.bought))
   match line {
     :opening => moved.opening
-    :added => moved.added
+    :bought => bought
+    :made => moved.added - bought
     :used => moved.used - pressed
     :pressed => pressed
     :expired => moved.expired

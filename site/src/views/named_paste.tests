@@ -2,6 +2,7 @@ import random
 import test_tabs { css }
 import ../driver { cell, open_plan, open_sample, paste_on, row, saved_plan }
 import ../rules/balance { Balance }
+import ../rules/month { Credit }
 import ../sample { sample_plan }
 import ./plan_rows { plan_rows }
 
@@ -35,13 +36,23 @@ test "a name that fits no row, or comes twice, refuses the whole paste" with tes
   expect tab.has_text(css(".toast"), "“{name}”")
 }
 
-const typed_rows: List<Text> = ["Beans bought", "Dark", "White", "Drink"]
+const typed_rows: List<Text> = [
+  "Beans bought",
+  "Ground cocoa bought",
+  "Butter bought",
+  "Powder bought",
+  "Dark",
+  "White",
+  "Drink",
+]
 
 const result_rows: List<Text> = [
   "May carry the claim",
   "Overdrawn",
   "Beans to close the gap",
   "Bean credit left",
+  "Ground cocoa credit left",
+  "Butter credit left",
   "Powder credit left",
 ]
 
@@ -64,10 +75,10 @@ test "a figure that's pasted with a name lands in that row, or nothing changes" 
         row = typed_rows.find(name) else continue
         if column == 12 { continue }
         month = year * 12 + column
-        if row == 0 {
-          expected.set_purchase(month, Kg(kilos))
+        if row < 4 {
+          expected.set_purchase(month, Kg(kilos), credit: Credit.all[row])
         } else {
-          expected.set_sale(row - 1, month, Kg(kilos))
+          expected.set_sale(row - 4, month, Kg(kilos))
         }
       }
 
@@ -94,8 +105,12 @@ fn pasted_in(take plan: Plan, line: List<Text>) -> Plan {
 }
 
 test "a name that fits two rows is refused" {
-  (twin, name) =
-    each(("Dark\u{a0}", "Dark"), ("Beans bought", "Beans bought"), ("Overdrawn", "Overdrawn"))
+  (twin, name) = each(
+    ("Dark\u{a0}", "Dark"),
+    ("Beans bought", "Beans bought"),
+    ("Butter bought", "Butter bought"),
+    ("Overdrawn", "Overdrawn"),
+  )
   var plan = sample_plan()
   expect plan.rename_product(1, twin)
   expect pasted_in(plan, [name, "1"]) fails Refusal {
@@ -124,7 +139,7 @@ test "the whole grid is copied, and pasted into another year" with test_tabs {
   tab.press("ctrl+c")
   tab.click("2028")
   tab.paste(css("[role=grid]"), tab.copied() else panic("nothing was copied"))
-  expect tab.texts(css(".toast")) == ["Pasted 4 rows by name. ×"]
+  expect tab.texts(css(".toast")) == ["Pasted 7 rows by name. ×"]
   expect saved_plan(tab).purchases[12..] == plan.purchases[..12]
   for p, product in saved_plan(tab).products {
     expect product.sales[12..] == plan.products[p].sales[..12]

@@ -6,12 +6,15 @@ import ../rules/plan { Plan }
 import ../rules/room { room_for }
 import ../wording { kg, long_month, short_month }
 
-// Follows a purchase to the end of its life.
-pub fn purchase_note(plan: Plan, balance: Balance, month: Size) -> Text {
+// Says how long a purchase counts, and follows beans to the end of their life. Any other purchase
+// shares its lot with what's made from the same month's beans, so it has no fate of its own.
+pub fn purchase_note(plan: Plan, balance: Balance, month: Size, credit: Credit) -> Text {
   last = long_month(plan.date_of(plan.last_month_of(month)))
-  if plan.purchases[month].beans == 0 {
-    return "Beans bought now would count until the end of {last}."
+  if plan.purchases[month].weight_of(credit) == 0 {
+    return "{credit.label} bought now would count until the end of {last}."
   }
+
+  if credit is not :beans { return "This {credit.noun} counts until the end of {last}." }
 
   beans = balance.fate_of(month, :beans)
   fates = weights([

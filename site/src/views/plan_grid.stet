@@ -5,6 +5,7 @@ import extra/data_table/cells { Cell }
 import extra/data_table/clipboard_text
 import extra/data_table/grid
 import widgets/toasts
+import ../rules/month { Credit }
 import ../store
 import ./cell_note { CellNote }
 import ./entries
@@ -43,7 +44,7 @@ fn month_at(cell: Cell?) -> Size? {
 }
 
 // Puts the cursor on a product's sale in one of the plan's months, or else on that month's
-// purchase.
+// purchase of beans.
 pub action go_to(month: Size, product: Size? = none) {
   restart if running
 
@@ -51,7 +52,10 @@ pub action go_to(month: Size, product: Size? = none) {
   store.show_year(store.plan.date_of(month).year)
   await next_draw()
   Window.focus(@cursor.id)
-  @cursor.go_to(Cell { line: product.map(position => position + 1) else 0, column: month % 12 + 1 })
+  @cursor.go_to(Cell {
+    line: product.map(position => Credit.all.size + position) else 0,
+    column: month % 12 + 1,
+  })
 }
 
 // The grid would lay any paste down by position, so one that begins in the names never reaches it.

@@ -1,5 +1,6 @@
 import test_tabs { css, open_tab }
 import ../driver { cell, open_plan, open_sample, paste_on, row, saved_plan, type_in }
+import ../rules/plan { Purchase }
 import ../sample { sample_plan }
 
 with test_tabs
@@ -91,7 +92,7 @@ test "two tabs keep each other's entries, even in one row" {
 
 test "a click doesn't move a grid that's partly off the screen" {
   tab = open_sample()
-  tab.resize(1280, 720)
+  tab.resize(1280, 860)
   before = tab.bounding_box(cell("Dark", 2))
   tab.click(cell("Dark", 2))
   expect tab.bounding_box(cell("Dark", 2)) == before
@@ -156,4 +157,22 @@ test "a comma that can mean only one thing is read" {
   type_in(tab, "Beans bought", 5, "12,000.5")
   type_in(tab, "Beans bought", 6, "1,250,000")
   expect saved_plan(tab).purchases[3..6].map(bought => bought.beans) == [250.5, 12_000.5, 1_250_000]
+}
+
+test "powder that's bought covers no butter, is stranded, and is saved and undone" {
+  tab = open_sample()
+  type_in(tab, "Powder bought", 4, "48")
+  expect tab.texts(css(".answer")) == ["1’370 kg", "April 2027", "263 kg", "150 kg"]
+  expect row(open_tab("/"), "Powder bought") == "– – – 48.0 – – – – – – – – 48.0"
+  expect row(tab, "Powder credit left") == "20.0 60.0 – 48.0 48.0 – – – – – – 10.0 10.0"
+  tab.click("Undo")
+  expect saved_plan(tab) == sample_plan()
+}
+
+test "a block of purchases is pasted by position, each to its own credit" {
+  tab = open_sample()
+  paste_on(tab, "Beans bought", 6, ["1", "2", "3", "4"])
+  expect saved_plan(tab).purchases[5] == Purchase { beans: 1, ground: 2, butter: 3, powder: 4 }
+  expect tab.texts(css(".plan td:first-child"))[..5]
+    == ["Beans bought", "Ground cocoa bought", "Butter bought", "Powder bought", "Dark"]
 }

@@ -78,7 +78,7 @@ pub fn month_in(field: Str) -> Size? {
 // enough for the `largest` weight, since a number that's cut off would be misread.
 pub fn year_columns(year: Int, largest: Kg) -> List<Column> {
   width = max(wording.figure(largest).replace("’", "'").size * 8 + 6, 72)
-  [data_table.column("label", "Kilograms", sortable: false, width: 176)]
+  [data_table.column("label", "Kilograms", sortable: false, width: 184)]
     + List.filled_by(12, month => figures(field_of(month), wording.short_name(month), width))
     + [figures("total", "{year}", width)]
 }
