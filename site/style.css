@@ -124,6 +124,17 @@ html, body { background: var(--paper) }
   tr:has(.line-overdrawn) { color: var(--overdrawn) }
 }
 
+.opening-balance { max-width: 56rem }
+.opening-total { margin: 0; font-size: 0.85rem }
+
+.opening {
+  max-height: min(26.1rem, 100dvh - 5rem);
+
+  .lapsed { color: var(--muted-foreground); text-decoration: line-through }
+  td:has(.last) { font-weight: normal }
+  :is(td, th):last-child { padding-inline-start: 1.5rem }
+}
+
 .recipes td:has(.result) { background: var(--tint); font-weight: normal }
 .remove > span { max-width: 14rem; overflow: hidden; text-overflow: ellipsis }
 

@@ -8,6 +8,7 @@ import ./views/flow { Flow }
 import ./views/intro { Intro }
 import ./views/ledger_grid { LedgerGrid }
 import ./views/masthead { Masthead }
+import ./views/opening_grid { OpeningGrid }
 import ./views/overdrafts { Overdrafts }
 import ./views/plan_grid { PlanGrid }
 import ./views/recipes { Recipes }
@@ -73,6 +74,7 @@ view Workbench() {
     <tabs.Panel id="sections">
       match store.section {
         :plan => <PlanGrid/>
+        :opening => <OpeningGrid/>
         :recipes => <div class="sides"><Recipes/><TermsForm/></div>
         :ledger => <LedgerGrid/>
         :overdrafts => <Overdrafts/>

@@ -26,6 +26,7 @@ live other_tabs = storage.watch(plan_key, on.outside_change: @set_aside = read_s
 
 pub table Section | label: Str {
   plan            | "Monthly plan"
+  opening         | "Opening balance"
   recipes         | "Recipes and yields"
   ledger          | "Ledger"
   overdrafts      | "Overdrawn sales"

@@ -12,7 +12,7 @@ import ../reports
 import ../rules/plan { Plan, Year }
 import ../store
 
-// The largest plan takes about 40 kB, so a file that's over this is something else.
+// The largest plan takes about 60 kB, so a file that's over this is something else.
 const max_file_bytes = 1_000_000
 
 // `news` is what the person is told once `fresh` is on show.

@@ -10,10 +10,15 @@ pub view Guide(on.close) {
     </p>
     <dl>
       <Rule title="Earning">
-        "Each kilogram of certified beans earns a kilogram of credit, in the month that it's bought."
+        "Each kilogram of certified beans, ground cocoa, butter or powder earns a kilogram of that "
+        "credit, in the month that it's bought."
+      </Rule>
+      <Rule title="Opening balance">
+        "Credit from before the plan counts from its own month of purchase. Removing the first year "
+        "makes its closing credit the opening balance."
       </Rule>
       <Rule title="Processing">
-        "When a sale needs it, bean credit is roasted into ground cocoa, and that is pressed into "
+        "For what a sale lacks, bean credit is roasted into ground cocoa, and that is pressed into "
         "butter and powder together. Powder never covers butter, so pressing for butter can strand it."
       </Rule>
       <Rule title="Spending">

@@ -56,7 +56,7 @@ pub fn Year.of(weight_in: fn(Size) -> Kg) -> Year {
   }
 }
 
-fn cell_for(kg: Kg) -> Figure? {
+pub fn cell_for(kg: Kg) -> Figure? {
   if kg == 0 { none } else { Figure { kg } }
 }
 

@@ -1,0 +1,102 @@
+// The grid in which the credit that the plan starts with is typed.
+import browser
+import extra/data_table
+import extra/data_table/grid
+import widgets/toasts
+import ../rules/month { Credit }
+import ../store
+import ../wording { credits, long_month }
+import ./entries
+import ./opening_rows { OpeningRow, enter, opening_rows }
+import ./year { Amount }
+
+live rows = opening_rows(store.plan)
+
+live columns = [data_table.column("date", "Bought in", sortable: false, width: 144)]
+  + Credit.all.map(
+    credit => data_table.column(
+      credit.name,
+      credit.label,
+      sortable: false,
+      width: 120,
+      numeric: true,
+    )
+  )
+  + [data_table.column("last", "Last month of life", sortable: false, width: 216)]
+
+live table = data_table.table(@rows, row => "{row.date}", @columns, is_paged: false)
+
+live cursor = grid.cursor(
+  @table,
+  can_edit: (_, field) => Credit.from_name(field) is not none,
+  on.edit: save(value),
+)
+
+live refused_entry = entries.drop_when_left(@cursor)
+
+fn save(edits: [grid.Edit<OpeningRow>]) {
+  was_saved =
+    store.change((edit plan) => for each in edits { enter(edit plan, each.after, each.fields) })
+
+  // The grid has already said that the cells were changed, and this takes that back.
+  if not was_saved { @cursor.cancel() }
+}
+
+// The grid would ignore the pasted months, and lay their weights down beside others.
+fn refuse_paste_of_months(event: ClipboardEvent) {
+  if @cursor.editing is not none or @cursor.block?.left != 0 { return }
+  event.stop_propagation()
+  event.prevent_default()
+  @cursor.cancel()
+  toasts.show(
+    "Nothing was pasted. Copy the weights without their months, and paste them under a credit.",
+    kind: :error,
+    duration: 10s,
+  )
+}
+
+pub view OpeningGrid() {
+  live counting = credits(credit => store.balance.months[0].account(credit).total.opening)
+  live expired =
+    credits(credit => @rows.filter(row => row.is_expired).sum(row => row.weight_of(credit)))
+
+  <div class="opening-balance">
+    <div class="note-bar">
+      <p class="hint lead">
+        "Type your certifier's balance in kilograms, by month of purchase, for any of the 120 months before the plan."
+      </p>
+      <button class="small touch-only" disabled={not is_on_weight()} on.click={_ = @cursor.begin()}>
+        "Edit"
+      </button>
+    </div>
+    <grid.Grid
+      table={@table}
+      cursor={@cursor}
+      label="Opening balance by month"
+      class="sheet opening pin-first"
+      on.mount={element.on_paste(event => refuse_paste_of_months(event), capture: true)}
+    >
+      view cell(row, field) { <OpeningCell row={row} field={field}/> }
+    </grid.Grid>
+    <p class="opening-total" aria-live="polite">
+      <b>"{long_month(store.plan.date_of(0))} opens with {@counting else "no credit"}."</b>
+      if @expired is some(weights) { " Expired before the plan, and not counted: {weights}." }
+    </p>
+  </div>
+}
+
+fn is_on_weight() -> Bool {
+  @cursor.cell is some(current) and Credit.from_name(@columns[current.column].field) is not none
+}
+
+view OpeningCell(row: OpeningRow, field: Str) {
+  if Credit.from_name(field) is some(credit) {
+    weight = row.weight_of(credit)
+    <span class.lapsed={row.is_expired and weight > 0}><Amount kg={weight}/></span>
+  } else if field == "date" {
+    "{long_month(row.date)}"
+  } else {
+    <span class="last" class.faint={row.is_empty()}>{long_month(row.last)}</span>
+    if row.is_expired and not row.is_empty() { " "<span class="badge warning">"Expired"</span> }
+  }
+}
