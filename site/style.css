@@ -116,6 +116,9 @@ html, body { background: var(--paper) }
 
 .sheet:has(input) + :not(:empty) { background: var(--overdrawn) }
 
+/* A shaded row would stick out past the table's sides. */
+:is(.sheet, .report) td:is(:first-child, :last-child) { box-shadow: none }
+
 .plan {
   .line-sales::after { content: " sales"; color: var(--muted-foreground) }
   tr:has(.line:not(.line-bought, .line-sales)) { --row-background: var(--tint) }
@@ -124,22 +127,26 @@ html, body { background: var(--paper) }
   tr:has(.line-overdrawn) { color: var(--overdrawn) }
 }
 
-.opening-balance { max-width: 56rem }
-.opening-total { margin: 0; font-size: 0.85rem }
+.opening-total p { margin: 0 }
 
 .opening {
-  max-height: min(26.1rem, 100dvh - 5rem);
+  max-height: min(27rem, 100dvh - 5rem);
 
   .lapsed { color: var(--muted-foreground); text-decoration: line-through }
   td:has(.last) { font-weight: normal }
   :is(td, th):last-child { padding-inline-start: 1.5rem }
+  table :is(col, th):last-child { width: 14rem !important }
 }
 
 .recipes td:has(.result) { background: var(--tint); font-weight: normal }
 .remove > span { max-width: 14rem; overflow: hidden; text-overflow: ellipsis }
 
+/* All of the ledger shows, and its header scrolls away, so each credit's heading repeats the months. */
 .ledger {
+  max-height: none;
+
   .table-count { display: none }
+  .period { color: var(--muted-foreground); font-weight: normal }
   tr:has(.line-closing) { --row-background: var(--tint); font-weight: 600 }
   td:has(.of-beans) { border-left: 4px solid var(--beans) }
   td:has(.of-ground) { border-left: 4px solid var(--ground) }

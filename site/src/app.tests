@@ -62,7 +62,9 @@ test "however a refused entry is left, the page says that it doesn't count" {
 test "every section fits a phone" {
   tab = open_tab("/")
   tab.resize(360, 740)
-  for section in ["Opening balance", "Recipes and yields", "Ledger", "Overdrawn sales 9", "Monthly plan"] {
+  for section in [
+    "Opening balance", "Recipes and yields", "Ledger", "Overdrawn sales 9", "Monthly plan",
+  ] {
     tab.click(section)
     expect not tab.overflows_horizontally(css("html"))
   }

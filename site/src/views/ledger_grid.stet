@@ -33,5 +33,10 @@ pub view LedgerGrid() {
         <Amount kg={month_in(field).map(month => row.months.weights()[month]) else row.total}/>
       }
     }
+    view subtotal(group, field) {
+      if group.name != Credit.beans.name {
+        <span class="period">{@table.column_for(field)?.label else ""}</span>
+      }
+    }
   </grid.Grid>
 }

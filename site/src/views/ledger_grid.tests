@@ -90,3 +90,15 @@ test "ground cocoa that's bought is pressed, kept, and expires in its time" {
   expect column(tab, "ground", 5) == ["–", "200.0", "–", "–", "80.0", "–", "120.0"]
   expect column(tab, "ground", 7) == ["120.0", "–", "–", "–", "–", "120.0", "–"]
 }
+
+test "all of the ledger shows without scrolling it, and powder has the months above it" {
+  tab = open_sample()
+  tab.resize(1280, 600)
+  tab.click("Ledger")
+  expect tab.count(css(".of-powder")) == 6
+  (sheet, last) =
+    (tab.bounding_box(css(".ledger")), tab.bounding_box(css(".line-closing.of-powder")))
+  expect last.y + last.height <= sheet.y + sheet.height
+  expect tab.texts(css(".period"))[26..].join(" ")
+    == "Jan Feb Mar Apr May Jun Jul Aug Sep Oct Nov Dec 2027"
+}

@@ -22,7 +22,7 @@ live columns = [data_table.column("date", "Bought in", sortable: false, width: 1
       numeric: true,
     )
   )
-  + [data_table.column("last", "Last month of life", sortable: false, width: 216)]
+  + [data_table.column("last", "Last month of life", sortable: false, width: 224)]
 
 live table = data_table.table(@rows, row => "{row.date}", @columns, is_paged: false)
 
@@ -60,28 +60,38 @@ pub view OpeningGrid() {
   live expired =
     credits(credit => @rows.filter(row => row.is_expired).sum(row => row.weight_of(credit)))
 
-  <div class="opening-balance">
-    <div class="note-bar">
-      <p class="hint lead">
-        "Type your certifier's balance in kilograms, by month of purchase, for any of the 120 months before the plan."
-      </p>
-      <button class="small touch-only" disabled={not is_on_weight()} on.click={_ = @cursor.begin()}>
-        "Edit"
-      </button>
-    </div>
-    <grid.Grid
-      table={@table}
-      cursor={@cursor}
-      label="Opening balance by month"
-      class="sheet opening pin-first"
-      on.mount={element.on_paste(event => refuse_paste_of_months(event), capture: true)}
-    >
-      view cell(row, field) { <OpeningCell row={row} field={field}/> }
-    </grid.Grid>
-    <p class="opening-total" aria-live="polite">
-      <b>"{long_month(store.plan.date_of(0))} opens with {@counting else "no credit"}."</b>
-      if @expired is some(weights) { " Expired before the plan, and not counted: {weights}." }
-    </p>
+  <div class="sides">
+    <section>
+      <h2>"Credit from before the plan"</h2>
+      <div class="note-bar">
+        <p class="hint">
+          "Type your certifier's balance in kilograms, by month of purchase, for any of the 120 months before the plan."
+        </p>
+        <button
+          class="small touch-only"
+          disabled={not is_on_weight()}
+          on.click={_ = @cursor.begin()}
+        >
+          "Edit"
+        </button>
+      </div>
+      <grid.Grid
+        table={@table}
+        cursor={@cursor}
+        label="Opening balance by month"
+        class="sheet opening pin-first"
+        on.mount={element.on_paste(event => refuse_paste_of_months(event), capture: true)}
+      >
+        view cell(row, field) { <OpeningCell row={row} field={field}/> }
+      </grid.Grid>
+    </section>
+    <section class="opening-total" aria-live="polite">
+      <h2>"What counts"</h2>
+      <p>"{long_month(store.plan.date_of(0))} opens with {@counting else "no credit"}."</p>
+      if @expired is some(weights) {
+        <p>"Expired before the plan, and not counted: {weights}."</p>
+      }
+    </section>
   </div>
 }
 

@@ -33,7 +33,7 @@ fn january(tab: BrowserTab, line: Str) -> List<Text> {
 
 test "opening entries count from their purchase, and one that has ended is kept and marked" {
   tab = open_balance(sample_plan())
-  expect tab.texts(css(".opening-total")) == ["January 2027 opens with no credit."]
+  expect tab.texts(css(".opening-total p")) == ["January 2027 opens with no credit."]
   type_in(tab, 1, 1, "100")
   type_in(tab, 2, 3, "30")
   type_in(tab, 3, 4, "20")
@@ -43,8 +43,9 @@ test "opening entries count from their purchase, and one that has ended is kept 
     "October 2026 | – | – | – | 20.0 | December 2026 Expired",
     "September 2026 | – | – | – | – | November 2026",
   ]
-  expect tab.texts(css(".opening-total")) == [
-    "January 2027 opens with 100 kg of beans and 30 kg of butter. Expired before the plan, and not counted: 20 kg of powder.",
+  expect tab.texts(css(".opening-total p")) == [
+    "January 2027 opens with 100 kg of beans and 30 kg of butter.",
+    "Expired before the plan, and not counted: 20 kg of powder.",
   ]
 
   tab.reload()
@@ -135,4 +136,13 @@ test "the example opens its second year with what the first left" {
   tab = open_tab("/")
   for button in ["Add or remove a year", "Remove 2027", "Opening balance"] { tab.click(button) }
   expect row(tab, 1) == "December 2027 | 13’064.1 | – | – | 3’506.9 | May 2028"
+}
+
+test "the mark of an expired entry isn't cut off" {
+  tab = open_balance(sample_with_opening())
+  for width in [360, 1280] {
+    tab.resize(width, 900)
+    (mark, place) = (tab.bounding_box(css(".opening .badge")), tab.bounding_box(cell(3, 5)))
+    expect mark.x + mark.width <= place.x + place.width - 8.0
+  }
 }
