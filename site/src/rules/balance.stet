@@ -13,7 +13,8 @@ pub type Balance { pub readonly months: List<Month>, pub readonly top_ups: List<
   claim @months.size >= 1 and @top_ups.size == @months.size
 
 pub spec fn Balance.is_of(self, plan: Plan) -> Bool {
-  ledger.is_ledger(@months, plan.start(), plan.periods(), plan.terms)
+  plan.start() returns _
+    and ledger.is_ledger(@months, plan.start(), plan.periods(), plan.terms)
     and @top_ups == gap.top_ups(plan.start(), plan.periods(), plan.terms)
 }
 

@@ -177,4 +177,5 @@ pub proof fn never_claims_on_expired_credit(
 
   has_a_lot_for_each_month(months, start, periods, terms, last)
   stays_within_purchases(months, start, opening, periods, terms, oldest, first, last + 1)
+  prove is_never_negative(held(months[last], oldest, terms.yields))
 }

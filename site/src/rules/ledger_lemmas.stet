@@ -74,6 +74,10 @@ spec fn worth(supply: Supply, yields: Yields) -> Worth {
   }
 }
 
+spec fn is_never_negative(value: Worth) -> Bool {
+  value.cocoa >= 0 and value.ground >= 0 and value.butter >= 0 and value.powder >= 0
+}
+
 // What a month's closing credit is worth, in the lots from `oldest` on.
 spec fn held(month: Month, oldest: Int, yields: Yields) -> Worth {
   require 0 <= oldest <= month.beans.lots.size
@@ -175,6 +179,40 @@ proof fn spends_all_from(
   }
 }
 
+// The plan starts with all the opening credit that's still alive.
+proof fn starts_with_living_credit(start: Month, opening: [Stock], terms: Terms, oldest: Int) {
+  require start.opens_with(opening, terms.life)
+  require 0 <= oldest <= opening.size and oldest > opening.size - terms.life
+  claim held(start, oldest, terms.yields) == worth(supply_of(opening[oldest..]), terms.yields)
+
+  prove every credit: Credit {
+    start.account(credit).since(oldest).closing
+      == opening[oldest..].sum(lot => credit.weight_in(lot))
+  } by {
+    prove start.account(credit).lots[oldest..].map(lot => lot.closing)
+      == opening[oldest..].map(lot => credit.weight_in(lot))
+  }
+
+  prove start.account(:beans).since(oldest).closing == supply_of(opening[oldest..]).beans
+  prove start.account(:ground).since(oldest).closing == supply_of(opening[oldest..]).ground
+  prove start.account(:butter).since(oldest).closing == supply_of(opening[oldest..]).butter
+  prove start.account(:powder).since(oldest).closing == supply_of(opening[oldest..]).powder
+}
+
+// One more month's purchase adds its own worth.
+proof fn adds_worth(lots: [Stock], oldest: Int, at: Int, yields: Yields) {
+  require 0 <= oldest <= at < lots.size
+
+  spec earlier = worth(supply_of(lots[oldest..at]), yields)
+  spec more = worth(supply_of([lots[at]]), yields)
+  claim worth(supply_of(lots[oldest..at + 1]), yields) == Worth {
+    cocoa: earlier.cocoa + more.cocoa,
+    ground: earlier.ground + more.ground,
+    butter: earlier.butter + more.butter,
+    powder: earlier.powder + more.powder,
+  }
+}
+
 // What's been claimed from month `first` up to `end`, and is still held, is within the credit that
 // dates from lot `oldest` on. That's by induction on `end`, which starts before `first`.
 proof fn stays_within_purchases(
@@ -203,8 +241,13 @@ proof fn stays_within_purchases(
   claim run.sum(month => in_sales(month.sales).powder).units * whole * whole + left.powder
     <= bought.powder
 
-  if end > 0 and oldest < opening.size + end {
+  if end == 0 {
+    starts_with_living_credit(start, opening, terms, oldest)
+    prove by_month(opening, periods)[oldest..opening.size] == opening[oldest..]
+  } else if oldest < opening.size + end {
     spec m = end - 1
+    adds_worth(by_month(opening, periods), oldest, opening.size + m, terms.yields)
+    prove by_month(opening, periods)[opening.size + m] == periods[m].bought
     prove before(months, start, m).beans.lots.size == opening.size + m
     stays_within_purchases(months, start, opening, periods, terms, oldest, first, m)
     makes_nothing_from_nothing(months[m], before(months, start, m), periods[m], terms, oldest)

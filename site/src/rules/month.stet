@@ -198,12 +198,33 @@ pub fn Month.next(self, period: Period, terms: Terms) -> Month {
   new_ground = with_purchase(process(beans.used_lots(), yields.ground), bought.cocoa.ground)
   ground = @ground.next(new_ground, need.ground + work.to_press, life)
 
+  prove every first in 0..beans.lots.size {
+    (ground.since(first).added - bought.cocoa.ground).units
+      == beans.since(first).used.units * yields.ground.units / whole
+  }
+
+  prove work.to_roast == 0 or ground.total.opening + ground.total.added == ground.total.used
+
   // The products get the oldest ground cocoa, so that what's left of a pressing lasts longest.
   to_press = without_oldest(ground.used_lots(), need.ground)
   new_butter = with_purchase(process(to_press, yields.butter), bought.cocoa.butter)
   new_powder = with_purchase(process(to_press, yields.powder), bought.cocoa.powder)
   butter = @butter.next(new_butter, need.butter, life)
   powder = @powder.next(new_powder, need.powder, life)
+
+  prove every first in 0..beans.lots.size {
+    to_press[first..].sum() == min(ground.since(first).used, work.to_press)
+  }
+
+  prove every first in 0..beans.lots.size {
+    (butter.since(first).added - bought.cocoa.butter).units
+      == to_press[first..].sum().units * yields.butter.units / whole
+  }
+
+  prove every first in 0..beans.lots.size {
+    (powder.since(first).added - bought.cocoa.powder).units
+      == to_press[first..].sum().units * yields.powder.units / whole
+  }
 
   Month { beans, ground, butter, powder, bought, pressed: work.to_press, sales }
 }

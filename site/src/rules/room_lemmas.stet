@@ -54,10 +54,14 @@ proof fn judges_the_plan(
   }
 
   prove every changed: Plan, after: Balance {
-    if changed.only_sets_sale(product, month, planned, plan) and after.is_of(changed) {
+    if balance.is_of(plan)
+        and changed.only_sets_sale(product, month, planned, plan)
+        and after.is_of(changed) {
       is_ledger(after.months, plan.start(), periods, plan.terms)
     }
   } by {
+    prove identical(changed.opening_lots(), plan.opening_lots())
+    prove identical(changed.start(), plan.start())
     prove every m in 0..periods.size { identical(periods[m], changed.periods()[m]) }
   }
 }
