@@ -2,7 +2,7 @@
 part of month
 
 // The roasting and pressing that a month does are within its stock, and enough for its sales.
-proof fn does_enough_work(month: Month, previous: Month, period: Period, terms: Terms) {
+pub proof fn does_enough_work(month: Month, previous: Month, period: Period, terms: Terms) {
   require month.follows(previous, period, terms)
 
   spec stock = previous.stock_with(period.bought)

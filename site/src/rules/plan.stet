@@ -108,16 +108,28 @@ spec fn Plan.figure(self, row: [Entry], date: YearMonth) -> Kg {
   if 0 <= @number_of(date) < row.size { row[@number_of(date)] } else { 0 }
 }
 
-// What the plan has from a date, as a purchase or in its opening balance.
-pub spec fn Plan.bought_in(self, date: YearMonth) -> Purchase {
-  month = @number_of(date)
-  if @covers(date) { return @purchases[month] }
+// What the plan has from a month, as a purchase or in its opening balance.
+pub spec fn Plan.dated(self, month: Int) -> Purchase {
+  if 0 <= month < @purchases.size { return @purchases[month] }
   if -opening_months <= month < 0 { @opening[month + opening_months] } else { Purchase {} }
+}
+
+spec fn Plan.bought_in(self, date: YearMonth) -> Purchase { @dated(@number_of(date)) }
+
+// Whether this plan, after its first year, has the purchases, recipes and sales of `shorter`.
+pub spec fn Plan.goes_on_as(self, shorter: Plan) -> Bool {
+  @terms == shorter.terms
+    and @purchases[12..] == shorter.purchases
+    and @products.size == shorter.products.size
+    and every p, product in @products {
+      product.recipe == shorter.products[p].recipe
+        and product.sales[12..] == shorter.products[p].sales
+    }
 }
 
 // Whether this is `earlier` over other years: each month that it covers has the purchases and
 // sales that were dated in it, and the products and terms are as they were.
-spec fn Plan.keeps_figures_of(self, earlier: Plan) -> Bool {
+pub spec fn Plan.keeps_figures_of(self, earlier: Plan) -> Bool {
   @terms == earlier.terms
     and @products.size == earlier.products.size
     and (every p, product in @products {
@@ -402,7 +414,12 @@ pub fn Plan.add_year_before(edit self) {
   require @can_add_year_before()
   claim @first_year == old @first_year - 1 and @last_year() == old @last_year()
   claim @keeps_figures_of(old self)
-  claim every date: YearMonth { @bought_in(date) == (old self).bought_in(date) }
+  claim @goes_on_as(old self)
+  claim every product in @products {
+    every m in 0..12 { product.sales[m] == 0 }
+  }
+
+  claim every month in -opening_months - 12..0 { @dated(month + 12) == (old self).dated(month) }
 
   @first_year -= 1
   @purchases = @opening[opening_months - 12..] + @purchases
@@ -424,7 +441,7 @@ pub fn Plan.remove_last_year(edit self) {
 // `carried` takes the place of the opening balance. years.stet works out what that has to be.
 pub fn Plan.remove_first_year(edit self, carried: [Purchase]) {
   require @purchases.size > 12 and carried.size == opening_months
-  claim @opening == carried
+  claim @opening == carried and (old self).goes_on_as(self)
   claim @first_year == old @first_year + 1 and @last_year() == old @last_year()
   claim @keeps_figures_of(old self)
 

@@ -82,9 +82,7 @@ test "moving the plan's start changes nothing in the other months, but for an ov
   expect figures(shorter.months) == figures(was.months[12..])
   expect shorter.top_ups == was.top_ups[12..] or was.months[..12].any(month => month.is_overdrawn())
 
-  var earlier = copy plan
-  earlier.add_year_before()
-  longer = Balance.of(earlier)
+  longer = Balance.of(with_year_before(plan))
   expect figures(longer.months[12..]) == figures(was.months)
   expect longer.top_ups[12..] == was.top_ups and longer.beans_short() == was.beans_short()
 }

@@ -3,7 +3,7 @@ import icons { Icon }
 import widgets/menus { Menu, MenuItem }
 import widgets/toasts
 import ../rules/plan { Purchase, max_entry }
-import ../rules/years { without_first_year }
+import ../rules/years { with_year_before, without_first_year }
 import ../store
 import ../wording { credits, kg, long_month }
 
@@ -35,7 +35,7 @@ pub view YearPicker() {
 }
 
 fn add_before() {
-  if not store.change((edit plan) => plan.add_year_before()) { return }
+  if not store.change((edit plan) => plan = with_year_before(plan)) { return }
   year = store.plan.first_year
   store.show_year(year)
   moved = match in_words(store.plan.purchases[..12]) {
