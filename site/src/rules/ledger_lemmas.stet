@@ -185,14 +185,6 @@ proof fn starts_with_living_credit(start: Month, opening: [Stock], terms: Terms,
   require 0 <= oldest <= opening.size and oldest > opening.size - terms.life
   claim held(start, oldest, terms.yields) == worth(supply_of(opening[oldest..]), terms.yields)
 
-  prove every credit: Credit {
-    start.account(credit).since(oldest).closing
-      == opening[oldest..].sum(lot => credit.weight_in(lot))
-  } by {
-    prove start.account(credit).lots[oldest..].map(lot => lot.closing)
-      == opening[oldest..].map(lot => credit.weight_in(lot))
-  }
-
   prove start.account(:beans).since(oldest).closing == supply_of(opening[oldest..]).beans
   prove start.account(:ground).since(oldest).closing == supply_of(opening[oldest..]).ground
   prove start.account(:butter).since(oldest).closing == supply_of(opening[oldest..]).butter

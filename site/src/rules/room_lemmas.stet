@@ -60,7 +60,6 @@ proof fn judges_the_plan(
       is_ledger(after.months, plan.start(), periods, plan.terms)
     }
   } by {
-    prove identical(changed.opening_lots(), plan.opening_lots())
     prove identical(changed.start(), plan.start())
     prove every m in 0..periods.size { identical(periods[m], changed.periods()[m]) }
   }

@@ -65,21 +65,12 @@ proof fn holds_alike_at(a: Account, b: Account, count: Int) {
   claim newest(a, count).closing == newest(b, count).closing
   claim a.total.closing == b.total.closing
 
-  prove newest(a, 0).closing == 0 and newest(b, 0).closing == 0
   prove newest(a, a.lots.size + b.lots.size).closing == newest(b, a.lots.size + b.lots.size).closing
 }
 
 proof fn opens_as_it_closed(account: Account, previous: Account, life: Int, count: Int) {
   require account.follows(previous, life)
   claim newest(account, count).opening == newest(previous, count - 1).closing
-
-  if count > 0 {
-    spec first = max(0, account.lots.size - count)
-    prove every end in first..=previous.lots.size {
-      account.lots[first..end].sum(lot => lot.opening)
-        == previous.lots[first..end].sum(lot => lot.closing)
-    }
-  }
 }
 
 // Since the oldest goes first, the newer lots give only what the older ones can't.
@@ -89,16 +80,6 @@ proof fn uses_the_rest(account: Account, first: Int) {
   spec (total, newer) = (account.total, account.since(first))
   claim newer.used
     == max(0, total.used - (total.opening + total.added - newer.opening - newer.added))
-
-  spec older = account.lots[..first]
-  prove account.lots == older + account.lots[first..]
-  prove older.sum(lot => lot.used) <= older.sum(lot => lot.opening) + older.sum(lot => lot.added)
-  if any lot in account.lots[first..] { lot.used > 0 } {
-    prove every lot in older { lot.used == lot.opening + lot.added }
-    prove older.sum(lot => lot.used) == older.sum(lot => lot.opening) + older.sum(lot => lot.added)
-  } else {
-    prove newer.used == 0
-  }
 }
 
 proof fn keeps_the_living(account: Account, previous: Account, life: Int, count: Int) {
@@ -111,7 +92,6 @@ proof fn keeps_the_living(account: Account, previous: Account, life: Int, count:
   spec alive = max(0, account.lots.size - max(0, min(count, life - 1)))
   prove account.lots[first..] == account.lots[first..alive] + account.lots[alive..]
   prove account.lots[first..alive].sum(lot => lot.closing) == 0
-  prove every lot in account.lots[alive..] { lot.closing == lot.opening + lot.added - lot.used }
 }
 
 // What's added at each age and how much is used fix all the rest of an account.
@@ -126,6 +106,7 @@ proof fn settles_alike(a: Account, before_a: Account, b: Account, before_b: Acco
   claim every count in 0..=all { newest(a, count).used == newest(b, count).used }
   claim hold_alike(a, b) and a.total == b.total
 
+  // Each lemma is cited for both accounts, to show that neither is special.
   prove every count in 0..=all { newest(a, count).opening == newest(b, count).opening } by {
     opens_as_it_closed(a, before_a, life, count)
     opens_as_it_closed(b, before_b, life, count)
@@ -133,8 +114,6 @@ proof fn settles_alike(a: Account, before_a: Account, b: Account, before_b: Acco
   }
 
   prove newest(a, all).opening == a.total.opening and newest(b, all).opening == b.total.opening
-  prove newest(a, all).added == a.total.added and newest(b, all).added == b.total.added
-  prove a.total.opening == b.total.opening and a.total.added == b.total.added
   prove every count in 0..=all { newest(a, count).used == newest(b, count).used } by {
     uses_the_rest(a, max(0, a.lots.size - count))
     uses_the_rest(b, max(0, b.lots.size - count))
@@ -144,8 +123,6 @@ proof fn settles_alike(a: Account, before_a: Account, b: Account, before_b: Acco
     keeps_the_living(a, before_a, life, count)
     keeps_the_living(b, before_b, life, count)
   }
-
-  holds_alike_at(a, b, all)
 }
 
 proof fn earns_in_newest(month: Month, previous: Month, period: Period, terms: Terms, count: Int) {
@@ -216,7 +193,6 @@ proof fn follows_alike(
   } by {
     earns_in_newest(a, before_a, period, terms, count)
     earns_in_newest(b, before_b, period, terms, count)
-    prove newest(a.beans, count).used == newest(b.beans, count).used
   }
 
   settles_alike(
@@ -230,8 +206,6 @@ proof fn follows_alike(
     newest(a.butter, count).added == newest(b.butter, count).added
       and newest(a.powder, count).added == newest(b.powder, count).added
   } by {
-    earns_in_newest(a, before_a, period, terms, count)
-    earns_in_newest(b, before_b, period, terms, count)
     presses_alike(a, b, terms, count)
   }
 
@@ -273,7 +247,6 @@ pub proof fn goes_on_alike(
   if end > 0 {
     spec m = end - 1
     goes_on_alike(months, start, periods, later_months, later_start, later_periods, terms, m)
-    prove months[m + 12].follows(before(months, start, m + 12), periods[m + 12], terms)
     follows_alike(
       months[m + 12],
       months[m + 11],

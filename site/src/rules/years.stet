@@ -73,10 +73,6 @@ pub fn without_first_year(plan: Plan) -> Plan {
   balance = Balance.of(plan)
   december = balance.months[11]
   for age in 0..opening_months {
-    invariant every credit: Credit {
-      every newer in 0..age { december.account(credit).left_of(newer) <= max_entry }
-    }
-
     if Credit.all.first_where(credit => december.account(credit).left_of(age) > max_entry)
         is some(credit) {
       weight = december.account(credit).left_of(age)
@@ -88,11 +84,6 @@ pub fn without_first_year(plan: Plan) -> Plan {
   shorter.remove_first_year(
     List.filled_by(opening_months, i => left_of(december, opening_months - 1 - i))
   )
-  prove every credit: Credit {
-    every age in 0..opening_months {
-      shorter.dated(-1 - age).weight_of(credit) == december.account(credit).left_of(age)
-    }
-  }
 
   prove every credit: Credit {
     every age: Size {

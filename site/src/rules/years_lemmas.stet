@@ -6,11 +6,6 @@ spec fn unspent(plan: Plan, m: Int, age: Int, credit: Credit) -> Weight {
   if age + 1 < plan.terms.life { plan.dated(m - age).weight_of(credit) } else { 0 }
 }
 
-proof fn starts_unspent(plan: Plan, credit: Credit, age: Size) {
-  require plan.start() returns _
-  claim plan.start().account(credit).left_of(age) == unspent(plan, -1, age, credit)
-}
-
 // A plan has the same books as a longer one, if it opens with what that one's first year leaves.
 proof fn keeps_the_later_books(longer: Plan, whole: Balance, shorter: Plan, rest: Balance) {
   require longer.goes_on_as(shorter) and whole.is_of(longer) and rest.is_of(shorter)
@@ -22,18 +17,7 @@ proof fn keeps_the_later_books(longer: Plan, whole: Balance, shorter: Plan, rest
 
   claim ends_with(whole, rest)
 
-  prove every credit: Credit {
-    every age: Size {
-      whole.months[11].account(credit).left_of(age) == shorter.start().account(credit).left_of(age)
-    }
-  } by {
-    starts_unspent(shorter, credit, age)
-  }
-
   closes_alike_by_age(whole.months[11], shorter.start())
-  prove every m, period in shorter.periods() { identical(period, longer.periods()[m + 12]) } by {
-    prove every p, order in period.orders { order == longer.periods()[m + 12].orders[p] }
-  }
 
   goes_on_alike(
     whole.months,
@@ -99,13 +83,10 @@ proof fn stays_unspent(plan: Plan, balance: Balance, end: Int, credit: Credit, a
   claim before(balance.months, plan.start(), end).account(credit).left_of(age)
     == unspent(plan, end - 1, age, credit)
 
-  if end == 0 {
-    starts_unspent(plan, credit, age)
-  } else {
+  if end > 0 {
     spec m = end - 1
     spec previous = before(balance.months, plan.start(), m)
     only_buys(balance.months[m], previous, plan.periods()[m], plan.terms, credit)
-    prove balance.months[m].account(credit).follows(previous.account(credit), plan.terms.life)
     if age > 0 { stays_unspent(plan, balance, m, credit, age - 1) }
   }
 }
