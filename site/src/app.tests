@@ -2,6 +2,7 @@ import json
 import test_tabs { css, open_blank_tab, open_tab }
 import ./driver { cell, open_plan, open_sample, paste_on, saved_plan, type_in }
 import ./rules/amounts { Kg }
+import ./rules/month { Credit }
 import ./rules/plan { Plan }
 import ./rules/sales { Recipe }
 import ./sample { sample_plan }
@@ -118,6 +119,25 @@ test "the largest plan takes a whole year by name, and is downloaded before it's
   expect saved_plan(tab) == plan
   for button in ["New", "The example", "Download, then replace"] { tab.click(button) }
   expect json.try_decode<Plan>(tab.downloads()[0].text()) == plan and tab.is_visible("Noir 72%")
+}
+
+test "the largest plan can be worked on with every purchase and opening entry, and lose a year" {
+  set_time_limit(120s)
+  var plan = largest_plan()
+  plan.terms.life = 120
+  for credit in Credit.all {
+    for m in -120..0 { expect plan.set_opening(plan.date_of(m), 10_000_000, credit) }
+    for m in 0..72 { plan.set_purchase(m, 10_000_000, credit: credit) }
+  }
+
+  tab = open_plan(plan)
+  expect tab.texts(css(".answer")) == ["288’000 kg", "None", "1’910’000’000 kg", "0 kg"]
+  tab.click(cell("Product 2", 1))
+  expect tab.has_text(css(".note"), "There's room for 99’999’900 kg more")
+  for button in ["Add or remove a year", "Remove 2027"] { tab.click(button) }
+  expect tab.texts(css(".answer")) == ["240’000 kg", "None", "1’790’000’000 kg", "0 kg"]
+  tab.click("Opening balance")
+  expect tab.has_text(css(".opening-total"), "January 2028 opens with 1’190’000’000 kg of beans")
 }
 
 test "on a touch screen, a cell is edited by its button" {
