@@ -55,6 +55,8 @@ The browser keeps one plan. New and Open ask before they replace it: download it
 - Nothing is asked if the plan on show is the untouched example, an untouched blank plan of any year, or the same as the new one. A file that isn't a plan is just refused.
 - If another tab changes the plan while the question is open, nothing is replaced. The question closes, and the page says why and shows the newest plan.
 
+Plans from when only beans could be bought open as they were. The page of that time can't read one that's saved now.
+
 A saved plan that can't be read is set aside, and the page opens with the example. For as long as any is set aside, the page says so, and offers to download its exact text or to discard it. Discarding can't be undone.
 
 ## How the balance works
@@ -83,41 +85,48 @@ These are proved for every plan, by the claims in site/src/rules.
 | Rule | Where |
 |-|-|
 | Opening plus additions minus use and expiry equals closing, exactly, for each credit and for each month's purchase within it. None of those is negative, and a month opens with what the last one closed with. | account, month |
-| A credit is spent only once. | ledger |
+| The plan starts with each opening entry whose life reaches into it, whole and with its date, and with no other credit. An entry can be set only for the 120 months before the plan. | plan |
+| Each purchase earns its own credit, kilogram for kilogram, dated in its month. | month |
+| A credit is spent only once, whether it's opening, bought or processed. | ledger |
 | It's spent no earlier than the month of its purchase, and no later than the last month of its life. It expires then, and not before. | ledger, account |
 | In each account, the oldest credit goes first. | account |
-| Processing makes no credit younger or older. What comes from each purchase keeps its date, and a crumb that rounding saves goes to an older one. The press gets the newest of the ground cocoa. | month |
-| Each ingredient is paid for from its own account, so powder never covers butter. Butter and powder come from the same pressing, at their yields, and no more is processed than the sales need, so no ground cocoa is left over. | month |
-| In any run of months, the products that carry the claim hold no more cocoa, butter or powder than the purchases that count during it could give. This doesn't rely on the dates in the books. | ledger |
+| Processing makes no credit younger or older. What comes from each purchase keeps its date, and a crumb that rounding saves goes to an older one. The press gets the newest of the ground cocoa that's used. | month |
+| Each ingredient is paid for from its own account, so powder never covers butter. Butter and powder come from the same pressing, at their yields, and no more is processed than the accounts lack for the sales, so a month that roasts leaves no ground cocoa. | month |
+| In any run of months, the products that carry the claim hold no more ground cocoa, butter or powder, or all three together, than the purchases and opening credit that count during it could give. This doesn't rely on the dates in the books. | ledger |
 | A sale is cut short only if no roasting or pressing could cover 100 g more of it, after the sales ahead of it. | sales |
 | These rules allow only one set of books, and a month's books depend on no later month. | month, ledger |
 | The planned total is that of every sale in the plan. The total that may carry the claim is that of their covered parts, and equals the planned total just if no sale is cut short. | balance |
-| Stranded powder is all the powder that pressing made, less what's in products that carry the claim. | balance |
+| Stranded powder is all the powder that the plan opens with, buys or presses, less what's in products that carry the claim. | balance |
 | The first overdrawn month has a sale that's cut short, and no earlier month has. It's the first to ask for beans, and none are asked for if no month is overdrawn. | balance, closing |
-| "Add them to the purchases" adds just the beans that were asked for, and the balance of that plan has no overdrawn month. It's refused just if a cell would go over its limit. | closing |
+| "Add them to the purchases" adds just the beans that were asked for, changes nothing else, and the balance of that plan has no overdrawn month. It's refused just if a cell would go over its limit. | closing |
 | A plan that leaves out any part of those beans, and buys none in their place, is overdrawn. | closing |
 | If there's room for more, that weight can be added to the sale and be covered in full, and no sale in any month claims less. With 100 g more that isn't so, or the cell is over its limit. | room |
-| Adding or removing a year leaves every other purchase and sale with its date and its product, and a new year is empty. | plan |
-| Adding, moving, renaming or removing a product, or setting a recipe, a purchase or a sale, changes no other entry. A product moves with its name, recipe and sales. | plan |
+| Adding or removing a year leaves every other purchase and sale with its date and its product. A new last year is empty. A new first year has no sales, and buys just the opening entries that were dated in it, while older ones stay. | plan |
+| Removing the first year makes its closing credit the opening balance, each part with its month. It's refused just if a part is over a cell's limit. | years |
+| Removing the first year, or adding one before, changes no ledger figure and no covered sale in the other months. | years |
+| Adding, moving, renaming or removing a product, or setting a recipe, a purchase, an opening entry or a sale, changes no other entry. A product moves with its name, recipe and sales. | plan |
 
 One more is proved, in site/src/views/named_paste.stet: a pasted name finds the only row of that name, and finds none only if there's no such row or more than one. Putting the line's figures there is only tested.
 
 The proofs stop here:
 
-- They're about calculations that finish. That nothing overflows is only tested, on the largest plan at the worst yields.
+- They're about calculations that finish. That nothing overflows is only tested, on the largest plan at the worst yields, and with the most of every credit.
 - They say nothing of closing the gap with more beans or in other months, or of selling any other weight than the room or 100 g more. The rules on rounding and on closing the gap, above, say why.
 - Apart from that one, they end at site/src/rules. That the page calls those functions with the right plan, balance, month and product, and shows their answers, is only tested.
 
 These are checked as the page runs:
 
-- A plan that's opened or read from storage keeps to the limits, has a figure for every month, and has no two products with exactly the same name. Otherwise it's refused.
+- A plan that's opened or read from storage keeps to the limits, has a figure for every month of itself and its opening balance, and has no two products with exactly the same name. Otherwise it's refused.
 - A year or a product is added only if there's room, a new product's name is unused, and a plan's only year isn't removed. The page never offers such a change.
 
 These are only tested:
 
-- That an empty year at either end changes no month's results.
+- That an empty year at the end changes no month's results.
+- That moving the plan's start changes the beans to close the gap only if a removed year was overdrawn.
+- That a plan which was saved when only beans could be bought opens with the same figures.
+- That the diagram adds up, and that its labels cover no stream.
 - That a percentage is read as hundredths, since the claims share that constant with the code.
-- The overdrawn weight that's shown for a sale, what becomes of one purchase, the total that's pressed, the expiry dates that are shown, and the beans and spare powder beside each recipe.
+- The overdrawn weight that's shown for a sale, what becomes of one purchase, the totals that are bought and pressed, the expiry dates and marks that are shown, the weight and month that a refused removal names, and the beans and spare powder beside each recipe.
 - That a figure that's pasted with a name lands in the row of that name or nowhere, and that no pasted name moves to another product's sales.
 - That a refused paste or a cancelled replacement changes nothing, that the team's work isn't replaced without their say, and that a plan that's set aside is offered until it's discarded.
 - That a spreadsheet's number is read at its true size, or refused.
@@ -129,6 +138,6 @@ Run `stet prove --thorough` and `stet test --thorough --scripts` to check it all
 
 ## The code
 
-site/src/rules has the rules, with no state or views. Its files that end in _lemmas hold only steps of proofs. site/src/store.stet holds the plan and its history, and site/src/views draws it.
+site/src/rules has the rules, with no state or views. Its files that end in _lemmas hold only steps of proofs, as shift.stet does for years.stet. site/src/store.stet holds the plan and its history, and site/src/views draws it.
 
 The tables and grids are extra/data_table's, and the tabs, menus, dialog, toasts, tooltips, shortcuts, file button, icons and undo are Stet's too. extra/sortable is left out, since its rows can't be a table's, so two buttons put the products in order. Stet has no part for charts, so those are drawn here.
