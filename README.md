@@ -67,7 +67,7 @@ A saved plan that can't be read is set aside, and the page opens with the exampl
 - **In each account the oldest purchase goes first,** whether it's opening, bought or processed. So butter that's pressed from January's beans goes before butter that's bought in March.
 - **Products are served in the order of the recipes,** and earlier months first. A product carries the claim only as far as all its ingredients are covered. The rest of the sale uses no credit, and leaves no debt. Another order might let more carry the claim, and in a plan that stays overdrawn, buying more can even lower the total.
 - **A loss to rounding counts as cutting a sale,** however small. So where no beans are spare, the room for more holds for exactly the weight that's shown, as its line says, and isn't a ceiling. A smaller sale can cut another one, and a much larger one may not. In the example with its gap closed, a smaller sale of Chocolat chaud can cut another by 6 kg, and its room in August 2027 is shown as 37’219.5 kg, though 43’880.5 kg would fit. site/src/rules/room.tests has a plan whose room is 0, though 100 kg would fit.
-- **The gap is closed with beans, month by month, with no margin.** Each month gets the fewest beans that cover it, once the earlier months have theirs. Buying sooner can round better, so the total isn't always the least possible. A search of random five-month plans saved at most 700 g. Buying more or selling less afterwards can round worse and overdraw a month again. In random plans that took up to 400 g of beans to mend.
+- **The gap is closed with beans, month by month, with no margin.** Each month gets the fewest beans that cover it, once the earlier months have theirs. Buying sooner can round better, so the total isn't always the least possible. A search of random five-month plans that buy only beans saved at most 700 g. Buying more or selling less afterwards can round worse and overdraw a month again. In such plans that took up to 400 g of beans to mend.
 
 Weights are kept to 100 g, with yields rounded down and recipes rounded up. One set of yields applies to the whole plan. A plan has up to 6 calendar years and 40 products, and a cell up to 100’000’000 kg.
 
