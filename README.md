@@ -18,11 +18,20 @@ Each change is saved in the browser. The last 200 can be undone, until the page 
 
 If you leave an entry that was refused, the page says that it doesn't count. A tab that has slept through another's changes turns down your first change, says so, and shows the newest plan.
 
+No figure is cut short in its cell, at any width of window. A grid that doesn't fit scrolls sideways, and its names and the ledger's headings stay in view.
+
 ### Numbers
 
 A weight is from 0 to 100’000’000 kg, with one decimal at most, after a point or a comma. Thousands may be marked with apostrophes, spaces or commas.
 
 A number whose only mark is one comma with exactly three digits after it is refused, as 250.000 is, since 250,000 could mean 250 kg or 250’000 kg. So a sheet that marks thousands with commas can't give a whole weight from 1,000 to 999,999 that way. Write 250, or else 250000, 250’000 or 250,000.0. The page reads 1,250,000 and 12,000.5 and 250,5, and refuses 1’250,000.
+
+### Whole kilograms
+
+While the switch above the ledger is on, the ledger, a copy from it and its CSV have no decimals. Nothing else changes, and the plan is still worked out to 100 g. The switch is off when the page opens, and stays as it's set when the year, the section or the plan changes. It isn't saved, and isn't a step of Undo.
+
+- **Each weight goes to the nearest kilogram,** with a half going up. A year's weight is rounded from its true total, so it may differ from the sum of the months as they're shown. One that comes to 0 is a dash on the page, and 0 in the CSV.
+- **A column still adds up exactly,** and so does a line of the CSV. Where the nearest kilograms wouldn't, that rule wins: a weight that's added, used or expired is rounded the other way, and stays less than 1 kg from the true one. So 1’000 kg bought, 101.5 roasted and 898.5 at closing read 1’000, 101 and 899. Opening and closing are always the nearest.
 
 ### Pasting
 
@@ -76,6 +85,7 @@ Weights are kept to 100 g, with yields rounded down and recipes rounded up. One 
 A certifier may answer these differently.
 
 - **What's a "product" in the balance equation?** Each thing that has credit: beans, ground cocoa, butter and powder. Finished chocolate isn't kept in stock.
+- **Must a ledger in whole kilograms add up?** Yes, since the brief's equation is exact. The request for the switch asked for the nearest kilogram everywhere, and with that alone 9 of the 96 lines in the example's CSV wouldn't add up.
 - **What's stranded?** Opening, bought or pressed powder that no planned sale uses, whether it expires during the plan or is left when that ends.
 
 ## The rules
