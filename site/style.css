@@ -98,7 +98,8 @@ html, body { background: var(--paper) }
   /* The table would give all its spare width to the last column. */
   :is(col, th):not(:first-child) { width: auto !important }
   td, th { height: 2rem; padding-block: 0; padding-inline: 0.55rem }
-  td input { height: 1.8rem; min-height: 0; scroll-margin-bottom: 2.5rem }
+  td:has(input) { padding-inline: 0 }
+  td input { height: 1.8rem; min-height: 0; padding-inline: 0.55rem; scroll-margin-bottom: 2.5rem }
   td:last-child { font-weight: 600 }
   td:has(.overdrawn) { background: var(--overdrawn-tint); color: var(--overdrawn); font-weight: 600 }
 }
@@ -118,6 +119,15 @@ html, body { background: var(--paper) }
 
 /* A shaded row would stick out past the table's sides. */
 :is(.sheet, .report) td:is(:first-child, :last-child) { box-shadow: none }
+
+/* No figure may be cut short, whatever the font, so a column grows if its width turns out too small. */
+.plan, .ledger {
+  table { table-layout: auto }
+  th { min-width: var(--width) }
+
+  /* A long name, or the field that's being typed in, mustn't widen its column. */
+  td:first-child, td:has(input) { max-width: 0 }
+}
 
 .plan {
   .line-sales::after { content: " sales"; color: var(--muted-foreground) }
@@ -162,12 +172,15 @@ html, body { background: var(--paper) }
   .overdrawn { color: var(--overdrawn); font-weight: 600 }
 }
 
+/* On a phone, half of the table is too little for the longest weights. */
+.top-ups table { table-layout: auto }
+
 @media (max-width: 40rem) {
   .masthead { position: static; flex-wrap: wrap; justify-content: space-between }
   .masthead h1 { flex-basis: 100% }
   .page > main { padding-inline: 0.6rem }
   .report { max-height: none }
   .workbench [role="tablist"] { flex-wrap: wrap; row-gap: 0 }
-  .sheet :is(col, th):first-child { width: 8rem !important }
+  .sheet :is(col, th):first-child { width: 8rem !important; min-width: 8rem }
   .sheet td:first-child { line-height: 1.1; white-space: normal }
 }

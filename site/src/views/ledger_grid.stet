@@ -9,7 +9,7 @@ import ./year { Amount, month_in, year_columns }
 pub view LedgerGrid() {
   live january = store.plan.january_of(store.year) else 0
   live rows = ledger_rows(store.balance.months[@january..@january + 12])
-  live largest = @rows.map(row => max(row.months.largest(), row.total)).max() else 0
+  live largest = @rows.map(row => row.months.largest()).max() else 0
   live credits = Credit.all.map(credit => FilterOption { value: credit.name, label: credit.label })
   live columns = year_columns(store.year, @largest)
     + [data_table.column("credit", "Credit", options: @credits, hidden: true)]

@@ -15,8 +15,7 @@ import ./year { Amount, month_in, year_columns }
 
 live rows = plan_rows(store.plan, store.balance, store.year)
 
-live columns =
-  year_columns(store.year, @rows.map(row => max(row.months.largest(), row.total)).max() else 0)
+live columns = year_columns(store.year, @rows.map(row => row.months.largest()).max() else 0)
 
 live table = data_table.table(@rows, row => row.id(), @columns, is_paged: false)
 

@@ -74,8 +74,9 @@ pub fn month_in(field: Str) -> Size? {
   List.filled_by(12, field_of).find_where(each => each == field)
 }
 
-// The columns for rows that have a `label`, a Year called `months`, and a `total`. They're wide
-// enough for the `largest` weight, since a number that's cut off would be misread.
+// The columns for rows that have a `label`, a Year called `months`, and a `total`. They start
+// about wide enough for the `largest` weight of a month, so that they're even, and keep still while
+// rows scroll into view. The style sheet widens any whose figures need more.
 pub fn year_columns(year: Int, largest: Kg) -> List<Column> {
   width = max(wording.figure(largest).replace("’", "'").size * 8 + 6, 72)
   [data_table.column("label", "Kilograms", sortable: false, width: 184)]
