@@ -89,6 +89,10 @@ html, body { background: var(--paper) }
   font-size: 0.85rem;
   font-variant-numeric: tabular-nums;
 
+  /* The figures would scroll through any room at the side, and show to the left of the names. */
+  margin-inline: 0;
+  padding-inline: 0;
+
   table { font-size: inherit }
 
   /* A click focuses the table, which would scroll all of it into view from under the pointer.
@@ -156,6 +160,7 @@ html, body { background: var(--paper) }
   max-height: none;
 
   .table-count { display: none }
+  .table-group td:first-child { position: sticky; left: 0; z-index: 1 }
   .period { color: var(--muted-foreground); font-weight: normal }
   tr:has(.line-closing) { --row-background: var(--tint); font-weight: 600 }
   td:has(.of-beans) { border-left: 4px solid var(--beans) }
@@ -182,5 +187,5 @@ html, body { background: var(--paper) }
   .report { max-height: none }
   .workbench [role="tablist"] { flex-wrap: wrap; row-gap: 0 }
   .sheet :is(col, th):first-child { width: 8rem !important; min-width: 8rem }
-  .sheet td:first-child { line-height: 1.1; white-space: normal }
+  .sheet td:first-child, .ledger .table-group button span { line-height: 1.1; text-align: start; white-space: normal }
 }

@@ -1,4 +1,4 @@
-import test_tabs { BrowserTab, css, open_tab }
+import test_tabs { BrowserTab, css, open_tab, wait }
 import ../driver { cell, open_plan }
 import ../rules/month { Credit, Terms }
 import ../rules/plan { Plan }
@@ -70,4 +70,29 @@ test "the columns keep still while a cell is typed in, and its field shows the w
   tab.type(css("td input"), "62000.5")
   expect tab.bounding_boxes(css("th")) == before
   expect not tab.overflows_horizontally(css("td input"))
+}
+
+// Scrolls the grid to its last column. Whatever lay beside the pinned cells would show through.
+fn expect_names_to_stay_at_the_edge(tab: BrowserTab) {
+  tab.scroll_by(css(".sheet"), 2000.0, 0.0)
+  wait(1s)
+  (sheet, total) = (tab.bounding_box(css(".sheet")), tab.bounding_box(css("th:last-child")))
+  expect tab.bounding_box(css("th:nth-child(2)")).x < sheet.x + 184.0
+  expect (total.x + total.width - sheet.x - sheet.width).abs() < 1.0
+  for name in tab.bounding_boxes(css("th:first-child, td:first-child:has(span)")) {
+    expect name.x == sheet.x
+  }
+}
+
+test "scrolled sideways, nothing shows left of the names, and the ledger keeps its headings" {
+  set_time_limit(120s)
+  tab = open_tab("/")
+  tab.resize(each(390, 1024), 2600)
+  expect_names_to_stay_at_the_edge(tab)
+  tab.click("Ledger")
+  expect_names_to_stay_at_the_edge(tab)
+  headings = css(".table-group td:first-child")
+  expect tab.texts(headings) == ["Beans", "Ground cocoa", "Cocoa butter", "Cocoa powder"]
+  expect tab.bounding_boxes(headings).all(box => box.x == tab.bounding_box(css(".sheet")).x)
+  expect not tab.overflows_horizontally(css(".table-group button span"))
 }
