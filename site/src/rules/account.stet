@@ -1,6 +1,7 @@
 // One month of one credit's account. The credit is kept in lots, by the month of its purchase,
 // so the last lot is from this month. The opening balance's months come before the plan's own.
 import ./amounts { Kg, Weight }
+import ./rounding { nearest, round_to_total, stands_for }
 
 // What happened to some credit during a month.
 pub type Movement {
@@ -11,6 +12,25 @@ pub type Movement {
   pub readonly closing: Weight,
 }
   claim @opening + @added - @used - @expired == @closing
+
+// It still adds up, as every Movement does. The opening and the closing never give way for that, so
+// a month still opens with what the last one closed with.
+pub fn Movement.in_whole_kg(self) -> Movement {
+  claim result.opening == nearest(@opening) and result.closing == nearest(@closing)
+  claim stands_for(result.added, @added)
+    and stands_for(result.used, @used)
+    and stands_for(result.expired, @expired)
+  claim if nearest(@opening) + nearest(@added) - nearest(@used) - nearest(@expired)
+      == nearest(@closing) {
+    result.added == nearest(@added)
+      and result.used == nearest(@used)
+      and result.expired == nearest(@expired)
+  }
+
+  (opening, closing) = (nearest(@opening), nearest(@closing))
+  changes = round_to_total([@added, -@used, -@expired], closing - opening)
+  Movement { opening, added: changes[0], used: -changes[1], expired: -changes[2], closing }
+}
 
 pub type Account { pub readonly lots: List<Movement>, pub readonly total: Movement }
   // The oldest credit goes first: a lot is only touched once every older one is used up.
