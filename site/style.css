@@ -78,7 +78,8 @@ html, body { background: var(--paper) }
 }
 
 .hint { margin: 0; color: var(--muted-foreground); font-size: 0.85rem }
-.lead { align-content: center; min-height: 2.5rem }
+.lead { display: flex; flex-wrap: wrap; align-items: start; gap: 0.3rem 1.5rem; padding-block: 0.6rem }
+.lead .hint { flex: 1 1 20rem }
 .faint { color: var(--muted-foreground); opacity: 0.75 }
 
 /* The grids. A row's or a cell's look comes from a class on what's inside it. */

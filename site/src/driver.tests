@@ -36,3 +36,9 @@ pub fn saved_plan(tab: BrowserTab) -> Plan {
 pub fn row(tab: BrowserTab, label: Str) -> Text {
   tab.texts(in_row(label, css("td:not(:first-child)"))).join(" ")
 }
+
+pub fn downloaded(tab: BrowserTab, item: Str) -> Text {
+  tab.click("Download")
+  tab.click(item)
+  (tab.downloads().last() else panic("nothing was downloaded")).text()
+}

@@ -3,19 +3,21 @@ import csv
 import ./rules/balance { Balance }
 import ./rules/month { Credit }
 import ./rules/plan { Plan }
+import ./wording
 
-pub fn ledger_csv(plan: Plan, balance: Balance) -> Text {
+pub fn ledger_csv(plan: Plan, balance: Balance, in_whole_kg: Bool) -> Text {
   var out = csv.Writer.for_people(',')
   out.write_row([
     "Month", "Credit", "Opening kg", "Added kg", "Used kg", "Expired kg", "Closing kg",
   ])
   for m, month in balance.months {
     for credit in Credit.all {
-      moved = month.account(credit).total
+      exact = month.account(credit).total
+      moved = if in_whole_kg { exact.in_whole_kg() } else { exact }
       weights = [moved.opening, moved.added, moved.used, moved.expired, moved.closing]
       out.write_cell("{plan.date_of(m)}")
       out.write_cell(credit.label)
-      for weight in weights { out.write_cell("{weight}") }
+      for weight in weights { out.write_cell(wording.plain(weight, in_whole_kg)) }
       out.end_row()
     }
   }

@@ -35,6 +35,9 @@ pub table Section | label: Str {
 pub var section = Section.plan
 var chosen_year = 0
 
+// How the ledger and its CSV give their weights. It's no part of the plan, so isn't saved or undone.
+pub var in_whole_kg = false
+
 // The year that the grids show. The one that was chosen may have left the plan since.
 pub live year = @chosen_year.clamp(@plan.first_year, @plan.last_year())
 
@@ -47,6 +50,7 @@ task keep_year {
 
 pub fn show(wanted: Section) { @section = wanted }
 pub fn show_year(wanted: Int) { @chosen_year = wanted }
+pub fn show_whole_kg(wanted: Bool) { @in_whole_kg = wanted }
 
 // Every change to the plan goes through here. One that fails leaves the plan as it was. Returns
 // false if the plan on show was outdated, which the person has been told.

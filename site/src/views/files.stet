@@ -36,11 +36,7 @@ pub view FileButtons() {
       <Icon name={icons.download}/><span class="wide-only">"Download"</span>
     }
     <MenuItem on.click={download_plan()}>"The plan, to open again"</MenuItem>
-    <MenuItem
-      on.click={download("cocoa-ledger.csv", reports.ledger_csv(store.plan, store.balance))}
-    >
-      "The ledger, as CSV"
-    </MenuItem>
+    <MenuItem on.click={download_ledger()}>"The ledger, as CSV"</MenuItem>
     <MenuItem on.click={download("cocoa-sales.csv", reports.sales_csv(store.plan, store.balance))}>
       "The sales, as CSV"
     </MenuItem>
@@ -56,6 +52,10 @@ pub view FileButtons() {
 
 fn download(name: Str, contents: Str) { Files.download(File([contents], name)) }
 fn download_plan() { download("cocoa-plan.json", json.encode(store.plan)) }
+
+fn download_ledger() {
+  download("cocoa-ledger.csv", reports.ledger_csv(store.plan, store.balance, store.in_whole_kg))
+}
 
 action open(file: File) {
   queue if running

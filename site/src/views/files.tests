@@ -1,16 +1,10 @@
 import csv
 import test_tabs { BrowserTab, becomes_true, css, open_blank_tab, open_tab, wait }
-import ../driver { open_plan, open_sample, row, saved_plan, type_in }
+import ../driver { downloaded, open_plan, open_sample, row, saved_plan, type_in }
 import ../rules/sales { Recipe }
 import ../sample { sample_plan, sample_saved_first }
 
 with test_tabs
-
-fn downloaded(tab: BrowserTab, item: Str) -> Text {
-  tab.click("Download")
-  tab.click(item)
-  (tab.downloads().last() else panic("nothing was downloaded")).text()
-}
 
 fn open_file(tab: BrowserTab, text: Str) {
   tab.add_file("plan.json", "application/json", text.bytes)

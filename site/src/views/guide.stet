@@ -30,7 +30,9 @@ pub view Guide(on.close) {
         "pressing. What's unused at the end of its last month expires."
       </Rule>
       <Rule title="Rounding">
-        "Weights are kept to 100 g. Yields round down and recipes round up, so rounding never adds to the claim."
+        "Weights are kept to 100 g. Yields round down and recipes round up, so rounding never adds to the claim. "
+        "The ledger can be shown in whole kilograms. Each weight then goes to the nearest, or the "
+        "other way where its column wouldn't add up."
       </Rule>
       <Rule title="Room for more">
         "The room that's shown for a sale is tried at just that weight. Where no beans are spare, "

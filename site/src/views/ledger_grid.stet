@@ -8,7 +8,7 @@ import ./year { Amount, month_in, year_columns }
 
 pub view LedgerGrid() {
   live january = store.plan.january_of(store.year) else 0
-  live rows = ledger_rows(store.balance.months[@january..@january + 12])
+  live rows = ledger_rows(store.balance.months[@january..@january + 12], store.in_whole_kg)
   live largest = @rows.map(row => row.months.largest()).max() else 0
   live credits = Credit.all.map(credit => FilterOption { value: credit.name, label: credit.label })
   live columns = year_columns(store.year, @largest)
@@ -17,9 +17,21 @@ pub view LedgerGrid() {
     data_table.table(@rows, row => "{row.credit.name} {row.line.name}", @columns, is_paged: false)
   live cursor = grid.cursor(@table, can_edit: (_, _) => false, group_by: "credit")
 
-  <p class="hint lead">
-    "Only what a month's sales lack is roasted or pressed, and the oldest credit goes first. Every column adds up exactly."
-  </p>
+  <div class="lead">
+    <label>
+      <input
+        type="checkbox"
+        role="switch"
+        checked={store.in_whole_kg}
+        on.change={store.show_whole_kg(checked)}
+      />
+      "Whole kilograms"
+    </label>
+    <p class="hint">
+      "Only what a month's sales lack is roasted or pressed, and the oldest credit goes first. Every column adds up exactly"
+      if store.in_whole_kg { ", so a weight may be rounded the other way." } else { "." }
+    </p>
+  </div>
   <grid.Grid
     table={@table}
     cursor={@cursor}
@@ -30,7 +42,10 @@ pub view LedgerGrid() {
       if field == "label" {
         <span class="line-{row.line.name} of-{row.credit.name}">{row.label}</span>
       } else {
-        <Amount kg={month_in(field).map(month => row.months.weights()[month]) else row.total}/>
+        <Amount
+          kg={month_in(field).map(month => row.months.weights()[month]) else row.year_weight}
+          in_whole_kg={store.in_whole_kg}
+        />
       }
     }
     view subtotal(group, field) {

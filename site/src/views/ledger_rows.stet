@@ -3,9 +3,11 @@ import fields
 import ../rules/amounts { Kg }
 import ../rules/month { Credit, Month }
 import ../rules/statement { Line, Statement }
+import ../wording
 import ./year { Year }
 
-pub data LedgerRow { credit: Credit, line: Line, label: Text, months: Year, total: Kg }
+// The grid copies a cell's field, so `total` is `year_weight` as it's to be copied.
+pub data LedgerRow { credit: Credit, line: Line, label: Text, months: Year, year_weight: Kg, total: Text }
 pub LedgerRow is fields.Fields
 
 table label_of(line: Line, credit: Credit) -> Str {
@@ -21,11 +23,11 @@ table label_of(line: Line, credit: Credit) -> Str {
 }
 
 // `months` are the twelve of one year.
-pub fn ledger_rows(months: [Month]) -> List<LedgerRow> {
+pub fn ledger_rows(months: [Month], in_whole_kg: Bool) -> List<LedgerRow> {
   var rows = List<LedgerRow>()
   for credit in Credit.all {
-    by_month = List.filled_by(12, m => Statement.over(months[m..m + 1], credit, false))
-    for_year = Statement.over(months, credit, false)
+    by_month = List.filled_by(12, m => Statement.over(months[m..m + 1], credit, in_whole_kg))
+    for_year = Statement.over(months, credit, in_whole_kg)
     for line in Line.all {
       if line is :made and credit is :beans { continue }
       if line is :pressed and credit is not :ground { continue }
@@ -34,7 +36,8 @@ pub fn ledger_rows(months: [Month]) -> List<LedgerRow> {
         line,
         label: label_of(line, credit),
         months: Year.of(m => by_month[m].weight_of(line)),
-        total: for_year.weight_of(line),
+        year_weight: for_year.weight_of(line),
+        total: wording.plain(for_year.weight_of(line), in_whole_kg),
       })
     }
   }
