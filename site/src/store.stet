@@ -35,7 +35,8 @@ pub table Section | label: Str {
 pub var section = Section.plan
 var chosen_year = 0
 
-// How the ledger and its CSV give their weights. It's no part of the plan, so isn't saved or undone.
+// How the ledger and its CSV give their weights. It's no part of the plan, so isn't saved or
+// undone.
 pub var in_whole_kg = false
 
 // The year that the grids show. The one that was chosen may have left the plan since.

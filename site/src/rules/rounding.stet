@@ -27,14 +27,36 @@ pub fn round_to_total(parts: [Kg], total: Kg) -> List<Kg> {
 
   var shown = parts.map(nearest)
   while shown.sum() != total {
+    invariant shown.size == parts.size and every i, part in parts { stands_for(shown[i], part) }
+    invariant is_whole(shown.sum())
+    invariant if parts.map(nearest).sum() == total { shown == parts.map(nearest) }
+
     direction = if shown.sum() < total { 1 } else { -1 }
     var best = 0
     for i in 1..parts.size {
+      invariant best < parts.size and every j in 0..i {
+        (parts[j] - shown[j]) * direction <= (parts[best] - shown[best]) * direction
+      }
+
       if (parts[i] - shown[i]) * direction > (parts[best] - shown[best]) * direction { best = i }
     }
 
+    proof some_part_lags(parts, shown, direction)
+    prove (parts[best] - shown[best]) * direction > 0
     shown[best] += Kg(direction)
   }
 
   shown
+}
+
+// If the sum was rounded away from `direction`, so was one of its parts.
+proof fn some_part_lags(parts: [Kg], shown: [Kg], direction: Int) {
+  require parts.size == shown.size and (direction == 1 or direction == -1)
+  claim if (parts.sum() - shown.sum()) * direction > 0 {
+    any i in 0..parts.size { (parts[i] - shown[i]) * direction > 0 }
+  }
+
+  if parts.size > 0 {
+    some_part_lags(parts[..parts.size - 1], shown[..parts.size - 1], direction)
+  }
 }

@@ -33,11 +33,35 @@ pub fn Statement.weight_of(self, line: Line) -> Kg {
 
 pub fn Statement.over(months: [Month], credit: Credit, in_whole_kg: Bool) -> Statement {
   require months.size >= 1
+  claim every line: Line {
+    if in_whole_kg {
+      stands_for(result.weight_of(line), true_weight(months, credit, line))
+    } else {
+      result.weight_of(line) == true_weight(months, credit, line)
+    }
+  }
 
   moved = total_over(months, credit)
   bought = months.sum(month => credit.weight_in(month.bought))
   pressed: Kg = if credit is :ground { months.sum(month => month.pressed) } else { 0 }
   if in_whole_kg { rounded(moved, bought, pressed) } else { split(moved, bought, pressed) }
+}
+
+// What the books have for a line.
+spec fn true_weight(months: [Month], credit: Credit, line: Line) -> Kg {
+  require months.size >= 1
+
+  bought = months.sum(month => credit.weight_in(month.bought))
+  pressed: Kg = if credit is :ground { months.sum(month => month.pressed) } else { 0 }
+  match line {
+    :opening => months[0].account(credit).total.opening
+    :bought => bought
+    :made => months.sum(month => month.account(credit).total.added) - bought
+    :used => months.sum(month => month.account(credit).total.used) - pressed
+    :pressed => pressed
+    :expired => months.sum(month => month.account(credit).total.expired)
+    :closing => months[months.size - 1].account(credit).total.closing
+  }
 }
 
 // `bought` is part of what's added, and `pressed` is part of what's used.

@@ -7,7 +7,15 @@ import ../wording
 import ./year { Year }
 
 // The grid copies a cell's field, so `total` is `year_weight` as it's to be copied.
-pub data LedgerRow { credit: Credit, line: Line, label: Text, months: Year, year_weight: Kg, total: Text }
+pub data LedgerRow {
+  credit: Credit,
+  line: Line,
+  label: Text,
+  months: Year,
+  year_weight: Kg,
+  total: Text,
+}
+
 pub LedgerRow is fields.Fields
 
 table label_of(line: Line, credit: Credit) -> Str {
