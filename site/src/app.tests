@@ -1,6 +1,6 @@
 import json
 import test_tabs { css, open_blank_tab, open_tab }
-import ./driver { cell, open_plan, open_sample, paste_on, saved_plan, type_in }
+import ./driver { cell, downloaded, open_plan, open_sample, paste_on, saved_plan, type_in }
 import ./rules/amounts { Kg }
 import ./rules/month { Credit }
 import ./rules/plan { Plan }
@@ -138,6 +138,27 @@ test "the largest plan can be worked on with every purchase and opening entry, a
   expect tab.texts(css(".answer")) == ["240’000 kg", "None", "1’790’000’000 kg", "0 kg"]
   tab.click("Opening balance")
   expect tab.has_text(css(".opening-total"), "January 2028 opens with 1’190’000’000 kg of beans")
+}
+
+test "the largest plan's ledger is given in whole kilograms" {
+  set_time_limit(120s)
+  var plan = largest_plan()
+  plan.terms.life = 120
+  for credit in Credit.all {
+    for m in -120..0 {
+      expect plan.set_opening(plan.date_of(m), 99_999_999.5, credit)
+    }
+
+    for m in 0..72 { plan.set_purchase(m, 99_999_999.5, credit: credit) }
+  }
+
+  tab = open_plan(plan)
+  for button in ["Ledger", "Whole kilograms"] { tab.click(button) }
+  expect tab.texts(css("tr:has(.of-beans) td:last-child"))
+    == ["11’899’999’941", "1’199’999’994", "–", "1’199’999’994", "11’899’999’941"]
+  lines = downloaded(tab, "The ledger, as CSV").lines().map(line => Text(line))
+  expect lines.size == 1 + 72 * 4
+  expect lines[285] == "2032-12,Beans,11899999941,100000000,0,100000000,11899999941"
 }
 
 test "on a touch screen, a cell is edited by its button" {
