@@ -100,6 +100,13 @@ html, body { background: var(--paper) }
      The two margins together have to be more than the tallest table. */
   &, table { scroll-margin-block: -10000px }
 
+  /* No figure may be cut short, whatever the font, so a column grows if its width turns out too small. */
+  table { table-layout: auto }
+  th { min-width: var(--width) }
+
+  /* A long name, or the field that's being typed in, mustn't widen its column. */
+  td:first-child, td:has(input) { max-width: 0 }
+
   /* The table would give all its spare width to the last column. */
   :is(col, th):not(:first-child) { width: auto !important }
   td, th { height: 2rem; padding-block: 0; padding-inline: 0.55rem }
@@ -124,15 +131,6 @@ html, body { background: var(--paper) }
 
 /* A shaded row would stick out past the table's sides. */
 :is(.sheet, .report) td:is(:first-child, :last-child) { box-shadow: none }
-
-/* No figure may be cut short, whatever the font, so a column grows if its width turns out too small. */
-.plan, .ledger {
-  table { table-layout: auto }
-  th { min-width: var(--width) }
-
-  /* A long name, or the field that's being typed in, mustn't widen its column. */
-  td:first-child, td:has(input) { max-width: 0 }
-}
 
 .plan {
   .line-sales::after { content: " sales"; color: var(--muted-foreground) }
