@@ -32,6 +32,9 @@ While the switch above the ledger is on, the ledger, a copy from it and its CSV 
 
 - **Each weight goes to the nearest kilogram,** with a half going up. A year's weight is rounded from its true total, so it may differ from the sum of the months as they're shown. One that comes to 0 is a dash on the page, and 0 in the CSV.
 - **A column still adds up exactly,** and so does a line of the CSV. Where the nearest kilograms wouldn't, that rule wins: a weight that's added, used or expired is rounded the other way, and stays less than 1 kg from the true one. So 1’000 kg bought, 101.5 roasted and 898.5 at closing read 1’000, 101 and 899. Opening and closing are always the nearest.
+- **The CSV rounds Added and Used as one weight each,** where the page has two lines for them. So if both lines have tenths, a weight in the CSV can be 1 kg from what the page gives.
+
+A copy leaves a month of 0 empty, as it does with the switch off.
 
 ### Pasting
 
@@ -95,6 +98,7 @@ These are proved for every plan, by the claims in site/src/rules.
 | Rule | Where |
 |-|-|
 | Opening plus additions minus use and expiry equals closing, exactly, for each credit and for each month's purchase within it. None of those is negative, and a month opens with what the last one closed with. | account, month |
+| In whole kilograms, a column of the ledger and a line of its CSV still add up exactly, and each weight is less than 1 kg from the books'. Opening and closing are the nearest kilogram, with a half going up, and so are the others wherever that adds up. With the switch off, a column has the books' own weights. | rounding, account, statement |
 | The plan starts with each opening entry whose life reaches into it, whole and with its date, and with no other credit. An entry can be set only for the 120 months before the plan. | plan |
 | Each purchase earns its own credit, kilogram for kilogram, dated in its month. | month |
 | A credit is spent only once, whether it's opening, bought or processed. | ledger |
@@ -134,6 +138,8 @@ These are only tested:
 - That an empty year at the end changes no month's results.
 - That moving the plan's start changes the beans to close the gap only if a removed year was overdrawn.
 - That a plan which was saved when only beans could be bought opens with the same figures.
+- That the switch changes nothing but the ledger, its copy and its CSV, and which weight is rounded the other way.
+- That no figure is cut short, in windows from 320 to 1920 pixels wide, and that the names and headings stay in view. That shaded rows stay within their table was only seen in pictures.
 - That the diagram adds up, and that its labels cover no stream.
 - That a percentage is read as hundredths, since the claims share that constant with the code.
 - The overdrawn weight that's shown for a sale, what becomes of one purchase, the totals that are bought and pressed, the expiry dates and marks that are shown, the weight and month that a refused removal names, and the beans and spare powder beside each recipe.
