@@ -97,26 +97,26 @@ These are proved for every plan, by the claims in site/src/rules.
 
 | Rule | Where |
 |-|-|
-| Opening plus additions minus use and expiry equals closing, exactly, for each credit and for each month's purchase within it. None of those is negative, and a month opens with what the last one closed with. | account, month |
-| In whole kilograms, a column of the ledger and a line of its CSV still add up exactly, and each weight is less than 1 kg from the books'. Opening and closing are the nearest kilogram, with a half going up, and so are the others wherever that adds up. With the switch off, a column has the books' own weights. | rounding, account, statement |
-| The plan starts with each opening entry whose life reaches into it, whole and with its date, and with no other credit. An entry can be set only for the 120 months before the plan. | plan |
+| Opening plus additions minus use and expiry equals closing, exactly, for each credit, and for the part of it that dates from any one month. None of those weights is negative, and a month opens with what the last one closed with. | account, month |
+| In whole kilograms, a column of the ledger and a line of its CSV still add up exactly, and each weight is less than 1 kg from the true one. Opening and closing are the nearest kilogram, with a half going up, and so are the others wherever that adds up. With the switch off, a column has the true weights. | rounding, account, statement |
+| The plan starts with all of each opening entry that hasn't expired, with its month of purchase, and with no other credit. An entry can be set only for the 120 months before the plan. | plan |
 | Each purchase earns its own credit, kilogram for kilogram, dated in its month. | month |
 | A credit is spent only once, whether it's opening, bought or processed. | ledger |
-| It's spent no earlier than the month of its purchase, and no later than the last month of its life. It expires then, and not before. | ledger, account |
+| A credit is spent no earlier than the month of its purchase, and no later than the last month of its life. It expires then, and not before. | ledger, account |
 | In each account, the oldest credit goes first. | account |
-| Processing makes no credit younger or older. What comes from each purchase keeps its date, and a crumb that rounding saves goes to an older one. The press gets the newest of the ground cocoa that's used. | month |
-| Each ingredient is paid for from its own account, so powder never covers butter. Butter and powder come from the same pressing, at their yields, and no more is processed than the accounts lack for the sales, so a month that roasts leaves no ground cocoa. | month |
-| In any run of months, the products that carry the claim hold no more ground cocoa, butter or powder, or all three together, than the purchases and opening credit that count during it could give. This doesn't rely on the dates in the books. | ledger |
-| A sale is cut short only if no roasting or pressing could cover 100 g more of it, after the sales ahead of it. | sales |
+| Processing makes no credit younger or older. What's made from a purchase keeps its date, though rounding can move 100 g to an older one. Of the ground cocoa that a month uses, the press gets the newest. | month |
+| Each ingredient is paid for from its own account, so powder never covers butter. Butter and powder come from the same pressing, at their yields. A month processes only what its own sales lack, so a month that roasts leaves no ground cocoa. | month |
+| In any run of months, the products that carry the claim hold no more ground cocoa, butter or powder, or all three together, than could be made from the purchases and opening credit that are valid at some time in that run. | ledger |
+| A sale is cut short only if the credit that its month has left, after the sales ahead of it, couldn't cover 100 g more, however it's roasted or pressed. | sales |
 | These rules allow only one set of books, and a month's books depend on no later month. | month, ledger |
-| The planned total is that of every sale in the plan. The total that may carry the claim is that of their covered parts, and equals the planned total just if no sale is cut short. | balance |
+| The planned total is that of every sale in the plan. The total that may carry the claim is that of their covered parts, and the two are equal exactly when no sale is cut short. | balance |
 | Stranded powder is all the powder that the plan opens with, buys or presses, less what's in products that carry the claim. | balance |
-| The first overdrawn month has a sale that's cut short, and no earlier month has. It's the first to ask for beans, and none are asked for if no month is overdrawn. | balance, closing |
-| "Add them to the purchases" adds just the beans that were asked for, changes nothing else, and the balance of that plan has no overdrawn month. It's refused just if a cell would go over its limit. | closing |
-| A plan that leaves out any part of those beans, and buys none in their place, is overdrawn. | closing |
-| If there's room for more, that weight can be added to the sale and be covered in full, and no sale in any month claims less. With 100 g more that isn't so, or the cell is over its limit. | room |
-| Adding or removing a year leaves every other purchase and sale with its date and its product. A new last year is empty. A new first year has no sales, and buys just the opening entries that were dated in it, while older ones stay. | plan |
-| Removing the first year makes its closing credit the opening balance, each part with its month. It's refused just if a part is over a cell's limit. | years |
+| The first overdrawn month has a sale that's cut short, and no earlier month has. It's also the first month with beans to close the gap. If no month is overdrawn, no beans are asked for. | balance, closing |
+| "Add them to the purchases" adds the beans that were asked for, changes nothing else, and leaves no month overdrawn. It's refused exactly when a cell would go over its limit. | closing |
+| With only some of those beans, and no other change, the plan is still overdrawn. | closing |
+| If a sale has room for more, exactly that weight can be added and be covered in full, without cutting any sale in any month. Another 100 g wouldn't be covered, would cut a sale, or would be over the cell's limit. | room |
+| Adding or removing a year leaves every other purchase and sale with its date and its product. A new last year is empty. A new first year has no sales, and its only purchases are the opening entries that were dated in it. Older entries stay. | plan |
+| Removing the first year makes its closing credit the opening balance, each part with its month of purchase. It's refused exactly when a part is over a cell's limit. | years |
 | Removing the first year, or adding one before, changes no ledger figure and no covered sale in the other months. | years |
 | Adding, moving, renaming or removing a product, or setting a recipe, a purchase, an opening entry or a sale, changes no other entry. A product moves with its name, recipe and sales. | plan |
 
@@ -125,8 +125,9 @@ One more is proved, in site/src/views/named_paste.stet: a pasted name finds the 
 The proofs stop here:
 
 - They're about calculations that finish. That nothing overflows is only tested, on the largest plan at the worst yields, and with the most of every credit.
-- They say nothing of closing the gap with more beans or in other months, or of selling any other weight than the room or 100 g more. The rules on rounding and on closing the gap, above, say why.
-- Apart from that one, they end at site/src/rules. That the page calls those functions with the right plan, balance, month and product, and shows their answers, is only tested.
+- They take each month's credit as the earlier months left it. So a sale may be cut short, and beans asked for, where processing older credit before it expired would have covered the sale.
+- They say nothing of closing the gap with more beans or in other months, or of adding to a sale any weight but the room or 100 g more. "How the balance works", above, says why.
+- Apart from the rule on pasted names, they cover only the calculations in site/src/rules. That the page gives those the right plan, month and product, and puts their answers on screen and in the CSV files, is only tested.
 
 These are checked as the page runs:
 
