@@ -35,3 +35,56 @@ Each of these was seen. They may be meant, but could hurt a user.
 - **A sale within the room that's shown can overdraw a month.** With the terms above and 100.2 kg of beans in January, sell 100 kg with 32% butter in February. A product with 40% powder, served first, has room for 15 kg in January, but 10.1 kg of it overdraws February by 0.4 kg.
 - **Recipes that are pasted in another order, and spelled a little differently, swap sales.** In the example, pasting "Lait des alpes" and "Noir 72 %" with their recipes over the first two rows gives each the other's sales. The page says only "Changed 6 cells".
 - **The warning that the plan isn't being saved is only at the top of the page.** With storage full and a window of 1280 by 720, it's out of view of someone who's typing in the grid.
+
+## 2027-01-09, second review, of commit 2067ebf
+
+I tried the released page in Chromium, where the first review didn't look. The code is the same, so its two bugs are still open.
+
+- **Picking a cell.** Clicks in grids that have been scrolled, in narrow windows, and on a touch screen, which Chromium emulated.
+- **Other entries.** Putting products in order, the yields and the life, Undo with a Swiss keyboard, odd names, pastes that overrun, and a cell that another tab changes. Fast typing lost no key, even in the largest plan.
+- **The other figures.** In 40 random plans with opening and bought credit, the sales' CSV, the count of overdrawn sales, and the lines on the beans bought and the credit left agreed with a model of my own. The diagram added up.
+
+I found no fault in the balance, and five more bugs in entering a plan.
+
+### Bugs
+
+**1. In a grid that's been scrolled, a click can pick another month or product, which then gets the entry.**
+
+- Input: in the example, in a window of 1280 by 720, open the opening balance and scroll it down by 164 pixels with the wheel. July 2026 is then the top row, with 28 of its 32 pixels in view. Click the middle of its beans, type 5000, and press Enter. The button has to be down for a moment, as in any real click, and 30 ms is enough.
+- Right answer: 5’000 kg in July 2026, the cell that was clicked. Credits last 6 months, so that has expired, and January 2027 opens with no credit.
+- What it did: the grid jumped, and the weight was saved in August 2026, with no message. January 2027 opened with 5’000 kg of beans. Each of seven offsets that hid a part of the top row gave the month above it.
+- Also: with 40 products, the same click in the monthly plan saved the sale for the product above. In a window 640 pixels wide, scroll the example's monthly plan 300 pixels sideways, and click Noir 72%'s May, which is wholly in view. The entry replaced April's sale. At 1024 pixels, that took a cell that was mostly behind the names.
+
+**2. On a touch screen, a valid entry is thrown away by a tap on another row.**
+
+- Input: in the example, at 1024 by 768, tap Noir 72%'s January and then Edit, and replace 3600 with 90000. Tap the cell below it.
+- Right answer: 90’000 kg is kept, as it is after Enter, a tap in the same row, a tap outside the grid, or a mouse's click on that cell. January 2027 is then overdrawn, and the gap is 82’806.2 kg.
+- What it did: the sale stayed 3’600 kg, and the first overdrawn month October. A line said "“90000” wasn't kept", with no reason, until Edit was tapped again. A double tap on the cell below left no message at all. A swipe that begins on another row drops the entry too. The recipes and the opening balance do the same after a tap, and so does a phone's width.
+
+**3. "Move up" and "Move down" can move the wrong product, from the second click on.**
+
+- Input: in the example, open the recipes, where Noir 72% is the current product, and click "Move down" four times, without first clicking a cell. Or add a product, name it, press Enter, and click "Move up" several times.
+- Right answer: the same product moves each time, as it does once its cell has been clicked. Noir 72% ends up last, and 354’116.8 kg may carry the claim.
+- What it did: the cursor stayed behind, so every second click moved the neighbor and undid the first. Noir 72% was still first, with 351’663.5 kg, and the new product never got more than one place up. It also happens after a removal.
+
+**4. In a narrow window, a double click in the recipes opens the product above.**
+
+- Input: in the example's recipes, in a window 570 pixels wide, double-click Chocolat chaud's ground cocoa. Type 8, and press Enter.
+- Right answer: the cell that was clicked opens, and no other recipe changes.
+- What it did: the grid moved down a row between the two clicks, and Blanc vanille got 8% ground cocoa, with no message. With a product called "Lait des Alpes aux noisettes 100 g", the grid moves like that from 560 to 680 pixels.
+
+**5. An entry is ignored if it puts back a figure that another tab has just changed.**
+
+- Input: in the example, open Noir 72%'s January with Enter. In a second tab, make that sale 9999. Back in the first, type 3600 over the open cell, and press Enter.
+- Right answer: 3’600 kg, since that was entered last, or else a message that it wasn't kept.
+- What it did: the sale stayed 9’999 kg, with no message.
+
+### For the owner to decide
+
+Each of these was seen. They may be meant, but could hurt a user.
+
+- **A paste by name drops its thirteenth number unchecked,** as the year's total. If the sheet has an article number after the name, that becomes January's sale, each month lands one late, and December is lost. The page says only "Pasted 1 row by name".
+- **A yield or the life counts only after Enter, or on leaving its field,** though the page says that the plan is saved "as you type". A reload before that loses it. In the example, enter a life of 12 and press Ctrl+Z: the field reads 6, while the answers still say that no month is overdrawn.
+- **Buying more can lower what may carry the claim, by a lot.** In one month, buy 32 kg of butter. Sell 100 kg of a product with 10% ground cocoa and 32% butter, and then 400 kg of one with 8% butter. 400 kg may carry the claim, but only 100 kg once 10 kg of ground cocoa is bought too. README.md warns of this, and the page doesn't.
+- **Long names can't be told apart in the monthly plan.** At 1280 pixels, "Tablette Grand Cru Noir 72% 100 g" and its 85% twin both read "Tablette Grand Cru Noir …", until one of their months is picked.
+- **A new product's name isn't selected,** so typing Truffes after "Add a product" gives "Product 6Truffes".
