@@ -31,7 +31,7 @@ A number whose only mark is one comma with exactly three digits after it is refu
 While the switch above the ledger is on, the ledger, a copy from it and its CSV have no decimals. Nothing else changes, and the plan is still worked out to 100 g. The switch is off when the page opens, and stays as it's set when the year, the section or the plan changes. It isn't saved, and isn't a step of Undo.
 
 - **Each weight goes to the nearest kilogram,** with a half going up. A year's weight is rounded from its true total, so it may differ from the sum of the months as they're shown. One that comes to 0 is a dash on the page, and 0 in the CSV.
-- **A column still adds up exactly,** and so does a line of the CSV. Where the nearest kilograms wouldn't, that rule wins: a weight that's added, used or expired is rounded the other way, and stays less than 1 kg from the true one. So 1’000 kg bought, 101.5 roasted and 898.5 at closing read 1’000, 101 and 899. Opening and closing are always the nearest.
+- **A column must still add up exactly,** and so must a line of the CSV. Where the nearest kilograms wouldn't, that rule wins: a weight that's added, used or expired is rounded the other way, and stays less than 1 kg from the true one. So 1’000 kg bought, 101.5 roasted and 898.5 at closing read 1’000, 101 and 899. Opening and closing are always the nearest.
 - **The CSV rounds Added and Used as one weight each,** where the page has two lines for them. So if both lines have tenths, a weight in the CSV can be 1 kg from what the page gives.
 
 A copy leaves a month of 0 empty, as it does with the switch off.
@@ -76,7 +76,7 @@ A saved plan that can't be read is set aside, and the page opens with the exampl
 - **Each purchase earns its own credit,** kilogram for kilogram. Ground cocoa, butter and powder last as long as beans that are bought in the same month.
 - **A credit's life counts the month of its purchase,** so six months from January end with June. Processing doesn't restart it.
 - **Processing is on need:** in the month of a sale, and only for what an ingredient's own account lacks, even if older beans then expire. Ground cocoa in stock can be pressed, and keeps its date. Of the ground cocoa that's used, the products get the oldest, and the press gets the rest.
-- **In each account the oldest purchase goes first,** whether it's opening, bought or processed. So butter that's pressed from January's beans goes before butter that's bought in March.
+- **In each account the oldest purchase goes first,** whether it's opening, bought or processed. So butter that's pressed from January's beans goes before butter that's bought in March. The rule holds within each account, and not across them, so processing stays on need: March's butter is used while older beans are still unpressed.
 - **Products are served in the order of the recipes,** and earlier months first. A product carries the claim only as far as all its ingredients are covered. The rest of the sale uses no credit, and leaves no debt. Another order might let more carry the claim, and in a plan that stays overdrawn, buying more can even lower the total.
 - **A loss to rounding counts as cutting a sale,** however small. So where no beans are spare, the room for more holds for exactly the weight that's shown, as its line says, and isn't a ceiling. A smaller sale can cut another one, and a much larger one may not. In the example with its gap closed, a smaller sale of Chocolat chaud can cut another by 6 kg, and its room in August 2027 is shown as 37’219.5 kg, though 43’880.5 kg would fit. site/src/rules/room.tests has a plan whose room is 0, though 100 kg would fit.
 - **The gap is closed with beans, month by month, with no margin.** Each month gets the fewest beans that cover it, once the earlier months have theirs. Buying sooner can round better, so the total isn't always the least possible. A search of random five-month plans that buy only beans saved at most 700 g. Buying more or selling less afterwards can round worse and overdraw a month again. In such plans that took up to 400 g of beans to mend.
@@ -88,7 +88,6 @@ Weights are kept to 100 g, with yields rounded down and recipes rounded up. One 
 A certifier may answer these differently.
 
 - **What's a "product" in the balance equation?** Each thing that has credit: beans, ground cocoa, butter and powder. Finished chocolate isn't kept in stock.
-- **Must a ledger in whole kilograms add up?** Yes, since the brief's equation is exact. The request for the switch asked for the nearest kilogram everywhere, and with that alone 9 of the 96 lines in the example's CSV wouldn't add up.
 - **What's stranded?** Opening, bought or pressed powder that no planned sale uses, whether it expires during the plan or is left when that ends.
 
 ## The rules
