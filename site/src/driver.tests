@@ -42,3 +42,16 @@ pub fn downloaded(tab: BrowserTab, item: Str) -> Text {
   tab.click(item)
   (tab.downloads().last() else panic("nothing was downloaded")).text()
 }
+
+// The four answers at the top of the page.
+pub fn answers(tab: BrowserTab) -> Text { tab.texts(css(".answer")).join(" | ") }
+
+// Types a key at a time, wherever the focus is. A key's name is in angle brackets, as in
+// "5<down>7".
+pub fn press_keys(tab: BrowserTab, keys: Str) {
+  for part in keys.split('>') {
+    (typed, name) = part.cut('<')
+    for key in typed.chars { tab.press("{key}") }
+    if name is some(key) { tab.press(key) }
+  }
+}
