@@ -1,7 +1,11 @@
 // Steps that the page tests share.
 import json
 import test_tabs { BrowserTab, css, in_row, open_blank_tab }
+import extra/data_table/cells { Cell }
+import ./rules/amounts { Kg, Share }
+import ./rules/month { Credit }
 import ./rules/plan { Plan }
+import ./rules/sales { Recipe }
 import ./sample { sample_plan }
 
 pub fn open_plan(plan: Plan) -> BrowserTab {
@@ -54,4 +58,47 @@ pub fn press_keys(tab: BrowserTab, keys: Str) {
     for key in typed.chars { tab.press("{key}") }
     if name is some(key) { tab.press(key) }
   }
+}
+
+// The grids that take entries.
+pub table Sheet | heading: Str         | middle_line: Size {
+  plan          | "Monthly plan"       | 5
+  opening       | "Opening balance"    | 1
+  recipes       | "Recipes and yields" | 1
+}
+
+// A cell of the sample that takes a small number, as all round it do. It's in White's row, if the
+// grid has products.
+pub fn Sheet.middle(self) -> Cell { Cell { line: @middle_line, column: 2 } }
+
+pub fn Sheet.open(self) -> BrowserTab {
+  tab = open_sample()
+  tab.click(@heading)
+  tab
+}
+
+// The plan with a number in one of this grid's cells.
+pub fn Sheet.with_entry(self, take plan: Plan, place: Cell, number: Int) -> Plan {
+  var changed = plan
+  (line, column) = (place.line, place.column - 1)
+  match self {
+    :plan if line < 4 => changed.set_purchase(column, Kg(number), credit: Credit.all[line])
+    :plan => changed.set_sale(line - 4, column, Kg(number))
+    :opening => {
+      expect changed.set_opening(changed.date_of(-1 - line), Kg(number), Credit.all[column])
+    }
+    :recipes => {
+      recipe = changed.products[line].recipe
+      var shares = [recipe.ground, recipe.butter, recipe.powder]
+      shares[column] = Share(number)
+      changed.set_recipe(line, Recipe { ground: shares[0], butter: shares[1], powder: shares[2] })
+    }
+  }
+
+  changed
+}
+
+// A cell of the grid that's on show, by its place.
+pub fn at(place: Cell) -> Text {
+  css(".sheet tr[aria-rowindex='{place.line + 2}'] td:nth-child({place.column + 1})")
 }

@@ -1,8 +1,12 @@
-import test_tabs { css, in_row, open_tab }
-import ../driver { answers, cell, press_keys, saved_plan }
+import test_tabs { BrowserTab, css, in_row, open_tab }
+import extra/data_table/cells { Cell }
+import ../driver { Sheet, answers, at, cell, press_keys, saved_plan }
 import ../example { example_plan }
+import ../sample { sample_plan }
 
 with test_tabs
+
+const field = css("td input")
 
 // The example's answers once July 2027 has 500 kg of beans, and the cell below or beside it 200 kg.
 const with_200_below = "352’153.3 kg | October 2027 | 39’985.7 kg | 21’428.7 kg"
@@ -33,4 +37,73 @@ test "Left moves within a cell that was opened first, and Down leaves a refused 
   expect tab.has_text(css(".sheet + *"), "must be kilograms")
   tab.press("escape")
   expect saved_plan(tab) == expected and tab.count(css("td input, .toast")) == 0
+}
+
+const moving_keys: List<Text> = [
+  "up", "down", "left", "right", "pageup", "pagedown", "shift+down", "shift+right", "ctrl+up",
+  "ctrl+left",
+]
+
+fn current_id(tab: BrowserTab) -> Text? {
+  tab.attribute(css("[role=grid]"), "aria-activedescendant")
+}
+
+// A key may have scrolled the cell's row away, so this goes back to the top first.
+fn pick(tab: BrowserTab, place: Cell) {
+  tab.press_in(css("[role=grid]"), "ctrl+home")
+  tab.click(at(place))
+}
+
+test "a key that moves from a cell keeps its entry and moves as far, unless it moves in the text" {
+  set_time_limit(5m)
+  (sheet, start) = (Sheet.all[each(0..3)], each("typing", "enter", "f2", "double click"))
+  (tab, place) = (sheet.open(), sheet.middle())
+  for key in moving_keys {
+    pick(tab, place)
+    tab.press(key)
+    destination = current_id(tab)
+
+    pick(tab, place)
+    match start {
+      "typing" => tab.press("5")
+      "double click" => tab.double_click(at(place))
+      else => tab.press(start)
+    }
+
+    if start != "typing" { tab.type(field, "5") }
+    tab.press(key)
+    if start != "typing" and (key.ends_with("left") or key.ends_with("right")) {
+      expect tab.value(field) == "5" and saved_plan(tab) == sample_plan()
+      tab.press("escape")
+    } else {
+      expect saved_plan(tab) == sheet.with_entry(sample_plan(), place, 5)
+      expect current_id(tab) == destination and tab.is_focused(css("[role=grid]"))
+      tab.press("ctrl+z")
+    }
+  }
+}
+
+test "no key moves on from a refused entry, or hides why it's refused" {
+  set_time_limit(5m)
+  sheet = Sheet.all[each(0..3)]
+  tab = sheet.open()
+  tab.click(at(sheet.middle()))
+  origin = current_id(tab)
+  for key in moving_keys + ["enter", "tab"] {
+    press_keys(tab, "5x<{key}>")
+    expect tab.value(field) == "5x" and tab.is_focused(field) and current_id(tab) == origin
+    expect tab.has_text(css(".sheet + *"), "must be")
+    tab.press("escape")
+  }
+
+  expect saved_plan(tab) == sample_plan()
+}
+
+test "Left moves within a new product's name, though the entry before it was typed over" {
+  tab = Sheet.recipes.open()
+  tab.click(at(Sheet.recipes.middle()))
+  tab.press("5")
+  tab.click("Add a product")
+  press_keys(tab, "<left>1<enter>")
+  expect saved_plan(tab).products[3].name == "Product 14"
 }
