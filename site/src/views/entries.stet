@@ -1,17 +1,63 @@
-// What happens to a grid's refused entry, which stays open until it's put right.
+// What becomes of an entry in a grid when it's left.
+import browser
 import fields
 import extra/data_table/grid
 import widgets/toasts
 import ../store
 
-// Closes the entry once its cell is off the screen, so that it can't follow into another year's.
-// The grid's own line about it has gone too, so a toast says that it wasn't kept.
-pub helper drop_when_left<T: fields.Fields + Owned + Copy>(cursor: grid.cursor<T>) {
-  task drop_entry {
+pub helper entry<T: fields.Fields + Owned + Copy>(cursor: grid.cursor<T>) {
+  // Left and Right leave an entry that was begun by typing, and move within any other.
+  var is_typed_over = false
+
+  // Keys are captured, so that the cell's field doesn't get them first.
+  pub fn attach(sheet: HTMLElement) {
+    sheet.on_keydown(event => press(event), capture: true)
+    window.on_dblclick(_ => if cursor.editing is none { @is_typed_over = false }, capture: true)
+  }
+
+  pub fn open() {
+    @is_typed_over = false
+    _ = cursor.begin()
+  }
+
+  fn keep() -> ignorable Bool {
+    was_kept = cursor.editing is not none and cursor.keep()
+    if was_kept { Window.focus(cursor.id) }
+    was_kept
+  }
+
+  fn press(event: KeyboardEvent) {
+    if cursor.editing is none {
+      @is_typed_over = event.key is not "Enter" | "F2"
+    } else if not event.is_composing {
+      match event.key {
+        "ArrowUp" | "ArrowDown" | "PageUp" | "PageDown" => keep_and_move(event)
+        "ArrowLeft" | "ArrowRight" if @is_typed_over => keep_and_move(event)
+        else => {}
+      }
+    }
+  }
+
+  fn keep_and_move(event: KeyboardEvent) {
+    event.stop_propagation()
+    event.prevent_default()
+    if not keep() { return }
+    _ = cursor.press(KeyEvent {
+      key: event.key,
+      shift: event.shift_key,
+      ctrl: event.ctrl_key,
+      meta: event.meta_key,
+      target_is_self: true,
+    })
+  }
+
+  // Closes the entry once its cell is off the screen, so that it can't follow into another year's.
+  // The grid's own line about it has gone too, so a toast says that it wasn't kept.
+  task drop_when_left {
     restart on store.section, store.year
 
-    entry = cursor.editing else return
-    toasts.show("“{entry.text}” wasn't kept.", kind: :error)
+    left = cursor.editing else return
+    toasts.show("“{left.text}” wasn't kept.", kind: :error)
     cursor.cancel()
   }
 }

@@ -32,7 +32,7 @@ live cursor = grid.cursor(
   on.edit: save(value),
 )
 
-live refused_entry = entries.drop_when_left(@cursor)
+live entry = entries.entry(@cursor)
 
 fn save(edits: [grid.Edit<OpeningRow>]) {
   was_saved =
@@ -67,11 +67,7 @@ pub view OpeningGrid() {
         <p class="hint">
           "Type your certifier's balance in kilograms, by month of purchase, for any of the 120 months before the plan."
         </p>
-        <button
-          class="small touch-only"
-          disabled={not is_on_weight()}
-          on.click={_ = @cursor.begin()}
-        >
+        <button class="small touch-only" disabled={not is_on_weight()} on.click={@entry.open()}>
           "Edit"
         </button>
       </div>
@@ -80,7 +76,10 @@ pub view OpeningGrid() {
         cursor={@cursor}
         label="Opening balance by month"
         class="sheet opening pin-first"
-        on.mount={element.on_paste(event => refuse_paste_of_months(event), capture: true)}
+        on.mount={
+          @entry.attach(element)
+          element.on_paste(event => refuse_paste_of_months(event), capture: true)
+        }
       >
         view cell(row, field) { <OpeningCell row={row} field={field}/> }
       </grid.Grid>

@@ -25,7 +25,7 @@ live cursor = grid.cursor(
   on.edit: save(value),
 )
 
-live refused_entry = entries.drop_when_left(@cursor)
+live entry = entries.entry(@cursor)
 live current_row = @cursor.cell.map(cell => @rows[cell.line])
 live current_month = month_at(@cursor.cell)
 
@@ -85,7 +85,7 @@ pub view PlanGrid() {
     <button
       class="small touch-only"
       disabled={@current_month is none or @current_row?.is_typed() != true}
-      on.click={_ = @cursor.begin()}
+      on.click={@entry.open()}
     >
       "Edit"
     </button>
@@ -95,7 +95,10 @@ pub view PlanGrid() {
     cursor={@cursor}
     label="Monthly plan"
     class="sheet plan pin-first"
-    on.mount={element.on_paste(event => take_named_paste(event), capture: true)}
+    on.mount={
+      @entry.attach(element)
+      element.on_paste(event => take_named_paste(event), capture: true)
+    }
   >
     view cell(row, field) { <PlanCell row={row} field={field}/> }
   </grid.Grid>

@@ -1,4 +1,5 @@
 // The products, their recipes, and the order in which they're served.
+import browser
 import icons { Icon }
 import extra/data_table { Column }
 import extra/data_table/cells { Cell }
@@ -34,7 +35,7 @@ live cursor = grid.cursor(
   on.edit: save(value),
 )
 
-live refused_entry = entries.drop_when_left(@cursor)
+live entry = entries.entry(@cursor)
 
 fn save(edits: [grid.Edit<RecipeRow>]) {
   was_saved = store.change(
@@ -58,7 +59,7 @@ pub action add_product() {
   store.show(:recipes)
   await next_draw()
   @cursor.go_to(Cell { line: @rows.size - 1, column: 0 })
-  _ = @cursor.begin()
+  @entry.open()
 }
 
 fn remove(product: Size) {
@@ -81,6 +82,7 @@ pub view Recipes() {
       label="Recipes by product"
       empty="There are no products yet."
       class="sheet recipes pin-first"
+      on.mount={@entry.attach(element)}
     >
       view cell(row, field) { <RecipeCell row={row} field={field}/> }
     </grid.Grid>
@@ -94,7 +96,7 @@ view Buttons() {
     </button>
     if @cursor.cell is some(current) and @rows.get(current.line) is some(row) {
       at = current.line
-      <button class="small touch-only" on.click={_ = @cursor.begin()}>"Edit"</button>
+      <button class="small touch-only" on.click={@entry.open()}>"Edit"</button>
       <button
         class="small ghost end"
         disabled={at == 0}
