@@ -107,3 +107,40 @@ test "Left moves within a new product's name, though the entry before it was typ
   press_keys(tab, "<left>1<enter>")
   expect saved_plan(tab).products[3].name == "Product 14"
 }
+
+test "500 and 200 that are pasted into an open cell are two weights, and one step of Undo" {
+  tab = open_tab("/")
+  (text, expected) = each(("500\r\n200\r\n", with_200_below), ("500\t200\r\n", with_200_beside))
+  tab.double_click(cell("Beans bought", 7))
+  tab.paste(field, text)
+  expect tab.count(css("td input, .toast")) == 0 and answers(tab) == expected
+  expect tab.texts(cell("Beans bought", 7)) == ["500.0"]
+  tab.click("Undo")
+  expect saved_plan(tab) == example_plan()
+}
+
+test "500 above abc is refused in an open cell" {
+  tab = open_tab("/")
+  tab.double_click(cell("Beans bought", 7))
+  tab.paste(field, "500\r\nabc\r\n")
+  expect tab.has_text(
+    css(".sheet + *"),
+    "Nothing was changed. In Ground cocoa bought, Jul: must be",
+  )
+  expect tab.count(field) == 0 and tab.is_disabled("Undo")
+}
+
+test "one pasted cell goes into the text, and a column into the opening balance's months" {
+  tab = open_tab("/")
+  tab.double_click(cell("Beans bought", 7))
+  tab.paste(field, "12 500\r\n")
+  tab.press("enter")
+  expect tab.texts(cell("Beans bought", 7)) == ["12’500.0"]
+
+  tab.click("Opening balance")
+  tab.click(css(".opening tr[aria-rowindex='2'] td:nth-child(2)"))
+  tab.press("enter")
+  tab.paste(field, "50\r\n200\r\n300\r\n")
+  expect tab.texts(css(".opening td:nth-child(2)"))[..4] == ["50.0", "200.0", "300.0", "–"]
+  expect tab.texts(css(".opening-total p")) == ["January 2027 opens with 550 kg of beans."]
+}
