@@ -2,6 +2,7 @@ import test_tabs { BrowserTab, css, in_row, open_tab }
 import extra/data_table/cells { Cell }
 import ../driver { Sheet, answers, at, cell, press_keys, saved_plan }
 import ../example { example_plan }
+import ../rules/plan { Plan }
 import ../sample { sample_plan }
 
 with test_tabs
@@ -143,4 +144,47 @@ test "one pasted cell goes into the text, and a column into the opening balance'
   tab.paste(field, "50\r\n200\r\n300\r\n")
   expect tab.texts(css(".opening td:nth-child(2)"))[..4] == ["50.0", "200.0", "300.0", "–"]
   expect tab.texts(css(".opening-total p")) == ["January 2027 opens with 550 kg of beans."]
+}
+
+// Blocks that land, and then some that can't be read or don't fit.
+const several_cells: List<Text> = [
+  "1\r\n20\r\n", "1\n200", "1\t20\r\n", "1\t2\n3\t4\n", "1\n\n", "\n1", "\t1", "1\r200\r",
+  "1\nabc\n", "\"1\n200\"\n", "1\t".repeat(14), "1\n".repeat(121),
+]
+
+// What a paste has left: the plan, what the page says, and how many entries are open.
+fn outcome(tab: BrowserTab) -> (Plan, List<Text>, Int) {
+  (saved_plan(tab), tab.texts(css(".sheet + *, .toast")), tab.count(field))
+}
+
+test "several cells land or are refused in an open cell just as in a selected one" {
+  set_time_limit(5m)
+  (sheet, start) = (Sheet.all[each(0..3)], each("7", "x", "<enter>"))
+  tab = sheet.open()
+  for text in several_cells {
+    tab.click(at(sheet.middle()))
+    tab.paste(css("[role=grid]"), text)
+    expected = outcome(tab)
+    if expected.0 != sample_plan() { tab.press("ctrl+z") }
+
+    tab.click(at(sheet.middle()))
+    press_keys(tab, start)
+    tab.paste(field, text)
+    expect outcome(tab) == expected
+    if expected.0 != sample_plan() { tab.press("ctrl+z") }
+    expect saved_plan(tab) == sample_plan()
+  }
+}
+
+test "one cell is pasted into the text, whatever its line end" {
+  set_time_limit(120s)
+  sheet = Sheet.all[each(0..3)]
+  tab = sheet.open()
+  tab.click(at(sheet.middle()))
+  for line_end in ["", "\n", "\r\n", "\r"] {
+    tab.press("1")
+    tab.paste(field, "2 500{line_end}")
+    expect tab.value(field) == "12 500"
+    tab.press("escape")
+  }
 }
