@@ -9,10 +9,12 @@ pub helper entry<T: fields.Fields + Owned + Copy>(cursor: grid.cursor<T>) {
   // Left and Right leave an entry that was begun by typing, and move within any other.
   var is_typed_over = false
 
-  // Keys are captured, so that the cell's field doesn't get them first.
+  // Keys and pastes are captured, so that the cell's field doesn't get them first.
   pub fn attach(sheet: HTMLElement) {
     sheet.on_keydown(event => press(event), capture: true)
     window.on_dblclick(_ => if cursor.editing is none { @is_typed_over = false }, capture: true)
+    sheet.on_paste(event => take_cells(event, event.clipboard_data), capture: true)
+    sheet.on_drop(event => take_cells(event, event.data_transfer), capture: true)
   }
 
   pub fn open() {
@@ -51,6 +53,16 @@ pub helper entry<T: fields.Fields + Owned + Copy>(cursor: grid.cursor<T>) {
     })
   }
 
+  // The field would join the cells with spaces, which also mark thousands.
+  fn take_cells(event: Event, data: DataTransfer?) {
+    text = data?.get_data("text/plain") else return
+    if cursor.editing is none or not has_several_cells(text) { return }
+    event.stop_propagation()
+    event.prevent_default()
+    cursor.cancel()
+    cursor.paste(TextEvent { text })
+  }
+
   // Closes the entry once its cell is off the screen, so that it can't follow into another year's.
   // The grid's own line about it has gone too, so a toast says that it wasn't kept.
   task drop_when_left {
@@ -60,4 +72,10 @@ pub helper entry<T: fields.Fields + Owned + Copy>(cursor: grid.cursor<T>) {
     toasts.show("“{left.text}” wasn't kept.", kind: :error)
     cursor.cancel()
   }
+}
+
+// A spreadsheet ends even a single cell with a line end.
+fn has_several_cells(text: Str) -> Bool {
+  lines = text.replace("\r\n", "\n").replace("\r", "\n")
+  text.has('\t') or (lines.strip_suffix("\n") else lines).has('\n')
 }

@@ -155,14 +155,16 @@ test "a refused paste isn't shown beside the news of an earlier one" with test_t
     == ["", "Nothing was pasted. No row is called “Milk”. ×"]
 }
 
-test "a paste goes to an open entry, even if the block began on a name" with test_tabs {
+test "a paste into an open entry goes by position, even if the block began on a name"
+    with test_tabs {
   tab = open_sample()
   tab.click(cell("Dark", 0))
   tab.press("shift+right")
   tab.press("f2")
   expect tab.count(css("td input")) == 1
   tab.paste(css("td input"), "White\t10")
-  expect saved_plan(tab) == sample_plan() and tab.count(css("td input")) == 1
+  expect saved_plan(tab) == sample_plan() and tab.count(css("td input")) == 0
+  expect tab.has_text(css(".sheet + *"), "Nothing was changed. In Dark, Jan: must be kilograms")
 }
 
 test "a paste goes by name before any cell has been picked" with test_tabs {
