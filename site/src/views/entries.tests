@@ -1,4 +1,5 @@
-import test_tabs { BrowserTab, css, in_row, open_tab }
+import json
+import test_tabs { BrowserTab, css, in_row, open_blank_tab, open_tab }
 import extra/data_table/cells { Cell }
 import ../driver { Sheet, answers, at, cell, press_keys, saved_plan }
 import ../example { example_plan }
@@ -186,5 +187,30 @@ test "one cell is pasted into the text, whatever its line end" {
     tab.paste(field, "2 500{line_end}")
     expect tab.value(field) == "12 500"
     tab.press("escape")
+  }
+}
+
+fn open_on_touch_screen(plan: Plan) -> BrowserTab {
+  tab = open_blank_tab()
+  tab.add_touch_screen()
+  tab.store(:local, "cocoa-plan", json.encode(plan))
+  tab.visit("/")
+  tab.resize(1024, 768)
+  tab
+}
+
+test "a tap on the cell below keeps a good entry, and says that a refused one wasn't kept" {
+  tab = open_on_touch_screen(example_plan())
+  typed = each("90000", "9,000")
+  tab.tap(cell("Noir 72%", 1))
+  tab.tap("Edit")
+  tab.type(field, typed)
+  tab.tap(cell("Lait des Alpes", 1))
+  expect tab.has_text(css("body"), "wasn't kept") == (typed == "9,000")
+  if typed == "90000" {
+    expect tab.texts(cell("Noir 72%", 1)) == ["90’000.0"]
+    expect answers(tab) == "362’802.7 kg | January 2027 | 42’911.2 kg | 82’806.2 kg"
+  } else {
+    expect saved_plan(tab) == example_plan()
   }
 }
