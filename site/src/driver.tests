@@ -102,3 +102,9 @@ pub fn Sheet.with_entry(self, take plan: Plan, place: Cell, number: Int) -> Plan
 pub fn at(place: Cell) -> Text {
   css(".sheet tr[aria-rowindex='{place.line + 2}'] td:nth-child({place.column + 1})")
 }
+
+// Whether this cell is selected, and no other.
+pub fn is_picked(tab: BrowserTab, place: Cell) -> Bool {
+  tab.attribute(at(place), "aria-selected") == "true"
+    and tab.count(css(".sheet td[aria-selected=true]")) == 1
+}

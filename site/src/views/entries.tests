@@ -1,7 +1,7 @@
 import json
-import test_tabs { BrowserTab, css, in_row, open_blank_tab, open_tab }
+import test_tabs { BrowserTab, css, in_row, open_blank_tab, open_tab, wait }
 import extra/data_table/cells { Cell }
-import ../driver { Sheet, answers, at, cell, press_keys, saved_plan }
+import ../driver { Sheet, answers, at, cell, is_picked, press_keys, saved_plan }
 import ../example { example_plan }
 import ../rules/plan { Plan }
 import ../sample { sample_plan }
@@ -212,5 +212,31 @@ test "a tap on the cell below keeps a good entry, and says that a refused one wa
     expect answers(tab) == "362’802.7 kg | January 2027 | 42’911.2 kg | 82’806.2 kg"
   } else {
     expect saved_plan(tab) == example_plan()
+  }
+}
+
+test "a tap or a swipe on any row keeps a good entry, and only a tap picks a cell" {
+  set_time_limit(5m)
+  (sheet, gesture) = (Sheet.all[each(0..3)], each("tap", "swipe sideways", "swipe up"))
+  (tab, place) = (open_on_touch_screen(sample_plan()), sheet.middle())
+  tab.tap(sheet.heading)
+  for line in [place.line - 1, place.line, place.line + 1] {
+    (touched, number) = (Cell { line, column: 3 }, line + 1)
+    wait(1s)
+    tab.tap(at(place))
+    tab.tap("Edit")
+    tab.type(field, "{number}")
+    if gesture == "tap" {
+      tab.tap(at(touched))
+    } else {
+      tab.finger_down(at(touched), 40.0, 16.0)
+      (x, y) = if gesture == "swipe up" { (40.0, -10.0) } else { (0.0, 16.0) }
+      tab.finger_move(at(touched), x, y)
+      tab.finger_up()
+    }
+
+    expect saved_plan(tab) == sheet.with_entry(sample_plan(), place, number)
+    expect not tab.has_text(css("body"), "wasn't kept")
+    expect is_picked(tab, if gesture == "tap" { touched } else { place })
   }
 }
