@@ -15,6 +15,15 @@ pub helper entry<T: fields.Fields + Owned + Copy>(cursor: grid.cursor<T>) {
     window.on_dblclick(_ => if cursor.editing is none { @is_typed_over = false }, capture: true)
     sheet.on_paste(event => take_cells(event, event.clipboard_data), capture: true)
     sheet.on_drop(event => take_cells(event, event.data_transfer), capture: true)
+
+    // After a tap the grid takes itself for dragging, and would drag the cursor off an open entry.
+    sheet.on_pointerover(
+      event => if event.pointer_type == "touch" { cursor.end_drag() },
+      capture: true,
+    )
+
+    // A swipe picks no cell, and is known by the browser's taking the finger over.
+    sheet.on_pointercancel(_ => keep())
   }
 
   pub fn open() {
