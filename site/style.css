@@ -94,6 +94,9 @@ html, body { background: var(--paper) }
   margin-inline: 0;
   padding-inline: 0;
 
+  /* A picked cell is scrolled clear of the header and the names. Any further, and it would leave the pointer. */
+  scroll-padding: 2rem 0 0 var(--names-width);
+
   table { font-size: inherit }
 
   /* A click focuses the table, which would scroll all of it into view from under the pointer.
@@ -152,7 +155,10 @@ html, body { background: var(--paper) }
 }
 
 .recipes td:has(.result) { background: var(--tint); font-weight: normal }
-.remove > span { max-width: 14rem; overflow: hidden; text-overflow: ellipsis }
+
+/* Its width is fixed, so that picking another product moves neither the buttons nor the grid. */
+.remove { width: 13rem; justify-content: start }
+.remove > span { overflow: hidden; text-overflow: ellipsis }
 
 /* All of the ledger shows, and its header scrolls away, so each credit's heading repeats the months. */
 .ledger {
@@ -180,11 +186,13 @@ html, body { background: var(--paper) }
 .top-ups table { table-layout: auto }
 
 @media (max-width: 40rem) {
+  html { scroll-padding-top: 0 }
   .masthead { position: static; flex-wrap: wrap; justify-content: space-between }
   .masthead h1 { flex-basis: 100% }
   .page > main { padding-inline: 0.6rem }
   .report { max-height: none }
   .workbench [role="tablist"] { flex-wrap: wrap; row-gap: 0 }
+  .sheet { scroll-padding-left: 8rem }
   .sheet :is(col, th):first-child { width: 8rem !important; min-width: 8rem }
   .sheet td:first-child, .ledger .table-group button span { line-height: 1.1; text-align: start; white-space: normal }
 }

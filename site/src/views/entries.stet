@@ -16,12 +16,6 @@ pub helper entry<T: fields.Fields + Owned + Copy>(cursor: grid.cursor<T>) {
     sheet.on_paste(event => take_cells(event, event.clipboard_data), capture: true)
     sheet.on_drop(event => take_cells(event, event.data_transfer), capture: true)
 
-    // After a tap the grid takes itself for dragging, and would drag the cursor off an open entry.
-    sheet.on_pointerover(
-      event => if event.pointer_type == "touch" { cursor.end_drag() },
-      capture: true,
-    )
-
     // A swipe picks no cell, and is known by the browser's taking the finger over.
     sheet.on_pointercancel(_ => keep())
   }

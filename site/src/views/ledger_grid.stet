@@ -4,6 +4,7 @@ import extra/data_table/grid
 import ../rules/month { Credit }
 import ../store
 import ./ledger_rows { ledger_rows }
+import ./picks
 import ./year { Amount, month_in, year_columns }
 
 pub view LedgerGrid() {
@@ -32,7 +33,7 @@ pub view LedgerGrid() {
       if store.in_whole_kg { ", so a weight may be rounded the other way." } else { "." }
     </p>
   </div>
-  <grid.Grid
+  <picks.Grid
     table={@table}
     cursor={@cursor}
     label="Ledger by credit"
@@ -53,5 +54,5 @@ pub view LedgerGrid() {
         <span class="period">{@table.column_for(field)?.label else ""}</span>
       }
     }
-  </grid.Grid>
+  </picks.Grid>
 }

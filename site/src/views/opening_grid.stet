@@ -8,6 +8,7 @@ import ../store
 import ../wording { credits, long_month }
 import ./entries
 import ./opening_rows { OpeningRow, enter, opening_rows }
+import ./picks
 import ./year { Amount }
 
 live rows = opening_rows(store.plan)
@@ -71,7 +72,7 @@ pub view OpeningGrid() {
           "Edit"
         </button>
       </div>
-      <grid.Grid
+      <picks.Grid
         table={@table}
         cursor={@cursor}
         label="Opening balance by month"
@@ -82,7 +83,7 @@ pub view OpeningGrid() {
         }
       >
         view cell(row, field) { <OpeningCell row={row} field={field}/> }
-      </grid.Grid>
+      </picks.Grid>
     </section>
     <section class="opening-total" aria-live="polite">
       <h2>"What counts"</h2>

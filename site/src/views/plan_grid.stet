@@ -10,6 +10,7 @@ import ../store
 import ./cell_note { CellNote }
 import ./entries
 import ./named_paste { paste_by_name }
+import ./picks
 import ./plan_rows { PlanRow, enter, plan_rows }
 import ./year { Amount, month_in, year_columns }
 
@@ -90,7 +91,7 @@ pub view PlanGrid() {
       "Edit"
     </button>
   </div>
-  <grid.Grid
+  <picks.Grid
     table={@table}
     cursor={@cursor}
     label="Monthly plan"
@@ -101,7 +102,7 @@ pub view PlanGrid() {
     }
   >
     view cell(row, field) { <PlanCell row={row} field={field}/> }
-  </grid.Grid>
+  </picks.Grid>
 }
 
 view PlanCell(row: PlanRow, field: Str) {

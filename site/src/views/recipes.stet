@@ -10,6 +10,7 @@ import ../rules/sales { Recipe }
 import ../store
 import ../wording { percent }
 import ./entries
+import ./picks
 import ./recipe_rows { RecipeRow, enter }
 import ./year { Amount }
 
@@ -76,7 +77,7 @@ pub view Recipes() {
       "When credit is short, the products at the top are served first."
     </p>
     <Buttons/>
-    <grid.Grid
+    <picks.Grid
       table={@table}
       cursor={@cursor}
       label="Recipes by product"
@@ -85,7 +86,7 @@ pub view Recipes() {
       on.mount={@entry.attach(element)}
     >
       view cell(row, field) { <RecipeCell row={row} field={field}/> }
-    </grid.Grid>
+    </picks.Grid>
   </section>
 }
 

@@ -136,8 +136,7 @@ test "a double click on Remove removes one product" {
   expect names(tab) == ["White", "Drink"]
 }
 
-// The buttons shift with the length of the next product's name, so the second click may hit
-// another.
+// The second click may hit another button, if they shift.
 test "wherever a double click on Remove lands, the other products stay, in their order" {
   set_time_limit(5m)
   var plan = sample_plan()
