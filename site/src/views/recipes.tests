@@ -1,5 +1,5 @@
 import test_tabs { BrowserTab, css, open_tab, wait }
-import ../driver { cell, open_plan, open_sample, paste_on, row, saved_plan, type_in }
+import ../driver { answers, cell, open_plan, open_sample, paste_on, row, saved_plan, type_in }
 import ../rules/plan { Plan }
 import ../sample { sample_plan }
 
@@ -245,4 +245,19 @@ test "whatever names are pasted, none moves to another's sales, and only new one
       expect saved_plan(tab) == plan and tab.is_disabled("Undo")
     }
   }
+}
+
+test "the same product moves each time, though its cell was never clicked" {
+  tab = open_tab("/")
+  tab.click("Recipes and yields")
+  for _ in 0..4 { tab.click("Move down") }
+  expect names(tab) == ["Lait des Alpes", "Pralinés", "Blanc vanille", "Chocolat chaud", "Noir 72%"]
+  expect answers(tab) == "354’116.8 kg | October 2027 | 41’981.9 kg | 21’928.7 kg"
+
+  tab.click("Add a product")
+  tab.type(css("td input"), "Truffes")
+  tab.press("enter")
+  for _ in 0..3 { tab.click("Move up") }
+  expect names(tab)[1..4] == ["Pralinés", "Truffes", "Blanc vanille"]
+  expect tab.texts(css(".recipes td[aria-selected=true]")) == ["Truffes"]
 }
