@@ -1,5 +1,7 @@
 import test_tabs { BrowserTab, css, open_tab, wait }
-import ../driver { answers, cell, open_plan, open_sample, paste_on, row, saved_plan, type_in }
+import ../driver {
+  answers, cell, open_plan, open_sample, paste_on, press_keys, row, saved_plan, type_in,
+}
 import ../rules/plan { Plan }
 import ../sample { sample_plan }
 
@@ -260,4 +262,65 @@ test "the same product moves each time, though its cell was never clicked" {
   for _ in 0..3 { tab.click("Move up") }
   expect names(tab)[1..4] == ["Pralinés", "Truffes", "Blanc vanille"]
   expect tab.texts(css(".recipes td[aria-selected=true]")) == ["Truffes"]
+}
+
+type Arrival =
+  | untouched
+  | clicked
+  | by_keys
+  | added
+  | renamed
+  | still_being_named
+  | pasted
+  | after_removal
+  | after_undo
+  | after_new_plan
+
+test "a move takes the current product one place with all that's its own, and it stays current" {
+  set_time_limit(5m)
+  tab = open_recipes()
+  arrival = Arrival.all[each(0..Arrival.all.size)]
+  if arrival is not :untouched { tab.click(cell("White", 0)) }
+  match arrival {
+    :untouched | :clicked => {}
+    :by_keys => press_keys(tab, "<down><right>")
+    :added => tab.click("Add a product")
+    :renamed => press_keys(tab, "Ivory<tab>")
+    :still_being_named => press_keys(tab, "Ivory")
+    :pasted => tab.paste(css("[role=grid]"), "Ivory")
+    :after_removal => tab.click("Remove White")
+    :after_undo => press_keys(tab, "Ivory<enter><up><ctrl+z>")
+    :after_new_plan => for button in ["New", "The example", "Replace"] { tab.click(button) }
+  }
+
+  current = css(".recipes tr:has(td[aria-selected=true])")
+  var place = (tab.attribute(current, "aria-rowindex")?.to_int() else panic("none is current")) - 2
+  var expected = saved_plan(tab)
+  if arrival is :still_being_named { expect expected.rename_product(place, "Ivory") }
+  for step in [-1, -1, -1, 1, 1, 1, -1] {
+    button = if step < 0 { "Move up" } else { "Move down" }
+    expect tab.is_enabled(button) == (0 <= place + step < expected.products.size)
+    if tab.is_disabled(button) { continue }
+    wait(1s)
+    tab.click(button)
+    expected.swap_products(place, place + step)
+    place += step
+    expect saved_plan(tab) == expected and tab.attribute(current, "aria-rowindex") == "{place + 2}"
+  }
+}
+
+test "Move down stays under the pointer, though its product leaves the window" {
+  tab = open_tab("/")
+  tab.resize(1280, 720)
+  tab.click("Recipes and yields")
+  tab.hover("Move down")
+  tab.scroll_by("Move down", 0.0, tab.bounding_box("Move down").y - 640.0)
+  wait(1s)
+  before = tab.bounding_box("Move down")
+  for _ in 0..4 {
+    tab.click("Move down")
+    expect tab.bounding_box("Move down") == before
+  }
+
+  expect tab.bounding_box(cell("Noir 72%", 0)).y > 720.0
 }
