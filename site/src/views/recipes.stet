@@ -63,6 +63,20 @@ pub action add_product() {
   @entry.open()
 }
 
+// The cursor is sent along, since by itself it follows only a name that it was put on.
+action move(current: Cell, line: Size) {
+  restart if running
+
+  sheet = document.query_selector(".recipes") else panic("the buttons are drawn with their grid")
+  top = sheet.get_bounding_client_rect().top
+  if not store.change((edit plan) => plan.swap_products(current.line, line)) { return }
+  @cursor.go_to(Cell { ..current, line })
+
+  // That scrolls the page to the product, which would take the button from under the pointer.
+  await next_draw()
+  window.scroll_by(0.0, sheet.get_bounding_client_rect().top - top)
+}
+
 fn remove(product: Size) {
   name = copy store.plan.products[product].name
   if not store.change((edit plan) => plan.remove_product(product)) { return }
@@ -98,18 +112,10 @@ view Buttons() {
     if @cursor.cell is some(current) and @rows.get(current.line) is some(row) {
       at = current.line
       <button class="small touch-only" on.click={@entry.open()}>"Edit"</button>
-      <button
-        class="small ghost end"
-        disabled={at == 0}
-        on.click={store.change((edit plan) => plan.swap_products(at, at - 1))}
-      >
+      <button class="small ghost end" disabled={at == 0} on.click={move(current, at - 1)}>
         <Icon name={icons.arrow_up}/>"Move up"
       </button>
-      <button
-        class="small ghost"
-        disabled={at == @rows.size - 1}
-        on.click={store.change((edit plan) => plan.swap_products(at, at + 1))}
-      >
+      <button class="small ghost" disabled={at == @rows.size - 1} on.click={move(current, at + 1)}>
         <Icon name={icons.arrow_down}/>"Move down"
       </button>
       // After a removal this is a new button, which the rest of a double click can't press.
