@@ -1,7 +1,7 @@
 import json
 import test_tabs { BrowserTab, css, in_row, open_blank_tab, open_tab, wait }
 import extra/data_table/cells { Cell }
-import ../driver { Sheet, answers, at, cell, is_picked, press_keys, saved_plan }
+import ../driver { Sheet, answers, at, cell, is_picked, press_keys, saved_plan, type_in }
 import ../example { example_plan }
 import ../rules/plan { Plan }
 import ../sample { sample_plan }
@@ -239,4 +239,25 @@ test "a tap or a swipe on any row keeps a good entry, and only a tap picks a cel
     expect not tab.has_text(css("body"), "wasn't kept")
     expect is_picked(tab, if gesture == "tap" { touched } else { place })
   }
+}
+
+test "a refused entry isn't dropped unannounced by a click that opens another cell" {
+  tab = open_tab("/")
+  typed = each("9,000", "62.25")
+  if typed == "62.25" { tab.click("Recipes and yields") }
+  tab.click(cell("Noir 72%", 1))
+  press_keys(tab, typed)
+  if typed == "62.25" { tab.click("Add a product") } else { tab.double_click(cell("Noir 72%", 2)) }
+  wait(3s)
+  expect tab.is_focused(field) and tab.has_text(css("body"), "“{typed}” wasn't kept.")
+}
+
+test "an entry that puts back a figure which another tab has changed isn't ignored unannounced" {
+  tab = open_tab("/")
+  tab.double_click(cell("Noir 72%", 1))
+  type_in(open_tab("/"), "Noir 72%", 1, "9999")
+  tab.type(field, "3600")
+  tab.press("enter")
+  expect tab.texts(cell("Noir 72%", 1)) == ["9’999.0"]
+  expect tab.has_text(css("body"), "“3600” wasn't kept.")
 }
