@@ -261,3 +261,90 @@ test "an entry that puts back a figure which another tab has changed isn't ignor
   expect tab.texts(cell("Noir 72%", 1)) == ["9’999.0"]
   expect tab.has_text(css("body"), "“3600” wasn't kept.")
 }
+
+type Exit =
+  | click_and_type
+  | double_click
+  | click_and_delete
+  | heading_and_paste
+  | edit_button
+  | timeline
+
+test "whatever follows a refused entry, it stays open with its reason or is said not to be kept" {
+  set_time_limit(5m)
+  (sheet, line) = (Sheet.all[each(0..3)], each(0, 1))
+  (tab, place) = (open_on_touch_screen(sample_plan()), sheet.middle())
+  other = Cell { line: place.line - line, column: 1 }
+  for exit in Exit.all {
+    wait(1m)
+    tab.click(sheet.heading)
+    tab.click(at(place))
+    press_keys(tab, "5x")
+    match exit {
+      :click_and_type | :click_and_delete => {
+        tab.click(at(other))
+        tab.press(if exit is :click_and_type { "7" } else { "delete" })
+      }
+      :double_click => tab.double_click(at(other))
+      :heading_and_paste => {
+        tab.click(css(".sheet th:nth-child(2)"))
+        tab.set_clipboard("7")
+        tab.press("ctrl+v")
+      }
+      :edit_button => tab.click("Edit")
+      :timeline => {
+        tab.click("March 2027")
+        tab.press("7")
+      }
+    }
+
+    wait(3s)
+    if tab.count(css(".toast")) == 0 {
+      expect tab.value(field).starts_with("5x") and tab.is_focused(field)
+      tab.press("enter")
+      expect tab.has_text(css(".sheet + *"), "must be")
+    } else {
+      expect tab.texts(css(".toast")) == ["“5x” wasn't kept. ×"]
+    }
+
+    tab.press("escape")
+  }
+}
+
+test "whatever another tab does meanwhile, an entry is in force or else is said not to be kept" {
+  set_time_limit(5m)
+  sheet = Sheet.all[each(0..3)]
+  (tab, place) = (sheet.open(), sheet.middle())
+  start = sheet.with_entry(sample_plan(), place, 5)
+  var without_row = copy start
+  if sheet is :opening { without_row.add_year_before() } else { without_row.remove_product(1) }
+  others = [
+    copy start,
+    sheet.with_entry(start, place, 6),
+    sheet.with_entry(start, Cell { ..place, column: 1 }, 6),
+    copy without_row,
+  ]
+
+  for other in others {
+    for number in [5, 6, 7] {
+      tab.store(:local, "cocoa-plan", json.encode(start))
+      wait(1m)
+      tab.double_click(at(place))
+      tab.type(field, "{number}.0")
+      tab.hide()
+      tab.store(:local, "cocoa-plan", json.encode(other))
+      wait(1m)
+      tab.show()
+      if other != without_row { tab.press("enter") }
+      wait(3s)
+
+      is_in_force =
+        other != without_row and saved_plan(tab) == sheet.with_entry(other, place, number)
+      is_told = tab.has_text(css("body"), "wasn't kept")
+      expect is_in_force or (is_told and saved_plan(tab) == other)
+
+      // A recipe that has changed turns its entry down, even if the two happen to agree.
+      expect not (is_in_force and is_told) or (sheet is :recipes and other != start)
+    }
+  }
+}
