@@ -1,13 +1,22 @@
-// What becomes of an entry in a grid when it's left.
+// What becomes of an entry in a grid. However it's left, short of cancelling it, it's either in
+// force or the page says that it wasn't kept.
 import browser
 import fields
-import extra/data_table/grid
+import tab
+import extra/data_table
+import extra/data_table/grid { Editing }
 import widgets/toasts
 import ../store
 
-pub helper entry<T: fields.Fields + Owned + Copy>(cursor: grid.cursor<T>) {
+pub helper entry<T: fields.Fields + Owned + Copy + Equal>(
+  table: data_table.table<T>,
+  cursor: grid.cursor<T>,
+) {
   // Left and Right leave an entry that was begun by typing, and move within any other.
   var is_typed_over = false
+
+  // The entry that's open, unless it has just been saved or cancelled.
+  var pending: Editing<T>? = none
 
   // Keys and pastes are captured, so that the cell's field doesn't get them first.
   pub fn attach(sheet: HTMLElement) {
@@ -18,11 +27,24 @@ pub helper entry<T: fields.Fields + Owned + Copy>(cursor: grid.cursor<T>) {
 
     // A swipe picks no cell, and is known by the browser's taking the finger over.
     sheet.on_pointercancel(_ => keep())
+
+    // Keys that went to the grid would replace a refused entry, or change its cell behind it.
+    sheet.on_focusin(_ => if cursor.editing is not none { Window.focus(cursor.editor_id) })
   }
 
+  // Opens the current cell, or goes back to the entry that's open.
   pub fn open() {
+    if cursor.editing is not none { return Window.focus(cursor.editor_id) }
     @is_typed_over = false
     _ = cursor.begin()
+  }
+
+  // Call this after each of the grid's edits, having told the person if it wasn't saved.
+  pub fn settle(was_saved: Bool) {
+    @pending = none
+
+    // The grid has already said that the cells were changed, and this takes that back.
+    if not was_saved { cursor.cancel() }
   }
 
   fn keep() -> ignorable Bool {
@@ -38,6 +60,7 @@ pub helper entry<T: fields.Fields + Owned + Copy>(cursor: grid.cursor<T>) {
       match event.key {
         "ArrowUp" | "ArrowDown" | "PageUp" | "PageDown" => keep_and_move(event)
         "ArrowLeft" | "ArrowRight" if @is_typed_over => keep_and_move(event)
+        "Escape" => @pending = none
         else => {}
       }
     }
@@ -62,18 +85,36 @@ pub helper entry<T: fields.Fields + Owned + Copy>(cursor: grid.cursor<T>) {
     if cursor.editing is none or not has_several_cells(text) { return }
     event.stop_propagation()
     event.prevent_default()
+    @pending = none
     cursor.cancel()
     cursor.paste(TextEvent { text })
   }
 
   // Closes the entry once its cell is off the screen, so that it can't follow into another year's.
-  // The grid's own line about it has gone too, so a toast says that it wasn't kept.
   task drop_when_left {
     restart on store.section, store.year
 
-    left = cursor.editing else return
-    toasts.show("“{left.text}” wasn't kept.", kind: :error)
-    cursor.cancel()
+    if cursor.editing is not none { cursor.cancel() }
+  }
+
+  // The grid's own line isn't enough, since the next key or click clears it. Nor does it tell of an
+  // entry that it takes for no change, though its cell was changed while it was open.
+  task report_loss {
+    restart on cursor.editing
+
+    left = replace(edit @pending, cursor.editing) else return
+    is_open =
+      cursor.editing is some(now) and now.row_id == left.row_id and now.column == left.column
+    if not is_open and not is_in_force(left) { say_not_kept("“{left.text}” wasn't kept.") }
+  }
+
+  // Whether the row that's on show would read the same with the entry in it.
+  fn is_in_force(left: Editing<T>) -> Bool {
+    row = table.page.first_where(row => row.id == left.row_id) else return false
+    var texts = Map.of(fields.values(row.record), field => (field.name, field.text))
+    shown = fields.read<T>(texts) else return false
+    texts[left.column.field] = left.text
+    fields.read<T>(texts) == shown
   }
 }
 
@@ -81,4 +122,12 @@ pub helper entry<T: fields.Fields + Owned + Copy>(cursor: grid.cursor<T>) {
 fn has_several_cells(text: Str) -> Bool {
   lines = text.replace("\r\n", "\n").replace("\r", "\n")
   text.has('\t') or (lines.strip_suffix("\n") else lines).has('\n')
+}
+
+// Another tab's change can end an entry here, so the message waits until this tab is looked at.
+action say_not_kept(message: Text) {
+  overlap if running
+
+  await until tab.visible
+  toasts.show(message, kind: :error)
 }

@@ -33,14 +33,12 @@ live cursor = grid.cursor(
   on.edit: save(value),
 )
 
-live entry = entries.entry(@cursor)
+live entry = entries.entry(@table, @cursor)
 
 fn save(edits: [grid.Edit<OpeningRow>]) {
   was_saved =
     store.change((edit plan) => for each in edits { enter(edit plan, each.after, each.fields) })
-
-  // The grid has already said that the cells were changed, and this takes that back.
-  if not was_saved { @cursor.cancel() }
+  @entry.settle(was_saved)
 }
 
 // The grid would ignore the pasted months, and lay their weights down beside others.

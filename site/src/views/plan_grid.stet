@@ -26,16 +26,14 @@ live cursor = grid.cursor(
   on.edit: save(value),
 )
 
-live entry = entries.entry(@cursor)
+live entry = entries.entry(@table, @cursor)
 live current_row = @cursor.cell.map(cell => @rows[cell.line])
 live current_month = month_at(@cursor.cell)
 
 fn save(edits: [grid.Edit<PlanRow>]) {
   was_saved =
     store.change((edit plan) => for each in edits { enter(edit plan, each.after, each.fields) })
-
-  // The grid has already said that the cells were changed, and this takes that back.
-  if not was_saved { @cursor.cancel() }
+  @entry.settle(was_saved)
 }
 
 fn month_at(cell: Cell?) -> Size? {

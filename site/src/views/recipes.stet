@@ -36,7 +36,7 @@ live cursor = grid.cursor(
   on.edit: save(value),
 )
 
-live entry = entries.entry(@cursor)
+live entry = entries.entry(@table, @cursor)
 
 fn save(edits: [grid.Edit<RecipeRow>]) {
   was_saved = store.change(
@@ -46,8 +46,7 @@ fn save(edits: [grid.Edit<RecipeRow>]) {
     false
   }
 
-  // The grid has already said that the cells were changed, and this takes that back.
-  if not was_saved { @cursor.cancel() }
+  @entry.settle(was_saved)
 }
 
 const plain_dark = Recipe { ground: 60, butter: 10 }
@@ -59,6 +58,9 @@ pub action add_product() {
   if not store.change((edit plan) => plan.add_product(plan.unused_name(), plain_dark)) { return }
   store.show(:recipes)
   await next_draw()
+
+  // A refused entry may still be open, and makes way for this one.
+  @cursor.cancel()
   @cursor.go_to(Cell { line: @rows.size - 1, column: 0 })
   @entry.open()
 }
