@@ -1,4 +1,4 @@
-import test_tabs { BrowserTab, css }
+import test_tabs { BrowserTab, css, open_tab }
 import ../driver { open_sample, row }
 
 with test_tabs
@@ -74,4 +74,17 @@ test "an entry is kept when its section is left by a click that doesn't take the
   tab.type("Credits last for", "4")
   tab.fire_event("Monthly plan", "click")
   expect row(tab, "Overdrawn") == "– – – – – – – – – – – – –"
+}
+
+test "a life that's being typed isn't wiped unannounced when another tab changes a yield" {
+  tab = open_terms()
+  tab.type("Credits last for", "12")
+  other = open_tab("/")
+  other.click("Recipes and yields")
+  enter(other, "Butter from pressing", "30")
+  tab.press("enter")
+  expect tab.value("Credits last for") == "3"
+  expect tab.texts(css(".toast"))
+    == ["The yields or the life changed, so your entry there wasn't kept. ×"]
+  expect other.count(css(".toast")) == 0
 }
