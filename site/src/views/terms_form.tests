@@ -1,5 +1,5 @@
-import test_tabs { BrowserTab, css, open_tab }
-import ../driver { open_sample, row }
+import test_tabs { BrowserTab, css, open_tab, wait }
+import ../driver { open_sample, row, saved_plan }
 
 with test_tabs
 
@@ -87,4 +87,18 @@ test "a life that's being typed isn't wiped unannounced when another tab changes
   expect tab.texts(css(".toast"))
     == ["The yields or the life changed, so your entry there wasn't kept. ×"]
   expect other.count(css(".toast")) == 0
+}
+
+test "new terms say that an entry wasn't kept exactly when they wipe one that isn't in force" {
+  set_time_limit(120s)
+  (typed, is_lost) = each(("3", false), ("4", false), ("5", true), ("x", true))
+  tab = open_terms()
+  enter(tab, "Credits last for", "4")
+  enter(tab, "Credits last for", "3")
+  tab.type("Credits last for", typed)
+
+  // This Undo doesn't take the focus, so it comes before the entry is applied.
+  tab.fire_event("Undo", "click")
+  wait(3s)
+  expect saved_plan(tab).terms.life == 4 and tab.has_text(css("body"), "wasn't kept") == is_lost
 }
