@@ -125,7 +125,7 @@ fn has_several_cells(text: Str) -> Bool {
 }
 
 // Another tab's change can end an entry here, so the message waits until this tab is looked at.
-action say_not_kept(message: Text) {
+pub action say_not_kept(message: Text) {
   overlap if running
 
   await until tab.visible

@@ -33,6 +33,10 @@ pub fn Draft.read(self) -> Terms {
   Terms { yields: Yields { ground, butter, powder }, life }
 }
 
+pub fn Draft.reads_as(self, terms: Terms) -> Bool {
+  (@read() == terms) catch _ { false }
+}
+
 fn read_yield(text: Str, name: Str) -> Yield {
   if read_percent(text) is some(typed) and Yield.of(typed) is some(rate) { return rate }
   fail Mistake { message: "The yield of {name} must be from 1 to 100%, with one decimal at most." }

@@ -2,6 +2,7 @@
 import widgets/toasts
 import ../store
 import ../wording { long_month, percent }
+import ./entries
 import ./terms_draft { Draft }
 
 live terms = store.plan.terms
@@ -9,6 +10,9 @@ live terms = store.plan.terms
 // These outlast the form, so that entries which don't apply yet are still there on coming back.
 var draft = Draft.of(store.plan.terms)
 var mistake: Text? = none
+
+// The terms that the draft began as.
+var drafted_from = store.plan.terms
 
 live warning = @mistake.map(message => {
   yields = @terms.yields
@@ -21,6 +25,11 @@ live warning = @mistake.map(message => {
 task follow_plan {
   restart on @terms
 
+  if not @draft.reads_as(@drafted_from) and not @draft.reads_as(@terms) {
+    entries.say_not_kept("The yields or the life changed, so your entry there wasn't kept.")
+  }
+
+  @drafted_from = @terms
   @draft = Draft.of(@terms)
   @mistake = none
 }
