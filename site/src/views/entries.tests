@@ -348,3 +348,11 @@ test "whatever another tab does meanwhile, an entry is in force or else is said 
     }
   }
 }
+
+test "an entry that's still open isn't lost to a reload" {
+  tab = open_tab("/")
+  tab.click(cell("Beans bought", 7))
+  press_keys(tab, "500")
+  tab.reload()
+  expect tab.texts(cell("Beans bought", 7)) == ["500.0"]
+}
