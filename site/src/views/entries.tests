@@ -356,3 +356,24 @@ test "an entry that's still open isn't lost to a reload" {
   tab.reload()
   expect tab.texts(cell("Beans bought", 7)) == ["500.0"]
 }
+
+test "a reload keeps a good entry, and asks first about one whose refusal hasn't been shown" {
+  set_time_limit(5m)
+  (sheet, keys) =
+    (each(Sheet.plan, Sheet.opening, Sheet.recipes, none), each("", "5", "5x", "5x<enter>"))
+  tab = (sheet else Sheet.recipes).open()
+  var with_five = sample_plan()
+  if sheet is some(grid) {
+    tab.click(at(grid.middle()))
+    with_five = grid.with_entry(with_five, grid.middle(), 5)
+  } else {
+    tab.click("Credits last for")
+    tab.press("ctrl+a")
+    with_five.terms.life = 5
+  }
+
+  press_keys(tab, keys)
+  tab.reload()
+  expect saved_plan(tab) == if keys == "5" { with_five } else { sample_plan() }
+  expect tab.browser_messages().has("Leave site?") == (keys == "5x")
+}
