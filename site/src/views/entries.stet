@@ -116,6 +116,14 @@ pub helper entry<T: fields.Fields + Owned + Copy + Equal>(
     texts[left.column.field] = left.text
     fields.read<T>(texts) == shown
   }
+
+  task keep_on_unload {
+    run while cursor.editing is not none
+
+    window.on_beforeunload(event => {
+      if cursor.editing?.problem is none and not keep() { event.prevent_default() }
+    })
+  }
 }
 
 // A spreadsheet ends even a single cell with a line end.

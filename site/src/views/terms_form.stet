@@ -1,4 +1,5 @@
 // The processing yields, and how long credits last.
+import browser
 import widgets/toasts
 import ../store
 import ../wording { long_month, percent }
@@ -54,6 +55,14 @@ fn apply() {
 }
 
 pub view TermsForm() {
+  task apply_on_unload {
+    window.on_beforeunload(event => {
+      was_warned = @mistake is not none
+      apply()
+      if @mistake is not none and not was_warned { event.prevent_default() }
+    })
+  }
+
   <section class="terms" aria-label="Yields and expiry">
     <h2>"Yields and expiry"</h2>
     <Field
