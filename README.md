@@ -16,9 +16,26 @@ Run `stet run --watch` and open the address that it prints, or `stet release` to
 
 Each change is saved in the browser. The last 200 can be undone, until the page is reloaded or another tab changes the plan. The plan can be downloaded and opened again, and the ledger and the sales exported as CSV.
 
-If you leave an entry that was refused, the page says that it doesn't count. A tab that has slept through another's changes turns down your first change, says so, and shows the newest plan.
+A tab that has slept through another's changes turns down your first change, says so, and shows the newest plan.
 
 No figure is cut short in its cell, at any width of window. A grid that doesn't fit scrolls sideways, and its names and the ledger's headings stay in view.
+
+### Entries
+
+These must always hold:
+
+- A weight is saved at its true size, in the cell that was picked, or else it's refused. Two weights never become one.
+- However an entry is left, short of cancelling it, it's either in force or the page says that it wasn't kept, for long enough to read.
+- A move changes the place of the current product by one, and its recipe and sales go with it. It stays the current product.
+
+In every grid that takes entries:
+
+- **Up and Down keep the entry and move,** as Page Up and Page Down do. So do Left and Right, if the entry was begun by typing over its cell. In a cell that was opened first, by Enter, F2, a double click or a button, those two move within the text. With Shift or Ctrl, a key goes as far as it does from a closed cell. A refused entry stays open with its reason, as after Enter.
+- **A click or a double click picks the cell where it began,** even if the grid moves meanwhile, and in the ledger too. A drag selects a block once the pointer has moved more than 4 pixels.
+- **A tap or a swipe on any row keeps a good entry.** A swipe picks no cell, and leaves a refused entry open.
+- **A message says that an entry wasn't kept** if it's refused and another cell is picked, or if its row or its year goes. So it does if the entry gives the figure that its cell was opened with, and another tab or Undo has changed that since. The message shows for five seconds, from when its tab is looked at.
+
+A yield or a life that's being typed is wiped if another tab, Undo or another plan changes any of them, and the page says so. Reloading or closing the page keeps a good entry, there or in a grid. If it's refused just then, the browser asks before it leaves, which a phone's may not do.
 
 ### Numbers
 
@@ -37,6 +54,8 @@ While the switch above the ledger is on, the ledger, a copy from it and its CSV 
 A copy leaves a month of 0 empty, as it does with the switch off.
 
 ### Pasting
+
+Several cells that are pasted or dropped into an open cell replace its entry, and land or are refused as if the cell were only selected. One cell goes into the text, unless it has a line break inside it.
 
 A paste into the monthly plan that begins in a month lands by position. One that begins in the column of names goes by name, wherever the cursor is. Either is one step of Undo.
 
@@ -146,6 +165,7 @@ These are only tested:
 - That a figure that's pasted with a name lands in the row of that name or nowhere, and that no pasted name moves to another product's sales.
 - That a refused paste or a cancelled replacement changes nothing, that the team's work isn't replaced without their say, and that a plan that's set aside is offered until it's discarded.
 - That a spreadsheet's number is read at its true size, or refused.
+- The rules under "Entries", and on pasting into an open cell, in each grid. Touch was only emulated, and dropping cells was only tried by hand. That a moved product takes its recipe and sales is proved, but which product the buttons move is only tested.
 - All that's drawn, typed, saved, undone or exported, and entries made in two tabs at once. Page tests compare these with a plan that was worked out by hand, in site/src/sample.tests.
 
 The ledger is also compared with a slow model that keeps a token for each 100 g, in case a claim shares a mistake with the code.
@@ -154,6 +174,6 @@ Run `stet prove --thorough` and `stet test --thorough --scripts` to check it all
 
 ## The code
 
-site/src/rules has the rules, with no state or views. Its files that end in _lemmas hold only steps of proofs, as shift.stet does for years.stet. site/src/store.stet holds the plan and its history, and site/src/views draws it.
+site/src/rules has the rules, with no state or views. Its files that end in _lemmas hold only steps of proofs, as shift.stet does for years.stet. site/src/store.stet holds the plan and its history, and site/src/views draws it. There, every grid is drawn through picks.stet, which says what the pointer picks, and entries.stet says what becomes of an entry.
 
 The tables and grids are extra/data_table's, and the tabs, menus, dialog, toasts, tooltips, shortcuts, file button, icons and undo are Stet's too. extra/sortable is left out, since its rows can't be a table's, so two buttons put the products in order. Stet has no part for charts, so those are drawn here.

@@ -39,7 +39,8 @@ pub view Guide(on.close) {
         "rounding can make a smaller sale cut another one a little, or let a larger one through."
       </Rule>
       <Rule title="Typing">
-        "Move with the arrow keys, and type over a cell. Shift selects a block to copy, paste or "
+        "Move with the arrow keys, and type over a cell. An arrow key keeps the entry, but after "
+        "Enter or F2, Left and Right move within it. Shift selects a block to copy, paste or "
         "delete. Rows that you paste onto a name go to the rows that they name, from January. "
         "Your plan is saved in this browser, and is never sent anywhere."
       </Rule>
