@@ -2,7 +2,6 @@
 // force or the page says that it wasn't kept.
 import browser
 import fields
-import tab
 import extra/data_table
 import extra/data_table/grid { Editing }
 import widgets/toasts
@@ -136,6 +135,6 @@ fn has_several_cells(text: Str) -> Bool {
 pub action say_not_kept(message: Text) {
   overlap if running
 
-  await until tab.visible
+  while not Window.is_visible() { await Window.wait_for(["visibilitychange"]) }
   toasts.show(message, kind: :error)
 }
