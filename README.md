@@ -26,16 +26,16 @@ These must always hold:
 
 - A weight is saved at its true size, in the cell that was picked, or else it's refused. Two weights never become one.
 - However an entry is left, short of cancelling it, it's either in force or the page says that it wasn't kept, for long enough to read.
-- A move changes the place of the current product by one, and its recipe and sales go with it. It stays the current product.
+- A move changes the place of the current product by one, and its recipe and sales go with it. It stays the current product. The page doesn't scroll, so the button stays under the pointer, and the product may leave the window.
 
 In every grid that takes entries:
 
-- **Up and Down keep the entry and move,** as Page Up and Page Down do. So do Left and Right, if the entry was begun by typing over its cell. In a cell that was opened first, by Enter, F2, a double click or a button, those two move within the text. With Shift or Ctrl, a key goes as far as it does from a closed cell. A refused entry stays open with its reason, as after Enter.
+- **Up and Down keep the entry and move,** as Page Up and Page Down do. So do Left and Right, if the entry was begun by typing over its cell. In a cell that was opened first, by Enter, F2, a double click or a button, those two move within the text. Home and End move within any entry's text. With Shift or Ctrl, a key goes as far as it does from a closed cell. A refused entry stays open with its reason, as after Enter.
 - **A click or a double click picks the cell where it began,** even if the grid moves meanwhile, and in the ledger too. A drag selects a block once the pointer has moved more than 4 pixels.
 - **A tap or a swipe on any row keeps a good entry.** A swipe picks no cell, and leaves a refused entry open.
 - **A message says that an entry wasn't kept** if it's refused and another cell is picked, or if its row or its year goes. So it does if the entry gives the figure that its cell was opened with, and another tab or Undo has changed that since. The message shows for five seconds, from when its tab is looked at.
 
-A yield or a life that's being typed is wiped if another tab, Undo or another plan changes any of them, and the page says so. Reloading or closing the page keeps a good entry, there or in a grid. If it's refused just then, the browser asks before it leaves, which a phone's may not do.
+A yield or a life that's being typed is wiped if another tab, Undo or another plan changes any of them, and the page says so. Reloading or closing the page leaves an entry and doesn't cancel it, so a good one is kept, there or in a grid. If it's refused just then, the browser asks before it leaves, which a phone's may not do.
 
 ### Numbers
 
@@ -101,6 +101,13 @@ A saved plan that can't be read is set aside, and the page opens with the exampl
 - **The gap is closed with beans, month by month, with no margin.** Each month gets the fewest beans that cover it, once the earlier months have theirs. Buying sooner can round better, so the total isn't always the least possible. A search of random five-month plans that buy only beans saved at most 700 g. Buying more or selling less afterwards can round worse and overdraw a month again. In such plans that took up to 400 g of beans to mend.
 
 Weights are kept to 100 g, with yields rounded down and recipes rounded up. One set of yields applies to the whole plan. A plan has up to 6 calendar years and 40 products, and a cell up to 100’000’000 kg.
+
+## Limits
+
+- A paste by name skips its thirteenth number unchecked, as the year's total. So an article number after the name shifts every month, and December is lost.
+- Recipes that are pasted in another order and spelled differently rename their rows, and so swap sales.
+- A yield or the life counts only after Enter or on leaving its field. Until then, Ctrl+Z there changes just the text.
+- A new product's name isn't selected, and long names that begin alike read the same in the monthly plan.
 
 ## Questions that the brief leaves open
 
