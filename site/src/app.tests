@@ -1,6 +1,8 @@
 import json
-import test_tabs { css, open_blank_tab, open_tab }
-import ./driver { cell, downloaded, open_plan, open_sample, paste_on, saved_plan, type_in }
+import test_tabs { css, open_tab }
+import ./driver {
+  cell, downloaded, open_on_touch_screen, open_plan, open_sample, paste_on, saved_plan, type_in,
+}
 import ./rules/amounts { Kg }
 import ./rules/month { Credit }
 import ./rules/plan { Plan }
@@ -162,9 +164,7 @@ test "the largest plan's ledger is given in whole kilograms" {
 }
 
 test "on a touch screen, a cell is edited by its button" {
-  tab = open_blank_tab()
-  tab.add_touch_screen()
-  tab.visit("/")
+  tab = open_on_touch_screen()
   tab.resize(390, 800)
   tab.tap(cell("Beans bought", 2))
   tab.tap("Edit")

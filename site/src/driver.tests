@@ -8,14 +8,48 @@ import ./rules/plan { Plan }
 import ./rules/sales { Recipe }
 import ./sample { sample_plan }
 
-pub fn open_plan(plan: Plan) -> BrowserTab {
+// This isn't the page's own constant, since a page that changed its key would lose every saved
+// plan.
+pub const storage_key = "cocoa-plan"
+
+// Saves a plan as another tab would. A tab that the browser has frozen, or kept for its Back
+// button, doesn't hear of that.
+pub fn save_elsewhere(tab: BrowserTab, plan: Plan, is_heard: Bool = true) {
+  tab.store(:local, storage_key, json.encode(plan), is_heard: is_heard)
+}
+
+pub fn saved_text(tab: BrowserTab) -> Text? { tab.stored(:local, storage_key) }
+
+pub fn saved_plan(tab: BrowserTab) -> Plan {
+  json.try_decode<Plan>(saved_text(tab) else "") else panic("no plan is saved")
+}
+
+// Opens the page in a browser that has this text saved in place of a plan.
+pub fn open_saved(text: Str) -> BrowserTab {
   tab = open_blank_tab()
-  tab.store(:local, "cocoa-plan", json.encode(plan))
+  tab.store(:local, storage_key, text)
   tab.visit("/")
   tab
 }
 
+pub fn open_plan(plan: Plan) -> BrowserTab { open_saved(json.encode(plan)) }
 pub fn open_sample() -> BrowserTab { open_plan(sample_plan()) }
+
+pub fn open_section(heading: Str, plan: Plan = sample_plan()) -> BrowserTab {
+  tab = open_plan(plan)
+  tab.click(heading)
+  tab
+}
+
+// The window is a tablet's. With no plan, it's a first visit.
+pub fn open_on_touch_screen(plan: Plan? = none) -> BrowserTab {
+  tab = open_blank_tab()
+  tab.add_touch_screen()
+  if plan is some(saved) { save_elsewhere(tab, saved) }
+  tab.visit("/")
+  tab.resize(1024, 768)
+  tab
+}
 
 // A cell of a grid. The label is in column 0, so January is column 1.
 pub fn cell(label: Str, column: Int) -> Text { in_row(label, css("td:nth-child({column + 1})")) }
@@ -30,10 +64,6 @@ pub fn type_in(tab: BrowserTab, label: Str, column: Int, text: Str) {
 pub fn paste_on(tab: BrowserTab, label: Str, column: Int, lines: [Str]) {
   tab.click(cell(label, column))
   tab.paste(css("[role=grid]"), lines.map(line => "{line.replace(" | ", "\t")}\r\n").join(""))
-}
-
-pub fn saved_plan(tab: BrowserTab) -> Plan {
-  json.try_decode<Plan>(tab.stored(:local, "cocoa-plan") else "") else panic("no plan is saved")
 }
 
 // All that a row shows after its label, with spaces between the cells.
@@ -70,12 +100,6 @@ pub table Sheet | heading: Str         | middle_line: Size {
 // A cell of the sample that takes a small number, as all round it do. It's in White's row, if the
 // grid has products.
 pub fn Sheet.middle(self) -> Cell { Cell { line: @middle_line, column: 2 } }
-
-pub fn Sheet.open(self) -> BrowserTab {
-  tab = open_sample()
-  tab.click(@heading)
-  tab
-}
 
 // The plan with a number in one of this grid's cells.
 pub fn Sheet.with_entry(self, take plan: Plan, place: Cell, number: Int) -> Plan {

@@ -1,6 +1,8 @@
 import json
-import test_tabs { BrowserTab, css, open_tab }
-import ./driver { cell, open_sample, paste_on, row, saved_plan, type_in }
+import test_tabs { css, open_tab }
+import ./driver {
+  cell, open_sample, open_section, paste_on, row, save_elsewhere, saved_plan, saved_text, type_in,
+}
 import ./sample { sample_plan }
 
 with test_tabs
@@ -31,16 +33,11 @@ test "Undo can't erase another tab's work" {
   expect first.is_disabled("Undo")
 }
 
-// A tab that the browser has frozen, or kept for its Back button, doesn't hear of others' saves.
-fn save_unheard(tab: BrowserTab, newer: Plan) {
-  tab.store(:local, "cocoa-plan", json.encode(newer), is_heard: false)
-}
-
 test "an entry doesn't erase a save that this tab slept through" {
   tab = open_sample()
   var newer = sample_plan()
   newer.set_sale(2, 5, 55)
-  save_unheard(tab, newer)
+  save_elsewhere(tab, newer, is_heard: false)
   type_in(tab, "Drink", 1, "1")
   expect row(tab, "Drink") == "– – 120.0 – – 55.0 – – – – – – 175.0"
   type_in(tab, "Drink", 1, "1")
@@ -74,10 +71,10 @@ test "no change to an outdated plan is saved, or reported as made" {
 
   var newer = sample_plan()
   newer.swap_products(0, 1)
-  save_unheard(tab, newer)
+  save_elsewhere(tab, newer, is_heard: false)
   for button in buttons { tab.click(button) }
 
-  expect tab.stored(:local, "cocoa-plan") == json.encode(newer)
+  expect saved_text(tab) == json.encode(newer)
   expect tab.texts(css(".toast"))
     == ["Another tab had changed the plan, so your change wasn't made. This is the newest plan. ×"]
   expect tab.is_disabled("Undo") and tab.is_disabled("Redo") and tab.count(css("td input")) == 0
@@ -86,11 +83,10 @@ test "no change to an outdated plan is saved, or reported as made" {
 }
 
 test "a term that wasn't saved doesn't stay in its field" {
-  tab = open_sample()
-  tab.click("Recipes and yields")
+  tab = open_section("Recipes and yields")
   var newer = sample_plan()
   newer.set_sale(2, 5, 55)
-  save_unheard(tab, newer)
+  save_elsewhere(tab, newer, is_heard: false)
   tab.type("Credits last for", "4")
   tab.press("enter")
   expect tab.value("Credits last for") == "3"
@@ -103,11 +99,10 @@ test "no paste into an outdated plan is saved, or reported as made" {
     ("Monthly plan", 1, "1 | 2"),
     ("Recipes and yields", 1, "1 | 2"),
   )
-  tab = open_sample()
-  tab.click(heading)
+  tab = open_section(heading)
   var newer = sample_plan()
   newer.swap_products(0, 1)
-  save_unheard(tab, newer)
+  save_elsewhere(tab, newer, is_heard: false)
   paste_on(tab, "Dark", column, [line])
   expect saved_plan(tab) == newer and tab.texts(css(".sheet + *")) == [""]
   expect tab.count(css(".toast")) == 1 and tab.has_text(css(".toast"), "your change wasn't made")

@@ -1,5 +1,5 @@
-import test_tabs { BrowserTab, css, open_blank_tab, open_tab }
-import ../driver { cell, open_sample, row, type_in }
+import test_tabs { BrowserTab, css, open_tab }
+import ../driver { cell, open_on_touch_screen, open_sample, row, type_in }
 
 with test_tabs
 
@@ -77,9 +77,7 @@ test "all of the line about the room shows, on any screen" {
   set_time_limit(120s)
 
   // A touch screen's Edit button leaves the line less width.
-  tab = open_blank_tab()
-  tab.add_touch_screen()
-  tab.visit("/")
+  tab = open_on_touch_screen()
   tab.click("Add them to the purchases")
   for width in [360, 513, 801, 1025] {
     tab.resize(width, 900)

@@ -1,7 +1,9 @@
-import json
-import test_tabs { BrowserTab, css, in_row, open_blank_tab, open_tab, wait }
+import test_tabs { BrowserTab, css, in_row, open_tab, wait }
 import extra/data_table/cells { Cell }
-import ../driver { Sheet, answers, at, cell, is_picked, press_keys, saved_plan, type_in }
+import ../driver {
+  Sheet, answers, at, cell, is_picked, open_on_touch_screen, open_section, press_keys,
+  save_elsewhere, saved_plan, type_in,
+}
 import ../example { example_plan }
 import ../rules/plan { Plan }
 import ../sample { sample_plan }
@@ -59,7 +61,7 @@ fn pick(tab: BrowserTab, place: Cell) {
 test "a key that moves from a cell keeps its entry and moves as far, unless it moves in the text" {
   set_time_limit(5m)
   (sheet, start) = (Sheet.all[each(0..3)], each("typing", "enter", "f2", "double click"))
-  (tab, place) = (sheet.open(), sheet.middle())
+  (tab, place) = (open_section(sheet.heading), sheet.middle())
   for key in moving_keys {
     pick(tab, place)
     tab.press(key)
@@ -88,7 +90,7 @@ test "a key that moves from a cell keeps its entry and moves as far, unless it m
 test "no key moves on from a refused entry, or hides why it's refused" {
   set_time_limit(5m)
   sheet = Sheet.all[each(0..3)]
-  tab = sheet.open()
+  tab = open_section(sheet.heading)
   tab.click(at(sheet.middle()))
   origin = current_id(tab)
   for key in moving_keys + ["enter", "tab"] {
@@ -102,7 +104,7 @@ test "no key moves on from a refused entry, or hides why it's refused" {
 }
 
 test "Left moves within a new product's name, though the entry before it was typed over" {
-  tab = Sheet.recipes.open()
+  tab = open_section("Recipes and yields")
   tab.click(at(Sheet.recipes.middle()))
   tab.press("5")
   tab.click("Add a product")
@@ -161,7 +163,7 @@ fn outcome(tab: BrowserTab) -> (Plan, List<Text>, Int) {
 test "several cells land or are refused in an open cell just as in a selected one" {
   set_time_limit(5m)
   (sheet, start) = (Sheet.all[each(0..3)], each("7", "x", "<enter>"))
-  tab = sheet.open()
+  tab = open_section(sheet.heading)
   for text in several_cells {
     tab.click(at(sheet.middle()))
     tab.paste(css("[role=grid]"), text)
@@ -180,7 +182,7 @@ test "several cells land or are refused in an open cell just as in a selected on
 test "one cell is pasted into the text, whatever its line end" {
   set_time_limit(120s)
   sheet = Sheet.all[each(0..3)]
-  tab = sheet.open()
+  tab = open_section(sheet.heading)
   tab.click(at(sheet.middle()))
   for line_end in ["", "\n", "\r\n", "\r"] {
     tab.press("1")
@@ -190,17 +192,8 @@ test "one cell is pasted into the text, whatever its line end" {
   }
 }
 
-fn open_on_touch_screen(plan: Plan) -> BrowserTab {
-  tab = open_blank_tab()
-  tab.add_touch_screen()
-  tab.store(:local, "cocoa-plan", json.encode(plan))
-  tab.visit("/")
-  tab.resize(1024, 768)
-  tab
-}
-
 test "a tap on the cell below keeps a good entry, and says that a refused one wasn't kept" {
-  tab = open_on_touch_screen(example_plan())
+  tab = open_on_touch_screen(plan: example_plan())
   typed = each("90000", "9,000")
   tab.tap(cell("Noir 72%", 1))
   tab.tap("Edit")
@@ -218,7 +211,7 @@ test "a tap on the cell below keeps a good entry, and says that a refused one wa
 test "a tap or a swipe on any row keeps a good entry, and only a tap picks a cell" {
   set_time_limit(5m)
   (sheet, gesture) = (Sheet.all[each(0..3)], each("tap", "swipe sideways", "swipe up"))
-  (tab, place) = (open_on_touch_screen(sample_plan()), sheet.middle())
+  (tab, place) = (open_on_touch_screen(plan: sample_plan()), sheet.middle())
   tab.tap(sheet.heading)
   for line in [place.line - 1, place.line, place.line + 1] {
     (touched, number) = (Cell { line, column: 3 }, line + 1)
@@ -273,7 +266,7 @@ type Exit =
 test "whatever follows a refused entry, it stays open with its reason or is said not to be kept" {
   set_time_limit(5m)
   (sheet, line) = (Sheet.all[each(0..3)], each(0, 1))
-  (tab, place) = (open_on_touch_screen(sample_plan()), sheet.middle())
+  (tab, place) = (open_on_touch_screen(plan: sample_plan()), sheet.middle())
   other = Cell { line: place.line - line, column: 1 }
   for exit in Exit.all {
     wait(1m)
@@ -314,7 +307,7 @@ test "whatever follows a refused entry, it stays open with its reason or is said
 test "whatever another tab does meanwhile, an entry is in force or else is said not to be kept" {
   set_time_limit(5m)
   sheet = Sheet.all[each(0..3)]
-  (tab, place) = (sheet.open(), sheet.middle())
+  (tab, place) = (open_section(sheet.heading), sheet.middle())
   start = sheet.with_entry(sample_plan(), place, 5)
   var without_row = copy start
   if sheet is :opening { without_row.add_year_before() } else { without_row.remove_product(1) }
@@ -327,12 +320,12 @@ test "whatever another tab does meanwhile, an entry is in force or else is said 
 
   for other in others {
     for number in [5, 6, 7] {
-      tab.store(:local, "cocoa-plan", json.encode(start))
+      save_elsewhere(tab, start)
       wait(1m)
       tab.double_click(at(place))
       tab.type(field, "{number}.0")
       tab.hide()
-      tab.store(:local, "cocoa-plan", json.encode(other))
+      save_elsewhere(tab, other)
       wait(1m)
       tab.show()
       if other != without_row { tab.press("enter") }
@@ -361,7 +354,7 @@ test "a reload keeps a good entry, and asks first about one whose refusal hasn't
   set_time_limit(5m)
   (sheet, keys) =
     (each(Sheet.plan, Sheet.opening, Sheet.recipes, none), each("", "5", "5x", "5x<enter>"))
-  tab = (sheet else Sheet.recipes).open()
+  tab = open_section((sheet else Sheet.recipes).heading)
   var with_five = sample_plan()
   if sheet is some(grid) {
     tab.click(at(grid.middle()))

@@ -1,6 +1,9 @@
 import csv
-import test_tabs { BrowserTab, becomes_true, css, open_blank_tab, open_tab, wait }
-import ../driver { downloaded, open_plan, open_sample, row, saved_plan, type_in }
+import test_tabs { BrowserTab, becomes_true, css, open_tab, wait }
+import ../driver {
+  downloaded, open_plan, open_sample, open_saved, open_section, row, save_elsewhere, saved_plan,
+  saved_text, type_in,
+}
 import ../rules/sales { Recipe }
 import ../sample { sample_plan, sample_saved_first }
 
@@ -56,8 +59,7 @@ test "the ledger's CSV has a line for each month and credit" {
 }
 
 test "the sales' CSV has each planned sale, and no name runs as a formula" {
-  tab = open_sample()
-  tab.click("Recipes and yields")
+  tab = open_section("Recipes and yields")
   type_in(tab, "White", 0, "=White")
   rows = csv.rows(downloaded(tab, "The sales, as CSV"), ',')
   expect rows.size == 1 + 9
@@ -77,16 +79,16 @@ test "whenever a new plan's toast promises an Undo, that brings back the plan it
   tab = open_sample()
   for item in [each("A blank plan", "The example"), each("A blank plan", "The example")] {
     wait(1m)
-    replaced = tab.stored(:local, "cocoa-plan")
+    replaced = saved_text(tab)
     tab.click("New")
     tab.click(item)
     if is_asking(tab) { tab.click("Replace") }
     if tab.has_text(css(".toast"), "Undo brings back") {
       tab.click("Undo")
-      expect tab.stored(:local, "cocoa-plan") == replaced
+      expect saved_text(tab) == replaced
       tab.click("Redo")
     } else {
-      expect tab.stored(:local, "cocoa-plan") == replaced
+      expect saved_text(tab) == replaced
     }
   }
 }
@@ -197,7 +199,7 @@ test "nothing is asked if no work would be lost" {
   for untouched in [example_plan(), Plan.blank(2031)] {
     for way in Way.all {
       wait(1m)
-      tab.store(:local, "cocoa-plan", json.encode(untouched))
+      save_elsewhere(tab, untouched)
       replace_by(tab, way)
       expect not is_asking(tab) and is_result_of(saved_plan(tab), way)
     }
@@ -211,7 +213,7 @@ test "what another tab saves while the question is open isn't replaced unseen" {
   var newer = sample_plan()
   newer.set_sale(2, 5, 55)
   (is_heard, answer) = each((true, ""), (false, "Replace"), (false, "Download, then replace"))
-  tab.store(:local, "cocoa-plan", json.encode(newer), is_heard: is_heard)
+  save_elsewhere(tab, newer, is_heard: is_heard)
   if not is_heard { tab.click(answer) }
 
   expect saved_plan(tab) == newer and not is_asking(tab)
@@ -221,9 +223,7 @@ test "what another tab saves while the question is open isn't replaced unseen" {
 
 test "a plan from when only beans could be bought opens with the same figures" {
   is_in_file = each(false, true)
-  tab = open_blank_tab()
-  if not is_in_file { tab.store(:local, "cocoa-plan", sample_saved_first) }
-  tab.visit("/")
+  tab = if is_in_file { open_tab("/") } else { open_saved(sample_saved_first) }
   if is_in_file { open_file(tab, sample_saved_first) }
   wait(1s)
   expect tab.texts(css(".answer")) == ["1’370 kg", "April 2027", "215 kg", "150 kg"]

@@ -1,6 +1,5 @@
-import json
 import test_tabs { BrowserTab, css }
-import ../driver { open_plan, open_sample }
+import ../driver { open_plan, open_sample, save_elsewhere }
 import ../example { example_plan }
 import ../rules/plan { Plan, max_entry }
 import ../sample { sample_plan, sample_with_everything }
@@ -91,7 +90,7 @@ test "no label covers a stream or another label, and the diagram keeps its heigh
   tab.resize(each(360, 700, 1040, 1280), 900)
   empty_height = tab.bounding_box(css(".diagram")).height
   for plan in [example_plan(), sample_with_everything(), huge] {
-    tab.store(:local, "cocoa-plan", json.encode(plan))
+    save_elsewhere(tab, plan)
     expect tab.bounding_box(css(".diagram")).height == empty_height
     expect not tab.overflows_horizontally(css(".flow-chart"))
     boxes = tab.bounding_boxes(css(".ribbons, .diagram p"))

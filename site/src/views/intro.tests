@@ -1,5 +1,5 @@
-import test_tabs { css, open_blank_tab, open_tab }
-import ../driver { cell, open_sample, row, type_in }
+import test_tabs { css, open_tab }
+import ../driver { cell, open_sample, open_saved, row, storage_key, type_in }
 
 with test_tabs
 
@@ -20,13 +20,11 @@ test "a newcomer goes from the example to a first answer of their own" {
 }
 
 test "a saved plan that can't be read is owned up to" {
-  tab = open_blank_tab()
-  tab.store(:local, "cocoa-plan", "\{\"first_year\":")
-  tab.visit("/")
+  tab = open_saved("\{\"first_year\":")
   expect tab.has_text(css(".alert"), "couldn't be read") and tab.is_visible("Noir 72%")
   type_in(tab, "Beans bought", 2, "5")
   expect tab.texts(cell("Beans bought", 2)) == ["5.0"]
-  expect tab.stored(:local, "cocoa-plan.unread") == "\{\"first_year\":"
+  expect tab.stored(:local, "{storage_key}.unread") == "\{\"first_year\":"
 }
 
 test "when storage is full, the page says so and keeps working" {

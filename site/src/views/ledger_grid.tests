@@ -1,5 +1,5 @@
 import test_tabs { BrowserTab, css, open_tab }
-import ../driver { cell, downloaded, open_plan, open_sample, paste_on, row, saved_plan, type_in }
+import ../driver { cell, downloaded, open_sample, open_section, paste_on, row, saved_plan, type_in }
 import ../example { example_plan }
 import ../rules/month { Terms }
 import ../rules/plan { Plan }
@@ -16,8 +16,7 @@ fn column(tab: BrowserTab, credit: Str, number: Int) -> List<Text> {
 }
 
 test "the ledger has March as it was worked out by hand" {
-  tab = open_sample()
-  tab.click("Ledger")
+  tab = open_section("Ledger")
   expect column(tab, "ground", 0) == [
     "Opening", "+ Bought", "+ From roasting", "− In products", "− Pressed", "− Expired",
     "= Closing",
@@ -29,8 +28,7 @@ test "the ledger has March as it was worked out by hand" {
 }
 
 test "a year opens with what the last one closed with" {
-  tab = open_sample()
-  tab.click("Ledger")
+  tab = open_section("Ledger")
   expect column(tab, "beans", 13) == ["–", "1’900.0", "1’100.0", "400.0", "400.0"]
   tab.click("2028")
   expect column(tab, "beans", 13) == ["400.0", "–", "150.0", "250.0", "–"]
@@ -38,8 +36,7 @@ test "a year opens with what the last one closed with" {
 
 test "every column adds up exactly, as it's shown" {
   set_time_limit(120s)
-  tab = open_plan(each(example_plan(), sample_with_everything()))
-  tab.click("Ledger")
+  tab = open_section("Ledger", plan: each(example_plan(), sample_with_everything()))
   if each(false, true) { tab.click("Whole kilograms") }
   for credit in ["beans", "ground", "butter", "powder"] {
     for number in 1..=13 {
@@ -121,8 +118,7 @@ fn plan_with_tenths() -> Plan {
 }
 
 fn open_in_whole_kg(plan: Plan) -> BrowserTab {
-  tab = open_plan(plan)
-  tab.click("Ledger")
+  tab = open_section("Ledger", plan: plan)
   tab.click("Whole kilograms")
   tab
 }
@@ -138,8 +134,7 @@ fn copy_beans(tab: BrowserTab, line: Str, number: Int) -> Text {
 }
 
 test "the switch gives the ledger in whole kilograms, and nothing else" {
-  tab = open_plan(plan_with_tenths())
-  tab.click("Ledger")
+  tab = open_section("Ledger", plan: plan_with_tenths())
   expect column(tab, "beans", 1) == ["–", "1’000.0", "101.2", "–", "898.8"]
   figures = tab.texts(css(".answer, .charts"))
   tab.click("Whole kilograms")

@@ -1,7 +1,5 @@
-import json
 import test_tabs { BrowserTab, css, open_tab }
-import ../driver { open_plan, saved_plan }
-import ../rules/plan { Plan }
+import ../driver { open_section, save_elsewhere, saved_plan }
 import ../sample { sample_plan, sample_with_opening }
 
 with test_tabs
@@ -21,18 +19,12 @@ fn row(tab: BrowserTab, months_back: Int) -> Text {
   [0, 1, 2, 3, 4, 5].map(column => tab.texts(cell(months_back, column)).join("")).join(" | ")
 }
 
-fn open_balance(plan: Plan) -> BrowserTab {
-  tab = open_plan(plan)
-  tab.click("Opening balance")
-  tab
-}
-
 fn january(tab: BrowserTab, line: Str) -> List<Text> {
   tab.texts(css("tr:has(.line-{line}) td:nth-child(2)"))
 }
 
 test "opening entries count from their purchase, and one that has ended is kept and marked" {
-  tab = open_balance(sample_plan())
+  tab = open_section("Opening balance")
   expect tab.texts(css(".opening-total p")) == ["January 2027 opens with no credit."]
   type_in(tab, 1, 1, "100")
   type_in(tab, 2, 3, "30")
@@ -58,8 +50,7 @@ test "opening entries count from their purchase, and one that has ended is kept 
 }
 
 test "a longer life brings an expired entry back" {
-  tab = open_plan(sample_with_opening())
-  tab.click("Recipes and yields")
+  tab = open_section("Recipes and yields", plan: sample_with_opening())
   tab.type("Credits last for", "4")
   tab.press("enter")
   tab.click("Opening balance")
@@ -70,7 +61,7 @@ test "a longer life brings an expired entry back" {
 }
 
 test "the months are the 120 before the plan, and can't be typed over" {
-  tab = open_balance(sample_plan())
+  tab = open_section("Opening balance")
   tab.double_click(cell(1, 0))
   expect tab.count(css("td input")) == 0 and tab.texts(cell(1, 0)) == ["December 2026"]
   tab.press("ctrl+end")
@@ -80,7 +71,7 @@ test "the months are the 120 before the plan, and can't be typed over" {
 }
 
 test "an entry is changed, cleared and undone" {
-  tab = open_balance(sample_plan())
+  tab = open_section("Opening balance")
   type_in(tab, 1, 2, "5")
   type_in(tab, 1, 2, "1’200,5")
   tab.click(cell(1, 2))
@@ -93,7 +84,7 @@ test "an entry is changed, cleared and undone" {
 test "a weight that a cell would refuse is refused here" {
   set_time_limit(120s)
   typed = each("-5", "250,000", "100000000.1")
-  tab = open_balance(sample_plan())
+  tab = open_section("Opening balance")
   type_in(tab, 1, 1, typed)
   expect tab.has_text(css(".sheet + *"), "must be kilograms from 0 to 100’000’000")
   tab.click("Ledger")
@@ -101,7 +92,7 @@ test "a weight that a cell would refuse is refused here" {
 }
 
 test "weights are pasted by position, but not with their months" {
-  tab = open_balance(sample_plan())
+  tab = open_section("Opening balance")
   tab.click(cell(1, 0))
   tab.paste(css("[role=grid]"), "January 2027\t100")
   expect tab.has_text(css(".toast"), "Nothing was pasted.") and saved_plan(tab) == sample_plan()
@@ -111,7 +102,7 @@ test "weights are pasted by position, but not with their months" {
 }
 
 test "two tabs keep each other's entries, even in one month" {
-  first = open_balance(sample_plan())
+  first = open_section("Opening balance")
   first.double_click(cell(1, 1))
   first.type(css("td input"), "1")
   second = open_tab("/")
@@ -122,12 +113,12 @@ test "two tabs keep each other's entries, even in one month" {
 }
 
 test "an open entry doesn't land in another month when another tab moves the plan's start" {
-  tab = open_balance(sample_plan())
+  tab = open_section("Opening balance")
   tab.double_click(cell(1, 1))
   tab.type(css("td input"), "7")
   var longer = sample_plan()
   longer.add_year_before()
-  tab.store(:local, "cocoa-plan", json.encode(longer))
+  save_elsewhere(tab, longer)
   expect tab.count(css("td input")) == 0 and saved_plan(tab) == longer
   expect tab.texts(cell(1, 0)) == ["December 2025"]
 }
@@ -139,7 +130,7 @@ test "the example opens its second year with what the first left" {
 }
 
 test "the mark of an expired entry isn't cut off" {
-  tab = open_balance(sample_with_opening())
+  tab = open_section("Opening balance", plan: sample_with_opening())
   for width in [360, 1280] {
     tab.resize(width, 900)
     (mark, place) = (tab.bounding_box(css(".opening .badge")), tab.bounding_box(cell(3, 5)))

@@ -1,29 +1,24 @@
 import test_tabs { BrowserTab, css, open_tab, wait }
 import ../driver {
-  answers, cell, open_plan, open_sample, paste_on, press_keys, row, saved_plan, type_in,
+  answers, cell, open_plan, open_sample, open_section, paste_on, press_keys, row, saved_plan,
+  type_in,
 }
 import ../rules/plan { Plan }
 import ../sample { sample_plan }
 
 with test_tabs
 
-fn open_recipes() -> BrowserTab {
-  tab = open_sample()
-  tab.click("Recipes and yields")
-  tab
-}
-
 fn names(tab: BrowserTab) -> List<Text> { tab.texts(css(".recipes td:first-child")) }
 
 test "each recipe shows the beans that it takes and the powder that it leaves" {
-  tab = open_recipes()
+  tab = open_section("Recipes and yields")
   expect row(tab, "Dark") == "60% 8% – 100.0 10.0"
   expect row(tab, "White") == "– 32% – 100.0 40.0"
   expect row(tab, "Drink") == "– – 25% 62.5 –"
 }
 
 test "a changed recipe changes the balance" {
-  tab = open_recipes()
+  tab = open_section("Recipes and yields")
 
   // White now takes half the beans, so April has 50 kg to spare and May is 50 kg short.
   type_in(tab, "White", 2, "16%")
@@ -31,7 +26,7 @@ test "a changed recipe changes the balance" {
 }
 
 test "a recipe with no cocoa, or more than 100%, is refused" {
-  tab = open_recipes()
+  tab = open_section("Recipes and yields")
   type_in(tab, "White", 2, "0")
   expect tab.has_text(css("main"), "A recipe needs some cocoa, and at most 100% in all.")
   tab.press("escape")
@@ -42,7 +37,7 @@ test "a recipe with no cocoa, or more than 100%, is refused" {
 }
 
 test "a renamed product keeps its sales, and can't take another's name" {
-  tab = open_recipes()
+  tab = open_section("Recipes and yields")
   type_in(tab, "White", 0, " Dark ")
   expect tab.is_visible("There's already a product called Dark, so your entry wasn't kept.")
   type_in(tab, "White", 0, "Ivory")
@@ -51,7 +46,7 @@ test "a renamed product keeps its sales, and can't take another's name" {
 }
 
 test "the product that's moved up is served first" {
-  tab = open_recipes()
+  tab = open_section("Recipes and yields")
   tab.click(cell("Drink", 0))
   tab.click("Move up")
   tab.click("Move up")
@@ -63,7 +58,7 @@ test "the product that's moved up is served first" {
 }
 
 test "a removed product takes its sales with it, until that's undone" {
-  tab = open_recipes()
+  tab = open_section("Recipes and yields")
   tab.click(cell("White", 0))
   tab.click("Remove White")
   expect names(tab) == ["Dark", "Drink"] and tab.texts(css("#claimed .answer")) == ["970 kg"]
@@ -73,7 +68,7 @@ test "a removed product takes its sales with it, until that's undone" {
 }
 
 test "after a move, a removal and a new name, each product has its own recipe and sales" {
-  tab = open_recipes()
+  tab = open_section("Recipes and yields")
   tab.click(cell("Dark", 0))
   tab.click("Move down")
   tab.click("Move down")
@@ -100,8 +95,7 @@ test "an open entry follows its product when another tab moves it" {
 }
 
 test "a new product's name is ready to be typed" {
-  tab = open_plan(Plan.blank(2027))
-  tab.click("Recipes and yields")
+  tab = open_section("Recipes and yields", plan: Plan.blank(2027))
   tab.click("Add a product")
   expect tab.is_focused(css("td input"))
   tab.type(css("td input"), "Product 2")
@@ -111,7 +105,7 @@ test "a new product's name is ready to be typed" {
 }
 
 test "an entry doesn't undo what another tab did to the same recipe meanwhile" {
-  first = open_recipes()
+  first = open_section("Recipes and yields")
   first.double_click(cell("Dark", 1))
   first.type(css("td input"), "50")
   second = open_tab("/")
@@ -123,7 +117,7 @@ test "an entry doesn't undo what another tab did to the same recipe meanwhile" {
 }
 
 test "a product is added while a refused entry is open" {
-  tab = open_recipes()
+  tab = open_section("Recipes and yields")
   type_in(tab, "Dark", 1, "lots")
   tab.click("Add a product")
   tab.type(css("td input"), "Milk")
@@ -132,7 +126,7 @@ test "a product is added while a refused entry is open" {
 }
 
 test "a double click on Remove removes one product" {
-  tab = open_recipes()
+  tab = open_section("Recipes and yields")
   tab.click(cell("Dark", 0))
   tab.double_click("Remove Dark")
   expect names(tab) == ["White", "Drink"]
@@ -161,7 +155,7 @@ test "wherever a double click on Remove lands, the other products stay, in their
 }
 
 test "Remove takes the product whose new name is still being typed" {
-  tab = open_recipes()
+  tab = open_section("Recipes and yields")
   tab.double_click(cell("White", 0))
   tab.type(css("td input"), "Ivory")
   tab.click(css(".remove"))
@@ -169,7 +163,7 @@ test "Remove takes the product whose new name is still being typed" {
 }
 
 test "a spreadsheet's no-break space doesn't make a name new, or a blank one allowed" {
-  tab = open_recipes()
+  tab = open_section("Recipes and yields")
   type_in(tab, "White", 0, "Dark\u{a0}")
   expect tab.is_visible("There's already a product called Dark, so your entry wasn't kept.")
   type_in(tab, "White", 0, "\u{feff}\u{a0}")
@@ -179,7 +173,7 @@ test "a spreadsheet's no-break space doesn't make a name new, or a blank one all
 }
 
 test "percentages are pasted as a French spreadsheet writes them" {
-  tab = open_recipes()
+  tab = open_section("Recipes and yields")
   tab.click(cell("Dark", 1))
   tab.paste(css("[role=grid]"), "50,0\u{a0}%\t16\u{202f}%")
   expect row(tab, "Dark") == "50% 16% – 112.5 20.0"
@@ -188,15 +182,14 @@ test "percentages are pasted as a French spreadsheet writes them" {
 test "a saved product whose name differs from another's only by a space takes a new recipe" {
   var plan = sample_plan()
   expect plan.rename_product(1, "Dark\u{a0}")
-  tab = open_plan(plan)
-  tab.click("Recipes and yields")
+  tab = open_section("Recipes and yields", plan: plan)
   tab.click(css(".recipes td", text: "32%"))
   tab.paste(css("[role=grid]"), "16")
   expect tab.texts(css(".recipes td:nth-child(3)")) == ["8%", "16%", "–"]
 }
 
 test "an entry that Undo has overtaken is refused, and no other tab is blamed" {
-  tab = open_recipes()
+  tab = open_section("Recipes and yields")
   type_in(tab, "Dark", 2, "9")
   type_in(tab, "Dark", 1, "99")
   tab.click("Undo")
@@ -207,7 +200,7 @@ test "an entry that Undo has overtaken is refused, and no other tab is blamed" {
 }
 
 test "pasting Milk and Dark over Dark and White doesn't hand White's sales to Dark" {
-  tab = open_recipes()
+  tab = open_section("Recipes and yields")
   paste_on(tab, "Dark", 0, ["Milk | 14 | 24 | 0", "Dark | 60 | 8 | 0"])
   expect saved_plan(tab) == sample_plan() and tab.is_disabled("Undo")
   expect tab.has_text(css(".toast"), "There's already a product called Dark")
@@ -218,8 +211,7 @@ test "whatever names are pasted, none moves to another's sales, and only new one
   set_time_limit(5m)
   var plan = sample_plan()
   expect plan.rename_product(2, " Drink ")
-  tab = open_plan(plan)
-  tab.click("Recipes and yields")
+  tab = open_section("Recipes and yields", plan: plan)
   (were, choices) = (["Dark", "White", "Drink"], ["Dark", "White\u{a0}", "Drink", "Milk", "Ivory"])
   top = each(0..2)
   for first in choices {
@@ -278,7 +270,7 @@ type Arrival =
 
 test "a move takes the current product one place with all that's its own, and it stays current" {
   set_time_limit(5m)
-  tab = open_recipes()
+  tab = open_section("Recipes and yields")
   arrival = Arrival.all[each(0..Arrival.all.size)]
   if arrival is not :untouched { tab.click(cell("White", 0)) }
   match arrival {

@@ -1,22 +1,15 @@
 import json
 import random
-import test_tabs { BrowserTab, css, open_blank_tab, wait }
-import ../driver { cell, open_sample, saved_plan, type_in }
+import test_tabs { BrowserTab, css, wait }
+import ../driver { cell, open_sample, open_saved, save_elsewhere, saved_plan, storage_key, type_in }
 import ../sample { sample_plan }
 
 with test_tabs
 
 const broken = `{"first_year":2027,`
 
-fn open_broken() -> BrowserTab {
-  tab = open_blank_tab()
-  tab.store(:local, "cocoa-plan", broken)
-  tab.visit("/")
-  tab
-}
-
 test "a plan that's set aside outlasts an entry and a reload, until it's discarded" {
-  tab = open_broken()
+  tab = open_saved(broken)
   type_in(tab, "Noir 72%", 1, "5")
   tab.reload()
   expect tab.has_text(css(".alert"), "set aside")
@@ -53,7 +46,7 @@ test "every text that couldn't be read is offered, exactly, until it's discarded
   // A page keeps the plan on show when the saved one is spoiled, and has the example after a
   // reload.
   var spoiled: Text? = broken
-  tab = open_broken()
+  tab = open_saved(broken)
   for turn in 1..=14 {
     texts = offered(tab)
     expect texts.sorted() == kept.sorted()
@@ -65,7 +58,7 @@ test "every text that couldn't be read is offered, exactly, until it's discarded
         kept.push(
           ["\u{feff} é\r\n{turn}\n", json.encode(sample_plan()).first_bytes(turn)][turn % 2]
         )
-        tab.store(:local, "cocoa-plan", kept[kept.size - 1])
+        tab.store(:local, storage_key, kept[kept.size - 1])
         spoiled = kept[kept.size - 1]
       }
       :enter => {
@@ -93,16 +86,16 @@ test "every text that couldn't be read is offered, exactly, until it's discarded
 }
 
 test "Discard doesn't take a plan that another tab has saved since" {
-  tab = open_broken()
-  tab.store(:local, "cocoa-plan.unread", broken, is_heard: false)
-  tab.store(:local, "cocoa-plan", json.encode(sample_plan()), is_heard: false)
+  tab = open_saved(broken)
+  tab.store(:local, "{storage_key}.unread", broken, is_heard: false)
+  save_elsewhere(tab, sample_plan(), is_heard: false)
   tab.click("Discard it")
-  expect saved_plan(tab) == sample_plan() and tab.stored_keys(:local) == ["cocoa-plan"]
+  expect saved_plan(tab) == sample_plan() and tab.stored_keys(:local) == [storage_key]
   expect tab.count(css(".alert")) == 0
 }
 
 test "Discard doesn't take entries that full storage had no room for" {
-  tab = open_broken()
+  tab = open_saved(broken)
   tab.set_storage_full(true)
   type_in(tab, "Noir 72%", 1, "5")
   if each(true, false) { tab.set_storage_full(false) }
@@ -113,7 +106,7 @@ test "Discard doesn't take entries that full storage had no room for" {
 
 test "Discard doesn't take the plan on show, when what was saved over it can't be read" {
   tab = open_sample()
-  tab.store(:local, "cocoa-plan", broken)
+  tab.store(:local, storage_key, broken)
   is_full = each(false, true)
   tab.set_storage_full(is_full)
   tab.click("Discard it")
@@ -122,8 +115,8 @@ test "Discard doesn't take the plan on show, when what was saved over it can't b
 }
 
 test "a double click on Discard discards one plan" {
-  tab = open_broken()
-  tab.store(:local, "cocoa-plan.unread", "older")
+  tab = open_saved(broken)
+  tab.store(:local, "{storage_key}.unread", "older")
   tab.double_click(notice_button(0, 2))
   expect offered(tab).size == 1
 }

@@ -1,13 +1,7 @@
 import test_tabs { BrowserTab, css, open_tab, wait }
-import ../driver { open_sample, row, saved_plan }
+import ../driver { open_section, row, saved_plan }
 
 with test_tabs
-
-fn open_terms() -> BrowserTab {
-  tab = open_sample()
-  tab.click("Recipes and yields")
-  tab
-}
 
 fn enter(tab: BrowserTab, field: Str, text: Str) {
   tab.type(field, text)
@@ -15,7 +9,7 @@ fn enter(tab: BrowserTab, field: Str, text: Str) {
 }
 
 test "a longer life covers April and May" {
-  tab = open_terms()
+  tab = open_section("Recipes and yields")
   expect tab.texts(css(".terms b")) == ["March 2027"]
   enter(tab, "Credits last for", "4")
   expect tab.texts(css(".terms b")) == ["April 2027"]
@@ -25,13 +19,13 @@ test "a longer life covers April and May" {
 }
 
 test "a lower roasting yield takes more beans" {
-  tab = open_terms()
+  tab = open_section("Recipes and yields")
   enter(tab, "Ground cocoa from roasted beans", "62,5 %")
   expect row(tab, "Dark") == "60% 8% – 128.0 10.0"
 }
 
 test "butter can be raised before powder is lowered" {
-  tab = open_terms()
+  tab = open_section("Recipes and yields")
   enter(tab, "Butter from pressing", "64")
   expect tab.texts(css(".terms .alert")) == [
     "Butter and powder add up to 114% of what's pressed. Until that's put right, the balance uses 80%, 40%, 50% and 3 months.",
@@ -44,20 +38,20 @@ test "butter can be raised before powder is lowered" {
 
 test "a field that makes no sense changes nothing" {
   set_time_limit(120s)
-  tab = open_terms()
+  tab = open_section("Recipes and yields")
   enter(tab, each("Credits last for", "Powder from pressing"), each("", "0", "121"))
   expect tab.has_text(css(".terms .alert"), "must") and tab.is_disabled("Undo")
 }
 
 test "an entry is kept when its section is left" {
-  tab = open_terms()
+  tab = open_section("Recipes and yields")
   tab.type("Credits last for", "4")
   tab.click("Monthly plan")
   expect row(tab, "Overdrawn") == "– – – – – – – – – – – – –"
 }
 
 test "entries that don't apply yet are owned up to when their section is left, and kept" {
-  tab = open_terms()
+  tab = open_section("Recipes and yields")
   enter(tab, "Credits last for", "2")
   tab.type("Butter from pressing", "52")
   tab.click("Monthly plan")
@@ -70,14 +64,14 @@ test "entries that don't apply yet are owned up to when their section is left, a
 }
 
 test "an entry is kept when its section is left by a click that doesn't take the focus" {
-  tab = open_terms()
+  tab = open_section("Recipes and yields")
   tab.type("Credits last for", "4")
   tab.fire_event("Monthly plan", "click")
   expect row(tab, "Overdrawn") == "– – – – – – – – – – – – –"
 }
 
 test "a life that's being typed isn't wiped unannounced when another tab changes a yield" {
-  tab = open_terms()
+  tab = open_section("Recipes and yields")
   tab.type("Credits last for", "12")
   other = open_tab("/")
   other.click("Recipes and yields")
@@ -92,7 +86,7 @@ test "a life that's being typed isn't wiped unannounced when another tab changes
 test "new terms say that an entry wasn't kept exactly when they wipe one that isn't in force" {
   set_time_limit(120s)
   (typed, is_lost) = each(("3", false), ("4", false), ("5", true), ("x", true))
-  tab = open_terms()
+  tab = open_section("Recipes and yields")
   enter(tab, "Credits last for", "4")
   enter(tab, "Credits last for", "3")
   tab.type("Credits last for", typed)

@@ -1,6 +1,5 @@
-import json
 import test_tabs { BrowserTab, css, open_tab }
-import ../driver { cell, open_plan, open_sample, row, saved_plan, type_in }
+import ../driver { cell, open_plan, open_sample, row, save_elsewhere, saved_plan, type_in }
 import ../example { example_plan }
 import ../sample { sample_plan, sample_with_opening }
 
@@ -101,7 +100,7 @@ test "whatever another tab does, the year on show changes only if it's removed" 
       :remove_last => plan.remove_last_year()
     }
 
-    tab.store(:local, "cocoa-plan", json.encode(plan))
+    save_elsewhere(tab, plan)
     expect years(tab) == plan.years().map(year => "{year}")
     expect year_on_show(tab) == before or not years(tab).has(before)
   }
