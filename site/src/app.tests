@@ -1,7 +1,8 @@
 import json
 import test_tabs { css, open_tab }
 import ./driver {
-  cell, downloaded, open_on_touch_screen, open_plan, open_sample, paste_on, saved_plan, type_in,
+  answers, cell, downloaded, entry_field, grid_news, open_on_touch_screen, open_plan, open_sample,
+  paste_on, saved_plan, type_in,
 }
 import ./rules/amounts { Kg }
 import ./rules/month { Credit }
@@ -24,8 +25,8 @@ test "the reason for a refusal is on the screen, though the grid's end isn't" {
   tab = open_tab("/")
   tab.resize(1280, 720)
   type_in(tab, "Beans bought", 1, "lots")
-  expect tab.has_text(css(".sheet + *"), "must be kilograms")
-  reason = tab.bounding_box(css(".sheet + *"))
+  expect tab.has_text(grid_news, "must be kilograms")
+  reason = tab.bounding_box(grid_news)
   expect reason.y + reason.height <= 720.5
 }
 
@@ -54,7 +55,7 @@ test "however a refused entry is left, the page says that it doesn't count" {
     tab.type("Butter from pressing", "12.25")
   } else {
     tab.double_click(cell("Dark", 1))
-    tab.type(css("td input"), "12.25")
+    tab.type(entry_field, "12.25")
   }
 
   for button in buttons { tab.click(button) }
@@ -133,11 +134,11 @@ test "the largest plan can be worked on with every purchase and opening entry, a
   }
 
   tab = open_plan(plan)
-  expect tab.texts(css(".answer")) == ["288’000 kg", "None", "1’910’000’000 kg", "0 kg"]
+  expect answers(tab) == ["288’000 kg", "None", "1’910’000’000 kg", "0 kg"]
   tab.click(cell("Product 2", 1))
   expect tab.has_text(css(".note"), "There's room for 99’999’900 kg more")
   for button in ["Add or remove a year", "Remove 2027"] { tab.click(button) }
-  expect tab.texts(css(".answer")) == ["240’000 kg", "None", "1’790’000’000 kg", "0 kg"]
+  expect answers(tab) == ["240’000 kg", "None", "1’790’000’000 kg", "0 kg"]
   tab.click("Opening balance")
   expect tab.has_text(css(".opening-total"), "January 2028 opens with 1’190’000’000 kg of beans")
 }
@@ -168,8 +169,8 @@ test "on a touch screen, a cell is edited by its button" {
   tab.resize(390, 800)
   tab.tap(cell("Beans bought", 2))
   tab.tap("Edit")
-  expect tab.is_focused(css("td input"))
-  tab.type(css("td input"), "7")
+  expect tab.is_focused(entry_field)
+  tab.type(entry_field, "7")
   tab.press("enter")
   expect tab.texts(cell("Beans bought", 2)) == ["7.0"]
 }

@@ -51,19 +51,43 @@ pub fn open_on_touch_screen(plan: Plan? = none) -> BrowserTab {
   tab
 }
 
+// The grid that's on show, which gets the keys and pastes while no entry is open.
+pub const grid_table = css("[role=grid]")
+
+// The field in the cell that's open.
+pub const entry_field = css("td input")
+
+// The line under the grid, which says what was just changed, or why an entry was refused.
+pub const grid_news = css(".sheet + *")
+
 // A cell of a grid. The label is in column 0, so January is column 1.
 pub fn cell(label: Str, column: Int) -> Text { in_row(label, css("td:nth-child({column + 1})")) }
 
-pub fn type_in(tab: BrowserTab, label: Str, column: Int, text: Str) {
-  tab.double_click(cell(label, column))
-  tab.type(css("td input"), text)
+// A cell of the grid that's on show, by its place.
+pub fn at(place: Cell) -> Text {
+  css(".sheet tr[aria-rowindex='{place.line + 2}'] td:nth-child({place.column + 1})")
+}
+
+// A cell of the opening balance. A month's name won't find it, since that's also in the row whose
+// life it ends.
+pub fn opening_cell(months_back: Int, column: Int) -> Text {
+  at(Cell { line: months_back - 1, column })
+}
+
+pub fn type_at(tab: BrowserTab, target: Str, text: Str) {
+  tab.double_click(target)
+  tab.type(entry_field, text)
   tab.press("enter")
+}
+
+pub fn type_in(tab: BrowserTab, label: Str, column: Int, text: Str) {
+  type_at(tab, cell(label, column), text)
 }
 
 // Pastes lines whose cells are separated by " | ", as a spreadsheet would send them.
 pub fn paste_on(tab: BrowserTab, label: Str, column: Int, lines: [Str]) {
   tab.click(cell(label, column))
-  tab.paste(css("[role=grid]"), lines.map(line => "{line.replace(" | ", "\t")}\r\n").join(""))
+  tab.paste(grid_table, lines.map(line => "{line.replace(" | ", "\t")}\r\n").join(""))
 }
 
 // All that a row shows after its label, with spaces between the cells.
@@ -77,8 +101,9 @@ pub fn downloaded(tab: BrowserTab, item: Str) -> Text {
   (tab.downloads().last() else panic("nothing was downloaded")).text()
 }
 
-// The four answers at the top of the page.
-pub fn answers(tab: BrowserTab) -> Text { tab.texts(css(".answer")).join(" | ") }
+// The weight that may carry the claim, the first overdrawn month, the stranded powder and the beans
+// to close the gap.
+pub fn answers(tab: BrowserTab) -> List<Text> { tab.texts(css(".answer")) }
 
 // Types a key at a time, wherever the focus is. A key's name is in angle brackets, as in
 // "5<down>7".
@@ -120,11 +145,6 @@ pub fn Sheet.with_entry(self, take plan: Plan, place: Cell, number: Int) -> Plan
   }
 
   changed
-}
-
-// A cell of the grid that's on show, by its place.
-pub fn at(place: Cell) -> Text {
-  css(".sheet tr[aria-rowindex='{place.line + 2}'] td:nth-child({place.column + 1})")
 }
 
 // Whether this cell is selected, and no other.

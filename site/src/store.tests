@@ -1,7 +1,8 @@
 import json
 import test_tabs { css, open_tab }
 import ./driver {
-  cell, open_sample, open_section, paste_on, row, save_elsewhere, saved_plan, saved_text, type_in,
+  cell, entry_field, grid_news, open_sample, open_section, paste_on, row, save_elsewhere,
+  saved_plan, saved_text, type_in,
 }
 import ./sample { sample_plan }
 
@@ -77,7 +78,7 @@ test "no change to an outdated plan is saved, or reported as made" {
   expect saved_text(tab) == json.encode(newer)
   expect tab.texts(css(".toast"))
     == ["Another tab had changed the plan, so your change wasn't made. This is the newest plan. ×"]
-  expect tab.is_disabled("Undo") and tab.is_disabled("Redo") and tab.count(css("td input")) == 0
+  expect tab.is_disabled("Undo") and tab.is_disabled("Redo") and tab.count(entry_field) == 0
   expect tab.texts(css(".sheet td:first-child")).first_where(name => name is "Dark" | "White")
     == "White"
 }
@@ -104,6 +105,6 @@ test "no paste into an outdated plan is saved, or reported as made" {
   newer.swap_products(0, 1)
   save_elsewhere(tab, newer, is_heard: false)
   paste_on(tab, "Dark", column, [line])
-  expect saved_plan(tab) == newer and tab.texts(css(".sheet + *")) == [""]
+  expect saved_plan(tab) == newer and tab.texts(grid_news) == [""]
   expect tab.count(css(".toast")) == 1 and tab.has_text(css(".toast"), "your change wasn't made")
 }

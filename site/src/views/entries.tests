@@ -1,8 +1,8 @@
 import test_tabs { BrowserTab, css, in_row, open_tab, wait }
 import extra/data_table/cells { Cell }
 import ../driver {
-  Sheet, answers, at, cell, is_picked, open_on_touch_screen, open_section, press_keys,
-  save_elsewhere, saved_plan, type_in,
+  Sheet, answers, at, cell, entry_field, grid_news, grid_table, is_picked, open_on_touch_screen,
+  open_section, opening_cell, press_keys, save_elsewhere, saved_plan, type_in,
 }
 import ../example { example_plan }
 import ../rules/plan { Plan }
@@ -10,11 +10,9 @@ import ../sample { sample_plan }
 
 with test_tabs
 
-const field = css("td input")
-
 // The example's answers once July 2027 has 500 kg of beans, and the cell below or beside it 200 kg.
-const with_200_below = "352’153.3 kg | October 2027 | 39’985.7 kg | 21’428.7 kg"
-const with_200_beside = "352’349.1 kg | October 2027 | 40’008.3 kg | 21’228.7 kg"
+const with_200_below: List<Text> = ["352’153.3 kg", "October 2027", "39’985.7 kg", "21’428.7 kg"]
+const with_200_beside: List<Text> = ["352’349.1 kg", "October 2027", "40’008.3 kg", "21’228.7 kg"]
 
 test "500, Down and 200 are two weights, and so are 500, Right and 200" {
   tab = open_tab("/")
@@ -38,9 +36,11 @@ test "Left moves within a cell that was opened first, and Down leaves a refused 
   tab.click(cell("Noir 72%", 1))
   press_keys(tab, "9,000<down>")
   expect tab.value(in_row("Noir 72%", css("td:nth-child(2) input"))) == "9,000"
-  expect tab.has_text(css(".sheet + *"), "must be kilograms")
+  expect tab.has_text(grid_news, "must be kilograms")
   tab.press("escape")
-  expect saved_plan(tab) == expected and tab.count(css("td input, .toast")) == 0
+  expect saved_plan(tab) == expected
+    and tab.count(entry_field) == 0
+    and tab.count(css(".toast")) == 0
 }
 
 const moving_keys: List<Text> = [
@@ -48,13 +48,11 @@ const moving_keys: List<Text> = [
   "ctrl+left",
 ]
 
-fn current_id(tab: BrowserTab) -> Text? {
-  tab.attribute(css("[role=grid]"), "aria-activedescendant")
-}
+fn current_id(tab: BrowserTab) -> Text? { tab.attribute(grid_table, "aria-activedescendant") }
 
 // A key may have scrolled the cell's row away, so this goes back to the top first.
 fn pick(tab: BrowserTab, place: Cell) {
-  tab.press_in(css("[role=grid]"), "ctrl+home")
+  tab.press_in(grid_table, "ctrl+home")
   tab.click(at(place))
 }
 
@@ -74,14 +72,14 @@ test "a key that moves from a cell keeps its entry and moves as far, unless it m
       else => tab.press(start)
     }
 
-    if start != "typing" { tab.type(field, "5") }
+    if start != "typing" { tab.type(entry_field, "5") }
     tab.press(key)
     if start != "typing" and (key.ends_with("left") or key.ends_with("right")) {
-      expect tab.value(field) == "5" and saved_plan(tab) == sample_plan()
+      expect tab.value(entry_field) == "5" and saved_plan(tab) == sample_plan()
       tab.press("escape")
     } else {
       expect saved_plan(tab) == sheet.with_entry(sample_plan(), place, 5)
-      expect current_id(tab) == destination and tab.is_focused(css("[role=grid]"))
+      expect current_id(tab) == destination and tab.is_focused(grid_table)
       tab.press("ctrl+z")
     }
   }
@@ -95,8 +93,10 @@ test "no key moves on from a refused entry, or hides why it's refused" {
   origin = current_id(tab)
   for key in moving_keys + ["enter", "tab"] {
     press_keys(tab, "5x<{key}>")
-    expect tab.value(field) == "5x" and tab.is_focused(field) and current_id(tab) == origin
-    expect tab.has_text(css(".sheet + *"), "must be")
+    expect tab.value(entry_field) == "5x"
+      and tab.is_focused(entry_field)
+      and current_id(tab) == origin
+    expect tab.has_text(grid_news, "must be")
     tab.press("escape")
   }
 
@@ -116,8 +116,8 @@ test "500 and 200 that are pasted into an open cell are two weights, and one ste
   tab = open_tab("/")
   (text, expected) = each(("500\r\n200\r\n", with_200_below), ("500\t200\r\n", with_200_beside))
   tab.double_click(cell("Beans bought", 7))
-  tab.paste(field, text)
-  expect tab.count(css("td input, .toast")) == 0 and answers(tab) == expected
+  tab.paste(entry_field, text)
+  expect tab.count(entry_field) == 0 and tab.count(css(".toast")) == 0 and answers(tab) == expected
   expect tab.texts(cell("Beans bought", 7)) == ["500.0"]
   tab.click("Undo")
   expect saved_plan(tab) == example_plan()
@@ -126,25 +126,22 @@ test "500 and 200 that are pasted into an open cell are two weights, and one ste
 test "500 above abc is refused in an open cell" {
   tab = open_tab("/")
   tab.double_click(cell("Beans bought", 7))
-  tab.paste(field, "500\r\nabc\r\n")
-  expect tab.has_text(
-    css(".sheet + *"),
-    "Nothing was changed. In Ground cocoa bought, Jul: must be",
-  )
-  expect tab.count(field) == 0 and tab.is_disabled("Undo")
+  tab.paste(entry_field, "500\r\nabc\r\n")
+  expect tab.has_text(grid_news, "Nothing was changed. In Ground cocoa bought, Jul: must be")
+  expect tab.count(entry_field) == 0 and tab.is_disabled("Undo")
 }
 
 test "one pasted cell goes into the text, and a column into the opening balance's months" {
   tab = open_tab("/")
   tab.double_click(cell("Beans bought", 7))
-  tab.paste(field, "12 500\r\n")
+  tab.paste(entry_field, "12 500\r\n")
   tab.press("enter")
   expect tab.texts(cell("Beans bought", 7)) == ["12’500.0"]
 
   tab.click("Opening balance")
-  tab.click(css(".opening tr[aria-rowindex='2'] td:nth-child(2)"))
+  tab.click(opening_cell(1, 1))
   tab.press("enter")
-  tab.paste(field, "50\r\n200\r\n300\r\n")
+  tab.paste(entry_field, "50\r\n200\r\n300\r\n")
   expect tab.texts(css(".opening td:nth-child(2)"))[..4] == ["50.0", "200.0", "300.0", "–"]
   expect tab.texts(css(".opening-total p")) == ["January 2027 opens with 550 kg of beans."]
 }
@@ -157,7 +154,7 @@ const several_cells: List<Text> = [
 
 // What a paste has left: the plan, what the page says, and how many entries are open.
 fn outcome(tab: BrowserTab) -> (Plan, List<Text>, Int) {
-  (saved_plan(tab), tab.texts(css(".sheet + *, .toast")), tab.count(field))
+  (saved_plan(tab), tab.texts(grid_news) + tab.texts(css(".toast")), tab.count(entry_field))
 }
 
 test "several cells land or are refused in an open cell just as in a selected one" {
@@ -166,13 +163,13 @@ test "several cells land or are refused in an open cell just as in a selected on
   tab = open_section(sheet.heading)
   for text in several_cells {
     tab.click(at(sheet.middle()))
-    tab.paste(css("[role=grid]"), text)
+    tab.paste(grid_table, text)
     expected = outcome(tab)
     if expected.0 != sample_plan() { tab.press("ctrl+z") }
 
     tab.click(at(sheet.middle()))
     press_keys(tab, start)
-    tab.paste(field, text)
+    tab.paste(entry_field, text)
     expect outcome(tab) == expected
     if expected.0 != sample_plan() { tab.press("ctrl+z") }
     expect saved_plan(tab) == sample_plan()
@@ -186,8 +183,8 @@ test "one cell is pasted into the text, whatever its line end" {
   tab.click(at(sheet.middle()))
   for line_end in ["", "\n", "\r\n", "\r"] {
     tab.press("1")
-    tab.paste(field, "2 500{line_end}")
-    expect tab.value(field) == "12 500"
+    tab.paste(entry_field, "2 500{line_end}")
+    expect tab.value(entry_field) == "12 500"
     tab.press("escape")
   }
 }
@@ -197,12 +194,12 @@ test "a tap on the cell below keeps a good entry, and says that a refused one wa
   typed = each("90000", "9,000")
   tab.tap(cell("Noir 72%", 1))
   tab.tap("Edit")
-  tab.type(field, typed)
+  tab.type(entry_field, typed)
   tab.tap(cell("Lait des Alpes", 1))
   expect tab.has_text(css("body"), "wasn't kept") == (typed == "9,000")
   if typed == "90000" {
     expect tab.texts(cell("Noir 72%", 1)) == ["90’000.0"]
-    expect answers(tab) == "362’802.7 kg | January 2027 | 42’911.2 kg | 82’806.2 kg"
+    expect answers(tab) == ["362’802.7 kg", "January 2027", "42’911.2 kg", "82’806.2 kg"]
   } else {
     expect saved_plan(tab) == example_plan()
   }
@@ -218,7 +215,7 @@ test "a tap or a swipe on any row keeps a good entry, and only a tap picks a cel
     wait(1s)
     tab.tap(at(place))
     tab.tap("Edit")
-    tab.type(field, "{number}")
+    tab.type(entry_field, "{number}")
     if gesture == "tap" {
       tab.tap(at(touched))
     } else {
@@ -242,14 +239,14 @@ test "a refused entry isn't dropped unannounced by a click that opens another ce
   press_keys(tab, typed)
   if typed == "62.25" { tab.click("Add a product") } else { tab.double_click(cell("Noir 72%", 2)) }
   wait(3s)
-  expect tab.is_focused(field) and tab.has_text(css("body"), "“{typed}” wasn't kept.")
+  expect tab.is_focused(entry_field) and tab.has_text(css("body"), "“{typed}” wasn't kept.")
 }
 
 test "an entry that puts back a figure which another tab has changed isn't ignored unannounced" {
   tab = open_tab("/")
   tab.double_click(cell("Noir 72%", 1))
   type_in(open_tab("/"), "Noir 72%", 1, "9999")
-  tab.type(field, "3600")
+  tab.type(entry_field, "3600")
   tab.press("enter")
   expect tab.texts(cell("Noir 72%", 1)) == ["9’999.0"]
   expect tab.has_text(css("body"), "“3600” wasn't kept.")
@@ -293,9 +290,9 @@ test "whatever follows a refused entry, it stays open with its reason or is said
 
     wait(3s)
     if tab.count(css(".toast")) == 0 {
-      expect tab.value(field).starts_with("5x") and tab.is_focused(field)
+      expect tab.value(entry_field).starts_with("5x") and tab.is_focused(entry_field)
       tab.press("enter")
-      expect tab.has_text(css(".sheet + *"), "must be")
+      expect tab.has_text(grid_news, "must be")
     } else {
       expect tab.texts(css(".toast")) == ["“5x” wasn't kept. ×"]
     }
@@ -323,7 +320,7 @@ test "whatever another tab does meanwhile, an entry is in force or else is said 
       save_elsewhere(tab, start)
       wait(1m)
       tab.double_click(at(place))
-      tab.type(field, "{number}.0")
+      tab.type(entry_field, "{number}.0")
       tab.hide()
       save_elsewhere(tab, other)
       wait(1m)

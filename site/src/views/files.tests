@@ -1,8 +1,8 @@
 import csv
 import test_tabs { BrowserTab, becomes_true, css, open_tab, wait }
 import ../driver {
-  downloaded, open_plan, open_sample, open_saved, open_section, row, save_elsewhere, saved_plan,
-  saved_text, type_in,
+  answers, downloaded, open_plan, open_sample, open_saved, open_section, row, save_elsewhere,
+  saved_plan, saved_text, type_in,
 }
 import ../rules/sales { Recipe }
 import ../sample { sample_plan, sample_saved_first }
@@ -226,7 +226,7 @@ test "a plan from when only beans could be bought opens with the same figures" {
   tab = if is_in_file { open_tab("/") } else { open_saved(sample_saved_first) }
   if is_in_file { open_file(tab, sample_saved_first) }
   wait(1s)
-  expect tab.texts(css(".answer")) == ["1’370 kg", "April 2027", "215 kg", "150 kg"]
+  expect answers(tab) == ["1’370 kg", "April 2027", "215 kg", "150 kg"]
   type_in(tab, "Drink", 1, "1")
   tab.reload()
   expect row(tab, "Beans bought") == "1’000.0 400.0 – – – – – – – – – 500.0 1’900.0"

@@ -1,5 +1,5 @@
 import test_tabs { css, open_tab }
-import ../driver { cell, open_sample, open_saved, row, storage_key, type_in }
+import ../driver { cell, entry_field, open_sample, open_saved, row, storage_key, type_in }
 
 with test_tabs
 
@@ -8,7 +8,7 @@ test "a newcomer goes from the example to a first answer of their own" {
   tab.click("start a blank plan")
   type_in(tab, "Beans bought", 1, "1000")
   tab.click("add your first product")
-  tab.type(css("td input"), "Noir")
+  tab.type(entry_field, "Noir")
   tab.press("enter")
   tab.click("Monthly plan")
   type_in(tab, "Noir", 2, "1200")

@@ -1,5 +1,7 @@
 import test_tabs { BrowserTab, css, open_tab }
-import ../driver { cell, downloaded, open_sample, open_section, paste_on, row, saved_plan, type_in }
+import ../driver {
+  answers, cell, downloaded, open_sample, open_section, paste_on, row, saved_plan, type_in,
+}
 import ../example { example_plan }
 import ../rules/month { Terms }
 import ../rules/plan { Plan }
@@ -52,7 +54,7 @@ test "butter that's bought closes the gap, and is given apart from what's presse
   tab = open_sample()
   type_in(tab, "Butter bought", 4, "16")
   type_in(tab, "Butter bought", 5, "32")
-  expect tab.texts(css(".answer")) == ["1’520 kg", "None", "215 kg", "0 kg"]
+  expect answers(tab) == ["1’520 kg", "None", "215 kg", "0 kg"]
   tab.click("Ledger")
   expect column(tab, "butter", 4) == ["–", "16.0", "68.0", "84.0", "–", "–"]
   tab.click("Download")
@@ -63,7 +65,7 @@ test "butter that's bought closes the gap, and is given apart from what's presse
 test "butter in stock is used before any is pressed, though older beans then expire" {
   tab = open_sample()
   type_in(tab, "Butter bought", 4, "48")
-  expect tab.texts(css(".answer")) == ["1’420 kg", "May 2027", "175 kg", "100 kg"]
+  expect answers(tab) == ["1’420 kg", "May 2027", "175 kg", "100 kg"]
   tab.click("Ledger")
   expect column(tab, "butter", 4) == ["–", "48.0", "36.0", "84.0", "–", "–"]
   expect column(tab, "ground", 4) == ["–", "–", "240.0", "150.0", "90.0", "–", "–"]
@@ -76,7 +78,7 @@ test "butter that's pressed from older beans goes before butter that's bought" {
   tab = open_sample()
   type_in(tab, "Butter bought", 3, "100")
   type_in(tab, "Drink", 3, "400")
-  expect tab.texts(css(".answer"))[..3] == ["1’750 kg", "May 2027", "70 kg"]
+  expect answers(tab)[..3] == ["1’750 kg", "May 2027", "70 kg"]
   expect tab.texts(cell("Butter credit left", 3)) == ["100.0"]
   tab.click("Ledger")
   expect column(tab, "butter", 3) == ["–", "100.0", "32.0", "24.0", "8.0", "100.0"]
@@ -85,7 +87,7 @@ test "butter that's pressed from older beans goes before butter that's bought" {
 test "ground cocoa that's bought is pressed, kept, and expires in its time" {
   tab = open_sample()
   paste_on(tab, "Dark", 0, ["Ground cocoa bought |  |  |  |  | 200"])
-  expect tab.texts(css(".answer")) == ["1’470 kg", "April 2027", "255 kg", "50 kg"]
+  expect answers(tab) == ["1’470 kg", "April 2027", "255 kg", "50 kg"]
   expect row(tab, "Ground cocoa credit left") == "– – – – 120.0 120.0 – – – – – – –"
   tab.click(cell("Ground cocoa bought", 5))
   expect tab.texts(css(".note span")) == ["This ground cocoa counts until the end of July 2027."]
@@ -174,7 +176,7 @@ test "a half goes up, and a weight that comes to 0 is a dash" {
   expect ledger_csv(tab).has("2027-09,Cocoa powder,0,0,0,0,0")
   expect tab.texts(cell("Butter bought", 6)) == ["12.5"]
   expect tab.texts(cell("Powder bought", 9)) == ["0.3"]
-  expect tab.texts(css(".answer"))[2] == "10.4 kg"
+  expect answers(tab)[2] == "10.4 kg"
 }
 
 test "opening credit is rounded in the ledger, and not in the opening balance" {

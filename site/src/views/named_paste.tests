@@ -1,6 +1,8 @@
 import random
 import test_tabs { css }
-import ../driver { cell, open_plan, open_sample, paste_on, row, saved_plan }
+import ../driver {
+  cell, entry_field, grid_news, grid_table, open_plan, open_sample, paste_on, row, saved_plan,
+}
 import ../rules/balance { Balance }
 import ../rules/month { Credit }
 import ../sample { sample_plan }
@@ -138,7 +140,7 @@ test "the whole grid is copied, and pasted into another year" with test_tabs {
   tab.press("ctrl+a")
   tab.press("ctrl+c")
   tab.click("2028")
-  tab.paste(css("[role=grid]"), tab.copied() else panic("nothing was copied"))
+  tab.paste(grid_table, tab.copied() else panic("nothing was copied"))
   expect tab.texts(css(".toast")) == ["Pasted 7 rows by name. ×"]
   expect saved_plan(tab).purchases[12..] == plan.purchases[..12]
   for p, product in saved_plan(tab).products {
@@ -149,10 +151,10 @@ test "the whole grid is copied, and pasted into another year" with test_tabs {
 test "a refused paste isn't shown beside the news of an earlier one" with test_tabs {
   tab = open_sample()
   paste_on(tab, "Dark", 1, ["1 | 2"])
-  expect tab.texts(css(".sheet + *")) == ["Changed 2 cells"]
+  expect tab.texts(grid_news) == ["Changed 2 cells"]
   paste_on(tab, "Dark", 0, ["Milk | 2"])
-  expect tab.texts(css(".sheet + *, .toast"))
-    == ["", "Nothing was pasted. No row is called “Milk”. ×"]
+  expect tab.texts(grid_news) == [""]
+  expect tab.texts(css(".toast")) == ["Nothing was pasted. No row is called “Milk”. ×"]
 }
 
 test "a paste into an open entry goes by position, even if the block began on a name"
@@ -161,15 +163,15 @@ test "a paste into an open entry goes by position, even if the block began on a 
   tab.click(cell("Dark", 0))
   tab.press("shift+right")
   tab.press("f2")
-  expect tab.count(css("td input")) == 1
-  tab.paste(css("td input"), "White\t10")
-  expect saved_plan(tab) == sample_plan() and tab.count(css("td input")) == 0
-  expect tab.has_text(css(".sheet + *"), "Nothing was changed. In Dark, Jan: must be kilograms")
+  expect tab.count(entry_field) == 1
+  tab.paste(entry_field, "White\t10")
+  expect saved_plan(tab) == sample_plan() and tab.count(entry_field) == 0
+  expect tab.has_text(grid_news, "Nothing was changed. In Dark, Jan: must be kilograms")
 }
 
 test "a paste goes by name before any cell has been picked" with test_tabs {
   tab = open_sample()
-  tab.paste(css("[role=grid]"), "White\t10")
+  tab.paste(grid_table, "White\t10")
   var expected = sample_plan()
   expected.set_sale(1, 0, 10)
   expect saved_plan(tab) == expected

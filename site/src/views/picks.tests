@@ -1,6 +1,8 @@
 import test_tabs { BoundingBox, BrowserTab, css, open_tab, wait }
 import extra/data_table/cells { Cell }
-import ../driver { answers, at, cell, is_picked, open_plan, press_keys, row, saved_plan }
+import ../driver {
+  answers, at, cell, entry_field, is_picked, open_plan, press_keys, row, saved_plan,
+}
 import ../example { example_plan }
 import ../rules/plan { Plan }
 import ../rules/sales { Recipe }
@@ -47,7 +49,7 @@ test "a click on May picks May, in a narrow grid that's scrolled sideways" {
   click_slowly(tab, x, y, 0.0)
   press_keys(tab, "7000<enter>")
   expect row(tab, "Noir 72%").starts_with("3’600.0 4’000.0 4’800.0 4’400.0 7’000.0 2’800.0")
-  expect answers(tab).starts_with("355’263.5 kg")
+  expect answers(tab)[0] == "355’263.5 kg"
 }
 
 test "a click on July picks July, though a little of it is hidden" {
@@ -71,7 +73,7 @@ test "a double click in a narrow window opens the recipe that it began on" {
   (x, y) = middle_of(tab.bounding_box(cell("Chocolat chaud", 1)))
   point(tab, x, y)
   tab.double_click(sheet)
-  tab.type(css("td input"), "8")
+  tab.type(entry_field, "8")
   tab.press("enter")
   expect saved_plan(tab).products.map(product => product.recipe.ground) == [62, 14, 22, 0, 8]
 }
@@ -141,7 +143,7 @@ test "a click or a double click picks the cell that it began on, at each edge of
         point(tab, x, y)
         tab.double_click(sheet)
         is_typed = tab.attribute(at(place), "aria-readonly") == "false"
-        expect tab.count(css("td input")) == if is_typed { 1 } else { 0 }
+        expect tab.count(entry_field) == if is_typed { 1 } else { 0 }
         tab.press("escape")
       } else {
         click_slowly(tab, x, y, 2.0)
@@ -168,7 +170,7 @@ test "a click picks its cell even if the entry that it keeps moves the grid" {
   }
 
   expect cell_under(tab, x, y) != place
-  expect is_picked(tab, place) and tab.count(css("td input")) == if is_double { 1 } else { 0 }
+  expect is_picked(tab, place) and tab.count(entry_field) == if is_double { 1 } else { 0 }
 }
 
 test "picking a product moves neither the recipes nor their buttons" {

@@ -1,5 +1,8 @@
 import test_tabs { css, open_tab }
-import ../driver { cell, open_plan, open_sample, paste_on, row, saved_plan, type_in }
+import ../driver {
+  answers, cell, entry_field, grid_table, open_plan, open_sample, paste_on, row, saved_plan,
+  type_in,
+}
 import ../rules/plan { Purchase }
 import ../sample { sample_plan }
 
@@ -52,13 +55,13 @@ test "a result can't be typed over" {
   set_time_limit(120s)
   tab = open_sample()
   tab.double_click(each(cell("Overdrawn", 4), cell("Dark", 13), cell("Dark", 0)))
-  expect tab.count(css("td input")) == 0
+  expect tab.count(entry_field) == 0
 }
 
 test "a block is pasted from a spreadsheet" {
   tab = open_sample()
   tab.click(cell("Dark", 6))
-  tab.paste(css("[role=grid]"), "1,000.0\t2\n3\t4.5")
+  tab.paste(grid_table, "1,000.0\t2\n3\t4.5")
   expect row(tab, "Dark") == "200.0 – 300.0 250.0 – 1’000.0 2.0 – – – – 100.0 1’852.0"
   expect row(tab, "White") == "– 100.0 – 200.0 100.0 3.0 4.5 – – – – – 407.5"
 }
@@ -66,7 +69,7 @@ test "a block is pasted from a spreadsheet" {
 test "an entry that's left half done goes to the year in which it was typed" {
   tab = open_sample()
   tab.double_click(cell("Drink", 1))
-  tab.type(css("td input"), "7")
+  tab.type(entry_field, "7")
   tab.click("2028")
   expect row(tab, "Drink") == "– – – – – – – – – – – – –"
   tab.click("2027")
@@ -77,14 +80,14 @@ test "a refused entry doesn't follow into another year" {
   tab = open_sample()
   type_in(tab, "Drink", 1, "7x")
   tab.click("2028")
-  expect tab.count(css("td input")) == 0
+  expect tab.count(entry_field) == 0
 }
 
 test "two tabs keep each other's entries, even in one row" {
   first = open_sample()
   second = open_tab("/")
   first.double_click(cell("Drink", 1))
-  first.type(css("td input"), "1")
+  first.type(entry_field, "1")
   type_in(second, "Drink", 2, "2")
   first.press("enter")
   expect row(second, "Drink") == "1.0 2.0 120.0 – – – – – – – – – 123.0"
@@ -108,7 +111,7 @@ test "a row whose total is over a cell's limit can still be typed in" {
 test "a spreadsheet's dash is pasted as nothing" {
   tab = open_sample()
   tab.click(cell("Drink", 2))
-  tab.paste(css("[role=grid]"), "7\t - ")
+  tab.paste(grid_table, "7\t - ")
   expect row(tab, "Drink") == "– 7.0 – – – – – – – – – – 7.0"
 }
 
@@ -124,7 +127,7 @@ test "a pasted weight with three decimals isn't taken for a thousand times as mu
   set_time_limit(120s)
   tab = open_sample()
   tab.click(cell("Beans bought", 4))
-  tab.paste(css("[role=grid]"), each("1 200,000", "1'000,500"))
+  tab.paste(grid_table, each("1 200,000", "1'000,500"))
   expect row(tab, "Beans bought") == "1’000.0 400.0 – – – – – – – – – 500.0 1’900.0"
   expect tab.has_text(css("main"), "with one decimal at most")
 }
@@ -132,7 +135,7 @@ test "a pasted weight with three decimals isn't taken for a thousand times as mu
 test "a refused entry doesn't vanish unnoticed when the year changes" {
   tab = open_sample()
   tab.double_click(cell("Drink", 1))
-  tab.type(css("td input"), "12.25")
+  tab.type(entry_field, "12.25")
   tab.click("2028")
   expect tab.has_text(css("body"), "“12.25” wasn't kept.")
 }
@@ -162,7 +165,7 @@ test "a comma that can mean only one thing is read" {
 test "powder that's bought covers no butter, is stranded, and is saved and undone" {
   tab = open_sample()
   type_in(tab, "Powder bought", 4, "48")
-  expect tab.texts(css(".answer")) == ["1’370 kg", "April 2027", "263 kg", "150 kg"]
+  expect answers(tab) == ["1’370 kg", "April 2027", "263 kg", "150 kg"]
   expect row(open_tab("/"), "Powder bought") == "– – – 48.0 – – – – – – – – 48.0"
   expect row(tab, "Powder credit left") == "20.0 60.0 – 48.0 48.0 – – – – – – 10.0 10.0"
   tab.click("Undo")

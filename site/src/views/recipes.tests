@@ -1,7 +1,7 @@
 import test_tabs { BrowserTab, css, open_tab, wait }
 import ../driver {
-  answers, cell, open_plan, open_sample, open_section, paste_on, press_keys, row, saved_plan,
-  type_in,
+  answers, cell, entry_field, grid_news, grid_table, open_plan, open_sample, open_section, paste_on,
+  press_keys, row, saved_plan, type_in,
 }
 import ../rules/plan { Plan }
 import ../sample { sample_plan }
@@ -84,7 +84,7 @@ test "after a move, a removal and a new name, each product has its own recipe an
 test "an open entry follows its product when another tab moves it" {
   first = open_sample()
   first.double_click(cell("Drink", 1))
-  first.type(css("td input"), "7")
+  first.type(entry_field, "7")
   second = open_tab("/")
   second.click("Recipes and yields")
   second.click(cell("Drink", 0))
@@ -97,8 +97,8 @@ test "an open entry follows its product when another tab moves it" {
 test "a new product's name is ready to be typed" {
   tab = open_section("Recipes and yields", plan: Plan.blank(2027))
   tab.click("Add a product")
-  expect tab.is_focused(css("td input"))
-  tab.type(css("td input"), "Product 2")
+  expect tab.is_focused(entry_field)
+  tab.type(entry_field, "Product 2")
   tab.click("Add a product")
   tab.press("enter")
   expect names(tab) == ["Product 2", "Product 3"]
@@ -107,7 +107,7 @@ test "a new product's name is ready to be typed" {
 test "an entry doesn't undo what another tab did to the same recipe meanwhile" {
   first = open_section("Recipes and yields")
   first.double_click(cell("Dark", 1))
-  first.type(css("td input"), "50")
+  first.type(entry_field, "50")
   second = open_tab("/")
   second.click("Recipes and yields")
   type_in(second, "Dark", 2, "16")
@@ -120,7 +120,7 @@ test "a product is added while a refused entry is open" {
   tab = open_section("Recipes and yields")
   type_in(tab, "Dark", 1, "lots")
   tab.click("Add a product")
-  tab.type(css("td input"), "Milk")
+  tab.type(entry_field, "Milk")
   tab.press("enter")
   expect names(tab) == ["Dark", "White", "Drink", "Milk"]
 }
@@ -157,7 +157,7 @@ test "wherever a double click on Remove lands, the other products stay, in their
 test "Remove takes the product whose new name is still being typed" {
   tab = open_section("Recipes and yields")
   tab.double_click(cell("White", 0))
-  tab.type(css("td input"), "Ivory")
+  tab.type(entry_field, "Ivory")
   tab.click(css(".remove"))
   expect names(tab) == ["Dark", "Drink"]
 }
@@ -175,7 +175,7 @@ test "a spreadsheet's no-break space doesn't make a name new, or a blank one all
 test "percentages are pasted as a French spreadsheet writes them" {
   tab = open_section("Recipes and yields")
   tab.click(cell("Dark", 1))
-  tab.paste(css("[role=grid]"), "50,0\u{a0}%\t16\u{202f}%")
+  tab.paste(grid_table, "50,0\u{a0}%\t16\u{202f}%")
   expect row(tab, "Dark") == "50% 16% – 112.5 20.0"
 }
 
@@ -184,7 +184,7 @@ test "a saved product whose name differs from another's only by a space takes a 
   expect plan.rename_product(1, "Dark\u{a0}")
   tab = open_section("Recipes and yields", plan: plan)
   tab.click(css(".recipes td", text: "32%"))
-  tab.paste(css("[role=grid]"), "16")
+  tab.paste(grid_table, "16")
   expect tab.texts(css(".recipes td:nth-child(3)")) == ["8%", "16%", "–"]
 }
 
@@ -193,7 +193,7 @@ test "an entry that Undo has overtaken is refused, and no other tab is blamed" {
   type_in(tab, "Dark", 2, "9")
   type_in(tab, "Dark", 1, "99")
   tab.click("Undo")
-  tab.type(css("td input"), "50")
+  tab.type(entry_field, "50")
   tab.press("enter")
   expect row(tab, "Dark") == "60% 8% – 100.0 10.0"
   expect tab.is_visible("The recipe for Dark changed while you typed, so your entry wasn't kept.")
@@ -204,7 +204,7 @@ test "pasting Milk and Dark over Dark and White doesn't hand White's sales to Da
   paste_on(tab, "Dark", 0, ["Milk | 14 | 24 | 0", "Dark | 60 | 8 | 0"])
   expect saved_plan(tab) == sample_plan() and tab.is_disabled("Undo")
   expect tab.has_text(css(".toast"), "There's already a product called Dark")
-  expect tab.texts(css(".sheet + *")) == [""]
+  expect tab.texts(grid_news) == [""]
 }
 
 test "whatever names are pasted, none moves to another's sales, and only new ones rename" {
@@ -229,11 +229,11 @@ test "whatever names are pasted, none moves to another's sales, and only new one
       if refused.is_empty() {
         expect names(tab)[top..top + 2] == wanted
         expect saved_plan(tab).products.map(it => it.sales) == plan.products.map(it => it.sales)
-        expect tab.has_text(css(".sheet + *"), "Changed")
+        expect tab.has_text(grid_news, "Changed")
         tab.click("Undo")
       } else {
         expect refused.any(name => tab.has_text(css(".toast"), "called {name},"))
-        expect tab.texts(css(".sheet + *")) == [""]
+        expect tab.texts(grid_news) == [""]
       }
 
       expect saved_plan(tab) == plan and tab.is_disabled("Undo")
@@ -246,10 +246,10 @@ test "the same product moves each time, though its cell was never clicked" {
   tab.click("Recipes and yields")
   for _ in 0..4 { tab.click("Move down") }
   expect names(tab) == ["Lait des Alpes", "Pralinés", "Blanc vanille", "Chocolat chaud", "Noir 72%"]
-  expect answers(tab) == "354’116.8 kg | October 2027 | 41’981.9 kg | 21’928.7 kg"
+  expect answers(tab) == ["354’116.8 kg", "October 2027", "41’981.9 kg", "21’928.7 kg"]
 
   tab.click("Add a product")
-  tab.type(css("td input"), "Truffes")
+  tab.type(entry_field, "Truffes")
   tab.press("enter")
   for _ in 0..3 { tab.click("Move up") }
   expect names(tab)[1..4] == ["Pralinés", "Truffes", "Blanc vanille"]
@@ -279,7 +279,7 @@ test "a move takes the current product one place with all that's its own, and it
     :added => tab.click("Add a product")
     :renamed => press_keys(tab, "Ivory<tab>")
     :still_being_named => press_keys(tab, "Ivory")
-    :pasted => tab.paste(css("[role=grid]"), "Ivory")
+    :pasted => tab.paste(grid_table, "Ivory")
     :after_removal => tab.click("Remove White")
     :after_undo => press_keys(tab, "Ivory<enter><up><ctrl+z>")
     :after_new_plan => for button in ["New", "The example", "Replace"] { tab.click(button) }

@@ -1,10 +1,8 @@
-import test_tabs { BrowserTab, css }
-import ../driver { open_plan, open_sample, row, type_in }
+import test_tabs { css }
+import ../driver { answers, open_plan, open_sample, row, type_in }
 import ../rules/plan { Plan }
 
 with test_tabs
-
-fn answers(tab: BrowserTab) -> List<Text> { tab.texts(css(".answer")) }
 
 test "the answers are those of the sample" {
   tab = open_sample()

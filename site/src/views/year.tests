@@ -1,5 +1,5 @@
 import test_tabs { BrowserTab, css, open_tab, wait }
-import ../driver { cell, open_plan }
+import ../driver { cell, entry_field, open_plan }
 import ../rules/month { Credit, Terms }
 import ../rules/plan { Plan }
 import ../rules/processing { Yields }
@@ -67,9 +67,9 @@ test "the columns keep still while a cell is typed in, and its field shows the w
   tab.resize(each(1024, 1280), 1400)
   before = tab.bounding_boxes(css("th"))
   tab.double_click(cell("Beans bought", 1))
-  tab.type(css("td input"), "62000.5")
+  tab.type(entry_field, "62000.5")
   expect tab.bounding_boxes(css("th")) == before
-  expect not tab.overflows_horizontally(css("td input"))
+  expect not tab.overflows_horizontally(entry_field)
 }
 
 // Scrolls the grid to its last column. Whatever lay beside the pinned cells would show through.

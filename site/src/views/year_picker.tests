@@ -1,5 +1,7 @@
 import test_tabs { BrowserTab, css, open_tab }
-import ../driver { cell, open_plan, open_sample, row, save_elsewhere, saved_plan, type_in }
+import ../driver {
+  answers, cell, entry_field, open_plan, open_sample, row, save_elsewhere, saved_plan, type_in,
+}
 import ../example { example_plan }
 import ../sample { sample_plan, sample_with_opening }
 
@@ -44,7 +46,7 @@ test "an open entry keeps its month when another tab adds the year before" {
   first = open_sample()
   first.click("2027")
   first.double_click(cell("Drink", 1))
-  first.type(css("td input"), "7")
+  first.type(entry_field, "7")
   choose(open_tab("/"), "Add 2026")
   first.press("enter")
   expect row(first, "Drink") == "7.0 – 120.0 – – – – – – – – – 127.0"
@@ -53,9 +55,9 @@ test "an open entry keeps its month when another tab adds the year before" {
 test "an open entry doesn't land in another year when another tab removes its own" {
   first = open_sample()
   first.double_click(cell("Drink", 1))
-  first.type(css("td input"), "7")
+  first.type(entry_field, "7")
   choose(open_tab("/"), "Remove 2027")
-  expect first.count(css("td input")) == 0
+  expect first.count(entry_field) == 0
   expect years(first) == ["2028"] and row(first, "Drink") == "– – – – – – – – – – – – –"
 }
 
@@ -134,7 +136,7 @@ test "the example's second year stays covered without its first, which one Undo 
     "Removed 2027. Its closing credit is now the opening balance: 13’064.1 kg of beans and 3’506.9 kg of powder. Undo brings it back. ×",
   ]
   expect ledger_of(tab, "2028") == ledger
-  expect tab.texts(css(".answer")) == ["193’150 kg", "None", "25’180.6 kg", "0 kg"]
+  expect answers(tab) == ["193’150 kg", "None", "25’180.6 kg", "0 kg"]
   tab.click("Undo")
   expect saved_plan(tab) == example_plan() and tab.is_disabled("Undo")
 }
