@@ -1,8 +1,7 @@
 import json
 import test_tabs { css, open_tab }
 import ./driver {
-  answers, cell, downloaded, entry_field, grid_news, open_on_touch_screen, open_plan, open_sample,
-  paste_on, saved_plan, type_in,
+  answers, cell, downloaded, grid_news, open_plan, open_sample, paste_on, saved_plan, type_in,
 }
 import ./rules/amounts { Kg }
 import ./rules/month { Credit }
@@ -28,39 +27,6 @@ test "the reason for a refusal is on the screen, though the grid's end isn't" {
   expect tab.has_text(grid_news, "must be kilograms")
   reason = tab.bounding_box(grid_news)
   expect reason.y + reason.height <= 720.5
-}
-
-type Place = plan_cell | recipe_cell | terms_field
-
-// Each place to type in, with the buttons that take it off the screen.
-const exits: List<(Place, List<Text>)> = [
-  (:plan_cell, ["Ledger"]),
-  (:plan_cell, ["2028"]),
-  (:plan_cell, ["March 2028"]),
-  (:plan_cell, ["Add or remove a year", "Remove 2027"]),
-  (:plan_cell, ["New", "The example", "Replace"]),
-  (:recipe_cell, ["Ledger"]),
-  (:recipe_cell, ["March 2028"]),
-  (:recipe_cell, ["Remove Dark"]),
-  (:terms_field, ["Ledger"]),
-  (:terms_field, ["March 2028"]),
-]
-
-test "however a refused entry is left, the page says that it doesn't count" {
-  set_time_limit(5m)
-  (place, buttons) = exits[each(0..exits.size)]
-  tab = open_sample()
-  if place is not :plan_cell { tab.click("Recipes and yields") }
-  if place is :terms_field {
-    tab.type("Butter from pressing", "12.25")
-  } else {
-    tab.double_click(cell("Dark", 1))
-    tab.type(entry_field, "12.25")
-  }
-
-  for button in buttons { tab.click(button) }
-  news = if place is :terms_field { "the balance uses 80%, 40%" } else { "“12.25” wasn't kept." }
-  expect tab.has_text(css("body"), news)
 }
 
 test "every section fits a phone" {
@@ -162,15 +128,4 @@ test "the largest plan's ledger is given in whole kilograms" {
   lines = downloaded(tab, "The ledger, as CSV").lines().map(line => Text(line))
   expect lines.size == 1 + 72 * 4
   expect lines[285] == "2032-12,Beans,11899999941,100000000,0,100000000,11899999941"
-}
-
-test "on a touch screen, a cell is edited by its button" {
-  tab = open_on_touch_screen()
-  tab.resize(390, 800)
-  tab.tap(cell("Beans bought", 2))
-  tab.tap("Edit")
-  expect tab.is_focused(entry_field)
-  tab.type(entry_field, "7")
-  tab.press("enter")
-  expect tab.texts(cell("Beans bought", 2)) == ["7.0"]
 }

@@ -1,8 +1,9 @@
+// Opening an entry, and each way of leaving it.
 import test_tabs { BrowserTab, css, in_row, open_tab, wait }
 import extra/data_table/cells { Cell }
 import ../driver {
   Sheet, answers, at, cell, entry_field, grid_news, grid_table, is_picked, open_on_touch_screen,
-  open_section, opening_cell, press_keys, save_elsewhere, saved_plan, type_in,
+  open_sample, open_section, opening_cell, press_keys, row, save_elsewhere, saved_plan, type_in,
 }
 import ../example { example_plan }
 import ../rules/plan { Plan }
@@ -189,6 +190,17 @@ test "one cell is pasted into the text, whatever its line end" {
   }
 }
 
+test "on a touch screen, a cell is edited by its button" {
+  tab = open_on_touch_screen()
+  tab.resize(390, 800)
+  tab.tap(cell("Beans bought", 2))
+  tab.tap("Edit")
+  expect tab.is_focused(entry_field)
+  tab.type(entry_field, "7")
+  tab.press("enter")
+  expect tab.texts(cell("Beans bought", 2)) == ["7.0"]
+}
+
 test "a tap on the cell below keeps a good entry, and says that a refused one wasn't kept" {
   tab = open_on_touch_screen(plan: example_plan())
   typed = each("90000", "9,000")
@@ -229,6 +241,64 @@ test "a tap or a swipe on any row keeps a good entry, and only a tap picks a cel
     expect not tab.has_text(css("body"), "wasn't kept")
     expect is_picked(tab, if gesture == "tap" { touched } else { place })
   }
+}
+
+test "an entry that's left half done goes to the year in which it was typed" {
+  tab = open_sample()
+  tab.double_click(cell("Drink", 1))
+  tab.type(entry_field, "7")
+  tab.click("2028")
+  expect row(tab, "Drink") == "– – – – – – – – – – – – –"
+  tab.click("2027")
+  expect row(tab, "Drink") == "7.0 – 120.0 – – – – – – – – – 127.0"
+}
+
+test "a refused entry doesn't follow into another year" {
+  tab = open_sample()
+  type_in(tab, "Drink", 1, "7x")
+  tab.click("2028")
+  expect tab.count(entry_field) == 0
+}
+
+test "a refused entry doesn't vanish unnoticed when the year changes" {
+  tab = open_sample()
+  tab.double_click(cell("Drink", 1))
+  tab.type(entry_field, "12.25")
+  tab.click("2028")
+  expect tab.has_text(css("body"), "“12.25” wasn't kept.")
+}
+
+type Place = plan_cell | recipe_cell | terms_field
+
+// Each place to type in, with the buttons that take it off the screen.
+const ways_off_screen: List<(Place, List<Text>)> = [
+  (:plan_cell, ["Ledger"]),
+  (:plan_cell, ["2028"]),
+  (:plan_cell, ["March 2028"]),
+  (:plan_cell, ["Add or remove a year", "Remove 2027"]),
+  (:plan_cell, ["New", "The example", "Replace"]),
+  (:recipe_cell, ["Ledger"]),
+  (:recipe_cell, ["March 2028"]),
+  (:recipe_cell, ["Remove Dark"]),
+  (:terms_field, ["Ledger"]),
+  (:terms_field, ["March 2028"]),
+]
+
+test "however a refused entry is left, the page says that it doesn't count" {
+  set_time_limit(5m)
+  (place, buttons) = ways_off_screen[each(0..ways_off_screen.size)]
+  tab = open_sample()
+  if place is not :plan_cell { tab.click("Recipes and yields") }
+  if place is :terms_field {
+    tab.type("Butter from pressing", "12.25")
+  } else {
+    tab.double_click(cell("Dark", 1))
+    tab.type(entry_field, "12.25")
+  }
+
+  for button in buttons { tab.click(button) }
+  news = if place is :terms_field { "the balance uses 80%, 40%" } else { "“12.25” wasn't kept." }
+  expect tab.has_text(css("body"), news)
 }
 
 test "a refused entry isn't dropped unannounced by a click that opens another cell" {

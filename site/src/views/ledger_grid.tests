@@ -1,7 +1,5 @@
 import test_tabs { BrowserTab, css, open_tab }
-import ../driver {
-  answers, cell, downloaded, open_sample, open_section, paste_on, row, saved_plan, type_in,
-}
+import ../driver { answers, cell, downloaded, open_sample, open_section, paste_on, row, saved_plan, type_in }
 import ../example { example_plan }
 import ../rules/month { Terms }
 import ../rules/plan { Plan }

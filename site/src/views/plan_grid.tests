@@ -66,23 +66,6 @@ test "a block is pasted from a spreadsheet" {
   expect row(tab, "White") == "– 100.0 – 200.0 100.0 3.0 4.5 – – – – – 407.5"
 }
 
-test "an entry that's left half done goes to the year in which it was typed" {
-  tab = open_sample()
-  tab.double_click(cell("Drink", 1))
-  tab.type(entry_field, "7")
-  tab.click("2028")
-  expect row(tab, "Drink") == "– – – – – – – – – – – – –"
-  tab.click("2027")
-  expect row(tab, "Drink") == "7.0 – 120.0 – – – – – – – – – 127.0"
-}
-
-test "a refused entry doesn't follow into another year" {
-  tab = open_sample()
-  type_in(tab, "Drink", 1, "7x")
-  tab.click("2028")
-  expect tab.count(entry_field) == 0
-}
-
 test "two tabs keep each other's entries, even in one row" {
   first = open_sample()
   second = open_tab("/")
@@ -130,14 +113,6 @@ test "a pasted weight with three decimals isn't taken for a thousand times as mu
   tab.paste(grid_table, each("1 200,000", "1'000,500"))
   expect row(tab, "Beans bought") == "1’000.0 400.0 – – – – – – – – – 500.0 1’900.0"
   expect tab.has_text(css("main"), "with one decimal at most")
-}
-
-test "a refused entry doesn't vanish unnoticed when the year changes" {
-  tab = open_sample()
-  tab.double_click(cell("Drink", 1))
-  tab.type(entry_field, "12.25")
-  tab.click("2028")
-  expect tab.has_text(css("body"), "“12.25” wasn't kept.")
 }
 
 test "250,000 is refused, however it's entered, and the page says how to write it" {

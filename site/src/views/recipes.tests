@@ -1,8 +1,5 @@
 import test_tabs { BrowserTab, css, open_tab, wait }
-import ../driver {
-  answers, cell, entry_field, grid_news, grid_table, open_plan, open_sample, open_section, paste_on,
-  press_keys, row, saved_plan, type_in,
-}
+import ../driver { answers, cell, entry_field, grid_news, grid_table, open_plan, open_sample, open_section, paste_on, press_keys, row, saved_plan, type_in }
 import ../rules/plan { Plan }
 import ../sample { sample_plan }
 

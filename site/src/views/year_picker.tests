@@ -1,7 +1,5 @@
 import test_tabs { BrowserTab, css, open_tab }
-import ../driver {
-  answers, cell, entry_field, open_plan, open_sample, row, save_elsewhere, saved_plan, type_in,
-}
+import ../driver { answers, cell, entry_field, open_plan, open_sample, row, save_elsewhere, saved_plan, type_in }
 import ../example { example_plan }
 import ../sample { sample_plan, sample_with_opening }
 
