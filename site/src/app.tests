@@ -1,7 +1,8 @@
 import json
 import test_tabs { css, open_tab }
 import ./driver {
-  answers, cell, downloaded, grid_news, open_plan, open_sample, paste_on, saved_plan, type_in,
+  answers, cell, downloaded, example_answers, grid_news, open_plan, open_sample, paste_on,
+  press_keys, saved_plan, type_in,
 }
 import ./rules/amounts { Kg }
 import ./rules/month { Credit }
@@ -10,6 +11,18 @@ import ./rules/sales { Recipe }
 import ./sample { sample_plan }
 
 with test_tabs
+
+test "the example in README.md runs as it's shown" {
+  tab = open_tab("/")
+  expect answers(tab) == example_answers
+  tab.click(cell("Beans bought", 10))
+  press_keys(tab, "12000<enter>")
+  expect answers(tab) == ["369’354.2 kg", "November 2027", "42’012.7 kg", "9’928.7 kg"]
+  tab.click("Add them to the purchases")
+  expect tab.is_visible("Added 9’928.7 kg of beans, in 1 month.")
+  expect tab.texts(cell("Beans bought", 11)) == ["17’928.7"]
+  expect answers(tab) == ["386’300 kg", "None", "43’347.4 kg", "0 kg"]
+}
 
 test "the grid stays still while the answers above it change" {
   tab = open_sample()

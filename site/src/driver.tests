@@ -105,6 +105,10 @@ pub fn downloaded(tab: BrowserTab, item: Str) -> Text {
 // to close the gap.
 pub fn answers(tab: BrowserTab) -> List<Text> { tab.texts(css(".answer")) }
 
+pub const example_answers: List<Text> = [
+  "351’663.5 kg", "October 2027", "39’929.4 kg", "21’928.7 kg",
+]
+
 // Types a key at a time, wherever the focus is. A key's name is in angle brackets, as in
 // "5<down>7".
 pub fn press_keys(tab: BrowserTab, keys: Str) {

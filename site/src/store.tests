@@ -1,6 +1,9 @@
 import json
 import test_tabs { css, open_tab }
-import ./driver { cell, entry_field, grid_news, open_sample, open_section, paste_on, row, save_elsewhere, saved_plan, saved_text, type_in }
+import ./driver {
+  cell, entry_field, grid_news, open_sample, open_section, paste_on, row, save_elsewhere,
+  saved_plan, saved_text, type_in,
+}
 import ./sample { sample_plan }
 
 with test_tabs

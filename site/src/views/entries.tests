@@ -2,8 +2,9 @@
 import test_tabs { BrowserTab, css, in_row, open_tab, wait }
 import extra/data_table/cells { Cell }
 import ../driver {
-  Sheet, answers, at, cell, entry_field, grid_news, grid_table, is_picked, open_on_touch_screen,
-  open_sample, open_section, opening_cell, press_keys, row, save_elsewhere, saved_plan, type_in,
+  Sheet, answers, at, cell, entry_field, example_answers, grid_news, grid_table, is_picked,
+  open_on_touch_screen, open_sample, open_section, opening_cell, paste_on, press_keys, row,
+  save_elsewhere, saved_plan, type_in,
 }
 import ../example { example_plan }
 import ../rules/plan { Plan }
@@ -42,6 +43,18 @@ test "Left moves within a cell that was opened first, and Down leaves a refused 
   expect saved_plan(tab) == expected
     and tab.count(entry_field) == 0
     and tab.count(css(".toast")) == 0
+}
+
+test "Home and End move within an entry that was typed over, which is one step of Undo" {
+  tab = open_tab("/")
+  tab.click(cell("Beans bought", 7))
+  press_keys(tab, "50<home>2<end>7<enter>")
+  expected: List<Text> = ["354’175.2 kg", "October 2027", "40’259.7 kg", "19’421.7 kg"]
+  expect tab.texts(cell("Beans bought", 7)) == ["2’507.0"] and answers(tab) == expected
+  tab.press("ctrl+z")
+  expect answers(tab) == example_answers
+  tab.press("ctrl+y")
+  expect answers(tab) == expected
 }
 
 const moving_keys: List<Text> = [
@@ -147,6 +160,41 @@ test "one pasted cell goes into the text, and a column into the opening balance'
   expect tab.texts(css(".opening-total p")) == ["January 2027 opens with 550 kg of beans."]
 }
 
+// The page has to say `message` for over `at_least`, and for less than `at_most`.
+fn expect_message(tab: BrowserTab, message: Str, at_least: Duration, at_most: Duration) {
+  wait(at_least)
+  expect tab.texts(css(".toast")) == ["{message} ×"]
+  wait(at_most - at_least)
+  expect tab.count(css(".toast")) == 0
+}
+
+test "each grid refuses a paste on its names in its own words, for long enough to read them" {
+  set_time_limit(120s)
+  tab = open_tab("/")
+  paste_on(tab, "Noir 72%", 0, ["Truffes | 5"])
+  expect_message(tab, "Nothing was pasted. No row is called “Truffes”.", 8s, 12s)
+
+  tab.click("Opening balance")
+  tab.click(opening_cell(1, 0))
+  tab.paste(grid_table, "December 2026\t5\r\n")
+  expect_message(
+    tab,
+    "Nothing was pasted. Copy the weights without their months, and paste them under a credit.",
+    8s,
+    12s,
+  )
+
+  tab.click("Recipes and yields")
+  paste_on(tab, "Noir 72%", 0, ["Pralinés | 50"])
+  expect_message(
+    tab,
+    "There's already a product called Pralinés, so your entry wasn't kept.",
+    3s,
+    8s,
+  )
+  expect tab.is_disabled("Undo")
+}
+
 // Blocks that land, and then some that can't be read or don't fit.
 const several_cells: List<Text> = [
   "1\r\n20\r\n", "1\n200", "1\t20\r\n", "1\t2\n3\t4\n", "1\n\n", "\n1", "\t1", "1\r200\r",
@@ -199,6 +247,31 @@ test "on a touch screen, a cell is edited by its button" {
   tab.type(entry_field, "7")
   tab.press("enter")
   expect tab.texts(cell("Beans bought", 2)) == ["7.0"]
+}
+
+fn offers_edit(tab: BrowserTab, target: Str) -> Bool {
+  wait(1s)
+  tab.tap(target)
+  tab.is_enabled("Edit")
+}
+
+test "Edit is enabled on the cells that take entries, and on every cell of the recipes" {
+  set_time_limit(120s)
+  tab = open_on_touch_screen()
+  expect offers_edit(tab, cell("Noir 72%", 1))
+  for target in [cell("Noir 72%", 0), cell("Noir 72%", 13), cell("Overdrawn", 10)] {
+    expect not offers_edit(tab, target)
+  }
+
+  tab.tap("Opening balance")
+  expect [0, 1, 4, 5].map(column => offers_edit(tab, opening_cell(1, column)))
+    == [false, true, true, false]
+
+  tab.tap("Recipes and yields")
+  for column in [0, 1, 4] { expect offers_edit(tab, cell("Noir 72%", column)) }
+  tab.tap("Edit")
+  expect tab.count(entry_field) == 0 and tab.count(css(".toast")) == 0
+  expect tab.texts(grid_news) == [""]
 }
 
 test "a tap on the cell below keeps a good entry, and says that a refused one wasn't kept" {

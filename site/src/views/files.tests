@@ -1,6 +1,9 @@
 import csv
 import test_tabs { BrowserTab, becomes_true, css, open_tab, wait }
-import ../driver { answers, downloaded, open_plan, open_sample, open_saved, open_section, row, save_elsewhere, saved_plan, saved_text, type_in }
+import ../driver {
+  answers, downloaded, open_plan, open_sample, open_saved, open_section, row, save_elsewhere,
+  saved_plan, saved_text, type_in,
+}
 import ../rules/sales { Recipe }
 import ../sample { sample_plan, sample_saved_first }
 

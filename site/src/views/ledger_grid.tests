@@ -1,5 +1,8 @@
 import test_tabs { BrowserTab, css, open_tab }
-import ../driver { answers, cell, downloaded, open_sample, open_section, paste_on, row, saved_plan, type_in }
+import ../driver {
+  answers, cell, downloaded, open_sample, open_section, paste_on, press_keys, row, saved_plan,
+  type_in,
+}
 import ../example { example_plan }
 import ../rules/month { Terms }
 import ../rules/plan { Plan }
@@ -160,6 +163,24 @@ test "a copy and the ledger's CSV follow the switch, and the other downloads don
   expect others.map(item => downloaded(tab, item)) == files
   expect ledger_csv(tab)[1] == "2027-01,Beans,0.0,1000.0,101.2,0.0,898.8"
   expect copy_beans(tab, "closing", 1) == "898.8" and copy_beans(tab, "bought", 13) == "1000.0"
+}
+
+// Copies what expires of a credit from July to the year's total.
+fn copy_expired(tab: BrowserTab, credit: Str) -> List<Text> {
+  tab.click(css("tr:has(.of-{credit}.line-expired) td:nth-child(8)"))
+  press_keys(tab, "<shift+right>".repeat(6) + "<ctrl+c>")
+  copied = tab.copied() else panic("nothing was copied")
+  copied.lines()[0].split('\t').list().map(text => Text(text))
+}
+
+test "a copy leaves a month of 0 empty, and gives the year's total a decimal unless it's rounded" {
+  tab = open_tab("/")
+  tab.click("Ledger")
+  expect copy_expired(tab, "beans") == ["", "27355", "", "", "", "", "27355.0"]
+  expect copy_expired(tab, "butter") == ["", "", "", "", "", "", "0.0"]
+  tab.click("Whole kilograms")
+  expect copy_expired(tab, "beans") == ["", "27355", "", "", "", "", "27355"]
+  expect copy_expired(tab, "butter") == ["", "", "", "", "", "", "0"]
 }
 
 test "a half goes up, and a weight that comes to 0 is a dash" {

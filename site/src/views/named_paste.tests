@@ -1,6 +1,8 @@
 import random
 import test_tabs { css }
-import ../driver { cell, entry_field, grid_news, grid_table, open_plan, open_sample, paste_on, row, saved_plan }
+import ../driver {
+  cell, entry_field, grid_news, grid_table, open_plan, open_sample, paste_on, row, saved_plan,
+}
 import ../rules/balance { Balance }
 import ../rules/month { Credit }
 import ../sample { sample_plan }

@@ -1,5 +1,8 @@
 import test_tabs { BrowserTab, css, open_tab }
-import ../driver { entry_field, grid_news, grid_table, open_section, opening_cell, save_elsewhere, saved_plan, type_at }
+import ../driver {
+  entry_field, grid_news, grid_table, open_section, opening_cell, save_elsewhere, saved_plan,
+  type_at,
+}
 import ../sample { sample_plan, sample_with_opening }
 
 with test_tabs

@@ -1,6 +1,8 @@
 import test_tabs { BoundingBox, BrowserTab, css, open_tab, wait }
 import extra/data_table/cells { Cell }
-import ../driver { answers, at, cell, entry_field, is_picked, open_plan, press_keys, row, saved_plan }
+import ../driver {
+  answers, at, cell, entry_field, is_picked, open_plan, press_keys, row, saved_plan,
+}
 import ../example { example_plan }
 import ../rules/plan { Plan }
 import ../rules/sales { Recipe }

@@ -1,5 +1,8 @@
 import test_tabs { BrowserTab, css, open_tab, wait }
-import ../driver { answers, cell, entry_field, grid_news, grid_table, open_plan, open_sample, open_section, paste_on, press_keys, row, saved_plan, type_in }
+import ../driver {
+  answers, cell, entry_field, example_answers, grid_news, grid_table, open_plan, open_sample,
+  open_section, paste_on, press_keys, row, saved_plan, type_in,
+}
 import ../rules/plan { Plan }
 import ../sample { sample_plan }
 
@@ -99,6 +102,19 @@ test "a new product's name is ready to be typed" {
   tab.click("Add a product")
   tab.press("enter")
   expect names(tab) == ["Product 2", "Product 3"]
+}
+
+test "a plan has forty products at most, and new ones change no answer" {
+  set_time_limit(120s)
+  tab = open_tab("/")
+  tab.click("Recipes and yields")
+  for _ in 0..35 {
+    tab.click("Add a product")
+    tab.press("enter")
+  }
+
+  expect names(tab).last() == "Product 40" and row(tab, "Product 40") == "60% 10% – 99.8 11.5"
+  expect tab.is_disabled("Add a product") and answers(tab) == example_answers
 }
 
 test "an entry doesn't undo what another tab did to the same recipe meanwhile" {

@@ -1,6 +1,10 @@
 import test_tabs { BrowserTab, css, open_tab }
-import ../driver { answers, cell, entry_field, open_plan, open_sample, row, save_elsewhere, saved_plan, type_in }
+import ../driver {
+  answers, cell, entry_field, open_plan, open_sample, open_section, opening_cell, row,
+  save_elsewhere, saved_plan, type_in,
+}
 import ../example { example_plan }
+import ../rules/plan { Plan }
 import ../sample { sample_plan, sample_with_opening }
 
 with test_tabs
@@ -65,6 +69,19 @@ test "a plan has six years at most" {
   expect years(tab) == ["2027", "2028", "2029", "2030", "2031", "2032"]
   tab.click("Add or remove a year")
   expect tab.is_disabled("Add 2033") and tab.is_disabled("Add 2026")
+}
+
+test "no year is added before 1900, though the opening balance reaches further back" {
+  tab = open_section("Opening balance", plan: Plan.blank(1900))
+  expect tab.texts(opening_cell(1, 0)) == ["December 1899"]
+  for button in ["Monthly plan", "Add or remove a year"] { tab.click(button) }
+  expect tab.is_disabled("Add 1899") and tab.is_enabled("Add 1901")
+}
+
+test "no year is added after 2999" {
+  tab = open_plan(Plan.blank(2999))
+  tab.click("Add or remove a year")
+  expect tab.is_disabled("Add 3000") and tab.is_enabled("Add 2998")
 }
 
 test "the grid stays on its first year when another tab adds the one before" {
