@@ -21,7 +21,7 @@ pub view CellNote(row: PlanRow?, month: Size?) {
 
 fn explain(row: PlanRow, month: Size) -> Text {
   (plan, balance) = (store.plan, store.balance)
-  match row.line {
+  match row.kind {
     :bought => notes.purchase_note(plan, balance, month, row.credit else return "")
     :sales => notes.sale_note(plan, balance, month, plan.position_of(row.label) else return "")
     :claimed => notes.claimed_note(balance, month)

@@ -3,9 +3,10 @@ import extra/data_table { FilterOption }
 import extra/data_table/grid
 import ../rules/month { Credit }
 import ../store
+import ./figures { Amount }
 import ./ledger_rows { ledger_rows }
+import ./month_cells { month_in, year_columns }
 import ./picks
-import ./year { Amount, month_in, year_columns }
 
 pub view LedgerGrid() {
   live january = store.plan.january_of(store.year) else 0

@@ -4,14 +4,14 @@ import ../rules/amounts { Kg }
 import ../rules/month { Credit, Month }
 import ../rules/statement { Line, Statement }
 import ../wording
-import ./year { Year }
+import ./month_cells { MonthCells }
 
 // The grid copies a cell's field, so `total` is `year_weight` as it's to be copied.
 pub data LedgerRow {
   credit: Credit,
   line: Line,
   label: Text,
-  months: Year,
+  months: MonthCells,
   year_weight: Kg,
   total: Text,
 }
@@ -43,7 +43,7 @@ pub fn ledger_rows(months: [Month], in_whole_kg: Bool) -> List<LedgerRow> {
         credit,
         line,
         label: label_of(line, credit),
-        months: Year.of(m => by_month[m].weight_of(line)),
+        months: MonthCells.of(m => by_month[m].weight_of(line)),
         year_weight: for_year.weight_of(line),
         total: wording.plain(for_year.weight_of(line), in_whole_kg),
       })

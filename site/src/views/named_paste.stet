@@ -3,8 +3,8 @@ import unicode
 import ../rules/amounts { Kg }
 import ../rules/plan { Plan }
 import ../wording { month_names }
+import ./figures { Figure }
 import ./plan_rows { PlanRow, set_weight }
-import ./year { Figure }
 
 // A name, twelve months and the year's total.
 const max_cells = 14

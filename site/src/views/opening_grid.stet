@@ -7,9 +7,9 @@ import ../rules/month { Credit }
 import ../store
 import ../wording { credits, long_month }
 import ./entries
+import ./figures { Amount }
 import ./opening_rows { OpeningRow, enter, opening_rows }
 import ./picks
-import ./year { Amount }
 
 live rows = opening_rows(store.plan)
 

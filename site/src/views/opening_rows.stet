@@ -4,7 +4,7 @@ import time { YearMonth }
 import ../rules/amounts { Kg }
 import ../rules/month { Credit }
 import ../rules/plan { Plan, opening_months }
-import ./year { Figure, cell_for }
+import ./figures { Figure, cell_for }
 
 // Each weight's field has its credit's name. `last` is the last month of those weights' life.
 pub data OpeningRow {

@@ -6,8 +6,8 @@ import extra/data_table
 import ../rules/amounts { Kg }
 import ../store
 import ../wording { long_month }
+import ./figures { Amount }
 import ./plan_grid
-import ./year { Amount }
 
 data Overdraft {
   month: Size,

@@ -9,10 +9,11 @@ import ../rules/month { Credit }
 import ../store
 import ./cell_note { CellNote }
 import ./entries
+import ./figures { Amount }
+import ./month_cells { month_in, year_columns }
 import ./named_paste { paste_by_name }
 import ./picks
 import ./plan_rows { PlanRow, enter, plan_rows }
-import ./year { Amount, month_in, year_columns }
 
 live rows = plan_rows(store.plan, store.balance, store.year)
 
@@ -105,7 +106,7 @@ pub view PlanGrid() {
 
 view PlanCell(row: PlanRow, field: Str) {
   if field == "label" {
-    <span class="line line-{row.line.name}">{row.label}</span>
+    <span class="line line-{row.kind.name}">{row.label}</span>
   } else if month_in(field) is some(month) {
     <span class.overdrawn={is_overdrawn(row, month)}>
       <Amount kg={row.months.weights()[month]}/>
@@ -118,6 +119,6 @@ view PlanCell(row: PlanRow, field: Str) {
 fn is_overdrawn(row: PlanRow, month_of_year: Size) -> Bool {
   january = store.plan.january_of(row.year) else return false
   product = store.plan.position_of(row.label) else return false
-  row.line is :sales
+  row.kind is :sales
     and store.balance.months[january + month_of_year].sales[product].overdrawn() > 0
 }

@@ -4,18 +4,26 @@ import ../rules/amounts { Kg }
 import ../rules/balance { Balance }
 import ../rules/month { Credit }
 import ../rules/plan { Plan }
-import ./year { Year, month_in }
+import ./month_cells { MonthCells, month_in }
 
-pub type Line = bought | sales | claimed | overdrawn | top_up | left
+pub type RowKind = bought | sales | claimed | overdrawn | top_up | left
 
 // A product's row has its name as the `label`, and a row of what's bought or left has its `credit`.
 // The grid reads a whole row back after an edit, so `total` can't be a Figure, which has a cell's
 // limit.
-pub data PlanRow { line: Line, credit: Credit?, year: Int, label: Text, months: Year, total: Kg }
+pub data PlanRow {
+  kind: RowKind,
+  credit: Credit?,
+  year: Int,
+  label: Text,
+  months: MonthCells,
+  total: Kg,
+}
+
 pub PlanRow is fields.Fields
 
-pub fn PlanRow.id(self) -> Text { "{@line.name} {@label}" }
-pub fn PlanRow.is_typed(self) -> Bool { @line is :bought | :sales }
+pub fn PlanRow.id(self) -> Text { "{@kind.name} {@label}" }
+pub fn PlanRow.is_typed(self) -> Bool { @kind is :bought | :sales }
 
 table labels_of(credit: Credit) -> (Str, Str) {
   :beans  => ("Beans bought", "Bean credit left")
@@ -52,12 +60,12 @@ pub fn plan_rows(plan: Plan, balance: Balance, year: Int) -> List<PlanRow> {
   rows
 }
 
-fn row(line: Line, label: Str, year: Int, weight_in: fn(Size) -> Kg) -> PlanRow {
-  months = Year.of(weight_in)
+fn row(kind: RowKind, label: Str, year: Int, weight_in: fn(Size) -> Kg) -> PlanRow {
+  months = MonthCells.of(weight_in)
 
   // What's left doesn't add up over a year, which ends with December's.
-  total = if line is :left { weight_in(11) } else { months.weights().sum() }
-  PlanRow { line, credit: none, year, label, months, total }
+  total = if kind is :left { weight_in(11) } else { months.weights().sum() }
+  PlanRow { kind, credit: none, year, label, months, total }
 }
 
 // Puts a row's edited cells in the plan.
@@ -70,9 +78,9 @@ pub fn enter(edit plan: Plan, edited: PlanRow, changed_fields: [Text]) {
 // Puts one of a row's months in the plan, unless another tab has removed its year or its product.
 pub fn set_weight(edit plan: Plan, row: PlanRow, month_of_year: Size, weight: Kg) {
   month = (plan.january_of(row.year) else return) + month_of_year
-  if row.line is :bought and row.credit is some(credit) {
+  if row.kind is :bought and row.credit is some(credit) {
     plan.set_purchase(month, weight, credit: credit)
-  } else if row.line is :sales and plan.position_of(row.label) is some(product) {
+  } else if row.kind is :sales and plan.position_of(row.label) is some(product) {
     plan.set_sale(product, month, weight)
   }
 }

@@ -10,9 +10,9 @@ import ../rules/sales { Recipe }
 import ../store
 import ../wording { percent }
 import ./entries
+import ./figures { Amount }
 import ./picks
 import ./recipe_rows { RecipeRow, enter }
-import ./year { Amount }
 
 live columns = [
   data_table.column("name", "Product", sortable: false, width: 176),

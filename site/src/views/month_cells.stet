@@ -1,28 +1,11 @@
 // The twelve months of one row of a grid. The grid finds its cells by their fields' names, so these
 // can't be a list.
-import unicode
 import extra/data_table { Column }
 import ../rules/amounts { Kg }
-import ../rules/plan { max_entry }
 import ../wording
+import ./figures { Figure, cell_for }
 
-// A weight in a cell. It's copied as a plain number, and can be typed with its thousands marked.
-pub data Figure { kg: Kg }
-
-pub Figure is Shown, FromText {
-  misfit = "must be kilograms from 0 to 100’000’000, with one decimal at most. Write 250,000 as 250 or as 250000."
-
-  fn text(self) -> Text { wording.without_zero("{@kg}") }
-
-  fn read(text: Str) -> Figure? {
-    // A spreadsheet's accounting format shows 0 as a dash.
-    if unicode.trim(text) is "-" | "–" { return Figure { kg: 0 } }
-    kg = Kg.units(try wording.read_tenths(text))
-    if kg <= max_entry { Figure { kg } } else { none }
-  }
-}
-
-pub data Year {
+pub data MonthCells {
   jan: Figure?,
   feb: Figure?,
   mar: Figure?,
@@ -37,10 +20,9 @@ pub data Year {
   dec: Figure?,
 }
 
-// A weight of 0 is an empty cell.
-pub fn Year.of(weight_in: fn(Size) -> Kg) -> Year {
+pub fn MonthCells.of(weight_in: fn(Size) -> Kg) -> MonthCells {
   all = List.filled_by(12, month => cell_for(weight_in(month)))
-  Year {
+  MonthCells {
     jan: all[0],
     feb: all[1],
     mar: all[2],
@@ -56,16 +38,12 @@ pub fn Year.of(weight_in: fn(Size) -> Kg) -> Year {
   }
 }
 
-pub fn cell_for(kg: Kg) -> Figure? {
-  if kg == 0 { none } else { Figure { kg } }
-}
-
-pub fn Year.weights(self) -> List<Kg> {
+pub fn MonthCells.weights(self) -> List<Kg> {
   cells = [@jan, @feb, @mar, @apr, @may, @jun, @jul, @aug, @sep, @oct, @nov, @dec]
   cells.map(cell => cell?.kg else 0)
 }
 
-pub fn Year.largest(self) -> Kg { @weights().max() else 0 }
+pub fn MonthCells.largest(self) -> Kg { @weights().max() else 0 }
 
 fn field_of(month: Size) -> Text { "months.{wording.short_name(month).lower_ascii()}" }
 
@@ -74,7 +52,7 @@ pub fn month_in(field: Str) -> Size? {
   List.filled_by(12, field_of).find_where(each => each == field)
 }
 
-// The columns for rows that have a `label`, a Year called `months`, and a `total`. They start
+// The columns for rows that have a `label`, MonthCells called `months`, and a `total`. They start
 // about wide enough for the `largest` weight of a month, so that they're even, and keep still while
 // rows scroll into view. The style sheet widens any whose figures need more.
 pub fn year_columns(year: Int, largest: Kg) -> List<Column> {
@@ -86,17 +64,4 @@ pub fn year_columns(year: Int, largest: Kg) -> List<Column> {
 
 fn figures(field: Str, label: Str, width: Int) -> Column {
   data_table.column(field, label, sortable: false, width: width, numeric: true)
-}
-
-// A cell's weight, with a quiet decimal unless it's been rounded.
-pub view Amount(kg: Kg, in_whole_kg: Bool = false) {
-  (whole, tenth) = (wording.thousands(kg.units / 10), kg.units % 10)
-
-  if kg == 0 {
-    <span class="faint">"–"</span>
-  } else if in_whole_kg {
-    <span>{whole}</span>
-  } else {
-    <span>{whole}<span class.faint={tenth == 0}>".{tenth}"</span></span>
-  }
 }

@@ -1,3 +1,4 @@
+// How the grids and tables are laid out, which is mostly the style sheet's doing.
 import test_tabs { BrowserTab, css, open_tab, wait }
 import ../driver { cell, entry_field, open_plan }
 import ../rules/month { Credit, Terms }
