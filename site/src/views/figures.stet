@@ -1,5 +1,6 @@
 // A weight in a cell of any grid or table: how it's read, copied and drawn.
 import unicode
+import extra/data_table { Column }
 import ../rules/amounts { Kg }
 import ../rules/plan { max_entry }
 import ../wording
@@ -23,6 +24,10 @@ pub Figure is Shown, FromText {
 // A weight of 0 is an empty cell.
 pub fn cell_for(kg: Kg) -> Figure? {
   if kg == 0 { none } else { Figure { kg } }
+}
+
+pub fn number_column(field: Str, label: Str, width: Int) -> Column {
+  data_table.column(field, label, sortable: false, width: width, numeric: true)
 }
 
 // A cell's weight, with a quiet decimal unless it's been rounded.

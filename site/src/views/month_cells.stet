@@ -3,7 +3,7 @@
 import extra/data_table { Column }
 import ../rules/amounts { Kg }
 import ../wording
-import ./figures { Figure, cell_for }
+import ./figures { Figure, cell_for, number_column }
 
 pub data MonthCells {
   jan: Figure?,
@@ -58,10 +58,6 @@ pub fn month_in(field: Str) -> Size? {
 pub fn year_columns(year: Int, largest: Kg) -> List<Column> {
   width = max(wording.figure(largest).replace("’", "'").size * 8 + 6, 72)
   [data_table.column("label", "Kilograms", sortable: false, width: 184)]
-    + List.filled_by(12, month => figures(field_of(month), wording.short_name(month), width))
-    + [figures("total", "{year}", width)]
-}
-
-fn figures(field: Str, label: Str, width: Int) -> Column {
-  data_table.column(field, label, sortable: false, width: width, numeric: true)
+    + List.filled_by(12, month => number_column(field_of(month), wording.short_name(month), width))
+    + [number_column("total", "{year}", width)]
 }

@@ -7,22 +7,14 @@ import ../rules/month { Credit }
 import ../store
 import ../wording { credits, long_month }
 import ./entries
-import ./figures { Amount }
+import ./figures { Amount, number_column }
 import ./opening_rows { OpeningRow, enter, opening_rows }
 import ./picks
 
 live rows = opening_rows(store.plan)
 
 live columns = [data_table.column("date", "Bought in", sortable: false, width: 144)]
-  + Credit.all.map(
-    credit => data_table.column(
-      credit.name,
-      credit.label,
-      sortable: false,
-      width: 120,
-      numeric: true,
-    )
-  )
+  + Credit.all.map(credit => number_column(credit.name, credit.label, 120))
   + [data_table.column("last", "Last month of life", sortable: false, width: 224)]
 
 live table = data_table.table(@rows, row => "{row.date}", @columns, is_paged: false)

@@ -1,7 +1,7 @@
 // The products, their recipes, and the order in which they're served.
 import browser
 import icons { Icon }
-import extra/data_table { Column }
+import extra/data_table
 import extra/data_table/cells { Cell }
 import extra/data_table/grid
 import widgets/toasts
@@ -10,7 +10,7 @@ import ../rules/sales { Recipe }
 import ../store
 import ../wording { percent }
 import ./entries
-import ./figures { Amount }
+import ./figures { Amount, number_column }
 import ./picks
 import ./recipe_rows { RecipeRow, enter }
 
@@ -22,10 +22,6 @@ live columns = [
   number_column("beans", "Beans per 100 kg", 128),
   number_column("spare_powder", "Powder to spare", 128),
 ]
-
-fn number_column(field: Str, label: Str, width: Int) -> Column {
-  data_table.column(field, label, sortable: false, width: width, numeric: true)
-}
 
 live rows = store.plan.products.map(product => RecipeRow.of(product, store.plan.terms.yields))
 live table = data_table.table(@rows, row => row.name, @columns, is_paged: false)
