@@ -5,11 +5,10 @@ import ../rules/plan { Plan }
 import ../wording { month_names }
 import ./figures { Figure }
 import ./plan_rows { PlanRow, set_weight }
+import ./refusal { Refusal }
 
 // A name, twelve months and the year's total.
 const max_cells = 14
-
-pub data Refusal { reason: Text }
 
 // Puts each line's weights in the row that it names, from January on, and returns how many rows got
 // a line. A failure may leave the plan half changed, so call this through `store.change`.

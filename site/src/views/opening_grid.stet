@@ -1,15 +1,11 @@
 // The grid in which the credit that the plan starts with is typed.
-import browser
 import extra/data_table
-import extra/data_table/grid
-import widgets/toasts
 import ../rules/month { Credit }
 import ../store
 import ../wording { credits, long_month }
 import ./entries
 import ./figures { Amount, number_column }
 import ./opening_rows { OpeningRow, enter, opening_rows }
-import ./picks
 
 live rows = opening_rows(store.plan)
 
@@ -17,34 +13,18 @@ live columns = [data_table.column("date", "Bought in", sortable: false, width: 1
   + Credit.all.map(credit => number_column(credit.name, credit.label, 120))
   + [data_table.column("last", "Last month of life", sortable: false, width: 224)]
 
-live table = data_table.table(@rows, row => "{row.date}", @columns, is_paged: false)
-
-live cursor = grid.cursor(
-  @table,
+live sheet = entries.sheet(
+  @rows,
+  row => "{row.date}",
+  @columns,
   can_edit: (_, field) => Credit.from_name(field) is not none,
-  on.edit: save(value),
+  enter: (edit plan, row) => enter(edit plan, row.after, row.fields),
+  // The grid would ignore the pasted months, and lay their weights down beside others.
+  diverts_pastes_on_names: true,
+  on.paste_on_names: entries.refuse_paste(
+    "Copy the weights without their months, and paste them under a credit."
+  ),
 )
-
-live entry = entries.entry(@table, @cursor)
-
-fn save(edits: [grid.Edit<OpeningRow>]) {
-  was_saved =
-    store.change((edit plan) => for each in edits { enter(edit plan, each.after, each.fields) })
-  @entry.settle(was_saved)
-}
-
-// The grid would ignore the pasted months, and lay their weights down beside others.
-fn refuse_paste_of_months(event: ClipboardEvent) {
-  if @cursor.editing is not none or @cursor.block?.left != 0 { return }
-  event.stop_propagation()
-  event.prevent_default()
-  @cursor.cancel()
-  toasts.show(
-    "Nothing was pasted. Copy the weights without their months, and paste them under a credit.",
-    kind: :error,
-    duration: 10s,
-  )
-}
 
 pub view OpeningGrid() {
   live counting = credits(credit => store.balance.months[0].account(credit).total.opening)
@@ -58,22 +38,11 @@ pub view OpeningGrid() {
         <p class="hint">
           "Type your certifier's balance in kilograms, by month of purchase, for any of the 120 months before the plan."
         </p>
-        <button class="small touch-only" disabled={not is_on_weight()} on.click={@entry.open()}>
-          "Edit"
-        </button>
+        <entries.EditButton sheet={@sheet}/>
       </div>
-      <picks.Grid
-        table={@table}
-        cursor={@cursor}
-        label="Opening balance by month"
-        class="sheet opening pin-first"
-        on.mount={
-          @entry.attach(element)
-          element.on_paste(event => refuse_paste_of_months(event), capture: true)
-        }
-      >
+      <entries.Grid sheet={@sheet} label="Opening balance by month" class="sheet opening pin-first">
         view cell(row, field) { <OpeningCell row={row} field={field}/> }
-      </picks.Grid>
+      </entries.Grid>
     </section>
     <section class="opening-total" aria-live="polite">
       <h2>"What counts"</h2>
@@ -83,10 +52,6 @@ pub view OpeningGrid() {
       }
     </section>
   </div>
-}
-
-fn is_on_weight() -> Bool {
-  @cursor.cell is some(current) and Credit.from_name(@columns[current.column].field) is not none
 }
 
 view OpeningCell(row: OpeningRow, field: Str) {

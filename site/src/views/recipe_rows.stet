@@ -6,6 +6,7 @@ import ../rules/plan { Name, Plan, Product }
 import ../rules/processing { Cocoa, Yields, work_for }
 import ../rules/sales { Recipe }
 import ../wording
+import ./refusal { Refusal }
 
 // An ingredient's share in a cell. An empty cell is 0%.
 pub data Portion { share: Share }
@@ -56,8 +57,6 @@ pub fn RecipeRow.of(product: Product, yields: Yields) -> RecipeRow {
 pub fn RecipeRow.recipe(self) -> Recipe {
   Recipe { ground: share_in(@ground), butter: share_in(@butter), powder: share_in(@powder) }
 }
-
-pub data Refusal { reason: Text }
 
 // Puts an edited row in the plan, unless another tab has removed its product. `earlier` is the plan
 // before any row of the same paste, so a name that one of them gives up can't go to other sales.

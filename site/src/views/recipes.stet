@@ -3,7 +3,6 @@ import browser
 import icons { Icon }
 import extra/data_table
 import extra/data_table/cells { Cell }
-import extra/data_table/grid
 import widgets/toasts
 import ../rules/amounts { Share }
 import ../rules/sales { Recipe }
@@ -11,7 +10,6 @@ import ../store
 import ../wording { percent }
 import ./entries
 import ./figures { Amount, number_column }
-import ./picks
 import ./recipe_rows { RecipeRow, enter }
 
 live columns = [
@@ -24,26 +22,14 @@ live columns = [
 ]
 
 live rows = store.plan.products.map(product => RecipeRow.of(product, store.plan.terms.yields))
-live table = data_table.table(@rows, row => row.name, @columns, is_paged: false)
 
-live cursor = grid.cursor(
-  @table,
+live sheet = entries.sheet(
+  @rows,
+  row => row.name,
+  @columns,
   can_edit: (_, field) => field is not "beans" | "spare_powder",
-  on.edit: save(value),
+  enter: (edit plan, row) => enter(edit plan, store.plan, row.before, row.after),
 )
-
-live entry = entries.entry(@table, @cursor)
-
-fn save(edits: [grid.Edit<RecipeRow>]) {
-  was_saved = store.change(
-    (edit plan) => for each in edits { enter(edit plan, store.plan, each.before, each.after) }
-  ) catch refusal {
-    toasts.show("{refusal.reason}, so your entry wasn't kept.", kind: :error)
-    false
-  }
-
-  @entry.settle(was_saved)
-}
 
 const plain_dark = Recipe { ground: 60, butter: 10 }
 
@@ -56,23 +42,23 @@ pub action add_product() {
   await next_draw()
 
   // A refused entry may still be open, and makes way for this one.
-  @cursor.cancel()
-  @cursor.go_to(Cell { line: @rows.size - 1, column: 0 })
-  @entry.open()
+  @sheet.cursor.cancel()
+  @sheet.cursor.go_to(Cell { line: @rows.size - 1, column: 0 })
+  @sheet.open()
 }
 
 // The cursor is sent along, since by itself it follows only a name that it was put on.
 action move(current: Cell, line: Size) {
   restart if running
 
-  sheet = document.query_selector(".recipes") else panic("the buttons are drawn with their grid")
-  top = sheet.get_bounding_client_rect().top
+  box = document.query_selector(".recipes") else panic("the buttons are drawn with their grid")
+  top = box.get_bounding_client_rect().top
   if not store.change((edit plan) => plan.swap_products(current.line, line)) { return }
-  @cursor.go_to(Cell { ..current, line })
+  @sheet.cursor.go_to(Cell { ..current, line })
 
   // That scrolls the page to the product, which would take the button from under the pointer.
   await next_draw()
-  window.scroll_by(0.0, sheet.get_bounding_client_rect().top - top)
+  window.scroll_by(0.0, box.get_bounding_client_rect().top - top)
 }
 
 fn remove(product: Size) {
@@ -89,16 +75,14 @@ pub view Recipes() {
       "When credit is short, the products at the top are served first."
     </p>
     <Buttons/>
-    <picks.Grid
-      table={@table}
-      cursor={@cursor}
+    <entries.Grid
+      sheet={@sheet}
       label="Recipes by product"
       empty="There are no products yet."
       class="sheet recipes pin-first"
-      on.mount={@entry.attach(element)}
     >
       view cell(row, field) { <RecipeCell row={row} field={field}/> }
-    </picks.Grid>
+    </entries.Grid>
   </section>
 }
 
@@ -107,9 +91,9 @@ view Buttons() {
     <button class="small" disabled={not store.plan.can_add_product()} on.click={add_product()}>
       <Icon name={icons.plus}/>"Add a product"
     </button>
-    if @cursor.cell is some(current) and @rows.get(current.line) is some(row) {
+    if @sheet.cursor.cell is some(current) and @rows.get(current.line) is some(row) {
       at = current.line
-      <button class="small touch-only" on.click={@entry.open()}>"Edit"</button>
+      <entries.EditButton sheet={@sheet} is_always_enabled={true}/>
       <button class="small ghost end" disabled={at == 0} on.click={move(current, at - 1)}>
         <Icon name={icons.arrow_up}/>"Move up"
       </button>
