@@ -1,5 +1,5 @@
-// What becomes of an entry in a grid. However it's left, short of cancelling it, it's either in
-// force or the page says that it wasn't kept.
+// How an entry in a grid is opened, and what becomes of it. However it's left, short of cancelling
+// it, it's either in force or the page says that it wasn't kept.
 import browser
 import fields
 import extra/data_table { Column }
@@ -40,10 +40,12 @@ pub helper sheet<T: fields.Fields + Owned + Copy + Equal>(
   // Keys and pastes are captured, so that the cell's field doesn't get them first.
   pub fn attach(element: HTMLElement) {
     element.on_keydown(event => press(event), capture: true)
-    window.on_dblclick(_ => if @cursor.editing is none { @is_typed_over = false }, capture: true)
     element.on_paste(event => take_cells(event, event.clipboard_data), capture: true)
     element.on_paste(event => divert_from_names(event), capture: true)
     element.on_drop(event => take_cells(event, event.data_transfer), capture: true)
+
+    // The grid opens a cell by itself at a double click, unless that strays from the cell.
+    element.on_dblclick(_ => if @cursor.editing is none { @is_typed_over = false }, capture: true)
 
     // A swipe picks no cell, and is known by the browser's taking the finger over.
     element.on_pointercancel(_ => keep())
@@ -179,6 +181,7 @@ pub view Grid<T: fields.Fields + Owned + Copy + Equal>(
     empty={empty}
     cell={cell}
     on.mount={sheet.attach(element)}
+    on.stray_double_click={sheet.open()}
     ...
   />
 }

@@ -18,6 +18,7 @@ pub view Grid<T: fields.Fields + Owned + Copy>(
   empty: Str = "",
   cell: view(T, Text),
   subtotal: view(data_table.Group, Text),
+  on.stray_double_click,
   ...div,
 ) {
   // Where the button went down, while it's held after a press on a cell.
@@ -57,12 +58,13 @@ pub view Grid<T: fields.Fields + Owned + Copy>(
     }
   }
 
-  // The second half of a double click may land on another cell, or outside the grid.
+  // The second half of a double click may land on another cell, or outside the grid. It does
+  // nothing there, and counts as a double click on the current cell, which the first half picked.
   fn stay_on_first(event: MouseEvent) {
     if event.detail != 2 or @earlier is none or @latest == @earlier { return }
     event.stop_propagation()
     event.prevent_default()
-    if event.type == "dblclick" { cursor.open() }
+    if event.type == "dblclick" { on.stray_double_click() }
   }
 
   task follow_pointer {

@@ -173,6 +173,20 @@ test "a click picks its cell even if the entry that it keeps moves the grid" {
   expect is_picked(tab, place) and tab.count(entry_field) == if is_double { 1 } else { 0 }
 }
 
+test "Left moves within a cell that a double click opens, even if the grid moves between its halves" {
+  tab = open_tab("/")
+  tab.resize(1280, 2000)
+  tab.click(cell("Beans bought", 1))
+  press_keys(tab, "99999999")
+  place = Cell { line: 4, column: 7 }
+  (x, y) = middle_of(tab.bounding_box(at(place)))
+  point(tab, x, y)
+  tab.double_click(sheet)
+  expect cell_under(tab, x, y) != place
+  press_keys(tab, "<end><left>1<enter>")
+  expect tab.texts(at(place)) == ["24’010.0"]
+}
+
 test "picking a product moves neither the recipes nor their buttons" {
   set_time_limit(120s)
   tab = open_grid("Recipes and yields", each(390, 570, 680, 1280))
