@@ -41,9 +41,24 @@ pub fn Statement.over(months: [Month], credit: Credit, in_whole_kg: Bool) -> Sta
     }
   }
 
+  // In whole kilograms, opening and closing are the nearest, and so are the rest if those add up.
+  claim if in_whole_kg {
+    result.opening == nearest(true_weight(months, credit, :opening))
+      and result.closing == nearest(true_weight(months, credit, :closing))
+  }
+
+  claim if in_whole_kg and nearest_weights_add_up(months, credit) {
+    every line: Line {
+      result.weight_of(line) == nearest(true_weight(months, credit, line))
+    }
+  }
+
   moved = total_over(months, credit)
   bought = months.sum(month => credit.weight_in(month.bought))
   pressed: Kg = if credit is :ground { months.sum(month => month.pressed) } else { 0 }
+  spec exact = split(moved, bought, pressed)
+  prove every line: Line { exact.weight_of(line) == true_weight(months, credit, line) }
+  prove adds_up_at_nearest(exact) == nearest_weights_add_up(months, credit)
   if in_whole_kg { rounded(moved, bought, pressed) } else { split(moved, bought, pressed) }
 }
 
@@ -62,6 +77,18 @@ spec fn true_weight(months: [Month], credit: Credit, line: Line) -> Kg {
     :expired => months.sum(month => month.account(credit).total.expired)
     :closing => months[months.size - 1].account(credit).total.closing
   }
+}
+
+spec fn nearest_weights_add_up(months: [Month], credit: Credit) -> Bool {
+  require months.size >= 1
+
+  nearest(true_weight(months, credit, :opening))
+      + nearest(true_weight(months, credit, :bought))
+      + nearest(true_weight(months, credit, :made))
+      - nearest(true_weight(months, credit, :used))
+      - nearest(true_weight(months, credit, :pressed))
+      - nearest(true_weight(months, credit, :expired))
+    == nearest(true_weight(months, credit, :closing))
 }
 
 // `bought` is part of what's added, and `pressed` is part of what's used.
@@ -103,9 +130,21 @@ fn rounded(moved: Movement, bought: Kg, pressed: Kg) -> Statement {
   }
 
   whole = moved.in_whole_kg()
-  added = round_to_total([exact.made, exact.bought], whole.added)
-  used = round_to_total([exact.pressed, exact.used], whole.used)
-  split(whole, added[1], used[0])
+  added = share_out(whole.added, exact.made, exact.bought)
+  used = share_out(whole.used, exact.pressed, exact.used)
+  split(whole, added.planned, used.processed)
+}
+
+// What's added or used is partly roasting and pressing, and partly the plan's purchases or sales.
+data Parts { processed: Kg, planned: Kg }
+
+// Rounds the two parts so that they add up to `total`. Of two that are equally close to going the
+// other way, the first does, so the one that the team can check against its own figures is last.
+fn share_out(total: Kg, processed: Kg, planned: Kg) -> Parts {
+  proved require stands_for(total, processed + planned)
+
+  shown = round_to_total([processed, planned], total)
+  Parts { processed: shown[0], planned: shown[1] }
 }
 
 fn adds_up_at_nearest(exact: Statement) -> Bool {

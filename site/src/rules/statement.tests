@@ -16,6 +16,14 @@ test "ground cocoa's two uses still add up to what's roasted" {
   expect january(plan, :ground, true) == [0, 0, 81, 60, 21, 0, 0]
 }
 
+test "at a tie, what's pressed is rounded the other way, and not what's bought" {
+  var plan = sample_plan()
+  plan.set_sale(0, 0, 105)
+  plan.set_purchase(0, 12.5, credit: :powder)
+  expect january(plan, :powder, false) == [0, 12.5, 10.5, 0, 0, 0, 23]
+  expect january(plan, :powder, true) == [0, 13, 10, 0, 0, 0, 23]
+}
+
 test "a column whose nearest kilograms add up keeps them, though the CSV's line can't" {
   var plan = sample_plan()
   while not plan.products.is_empty() { plan.remove_product(0) }
@@ -42,7 +50,7 @@ test "a year's weight is rounded from its true total" {
 // Purchases of the four credits and sales of the three products, in tenths of a kilogram.
 data Draw { bought: [u8; 4], sold: [u8; 3] }
 
-// The ticket's rule, written apart from the code's.
+// The nearest kilogram, written apart from `nearest` so that they can't share a mistake.
 fn half_up(weight: Kg) -> Kg { Kg(weight.to_int(:half_up)) }
 
 fn adds_up(lines: [Kg]) -> Bool { lines[..3].sum() == lines[3..].sum() }
