@@ -1,9 +1,9 @@
 // The balance as CSV, for a spreadsheet or an auditor.
 import csv
+import ./reported { Reported }
 import ./rules/balance { Balance }
 import ./rules/month { Credit }
 import ./rules/plan { Plan }
-import ./wording
 
 pub fn ledger_csv(plan: Plan, balance: Balance, in_whole_kg: Bool) -> Text {
   var out = csv.Writer.for_people(',')
@@ -17,7 +17,7 @@ pub fn ledger_csv(plan: Plan, balance: Balance, in_whole_kg: Bool) -> Text {
       weights = [moved.opening, moved.added, moved.used, moved.expired, moved.closing]
       out.write_cell("{plan.date_of(m)}")
       out.write_cell(credit.label)
-      for weight in weights { out.write_cell(wording.plain(weight, in_whole_kg)) }
+      for weight in weights { out.write_cell("{Reported.of(weight, in_whole_kg)}") }
       out.end_row()
     }
   }

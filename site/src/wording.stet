@@ -19,11 +19,6 @@ pub fn thousands(number: Int) -> Text { number.with_commas().replace(",", "’")
 // Always has its decimal, so that a column of them lines up.
 pub fn figure(weight: Kg) -> Text { "{thousands(weight.units / 10)}.{weight.units % 10}" }
 
-// For a spreadsheet, with no thousands marked. A weight that's been rounded has no decimal.
-pub fn plain(weight: Kg, in_whole_kg: Bool) -> Text {
-  if in_whole_kg { without_zero("{weight}") } else { "{weight}" }
-}
-
 pub fn kg(weight: Kg) -> Text { "{without_zero(figure(weight))} kg" }
 pub fn percent(share: Percent) -> Text { "{without_zero("{share}")}%" }
 pub fn without_zero(number: Str) -> Text { number.strip_suffix(".0") else number }

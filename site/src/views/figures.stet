@@ -30,14 +30,12 @@ pub fn number_column(field: Str, label: Str, width: Int) -> Column {
   data_table.column(field, label, sortable: false, width: width, numeric: true)
 }
 
-// A cell's weight, with a quiet decimal unless it's been rounded.
-pub view Amount(kg: Kg, in_whole_kg: Bool = false) {
+// A cell's weight, with a quiet decimal.
+pub view Amount(kg: Kg) {
   (whole, tenth) = (wording.thousands(kg.units / 10), kg.units % 10)
 
   if kg == 0 {
     <span class="faint">"–"</span>
-  } else if in_whole_kg {
-    <span>{whole}</span>
   } else {
     <span>{whole}<span class.faint={tenth == 0}>".{tenth}"</span></span>
   }

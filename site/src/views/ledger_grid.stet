@@ -1,8 +1,10 @@
 // The ledger, which can be read and copied but not typed in.
 import extra/data_table { FilterOption }
 import extra/data_table/grid
+import ../reported { Reported }
 import ../rules/month { Credit }
 import ../store
+import ../wording { thousands }
 import ./figures { Amount }
 import ./ledger_rows { ledger_rows }
 import ./month_cells { month_in, year_columns }
@@ -43,11 +45,10 @@ pub view LedgerGrid() {
     view cell(row, field) {
       if field == "label" {
         <span class="line-{row.line.name} of-{row.credit.name}">{row.label}</span>
+      } else if month_in(field) is some(month) {
+        <ReportedAmount weight={Reported.of(row.months.weights()[month], store.in_whole_kg)}/>
       } else {
-        <Amount
-          kg={month_in(field).map(month => row.months.weights()[month]) else row.year_weight}
-          in_whole_kg={store.in_whole_kg}
-        />
+        <ReportedAmount weight={row.total}/>
       }
     }
     view subtotal(group, field) {
@@ -56,4 +57,12 @@ pub view LedgerGrid() {
       }
     }
   </picks.Grid>
+}
+
+view ReportedAmount(weight: Reported) {
+  match weight {
+    :exact(kg) => <Amount kg={kg}/>
+    :whole(0) => <Amount kg={0}/>
+    :whole(kilograms) => <span>{thousands(kilograms)}</span>
+  }
 }

@@ -1,21 +1,11 @@
 // The rows of the ledger: for each credit, the lines that take it from opening to closing.
 import fields
-import ../rules/amounts { Kg }
+import ../reported { Reported }
 import ../rules/month { Credit, Month }
 import ../rules/statement { Line, Statement }
-import ../wording
 import ./month_cells { MonthCells }
 
-// The grid copies a cell's field, so `total` is `year_weight` as it's to be copied.
-pub data LedgerRow {
-  credit: Credit,
-  line: Line,
-  label: Text,
-  months: MonthCells,
-  year_weight: Kg,
-  total: Text,
-}
-
+pub data LedgerRow { credit: Credit, line: Line, label: Text, months: MonthCells, total: Reported }
 pub LedgerRow is fields.Fields
 
 table label_of(line: Line, credit: Credit) -> Str {
@@ -44,8 +34,7 @@ pub fn ledger_rows(months: [Month], in_whole_kg: Bool) -> List<LedgerRow> {
         line,
         label: label_of(line, credit),
         months: MonthCells.of(m => by_month[m].weight_of(line)),
-        year_weight: for_year.weight_of(line),
-        total: wording.plain(for_year.weight_of(line), in_whole_kg),
+        total: Reported.of(for_year.weight_of(line), in_whole_kg),
       })
     }
   }
