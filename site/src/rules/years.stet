@@ -20,7 +20,9 @@ spec fn ends_with(whole: Balance, rest: Balance) -> Bool {
     and every m, month in rest.months { has_same_figures(whole.months[m + 12], month) }
 }
 
-// The plan that buys, in the year before, what it opened with from then.
+// The plan that buys, in the year before, what it opened with from then. `Plan.add_year_before`
+// makes the change. What that does to the books is claimed here, since a plan knows nothing of its
+// balance.
 pub fn with_year_before(plan: Plan) -> Plan {
   require plan.can_add_year_before()
   claim result.first_year == plan.first_year - 1 and result.keeps_figures_of(plan)
