@@ -2,7 +2,8 @@ import widgets/shortcuts { Command }
 import widgets/tabs
 import widgets/toasts
 import widgets/tooltips
-import ./store { Section }
+import ./on_show { Section }
+import ./store
 import ./views/files { ReplaceQuestion }
 import ./views/flow { Flow }
 import ./views/intro { Intro }
@@ -59,8 +60,8 @@ view Workbench() {
         id="sections"
         aria-label="Sections"
         items={Section.all}
-        selected={store.section}
-        on.select={store.show(value)}
+        selected={on_show.section}
+        on.select={on_show.choose_section(value)}
       >
         view label(section) {
           {section.label}
@@ -69,10 +70,10 @@ view Workbench() {
           }
         }
       </tabs.Tabs>
-      if store.section is :plan | :ledger { <YearPicker/> }
+      if on_show.section is :plan | :ledger { <YearPicker/> }
     </header>
     <tabs.Panel id="sections">
-      match store.section {
+      match on_show.section {
         :plan => <PlanGrid/>
         :opening => <OpeningGrid/>
         :recipes => <div class="sides"><Recipes/><TermsForm/></div>

@@ -5,6 +5,7 @@ import fields
 import extra/data_table { Column }
 import extra/data_table/grid { Editing }
 import widgets/toasts
+import ../on_show
 import ../rules/plan { Plan }
 import ../store
 import ./picks
@@ -133,7 +134,7 @@ pub helper sheet<T: fields.Fields + Owned + Copy + Equal>(
 
   // Closes the entry once its cell is off the screen, so that it can't follow into another year's.
   task drop_when_left {
-    restart on store.section, store.year
+    restart on on_show.section, on_show.year
 
     if @cursor.editing is not none { @cursor.cancel() }
   }

@@ -8,6 +8,7 @@ import widgets/dialog { AlertDialog }
 import widgets/menus { Menu, MenuItem }
 import widgets/toasts
 import ../example { example_plan }
+import ../on_show
 import ../reports
 import ../rules/plan { Plan, Year }
 import ../store
@@ -54,7 +55,7 @@ fn download(name: Str, contents: Str) { Files.download(File([contents], name)) }
 fn download_plan() { download("cocoa-plan.json", json.encode(store.plan)) }
 
 fn download_ledger() {
-  download("cocoa-ledger.csv", reports.ledger_csv(store.plan, store.balance, store.in_whole_kg))
+  download("cocoa-ledger.csv", reports.ledger_csv(store.plan, store.balance, on_show.in_whole_kg))
 }
 
 action open(file: File) {
@@ -125,6 +126,6 @@ fn carry_out(replacement: Replacement) {
   Replacement { fresh, news } = replacement
   is_different = fresh != store.plan
   if not store.change((edit plan) => plan = copy fresh) { return }
-  store.show_year(fresh.first_year)
+  on_show.choose_year(fresh.first_year)
   toasts.show(if is_different { "{news} Undo brings back the one before." } else { news })
 }

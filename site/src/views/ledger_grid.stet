@@ -1,6 +1,7 @@
 // The ledger, which can be read and copied but not typed in.
 import extra/data_table { FilterOption }
 import extra/data_table/grid
+import ../on_show
 import ../reported { Reported }
 import ../rules/month { Credit }
 import ../store
@@ -11,11 +12,11 @@ import ./month_cells { month_in, year_columns }
 import ./picks
 
 pub view LedgerGrid() {
-  live january = store.plan.january_of(store.year) else 0
-  live rows = ledger_rows(store.balance.months[@january..@january + 12], store.in_whole_kg)
+  live january = store.plan.january_of(on_show.year) else 0
+  live rows = ledger_rows(store.balance.months[@january..@january + 12], on_show.in_whole_kg)
   live largest = @rows.map(row => row.months.largest()).max() else 0
   live credits = Credit.all.map(credit => FilterOption { value: credit.name, label: credit.label })
-  live columns = year_columns(store.year, @largest)
+  live columns = year_columns(on_show.year, @largest)
     + [data_table.column("credit", "Credit", options: @credits, hidden: true)]
   live table =
     data_table.table(@rows, row => "{row.credit.name} {row.line.name}", @columns, is_paged: false)
@@ -26,14 +27,14 @@ pub view LedgerGrid() {
       <input
         type="checkbox"
         role="switch"
-        checked={store.in_whole_kg}
-        on.change={store.show_whole_kg(checked)}
+        checked={on_show.in_whole_kg}
+        on.change={on_show.choose_whole_kg(checked)}
       />
       "Whole kilograms"
     </label>
     <p class="hint">
       "Only what a month's sales lack is roasted or pressed, and the oldest credit goes first. Every column adds up exactly"
-      if store.in_whole_kg { ", so a weight may be rounded the other way." } else { "." }
+      if on_show.in_whole_kg { ", so a weight may be rounded the other way." } else { "." }
     </p>
   </div>
   <picks.Grid
@@ -46,7 +47,7 @@ pub view LedgerGrid() {
       if field == "label" {
         <span class="line-{row.line.name} of-{row.credit.name}">{row.label}</span>
       } else if month_in(field) is some(month) {
-        <ReportedAmount weight={Reported.of(row.months.weights()[month], store.in_whole_kg)}/>
+        <ReportedAmount weight={Reported.of(row.months.weights()[month], on_show.in_whole_kg)}/>
       } else {
         <ReportedAmount weight={row.total}/>
       }

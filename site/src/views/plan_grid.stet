@@ -2,6 +2,7 @@
 import extra/data_table/cells { Cell }
 import extra/data_table/clipboard_text
 import widgets/toasts
+import ../on_show
 import ../rules/month { Credit }
 import ../store
 import ./cell_note { CellNote }
@@ -11,9 +12,9 @@ import ./month_cells { month_in, year_columns }
 import ./named_paste { paste_by_name }
 import ./plan_rows { PlanRow, enter, plan_rows }
 
-live rows = plan_rows(store.plan, store.balance, store.year)
+live rows = plan_rows(store.plan, store.balance, on_show.year)
 
-live columns = year_columns(store.year, @rows.map(row => row.months.largest()).max() else 0)
+live columns = year_columns(on_show.year, @rows.map(row => row.months.largest()).max() else 0)
 
 live sheet = entries.sheet(
   @rows,
@@ -30,7 +31,7 @@ live current_month = month_at(@sheet.cursor.cell)
 
 fn month_at(cell: Cell?) -> Size? {
   column = try @columns.get((try cell).column)
-  (try store.plan.january_of(store.year)) + (try month_in(column.field))
+  (try store.plan.january_of(on_show.year)) + (try month_in(column.field))
 }
 
 // Puts the cursor on a product's sale in one of the plan's months, or else on that month's
@@ -38,8 +39,8 @@ fn month_at(cell: Cell?) -> Size? {
 pub action go_to(month: Size, product: Size? = none) {
   restart if running
 
-  store.show(:plan)
-  store.show_year(store.plan.date_of(month).year)
+  on_show.choose_section(:plan)
+  on_show.choose_year(store.plan.date_of(month).year)
   await next_draw()
   Window.focus(@sheet.cursor.id)
   @sheet.cursor.go_to(Cell {

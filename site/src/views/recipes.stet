@@ -4,6 +4,7 @@ import icons { Icon }
 import extra/data_table
 import extra/data_table/cells { Cell }
 import widgets/toasts
+import ../on_show
 import ../rules/amounts { Share }
 import ../rules/sales { Recipe }
 import ../store
@@ -38,7 +39,7 @@ pub action add_product() {
   skip if running
 
   if not store.change((edit plan) => plan.add_product(plan.unused_name(), plain_dark)) { return }
-  store.show(:recipes)
+  on_show.choose_section(:recipes)
   await next_draw()
 
   // A refused entry may still be open, and makes way for this one.

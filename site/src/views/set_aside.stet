@@ -3,7 +3,7 @@ import browser
 import ../store
 
 pub view SetAside() {
-  for text in store.set_aside {
+  for text in store.set_aside.texts {
     <section class="alert warning set-aside" role="alert">
       <p>
         "A plan that was saved in this browser couldn't be read, and is set aside. "
@@ -12,7 +12,7 @@ pub view SetAside() {
       <button class="small" on.click={Files.download(File([text], "cocoa-plan-unread.json"))}>
         "Download it"
       </button>
-      <button class="small" on.click={store.discard(text)}>"Discard it"</button>
+      <button class="small" on.click={store.set_aside.discard(text)}>"Discard it"</button>
     </section>
   }
 }

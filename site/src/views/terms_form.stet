@@ -1,6 +1,7 @@
 // The processing yields, and how long credits last.
 import browser
 import widgets/toasts
+import ../on_show
 import ../store
 import ../wording { long_month, percent }
 import ./entries
@@ -38,7 +39,7 @@ task follow_plan {
 // The click that leaves a field can take the form and its warning off the screen. If the field
 // still has the focus then, it gets no on.change.
 task apply_on_leaving {
-  run while store.section is not :recipes
+  run while on_show.section is not :recipes
 
   apply()
   if @warning is some(text) { toasts.show(text, kind: :error) }

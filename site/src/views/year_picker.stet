@@ -2,6 +2,7 @@
 import icons { Icon }
 import widgets/menus { Menu, MenuItem }
 import widgets/toasts
+import ../on_show
 import ../rules/plan { Purchase, max_entry }
 import ../rules/years { with_year_before, without_first_year }
 import ../store
@@ -14,7 +15,9 @@ pub view YearPicker() {
   <div class="row years">
     <div class="segmented" role="group" aria-label="Year">
       for year in store.plan.years() {
-        <button aria-pressed={year == store.year} on.click={store.show_year(year)}>"{year}"</button>
+        <button aria-pressed={year == on_show.year} on.click={on_show.choose_year(year)}>
+          "{year}"
+        </button>
       }
     </div>
     <Menu class="ghost icon" aria-label="Add or remove a year" data-tip="Add or remove a year">
@@ -37,7 +40,7 @@ pub view YearPicker() {
 fn add_before() {
   if not store.change((edit plan) => plan = with_year_before(plan)) { return }
   year = store.plan.first_year
-  store.show_year(year)
+  on_show.choose_year(year)
   moved = match in_words(store.plan.purchases[..12]) {
     some(weights) => "Its opening entries are now its purchases: {weights}."
     none => "No opening entry was dated in it."
@@ -48,7 +51,7 @@ fn add_before() {
 
 fn add_after() {
   if not store.change((edit plan) => plan.add_year_after()) { return }
-  store.show_year(store.plan.last_year())
+  on_show.choose_year(store.plan.last_year())
 }
 
 fn remove_first() {
