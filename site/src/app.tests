@@ -68,7 +68,8 @@ fn largest_plan() -> Plan {
   }
 
   for m in 0..plan.purchases.size {
-    plan.set_purchase(m, if m == 0 { 900_000 } else if m / 12 % 2 == 1 { 1000 } else { 4000 })
+    bought: Kg = if m == 0 { 900_000 } else if m / 12 % 2 == 1 { 1000 } else { 4000 }
+    plan.set_purchase(m, bought, :beans)
     for product in 0..plan.products.size { plan.set_sale(product, m, 100) }
   }
 
@@ -109,7 +110,7 @@ test "the largest plan can be worked on with every purchase and opening entry, a
   plan.terms.life = 120
   for credit in Credit.all {
     for m in -120..0 { expect plan.set_opening(plan.date_of(m), 10_000_000, credit) }
-    for m in 0..72 { plan.set_purchase(m, 10_000_000, credit: credit) }
+    for m in 0..72 { plan.set_purchase(m, 10_000_000, credit) }
   }
 
   tab = open_plan(plan)
@@ -131,7 +132,7 @@ test "the largest plan's ledger is given in whole kilograms" {
       expect plan.set_opening(plan.date_of(m), 99_999_999.5, credit)
     }
 
-    for m in 0..72 { plan.set_purchase(m, 99_999_999.5, credit: credit) }
+    for m in 0..72 { plan.set_purchase(m, 99_999_999.5, credit) }
   }
 
   tab = open_plan(plan)

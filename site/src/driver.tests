@@ -135,7 +135,7 @@ pub fn Sheet.with_entry(self, take plan: Plan, place: Cell, number: Int) -> Plan
   var changed = plan
   (line, column) = (place.line, place.column - 1)
   match self {
-    :plan if line < 4 => changed.set_purchase(column, Kg(number), credit: Credit.all[line])
+    :plan if line < 4 => changed.set_purchase(column, Kg(number), Credit.all[line])
     :plan => changed.set_sale(line - 4, column, Kg(number))
     :opening => {
       expect changed.set_opening(changed.date_of(-1 - line), Kg(number), Credit.all[column])

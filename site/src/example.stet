@@ -18,7 +18,7 @@ pub fn example_plan() -> Plan {
   var plan = Plan.blank(2027)
   plan.add_year_after()
   plan.terms.life = 6
-  for m, tonnes in tonnes_bought { plan.set_purchase(m, Kg(tonnes * 1000)) }
+  for m, tonnes in tonnes_bought { plan.set_purchase(m, Kg(tonnes * 1000), :beans) }
 
   add(edit plan, "Noir 72%", Recipe { ground: 62, butter: 10 }, 4000, bars)
   add(edit plan, "Lait des Alpes", Recipe { ground: 14, butter: 24 }, 6000, bars)

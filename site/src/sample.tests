@@ -27,9 +27,9 @@ pub fn sample_plan() -> Plan {
   plan.add_product("White", Recipe { butter: 32 })
   plan.add_product("Drink", Recipe { powder: 25 })
 
-  plan.set_purchase(0, 1000)
-  plan.set_purchase(1, 400)
-  plan.set_purchase(11, 500)
+  plan.set_purchase(0, 1000, :beans)
+  plan.set_purchase(1, 400, :beans)
+  plan.set_purchase(11, 500, :beans)
   plan.set_sale(0, 0, 200)
   plan.set_sale(0, 2, 300)
   plan.set_sale(0, 3, 250)
@@ -57,10 +57,10 @@ pub fn sample_with_everything() -> Plan {
   var plan = sample_with_opening()
   expect plan.set_opening(plan.date_of(-1), 10, :ground)
   expect plan.set_opening(plan.date_of(-1), 5, :powder)
-  plan.set_purchase(4, 200, credit: :ground)
-  plan.set_purchase(7, 40, credit: :butter)
-  plan.set_purchase(7, 7, credit: :powder)
-  plan.set_purchase(23, 70)
+  plan.set_purchase(4, 200, :ground)
+  plan.set_purchase(7, 40, :butter)
+  plan.set_purchase(7, 7, :powder)
+  plan.set_purchase(23, 70, :beans)
   plan
 }
 

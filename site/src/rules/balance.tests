@@ -15,7 +15,7 @@ test "the sample's figures are as they were worked out by hand" {
 
 test "powder that's left at the end is stranded too" {
   var plan = sample_plan()
-  plan.set_purchase(23, 100)
+  plan.set_purchase(23, 100, :beans)
   plan.set_sale(1, 23, 100)
   expect Balance.of(plan).stranded_powder() == 255
 }
@@ -56,7 +56,7 @@ test "an empty year at either end changes no month's results" (entries: [(u8, u8
   var plan = sample_plan()
   for i, m in [0, 1, 10, 11, 12, 13, 22, 23] {
     (bought, dark, white, drink) = entries[i]
-    plan.set_purchase(m, Kg(bought) * 3)
+    plan.set_purchase(m, Kg(bought) * 3, :beans)
     for p, planned in [dark, white, drink] { plan.set_sale(p, m, Kg(planned)) }
   }
 
@@ -77,7 +77,7 @@ test "the largest plan at the worst yields doesn't overflow" {
   for p in 0..max_products {
     plan.add_product("Product {p}", Recipe { butter: 100 })
     for m in 0..plan.purchases.size {
-      plan.set_purchase(m, max_entry)
+      plan.set_purchase(m, max_entry, :beans)
       plan.set_sale(p, m, max_entry)
     }
   }
@@ -92,7 +92,7 @@ test "the most of every credit, for the longest life, doesn't overflow" {
   plan.add_product("Drink", Recipe { powder: 100 })
   for credit in Credit.all {
     for m in -120..0 { expect plan.set_opening(plan.date_of(m), max_entry, credit) }
-    for m in 0..72 { plan.set_purchase(m, max_entry, credit: credit) }
+    for m in 0..72 { plan.set_purchase(m, max_entry, credit) }
   }
 
   plan.set_sale(0, 0, max_entry)

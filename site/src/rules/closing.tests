@@ -26,7 +26,7 @@ test "buying sooner than is suggested can save a few hundred grams" {
   plan.terms = Terms { yields: Yields { ground: 80, butter: 40, powder: 50 }, life: 3 }
   plan.add_product("White", Recipe { butter: 32 })
   plan.add_product("Drink", Recipe { powder: 40 })
-  plan.set_purchase(0, 0.6)
+  plan.set_purchase(0, 0.6, :beans)
   plan.set_sale(0, 1, 0.2)
   plan.set_sale(0, 2, 0.3)
   plan.set_sale(0, 4, 0.2)
@@ -34,7 +34,7 @@ test "buying sooner than is suggested can save a few hundred grams" {
   plan.set_sale(1, 3, 0.4)
   expect Balance.of(plan).beans_short() == 1.0
 
-  plan.set_purchase(0, 0.7)
+  plan.set_purchase(0, 0.7, :beans)
   expect 0.1 + Balance.of(plan).beans_short() == 0.8
 }
 
@@ -48,6 +48,6 @@ test "buying more than is suggested can open a gap of 100 g" {
   plan.set_sale(0, 1, 100)
   plan.set_sale(1, 2, 600)
   var closed = with_gap_closed(plan) else panic("the gap is small")
-  closed.set_purchase(0, 20)
+  closed.set_purchase(0, 20, :beans)
   expect Balance.of(closed).beans_short() == 0.1
 }

@@ -5,7 +5,7 @@ test "a plan's periods have each month's purchase, and an order for each product
   plan.add_product("Dark", Recipe { ground: 60 })
   plan.add_year_after()
   plan.add_product("White", Recipe { butter: 30 })
-  plan.set_purchase(13, 500)
+  plan.set_purchase(13, 500, :beans)
   plan.set_sale(1, 13, 70)
   periods = plan.periods()
   expect periods.size == 24 and periods[13].bought.beans == 500 and periods[12].bought.beans == 0
@@ -23,7 +23,7 @@ test "a saved plan reads back, but not if a product lacks a month" {
 
 test "each credit is bought by itself, and is saved" {
   var plan = Plan.blank(2027)
-  for i, credit in Credit.all { plan.set_purchase(3, Kg(i + 1), credit: credit) }
+  for i, credit in Credit.all { plan.set_purchase(3, Kg(i + 1), credit) }
   expect plan.periods()[3].bought
     == Stock { beans: 1, cocoa: Cocoa { ground: 2, butter: 3, powder: 4 } }
   expect json.try_decode<Plan>(json.encode(plan)) == plan

@@ -1,7 +1,7 @@
 // The changes that can be made to a plan, each with a claim of what it leaves alone.
 part of plan
 
-pub fn Plan.set_purchase(edit self, month: Size, weight: Entry, credit: Credit = :beans) {
+pub fn Plan.set_purchase(edit self, month: Size, weight: Entry, credit: Credit) {
   spec were = old @purchases
   claim identical(self, Plan {
     ..old self,

@@ -23,8 +23,8 @@ test "a powder product can have the stranded powder" {
 
 test "the room stops at a cell's limit" {
   var plan = sample_plan()
-  plan.set_purchase(5, max_entry)
-  plan.set_purchase(6, max_entry)
+  plan.set_purchase(5, max_entry, :beans)
+  plan.set_purchase(6, max_entry, :beans)
   plan.set_sale(0, 6, 10)
   expect room_for(plan, Balance.of(plan), 6, 0) == max_entry - 10
 }
@@ -52,7 +52,7 @@ test "the room can be sold, and 100 g more can't" (
 ) {
   var plan = sample_plan()
   for m, (bought, dark, white, drink) in entries {
-    plan.set_purchase(m, Kg.units(bought))
+    plan.set_purchase(m, Kg.units(bought), :beans)
     for p, planned in [dark, white, drink] { plan.set_sale(p, m, Kg(planned)) }
   }
 
@@ -72,7 +72,7 @@ fn tight_plan() -> Plan {
   plan.terms = Terms { yields: Yields { ground: 80, butter: 40, powder: 50 }, life: 3 }
   plan.add_product("Drink", Recipe { powder: 40 })
   plan.add_product("White", Recipe { butter: 32 })
-  plan.set_purchase(0, 100)
+  plan.set_purchase(0, 100, :beans)
   plan.set_sale(1, 1, 100)
   plan
 }
@@ -86,14 +86,14 @@ test "a larger sale than the room can be harmless, if it rounds well" {
 
 test "a smaller sale than the room can cut another, if it rounds badly" {
   var plan = tight_plan()
-  plan.set_purchase(0, 100.2)
+  plan.set_purchase(0, 100.2, :beans)
   expect room_for(plan, Balance.of(plan), 0, 0) == 15
   expect would_cut(plan, 0, 0, 10.1) and not would_cut(plan, 0, 0, 15)
 }
 
 test "the room counts opening and bought credit" {
   var plan = sample_plan()
-  plan.set_purchase(7, 32, credit: :butter)
+  plan.set_purchase(7, 32, :butter)
   expect room_for(plan, Balance.of(plan), 8, 1) == 100
 
   // The powder expires after January, and would make 80 kg of Drink.

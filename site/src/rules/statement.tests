@@ -19,7 +19,7 @@ test "ground cocoa's two uses still add up to what's roasted" {
 test "at a tie, what's pressed is rounded the other way, and not what's bought" {
   var plan = sample_plan()
   plan.set_sale(0, 0, 105)
-  plan.set_purchase(0, 12.5, credit: :powder)
+  plan.set_purchase(0, 12.5, :powder)
   expect january(plan, :powder, false) == [0, 12.5, 10.5, 0, 0, 0, 23]
   expect january(plan, :powder, true) == [0, 13, 10, 0, 0, 0, 23]
 }
@@ -31,7 +31,7 @@ test "a column whose nearest kilograms add up keeps them, though the CSV's line 
   plan.add_product("Drink", Recipe { powder: 100 })
   plan.set_sale(0, 0, 8.4)
   plan.set_sale(1, 0, 20.5)
-  plan.set_purchase(0, 12.5, credit: :powder)
+  plan.set_purchase(0, 12.5, :powder)
   expect january(plan, :powder, false) == [0, 12.5, 10.5, 20.5, 0, 0, 2.5]
   expect january(plan, :powder, true) == [0, 13, 11, 21, 0, 0, 3]
   moved = Balance.of(plan).months[0].powder.total.in_whole_kg()
@@ -42,7 +42,7 @@ test "a year's weight is rounded from its true total" {
   var plan = sample_plan()
   plan.terms.life = 12
   while not plan.products.is_empty() { plan.remove_product(0) }
-  for m in 1..12 { plan.set_purchase(m, 0.4, credit: :butter) }
+  for m in 1..12 { plan.set_purchase(m, 0.4, :butter) }
   expect weights(Statement.over(Balance.of(plan).months[..12], :butter, true))
     == [0, 4, 0, 0, 0, 0, 4]
 }
@@ -58,9 +58,7 @@ fn adds_up(lines: [Kg]) -> Bool { lines[..3].sum() == lines[3..].sum() }
 test "any column is the nearest kilograms, unless those wouldn't add up" (draws: [Draw; 5]) {
   var plan = sample_plan()
   for m, draw in draws {
-    for c, credit in Credit.all {
-      plan.set_purchase(m, Kg.units(draw.bought[c]), credit: credit)
-    }
+    for c, credit in Credit.all { plan.set_purchase(m, Kg.units(draw.bought[c]), credit) }
 
     for product, sold in draw.sold { plan.set_sale(product, m, Kg.units(Int(sold) * 3)) }
   }

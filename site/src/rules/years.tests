@@ -41,7 +41,7 @@ test "the year before takes its opening entries as purchases, and older ones sta
 
 test "an opening entry can be carried at a cell's limit, and not past it" {
   var plan = sample_plan()
-  plan.set_purchase(11, max_entry, credit: :butter)
+  plan.set_purchase(11, max_entry, :butter)
   expect without_first_year(plan).opening[119].butter == max_entry - 8
   plan.set_sale(0, 11, 0)
   expect without_first_year(plan).opening[119].butter == max_entry
@@ -62,7 +62,7 @@ fn drawn_plan(bought: [Draw], sold: [(u8, u8)], life: Few) -> Plan {
     if month < 0 {
       expect plan.set_opening(plan.date_of(month), weight, draw.credit)
     } else {
-      plan.set_purchase(month, weight, credit: draw.credit)
+      plan.set_purchase(month, weight, draw.credit)
     }
   }
 

@@ -32,7 +32,7 @@ test "Left moves within a cell that was opened first, and Down leaves a refused 
   tab.click(cell("Beans bought", 7))
   press_keys(tab, "500<enter><up><f2><end><left>2<enter>")
   var expected = example_plan()
-  expected.set_purchase(6, 5020)
+  expected.set_purchase(6, 5020, :beans)
   expect saved_plan(tab) == expected
 
   tab.click(cell("Noir 72%", 1))

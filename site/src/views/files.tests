@@ -154,8 +154,8 @@ type Work = purchase | butter | opening | sale | product | term | year
 fn plan_with(work: Work) -> Plan {
   var plan = if work is :sale { example_plan() } else { Plan.blank(2031) }
   match work {
-    :purchase => plan.set_purchase(11, 0.1)
-    :butter => plan.set_purchase(11, 0.1, credit: :butter)
+    :purchase => plan.set_purchase(11, 0.1, :beans)
+    :butter => plan.set_purchase(11, 0.1, :butter)
     :opening => expect plan.set_opening(plan.date_of(-120), 0.1, :powder)
     :sale => plan.set_sale(4, 23, 0.1)
     :product => plan.add_product("Dark", Recipe { ground: 60 })

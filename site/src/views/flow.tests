@@ -38,7 +38,7 @@ test "with no beans, the diagram says how to begin" {
 
 test "pressing for powder leaves butter unused" {
   var plan = sample_plan()
-  plan.set_purchase(23, 70)
+  plan.set_purchase(23, 70, :beans)
   plan.set_sale(2, 23, 80)
   tab = open_plan(plan)
   expect outcomes(tab).has("Butter unused 16.0") and outcomes(tab).has("Beans left over 20.0")
@@ -78,14 +78,14 @@ test "the diagram takes in opening and bought credit" {
 
 test "cocoa that's bought without any beans is drawn too" {
   var plan = Plan.blank(2027)
-  plan.set_purchase(0, 5, credit: :powder)
+  plan.set_purchase(0, 5, :powder)
   expect labels(open_plan(plan), ".diagram p") == ["Powder 5.0 bought", "Powder stranded 5.0"]
 }
 
 test "no label covers a stream or another label, and the diagram keeps its height" {
   set_time_limit(120s)
   var huge = sample_with_everything()
-  for credit in Credit.all { huge.set_purchase(18, max_entry, credit: credit) }
+  for credit in Credit.all { huge.set_purchase(18, max_entry, credit) }
   tab = open_plan(Plan.blank(2027))
   tab.resize(each(360, 700, 1040, 1280), 900)
   empty_height = tab.bounding_box(css(".diagram")).height

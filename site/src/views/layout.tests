@@ -35,7 +35,7 @@ fn plan_with_long_figures() -> Plan {
   for m in 0..12 {
     for product in 0..3 { plan.set_sale(product, m, 100_000_000) }
     for credit in Credit.all {
-      plan.set_purchase(m, 100_000_000, credit: credit)
+      plan.set_purchase(m, 100_000_000, credit)
       expect plan.set_opening(plan.date_of(-1 - m), 100_000_000, credit)
     }
   }

@@ -115,7 +115,7 @@ fn plan_with_tenths() -> Plan {
   var plan = Plan.blank(2027)
   plan.terms = Terms { yields: Yields { ground: 80, butter: 40, powder: 50 }, life: 3 }
   plan.add_product("Dark", Recipe { ground: 60, butter: 8 })
-  plan.set_purchase(0, 1000)
+  plan.set_purchase(0, 1000, :beans)
   plan.set_sale(0, 0, 101)
   plan
 }
@@ -185,8 +185,8 @@ test "a copy leaves a month of 0 empty, and gives the year's total a decimal unl
 
 test "a half goes up, and a weight that comes to 0 is a dash" {
   var plan = plan_with_tenths()
-  plan.set_purchase(5, 12.5, credit: :butter)
-  plan.set_purchase(8, 0.3, credit: :powder)
+  plan.set_purchase(5, 12.5, :butter)
+  plan.set_purchase(8, 0.3, :powder)
   tab = open_in_whole_kg(plan)
   expect column(tab, "butter", 6) == ["–", "13", "–", "–", "–", "13"]
   expect column(tab, "butter", 8) == ["13", "–", "–", "–", "13", "–"]

@@ -24,7 +24,7 @@ test "a name finds a row above the cursor, and a result's line is skipped" with 
   paste_on(tab, "Drink", 0, [" Drink  | 5", "Overdrawn | 7", "Beans bought | 900"])
   var expected = sample_plan()
   expected.set_sale(2, 0, 5)
-  expected.set_purchase(0, 900)
+  expected.set_purchase(0, 900, :beans)
   expect saved_plan(tab) == expected
   expect tab.texts(css("#claimed dd, #stranded .answer"))
     == ["1’375 kg", "of 1’525 kg of planned sales", "213.7 kg"]
@@ -78,7 +78,7 @@ test "a figure that's pasted with a name lands in that row, or nothing changes" 
         if column == 12 { continue }
         month = year * 12 + column
         if row < 4 {
-          expected.set_purchase(month, Kg(kilos), credit: Credit.all[row])
+          expected.set_purchase(month, Kg(kilos), Credit.all[row])
         } else {
           expected.set_sale(row - 4, month, Kg(kilos))
         }

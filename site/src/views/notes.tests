@@ -10,7 +10,7 @@ test "whatever the room is, its line speaks for one weight alone" (
 ) {
   var plan = sample_plan()
   for m, (bought, dark, white, drink) in entries {
-    plan.set_purchase(m, Kg.units(bought))
+    plan.set_purchase(m, Kg.units(bought), :beans)
     for p, planned in [dark, white, drink] { plan.set_sale(p, m, Kg(planned)) }
   }
 

@@ -79,7 +79,7 @@ pub fn enter(edit plan: Plan, edited: PlanRow, changed_fields: [Text]) {
 pub fn set_weight(edit plan: Plan, row: PlanRow, month_of_year: Size, weight: Kg) {
   month = (plan.january_of(row.year) else return) + month_of_year
   if row.kind is :bought and row.credit is some(credit) {
-    plan.set_purchase(month, weight, credit: credit)
+    plan.set_purchase(month, weight, credit)
   } else if row.kind is :sales and plan.position_of(row.label) is some(product) {
     plan.set_sale(product, month, weight)
   }

@@ -17,7 +17,7 @@ test "every kilogram that's opened with or bought ends up somewhere" (
   }
 
   for m, (bought, dark, drink) in entries {
-    plan.set_purchase(m, Kg.units(bought))
+    plan.set_purchase(m, Kg.units(bought), :beans)
     plan.set_sale(0, m, Kg.units(dark))
     plan.set_sale(2, m, Kg(drink))
   }
@@ -25,7 +25,7 @@ test "every kilogram that's opened with or bought ends up somewhere" (
   for (when, credit, weight) in others {
     month = Int(when) % 8 - 3
     if not plan.set_opening(plan.date_of(month), Kg.units(weight), credit) {
-      plan.set_purchase(month, Kg.units(weight), credit: credit)
+      plan.set_purchase(month, Kg.units(weight), credit)
     }
   }
 

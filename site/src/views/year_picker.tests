@@ -158,7 +158,7 @@ test "the example's second year stays covered without its first, which one Undo 
 
 test "a year that would carry more than a cell holds isn't removed, and the page says why" {
   var plan = sample_plan()
-  plan.set_purchase(11, max_entry, credit: :butter)
+  plan.set_purchase(11, max_entry, :butter)
   plan.set_sale(2, 11, 100)
   tab = open_plan(plan)
   choose(tab, "Remove 2027")
