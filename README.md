@@ -181,6 +181,6 @@ Run `stet prove --thorough` and `stet test --thorough --scripts` to check it all
 
 ## The code
 
-site/src/rules has the rules, with no state or views. Its files that end in _lemmas hold only steps of proofs, as shift.stet does for years.stet. site/src/store.stet holds the plan and its history, and site/src/views draws it. There, every grid is drawn through picks.stet, which says what the pointer picks, and entries.stet says what becomes of an entry.
+site/src/rules has the rules, with no state or views. Its files that end in _lemmas hold only steps of proofs. site/src/store.stet holds the plan and its history, and site/src/views draws it. There, every grid is drawn through picks.stet, which says what the pointer picks, and entries.stet says what becomes of an entry.
 
 The tables and grids are extra/data_table's, and the tabs, menus, dialog, toasts, tooltips, shortcuts, file button, icons and undo are Stet's too. extra/sortable is left out, since its rows can't be a table's, so two buttons put the products in order. Stet has no part for charts, so those are drawn here.

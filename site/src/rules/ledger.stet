@@ -137,28 +137,9 @@ spec fn could_come_from(months: [Month], supply: Supply, yields: Yields) -> Bool
       <= ground + (supply.butter + supply.powder).units * whole
 }
 
-// By the end of any month, no more has been claimed than the opening credit that's still alive and
-// all the purchases so far could give.
-pub proof fn never_claims_more_than_was_bought(
-  months: [Month],
-  start: Month,
-  opening: [Stock],
-  periods: [Period],
-  terms: Terms,
-  m: Int,
-) {
-  require is_ledger(months, start, periods, terms) and start.opens_with(opening, terms.life)
-  require 0 <= m < months.size
-
-  spec oldest = max(0, opening.size - terms.life + 1)
-  spec so_far = by_month(opening, periods)[oldest..opening.size + m + 1]
-  claim could_come_from(months[..m + 1], supply_of(so_far), terms.yields)
-
-  never_claims_on_expired_credit(months, start, opening, periods, terms, 0, m)
-}
-
 // What's claimed in any run of months could come from just the purchases and opening credit that
-// count during it. This doesn't depend on the dates that the books give to their lots.
+// count during it. From the first month, that's all that was bought so far. This doesn't depend on
+// the dates that the books give to their lots.
 pub proof fn never_claims_on_expired_credit(
   months: [Month],
   start: Month,

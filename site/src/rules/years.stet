@@ -1,18 +1,26 @@
 // Moving the start of a plan, which leaves the books of its other months as they were.
 import time { YearMonth }
+import ./account { Account, Totals }
 import ./amounts { Weight }
 import ./balance { Balance }
-import ./ledger { before }
-import ./month { Credit, Month, Period, Terms }
+import ./ledger { before, is_ledger }
+import ./month { Credit, Month, Period, Terms, does_enough_work }
 import ./plan { Plan, Purchase, max_entry, opening_months }
 import ./processing { Cocoa, Work, is_enough }
-import ./sales { in_sales }
-import ./shift { closes_alike_by_age, goes_on_alike, has_same_figures }
+import ./sales { in_sales, serves_one_way }
 
-part years_lemmas
+part shift_lemmas, years_lemmas
 
 // Credit from one month that's more than an opening entry can hold.
 pub data Excess { credit: Credit, date: YearMonth, weight: Weight }
+
+// Whether two months have the same sales, and the same figures in each line of the ledger.
+spec fn has_same_figures(a: Month, b: Month) -> Bool {
+  identical(a.sales, b.sales)
+    and a.bought == b.bought
+    and a.pressed == b.pressed
+    and every credit: Credit { a.account(credit).total == b.account(credit).total }
+}
 
 // Whether `whole`, after its first year, has the ledger figures and covered sales of `rest`.
 spec fn ends_with(whole: Balance, rest: Balance) -> Bool {

@@ -145,7 +145,6 @@ test "a double click on Remove removes one product" {
   expect names(tab) == ["White", "Drink"]
 }
 
-// The second click may hit another button, if they shift.
 test "wherever a double click on Remove lands, the other products stay, in their order" {
   set_time_limit(5m)
   var plan = sample_plan()

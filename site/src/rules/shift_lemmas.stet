@@ -1,17 +1,7 @@
-// Books that start in different months have different numbers of lots. These proofs count the lots
-// from the newest, and show that such books go on alike once they hold the same credit.
-import ./account { Account, Totals }
-import ./ledger { before, is_ledger }
-import ./month { Credit, Month, Period, Terms, does_enough_work }
-import ./sales { serves_one_way }
-
-// Whether two months have the same sales, and the same figures in each line of the ledger.
-pub spec fn has_same_figures(a: Month, b: Month) -> Bool {
-  identical(a.sales, b.sales)
-    and a.bought == b.bought
-    and a.pressed == b.pressed
-    and every credit: Credit { a.account(credit).total == b.account(credit).total }
-}
+// More steps of the proofs in years.stet. Books that start in different months have different
+// numbers of lots, so these count the lots from the newest, and show that such books go on alike
+// once they hold the same credit.
+part of years
 
 // What happened to the credit from the last `count` months' purchases.
 spec fn newest(account: Account, count: Int) -> Totals {
@@ -25,11 +15,11 @@ spec fn hold_alike(a: Account, b: Account) -> Bool {
 }
 
 // Whether two months close with the same credit, of the same ages.
-pub spec fn close_alike(a: Month, b: Month) -> Bool {
+spec fn close_alike(a: Month, b: Month) -> Bool {
   every credit: Credit { hold_alike(a.account(credit), b.account(credit)) }
 }
 
-pub proof fn closes_alike_by_age(a: Month, b: Month) {
+proof fn closes_alike_by_age(a: Month, b: Month) {
   require every credit: Credit {
     every age: Size {
       a.account(credit).left_of(age) == b.account(credit).left_of(age)
@@ -226,7 +216,7 @@ proof fn follows_alike(
 }
 
 // Books that start a year later, with what that year closed with, have the same figures from there.
-pub proof fn goes_on_alike(
+proof fn goes_on_alike(
   months: [Month],
   start: Month,
   periods: [Period],
