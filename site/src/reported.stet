@@ -15,8 +15,8 @@ pub fn Reported.of(weight: Kg, in_whole_kg: Bool) -> Reported {
   if in_whole_kg { :whole(nearest(weight).units / 10) } else { :exact(weight) }
 }
 
-// Its text is for a spreadsheet, with no thousands marked. A grid copies it as that text only if it
-// can be read back too.
+// Its text is for a spreadsheet, with no thousands marked. A grid takes it for one cell only if
+// it can be read back too.
 pub Reported is Shown, FromText {
   fn text(self) -> Text {
     match self {

@@ -187,7 +187,8 @@ pub view Grid<T: fields.Fields + Owned + Copy + Equal>(
   />
 }
 
-// A touch screen has no key that opens a cell.
+// A touch screen has no key that opens a cell. If the button `is_always_enabled`, it does nothing
+// on a cell that takes no entries.
 pub view EditButton<T: fields.Fields + Owned + Copy + Equal>(
   sheet: sheet<T>,
   is_always_enabled: Bool = false,
